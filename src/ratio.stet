@@ -85,3 +85,25 @@ pub fn Ratio.equals(self, other: Ratio) -> Bool {
 
   @top.mul(other.bottom).compare(other.top.mul(@bottom)) == 0
 }
+
+pub proof fn order_is_transitive(a: Fraction, b: Fraction, c: Fraction) {
+  require a.bottom > 0, b.bottom > 0, c.bottom > 0, at_most(a, b), at_most(b, c)
+  claim at_most(a, c)
+}
+
+pub proof fn sum_keeps_order(a: Fraction, b: Fraction, added: Fraction) {
+  require a.bottom > 0, b.bottom > 0, added.bottom > 0, at_most(a, b)
+  claim at_most(sum(a, added), sum(b, added))
+  claim sum(a, added).bottom > 0 and sum(b, added).bottom > 0
+}
+
+pub proof fn product_keeps_order(a: Fraction, b: Fraction, factor: Fraction) {
+  require a.bottom > 0, b.bottom > 0, factor.top > 0, factor.bottom > 0, at_most(a, b)
+  claim at_most(product(a, factor), product(b, factor))
+  claim product(a, factor).bottom > 0 and product(b, factor).bottom > 0
+}
+
+// Dividing and then subtracting is undone by adding and then multiplying.
+pub proof fn converting_back(a: Fraction, factor: Fraction, offset: Fraction) {
+  claim equal(a, product(sum(sum(product(a, inverse(factor)), negative(offset)), offset), factor))
+}
