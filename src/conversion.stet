@@ -48,12 +48,26 @@ pub fn Conversion.apply(self, value: Ratio) -> Ratio {
 }
 
 // Whether the first figure's interval, once it's converted, overlaps the second's.
+pub spec fn Conversion.overlaps(self, first: Figure, second: Figure) -> Bool {
+  at_most(@exact(first.exact_low()), second.exact_high())
+    and at_most(second.exact_low(), @exact(first.exact_high()))
+}
+
 pub fn Conversion.agrees(self, first: Figure, second: Figure) -> Bool {
-  claim result
-    == (at_most(@exact(first.exact_low()), second.exact_high())
-      and at_most(second.exact_low(), @exact(first.exact_high())))
+  claim result == @overlaps(first, second)
 
   @apply(first.low()).is_at_most(second.high()) and second.low().is_at_most(@apply(first.high()))
+}
+
+// Converts `first`, and rounds it to `place`, which is where the author rounded the second figure.
+pub fn Conversion.suggest(self, first: Figure, place: Int) -> Figure {
+  claim result.place <= place
+  claim @overlaps(first, result)
+
+  value = first.value()
+  suggestion = Figure.with_two_digits(@apply(value), place)
+  proof honest_rounding_agrees(self, value, first, suggestion)
+  suggestion
 }
 
 // An author who measured `value`, and rounded it properly in each unit, is never told off.
@@ -64,7 +78,7 @@ pub proof fn honest_rounding_agrees(
   second: Figure,
 ) {
   require first.covers(value.exact()), second.covers(conversion.exact(value.exact()))
-  claim if conversion.agrees(first, second) returns agrees { agrees }
+  claim conversion.overlaps(first, second)
 
   keeps_order(conversion, first.exact_low(), value.exact())
   keeps_order(conversion, value.exact(), first.exact_high())

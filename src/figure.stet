@@ -37,6 +37,7 @@ pub fn step(place: Int) -> Ratio {
 
 pub fn Figure.value(self) -> Ratio {
   claim result.exact() == product(Fraction { top: @count.value(), bottom: 1 }, exact_step(@place))
+  claim @covers(result.exact())
 
   Ratio { top: @count, bottom: Integer.from_int(1) }.times(step(@place))
 }
@@ -61,3 +62,19 @@ pub fn Figure.nearest(value: Ratio, place: Int) -> Figure {
   count = steps.top.div_rounded(steps.bottom, :half_up) else panic("a denominator is never zero")
   Figure { count, place }
 }
+
+// Rounds to the given place, or to a finer one if that would leave less than two digits. Otherwise
+// a wild figure, as in "1 inch (100 cm)", would get a suggestion of 0.
+pub fn Figure.with_two_digits(value: Ratio, place: Int) -> Figure {
+  claim result.place <= place and result.covers(value.exact())
+
+  if value.top.is_zero() { return Figure.nearest(value, min(place, 0)) }
+
+  // This is within one place of the value's first digit, so the loop is short.
+  magnitude = digit_count(value.top) - digit_count(value.bottom)
+  var figure = Figure.nearest(value, min(place, magnitude))
+  while digit_count(figure.count) < 2 { figure = Figure.nearest(value, figure.place - 1) }
+  figure
+}
+
+fn digit_count(number: Integer) -> Int { number.magnitude.decimal().size }
