@@ -109,3 +109,6 @@ pub fn each_paragraph(text: Str, visit: fn(Passage)) {
     }
   }
 }
+
+// For writing down a list of keys.
+pub fn word_list(words: Str) -> List<Text> { words.words().map(word => "{word}") }

@@ -1,0 +1,148 @@
+// Numbers as authors write them, and which of their digits are significant.
+import big { Integer }
+import ./figure { Figure }
+import ./tokens { Passage, word_list }
+
+pub table Multiplier | exponent: Int {
+  thousand           | 3
+  million            | 6
+  billion            | 9
+  trillion           | 12
+}
+
+type Digits = Text where it.size > 0 and it.bytes.all(byte => byte.is_digit())
+
+// "-1,250.50 million" has the digits 125050, of which two are decimals.
+pub type Numeral {
+  is_negative: Bool = false,
+  digits: Digits,
+  decimals: Size = 0,
+  has_commas: Bool = false,
+  pub readonly multiplier: Multiplier? = none,
+}
+
+// How to take the zeros at the end of a whole number, such as 1,000.
+pub type Zeros =
+  | placeholders  // It's to the nearest thousand.
+  | two_digits    // It's to the nearest hundred, since its first two digits always count.
+  | significant   // It's to the nearest one.
+
+// Reads digits with no sign, such as "12", ".5" or "1,250.50".
+pub fn Numeral.parse(text: Str) -> Numeral? {
+  (whole, after_point) = text.cut('.')
+  fraction = after_point else ""
+  has_commas = whole.contains(",")
+  if after_point == "" or (has_commas and not is_grouped_in_threes(whole)) { return none }
+  digits = try Digits.of(whole.replace(",", "") + fraction)
+  Numeral { digits, decimals: fraction.size, has_commas }
+}
+
+fn is_grouped_in_threes(whole: Str) -> Bool {
+  groups = whole.split(',').list()
+  1 <= groups[0].size <= 3 and groups[0][0] != '0' and groups[1..].all(group => group.size == 3)
+}
+
+pub fn Numeral.negated(self) -> Numeral { Numeral { ..self, is_negative: not @is_negative } }
+
+pub fn Numeral.figure(self, zeros: Zeros) -> Figure {
+  placeholders = @placeholder_count(zeros)
+  kept = @digits[..@digits.size - placeholders]
+  count = Integer.parse_decimal(kept, max_digits: kept.size) else panic("these are all digits")
+  Figure {
+    count: if @is_negative { count.neg() } else { count },
+    place: @exponent() + placeholders - @decimals,
+  }
+}
+
+fn Numeral.exponent(self) -> Int { @multiplier?.exponent else 0 }
+
+fn Numeral.placeholder_count(self, zeros: Zeros) -> Int {
+  first = @digits.bytes.find_where(digit => digit != '0') else return 0
+  last = @digits.bytes.find_last_where(digit => digit != '0') else panic("there's a first")
+  if @decimals > 0 { return 0 }
+  last_significant = match zeros {
+    :placeholders => last
+    :two_digits => max(last, first + 1)
+    :significant => @digits.size - 1
+  }
+
+  max(@digits.size - 1 - last_significant, 0)
+}
+
+// Writes a figure that can take this numeral's place, with the same multiplier.
+pub fn Numeral.rewrite(self, figure: Figure) -> Text {
+  place = figure.place - @exponent()
+  decimals = max(-place, 0)
+  zeros = if figure.count.is_zero() { 0 } else { max(place, 0) }
+  digits = (figure.count.magnitude.decimal() + "0".repeat(zeros)).pad_start(decimals + 1, '0')
+  whole = digits[..digits.size - decimals]
+
+  var text = if figure.count.negative { "-" } else { "" }
+  for at, digit in whole.chars.list() {
+    starts_group = at > 0 and (whole.size - at) % 3 == 0
+    if starts_group and (@has_commas or whole.size > 4) { text.push(',') }
+    text.push_char(digit)
+  }
+
+  if decimals > 0 { text.add(".{digits[whole.size..]}") }
+  if @multiplier is some(multiplier) { text.add(" {multiplier.name}") }
+  text
+}
+
+// Reads the numeral that starts at token `start`, and returns it with the index of the next token.
+pub fn read(passage: Passage, start: Int) -> (Numeral, Int)? {
+  is_negative = is_minus(passage, start)
+  has_sign = is_negative or (passage.key(start) == "+" and passage.is_attached(start + 1))
+  (numeral, end) = try read_unsigned(passage, if has_sign { start + 1 } else { start })
+  multiplier = Multiplier.from_name(passage.key(end))
+  (Numeral { ..numeral, is_negative, multiplier }, if multiplier is none { end } else { end + 1 })
+}
+
+// A dash is a sign in "(-5" and "to -5", but not in "10-12", "a - 5", "far--12 miles" or "+/-2".
+fn is_minus(passage: Passage, at: Int) -> Bool {
+  if passage.key(at - 2) is "+" | "plus" and passage.key(at - 1) is "/" | "or" { return false }
+  if passage.key(at) != "-" { return passage.key(at) == "minus" }
+  if passage.tokens[at].text == "−" { return true }
+  can_start_number = not passage.is_attached(at) or openers.has(passage.key(at - 1))
+  can_start_number and passage.is_attached(at + 1)
+}
+
+const openers = word_list(`( [ / — ~ ≈ = < > : , ; " ' “ ‘ _ *`)
+const below_twenty = word_list("""
+  zero one two three four five six seven eight nine ten eleven twelve thirteen fourteen fifteen
+  sixteen seventeen eighteen nineteen
+  """)
+const tens = word_list("twenty thirty forty fifty sixty seventy eighty ninety")
+
+// Words are read as the digits that they stand for, up to "ninety-nine hundred".
+fn read_unsigned(passage: Passage, start: Int) -> (Numeral, Int)? {
+  if passage.has(start, :number) { return (try Numeral.parse(passage.key(start)), start + 1) }
+
+  var value = try word_value(passage.key(start)), end = start + 1
+  units_at = if passage.key(end) == "-" { end + 1 } else { end }
+  if value >= 20 and word_value(passage.key(units_at)) is some(units) and 1 <= units <= 9 {
+    value += units
+    end = units_at + 1
+  }
+
+  if passage.key(end) == "hundred" {
+    value *= 100
+    end += 1
+  }
+
+  (Numeral { digits: "{value}" }, end)
+}
+
+fn word_value(word: Str) -> Int? {
+  if tens.find(word) is some(at) { return 20 + 10 * at }
+  below_twenty.find(word)
+}
+
+// Whether this token is a number or part of one, even one that `read` can't read.
+pub fn is_number_part(passage: Passage, at: Int) -> Bool {
+  key = passage.key(at)
+  passage.has(at, :number)
+    or word_value(key) is not none
+    or Multiplier.from_name(key) is not none
+    or key is "hundred" | "dozen" | "half" | "quarter" | "quarters"
+}
