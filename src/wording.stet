@@ -1,0 +1,214 @@
+// Decides from the words around a temperature whether it's a reading or a change. A wrong guess
+// would accuse a correct pair, while no guess only shows both results, so any doubt gives none.
+import unicode
+import ./conversion { Sense }
+import ./pairs { Pair }
+import ./tokens { Passage }
+import ./vocabulary
+
+// What the words on one side of a pair say about it.
+type Cue = nothing | reading | change | certain_change | doubt
+
+// Returns none if the words don't settle it.
+pub fn sense_of(pair: Pair, passage: Passage) -> Sense? {
+  settle(cue_before(pair, passage), cue_after(pair, passage))
+}
+
+table settle(before: Cue, after: Cue) -> Sense? {
+  _                  | :certain_change               => :change
+  :change            | :nothing or :change or :doubt => :change
+  :nothing or :doubt | :change                       => :change
+  :reading           | :nothing or :reading          => :reading
+  :nothing           | :reading                      => :reading
+  _                  | _                             => none
+}
+
+fn cue_before(pair: Pair, passage: Passage) -> Cue {
+  (at, is_bound) = lead_before(passage, pair.first.start)
+  word = passage.key(at)
+  if word == "±" or (passage.key(at - 2) is "+" | "plus" and word is "-" | "minus") {
+    return :change
+  }
+
+  if word == "within" {
+    return if passage.key(at - 1) == "to" or passage.key(pair.end) == "of" {
+      :change
+    } else {
+      :doubt
+    }
+  }
+
+  // "It fell 5 °C" is a change, but "it fell under 5 °C" and "they cooled 90 °C tea" may not be.
+  is_moved = if word == "by" {
+    follows_movement(passage, at)
+  } else {
+    not is_bound and is_movement(passage, at)
+  }
+
+  if is_moved {
+    return if ends_phrase(passage, pair.end) { :change } else { :doubt }
+  }
+
+  is_link = word is "of" | "is" | "are" | "was" | "were"
+  if is_link and change_noun_ending_at(passage, at - 1) is some(noun) {
+    if word == "of" or not follows_preposition(passage, noun) { return :change }
+  }
+
+  if may_be_about_change(passage, at) { return :doubt }
+  if is_link and vocabulary.levels.has(passage.key(at - 1)) { return :reading }
+
+  // In "up 2 °C (3.6 °F) to 4 °C (7.2 °F)", the second pair may be either.
+  follows_pair = word == "to" and passage.key(at - 1) is ")" | "]"
+  if follows_pair and not sentence_has(passage, at, before => passage.key(before) == "from") {
+    return :doubt
+  }
+
+  if vocabulary.reading_leads.has(word) { :reading } else { :nothing }
+}
+
+// Finds the word that leads up to token `start`, past any such as "about" and "more than". Also
+// says whether one of those could mean a place on the scale, as "under" can.
+fn lead_before(passage: Passage, start: Int) -> (Int, Bool) {
+  var at = start - 1, is_bound = false
+  loop {
+    match (passage.key(at - 1), passage.key(at)) {
+      ("more" | "less", "than") | ("at", "least" | "most") | ("a", "further") => at -= 2
+      ("much" | "little", "as") => at -= 3
+      ("up", "to") => {
+        at -= 2
+        is_bound = true
+      }
+      (_, "over" | "under" | "around" | "between") => {
+        at -= 1
+        is_bound = true
+      }
+      (_, word) if vocabulary.approximations.has(word) => at -= 1
+      else => return (at, is_bound)
+    }
+  }
+}
+
+fn is_movement(passage: Passage, at: Int) -> Bool {
+  vocabulary.movement_verbs.has(passage.key(at))
+    or (vocabulary.movements.has(passage.key(at)) and not follows_preposition(passage, at))
+}
+
+// This tells "rose last year by 2 °C" from "followed by 72 °C".
+fn follows_movement(passage: Passage, by: Int) -> Bool {
+  if passage.key(by - 1) is "followed" | "preceded" | "replaced" { return false }
+  sentence_has(passage, by, at => {
+    word = passage.key(at)
+    vocabulary.movement_verbs.has(word)
+      or vocabulary.verbs_with_by.has(word)
+      or is_change_noun(word)
+  })
+}
+
+// As in "in the fall" and "the temperature after cooling", where the noun only says when.
+fn follows_preposition(passage: Passage, noun: Int) -> Bool {
+  [1, 2, 3].any(
+    back => passage.key(noun - back) is "in" | "after" | "before" | "during" | "for" | "at" | "on"
+      | "of"
+  )
+}
+
+fn is_change_noun(word: Str) -> Bool {
+  vocabulary.movements.has(word) or vocabulary.differences.has(word)
+}
+
+// Finds the noun in "a rise" or "a rise in temperature".
+fn change_noun_ending_at(passage: Passage, last: Int) -> Int? {
+  has_object = passage.key(last - 1) == "in" and passage.key(last) is "temperature" | "temperatures"
+  noun = if has_object { last - 2 } else { last }
+  if is_change_noun(passage.key(noun)) { noun } else { none }
+}
+
+// Whether the sentence so far may have made a change its subject, as in "limit warming to" or "the
+// rise since then has reached".
+fn may_be_about_change(passage: Passage, end: Int) -> Bool {
+  sentence_has(passage, end, at => {
+    word = passage.key(at)
+    vocabulary.differences.has(word)
+      or vocabulary.hints.has(word)
+      or (vocabulary.movements.has(word) and not is_verb_of_direction(passage, at))
+      or (vocabulary.movement_verbs.has(word) and passage.key(at + 1) == "by")
+  })
+}
+
+// True of "temperatures rise to" and "the temperature rises to", but not "the temperature rise to".
+fn is_verb_of_direction(passage: Passage, at: Int) -> Bool {
+  agrees_with_subject = passage.key(at).ends_with("s") or passage.key(at - 1).ends_with("s")
+  is_noun = is_determiner(passage.key(at - 1))
+    or (is_determiner(passage.key(at - 2)) and not agrees_with_subject)
+  not is_noun and passage.key(at + 1) is "to" | "from" | "above" | "below"
+}
+
+fn is_determiner(word: Str) -> Bool {
+  word is "a" | "an" | "the" | "this" | "each" | "every" | "any"
+}
+
+// How many tokens back a sentence is searched, which keeps a text with no periods quick to check.
+const sentence_reach = 100
+
+// Tests the index of each token that comes before `end` in the same sentence.
+fn sentence_has(passage: Passage, end: Int, matches: fn(Int) -> Bool) -> Bool {
+  for at in reverse max(end - sentence_reach, 0)..end {
+    if ends_sentence(passage, at) { return false }
+    if matches(at) { return true }
+  }
+
+  false
+}
+
+// The periods in "the U.S. Midwest" and "approx. half" don't.
+fn ends_sentence(passage: Passage, at: Int) -> Bool {
+  if passage.key(at) is not "." | "!" | "?" { return false }
+  is_initial = passage.has(at - 1, :word) and passage.key(at - 1).size == 1
+  next = passage.tokens.get(at + 1) else return true
+  not is_initial and (next.kind == :symbol or next.text.chars.any(unicode.is_upper))
+}
+
+fn ends_phrase(passage: Passage, at: Int) -> Bool {
+  not passage.has(at, :word) or vocabulary.phrase_breaks.has(passage.key(at))
+}
+
+fn cue_after(pair: Pair, passage: Passage) -> Cue {
+  // A comparison may stand inside the phrase, as in "10 °C warmer (18 °F)".
+  inner_words = [pair.first.end, pair.second.end].filter(at => at < pair.end)
+  if inner_words.any(at => vocabulary.comparatives.has(passage.key(at))) { return :certain_change }
+
+  word = passage.key(pair.end)
+  next = passage.key(pair.end + 1)
+  match word {
+    // "Above normal" makes a difference, but "above the clouds" is a place.
+    "above" | "below" | "over" | "under" => {
+      object = if next == "the" { passage.key(pair.end + 2) } else { next }
+      certain_if(vocabulary.baselines.has(object))
+    }
+    "per" => certain_if(vocabulary.spans.has(next) or passage.has(pair.end + 1, :number))
+    "more" | "less" => certain_if(next == "than")
+    "too" => certain_if(next is "high" | "low" | "hot" | "cold" | "warm" | "cool")
+    "of" if next is "warming" | "cooling" => :certain_change
+    "off" | "up" | "down" | "short" => :doubt
+
+    // "At 30 °C warmer air rises" compares nothing with the figure.
+    _ if vocabulary.comparatives.has(word) => certain_if(ends_phrase(passage, pair.end + 1))
+    _ if vocabulary.settings.has(word) => :reading
+    _ if describes_change(pair, passage) => :change
+    else => :nothing
+  }
+}
+
+fn certain_if(is_change: Bool) -> Cue {
+  if is_change { :certain_change } else { :doubt }
+}
+
+// True of "a 2 °C rise", but not "temperatures near 30 °C increase thirst" or "a 10 °C fall day".
+fn describes_change(pair: Pair, passage: Passage) -> Bool {
+  noun = if passage.key(pair.end) == "temperature" { pair.end + 1 } else { pair.end }
+  may_describe_more =
+    passage.key(noun) is "fall" | "warming" | "cooling" and not ends_phrase(passage, noun + 1)
+  is_determiner(passage.key(pair.first.start - 1))
+    and is_change_noun(passage.key(noun))
+    and not may_describe_more
+}
