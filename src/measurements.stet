@@ -4,21 +4,66 @@ import ./tokens { Passage, word_list }
 import ./units { Table, Unit }
 
 // It takes up the tokens from `start` up to `end`.
-pub data Measurement { numeral: Numeral, unit: Unit, unit_name: Text, start: Int, end: Int }
+pub data Measurement {
+  numerals: List<Numeral>,  // A range has two.
+  joiner: Text,             // What's between a range's numerals, such as " to ".
+  unit: Unit,
+  unit_name: Text,
+  start: Int,
+  end: Int,
+}
 
-// The most tokens that can come before a unit's name, as in "minus twenty-five hundred thousand-".
+// The most tokens in a numeral and the hyphen after it, as in "minus twenty-five hundred
+// thousand-".
 const most_number_tokens = 7
 
 pub fn starting_at(passage: Passage, table: Table, start: Int) -> Measurement? {
+  range_at(passage, table, start) else single_at(passage, table, start)
+}
+
+fn single_at(passage: Passage, table: Table, start: Int) -> Measurement? {
   (numeral, after) = try numerals.read(passage, start)
-  name_start = if passage.key(after) == "-" { after + 1 } else { after }
+  name_start = past_hyphen(passage, after)
   (unit, end) = try table.read(passage, name_start)
-  Measurement { numeral, unit, unit_name: passage.excerpt(name_start, end), start, end }
+  unit_name = passage.excerpt(name_start, end)
+  Measurement { numerals: [numeral], joiner: "", unit, unit_name, start, end }
+}
+
+// Reads "10–12 miles", "10 °C to 12 °C", "10°–12°C" or "10- to 12-mile".
+fn range_at(passage: Passage, table: Table, start: Int) -> Measurement? {
+  (low, after) = try numerals.read(passage, start)
+  with_unit = single_at(passage, table, start)
+  low_end = with_unit?.end else if passage.key(after) == "°" { after + 1 } else { after }
+  (joiner, high_start) = try joiner_at(passage, low_end)
+  high = try single_at(passage, table, high_start)
+  if is_year(passage, start) { return none }
+  if with_unit is some(first) and first.unit.line != high.unit.line { return none }
+
+  // In "2 to 3 million" and "500 to 2 million", nothing says whether the first is in millions.
+  if low.multiplier != high.numerals[0].multiplier { return none }
+  Measurement { ..high, numerals: [low, high.numerals[0]], joiner, start }
+}
+
+// Returns the joiner, and the index of the token after it.
+fn joiner_at(passage: Passage, at: Int) -> (Text, Int)? {
+  word_at = past_hyphen(passage, at)
+  word = passage.key(word_at)
+  if word is "to" | "or" or (word == "and" and passage.key(at - 1) != "hundred") {
+    is_hyphenated = word_at > at and passage.is_attached(word_at + 1)
+    return (" {word} ", if is_hyphenated { past_hyphen(passage, word_at + 1) } else { word_at + 1 })
+  }
+
+  if word_at > at { (passage.excerpt(at, word_at), word_at) } else { none }
+}
+
+fn past_hyphen(passage: Passage, at: Int) -> Int {
+  if passage.key(at) == "-" { at + 1 } else { at }
 }
 
 // Finds the longest measurement whose last token is the one before `end`.
 pub fn ending_at(passage: Passage, table: Table, end: Int) -> Measurement? {
-  for start in max(end - table.most_name_tokens - most_number_tokens, 0)..end {
+  longest_range = 2 * (most_number_tokens + table.most_name_tokens) + 3
+  for start in max(end - longest_range, 0)..end {
     if starting_at(passage, table, start) is some(found) and found.end == end { return found }
   }
 
@@ -50,10 +95,13 @@ fn before_hyphen(passage: Passage, at: Int) -> Int {
   if passage.key(at - 1) == "-" { at - 2 } else { at - 1 }
 }
 
-// The year in "rose in 2020 by 2 °C" has nothing to do with the measurement after it.
 pub fn is_quantity(passage: Passage, at: Int) -> Bool {
-  is_year = passage.key(at - 1) is "in" | "since" | "during" | "until"
+  numerals.is_number_part(passage, at) and not is_year(passage, at)
+}
+
+// The year in "rose in 2020 to 30 °C" has nothing to do with the measurement after it.
+fn is_year(passage: Passage, at: Int) -> Bool {
+  passage.key(at - 1) is "in" | "since" | "during" | "until"
     and passage.key(at).size == 4
     and passage.key(at).to_u64() is not none
-  numerals.is_number_part(passage, at) and not is_year
 }

@@ -47,6 +47,7 @@ test "other numbers nearby don't matter" {
   before = each(
     "In 1990",
     "in 2020 by",
+    "in 2020 to",
     "Route 66 runs",
     "Day 3:",
     "page 3.",
@@ -55,4 +56,25 @@ test "other numbers nearby don't matter" {
     "far--",
   )
   expect last_in("{before} 12 miles") == "12 miles"
+}
+
+test "a range is one measurement" {
+  range = each(
+    "10–12 miles",
+    "10 - 12 miles",
+    "ten to twelve miles",
+    "-5 to -2 °C",
+    "10 and 12 km",
+    "10 °C to 12 °C",
+    "10°–12°C",
+    "10- to 12-mile",
+    "10-to-12-mile",
+    "2 million or 3 million miles",
+  )
+  expect last_in("it was {range}") == range
+  expect starting_at(Passage(range), sample_table(), 0)?.numerals.size == 2
+}
+
+test "numbers that may not be a range aren't read as one" {
+  expect last_in(each("2 to 3 million miles", "2 × 5 kg", "3 by 4 m", "5 ft-10 in")) == "a tail"
 }

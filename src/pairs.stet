@@ -7,7 +7,7 @@ import ./units { Table }
 pub data Pair { first: Measurement, second: Measurement, end: Int }
 
 // Why a phrase that looks like a pair can't be checked.
-pub type Obstacle = part_of_quantity | different_kinds(Text, Text) | same_unit
+pub type Obstacle = part_of_quantity | different_kinds(Text, Text) | same_unit | range_and_single
 
 pub type Found = pair(Pair) | unchecked(start: Int, end: Int, Obstacle)
 
@@ -67,6 +67,7 @@ fn obstacle(pair: Pair, passage: Passage, table: Table) -> Obstacle? {
   (from, to) = (pair.first.unit, pair.second.unit)
   if from.kind != to.kind { return :different_kinds(from.kind, to.kind) }
   if from.line == to.line { return :same_unit }
+  if pair.first.numerals.size != pair.second.numerals.size { return :range_and_single }
 
   // "Below zero" is a minus sign, and it isn't clear which of the figures it's on.
   is_below_zero = passage.key(pair.end) == "below" and passage.key(pair.end + 1) == "zero"

@@ -37,6 +37,11 @@ test "other brackets aren't pairs" {
 test "a pair that isn't a plain conversion is left unchecked" {
   expect found_in("12 miles (19 kg)") == `12 miles (19 kg): different_kinds("length", "mass")`
   expect found_in("12 miles (19 mi)") == "12 miles (19 mi): same_unit"
+  expect found_in("10–12 miles (19 km)") == "10–12 miles (19 km): range_and_single"
   expect found_in("1/2 inch (13 mm)") == "2 inch (13 mm): part_of_quantity"
   expect found_in("20 °C (4 °F) below zero") == "20 °C (4 °F): part_of_quantity"
+}
+
+test "ranges pair up" {
+  expect found_in("between 10 and 12 miles (16–19 km)") == "10 and 12 miles = 16–19 km"
 }

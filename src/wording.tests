@@ -70,3 +70,10 @@ test "each pair in a sentence has its own sense" {
   expect senses("It was at @, and then fell by @.") == "reading change"
   expect senses("It rose @ to @.") == "change unsettled"
 }
+
+test "a range has one sense" {
+  expect senses("it rose from 10 to 20 °C (50 to 68 °F)") == "reading"
+  expect senses("it rose by 10 to 20 °C (18 to 36 °F)") == "change"
+  expect senses("the difference between 10 and 20 °C (50 and 68 °F)") == "unsettled"
+  expect senses("keep it within 10–20 °C (50–68 °F)") == "unsettled"
+}
