@@ -1,0 +1,110 @@
+// Checks a manuscript, and puts what it finds into words.
+import printf
+import ./measurements { Measurement }
+import ./numerals { Zeros }
+import ./pairs { Found, Obstacle, Pair }
+import ./tokens { Passage, Position }
+import ./units { Table }
+import ./verdict { Figures, Outcome, Verdict }
+import ./wording
+
+pub table Status | label: Str {
+  ok             | "ok"
+  wrong          | "wrong"
+  unclear        | "unclear"
+  unchecked      | "not checked"
+}
+
+pub data Finding { position: Position, status: Status, phrase: Text, details: List<Text> }
+
+// With `strict_zeros`, the zeros at the end of a whole number are significant.
+pub fn check(manuscript: Str, table: Table, strict_zeros: Bool = false) -> List<Finding> {
+  var findings = List<Finding>()
+  tokens.each_paragraph(manuscript, passage => {
+    for found in pairs.find(passage, table) {
+      findings.push(finding_for(found, passage, strict_zeros))
+    }
+  })
+
+  findings
+}
+
+fn finding_for(found: Found, passage: Passage, strict_zeros: Bool) -> Finding {
+  (start, end, status, details) = match found {
+    :unchecked(start, end, obstacle) =>
+      (start, end, Status.unchecked, List.filled(1, describe_obstacle(obstacle)))
+    :pair(pair) => {
+      judged = judge(pair, passage, strict_zeros)
+      (pair.first.start, pair.end, status_of(judged), describe_verdict(judged, pair.second))
+    }
+  }
+
+  Finding {
+    position: passage.tokens[start].position,
+    status,
+    phrase: passage.excerpt(start, end),
+    details,
+  }
+}
+
+fn judge(pair: Pair, passage: Passage, strict_zeros: Bool) -> Verdict {
+  (from, to) = (pair.first.unit.scale, pair.second.unit.scale)
+  zeros = zeros_rule(strict_zeros, is_temperature: not verdict.have_same_zero(from, to))
+  ends = List.filled_by(pair.first.numerals.size, at => Figures {
+    first: pair.first.numerals[at].figure(zeros),
+    second: pair.second.numerals[at].figure(zeros),
+  })
+
+  verdict.judge(from, to, wording.sense_of(pair, passage), ends)
+}
+
+// Nobody who writes "10 °C" means anything from 5 to 15.
+table zeros_rule(strict_zeros: Bool, is_temperature: Bool) -> Zeros {
+  true  | _     => :significant
+  false | true  => :two_digits
+  false | false => :placeholders
+}
+
+fn status_of(judged: Verdict) -> Status {
+  if judged.is_wrong() { :wrong } else if judged is :unsettled(_, _) { :unclear } else { :ok }
+}
+
+fn describe_verdict(judged: Verdict, second: Measurement) -> List<Text> {
+  match judged {
+    :plain(outcome) => [describe_outcome(outcome, second)]
+    :settled(sense, outcome) => ["as a {sense}, {describe_outcome(outcome, second)}"]
+    :unsettled(as_reading, as_change) => [
+      "the words around it don't settle whether it's a reading or a change",
+      "as a reading, {describe_outcome(as_reading, second)}",
+      "as a change, {describe_outcome(as_change, second)}",
+    ]
+  }
+}
+
+fn describe_outcome(outcome: Outcome, second: Measurement) -> Text {
+  figures =
+    List.filled_by(second.numerals.size, at => second.numerals[at].rewrite(outcome.suggestions[at]))
+  converted = "{figures.join(second.joiner)} {second.unit_name}"
+  if outcome.agrees {
+    "it agrees: converts to {converted}"
+  } else {
+    "it doesn't agree: suggest {converted}"
+  }
+}
+
+fn describe_obstacle(obstacle: Obstacle) -> Text {
+  match obstacle {
+    :part_of_quantity => "it seems to be part of a longer quantity"
+    :different_kinds(first, second) => "{first} doesn't convert to {second}"
+    :same_unit => "both measurements are in the same unit"
+    :range_and_single => "one is a range and the other isn't"
+  }
+}
+
+// The first line is in the form that editors can jump from. None of it can disturb a terminal.
+pub fn Finding.lines(self, file_name: Str) -> Text {
+  heading = "{file_name}:{@position.line}:{@position.column}: {@status.label}: {@phrase}"
+  var lines = "{printf.replace_control_chars(heading)}\n"
+  for detail in @details { lines.add("  {printf.replace_control_chars(detail)}\n") }
+  lines
+}

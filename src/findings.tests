@@ -1,0 +1,83 @@
+import ./samples { sample_table }
+
+fn report(manuscript: Str) -> Text {
+  check(manuscript, sample_table()).map(finding => finding.lines("ms")).join("")
+}
+
+// Each finding's status and last line.
+fn brief(manuscript: Str, strict_zeros: Bool = false) -> Text {
+  findings = check(manuscript, sample_table(), strict_zeros)
+  findings
+    .map(finding => "{finding.status}, {finding.details[finding.details.size - 1]}")
+    .join("; ")
+}
+
+test "a mismatch has its place and a suggestion" {
+  expect report("Title\n\n“We ran 12\nmiles (25 km).”")
+    == "ms:3:9: wrong: 12 miles (25 km)\n  it doesn't agree: suggest 19 km\n"
+  expect brief("12 miles (19 km)") == "ok, it agrees: converts to 19 km"
+}
+
+test "2.50 is held to more than 2.5 is" {
+  expect brief("2.5 inches (64.5 mm)") == "ok, it agrees: converts to 63.5 mm"
+  expect brief("2.50 inches (64.5 mm)") == "wrong, it doesn't agree: suggest 63.5 mm"
+}
+
+test "a rise of 10 Celsius is 18 Fahrenheit, while a reading of 10 is 50" {
+  expect brief("a rise of 10 degrees Celsius (18 Fahrenheit)")
+    == "ok, as a change, it agrees: converts to 18 Fahrenheit"
+  expect brief("a rise of 10 °C (50 °F)") == "wrong, as a change, it doesn't agree: suggest 18 °F"
+  expect brief("a reading of 10 °C (50 °F)") == "ok, as a reading, it agrees: converts to 50 °F"
+  expect brief("a reading of 10 °C (18 °F)")
+    == "wrong, as a reading, it doesn't agree: suggest 50 °F"
+}
+
+test "an unsettled temperature says so, and shows both results" {
+  expect report("10 °C (18 °F)") == """
+    ms:1:1: unclear: 10 °C (18 °F)
+      the words around it don't settle whether it's a reading or a change
+      as a reading, it doesn't agree: suggest 50 °F
+      as a change, it agrees: converts to 18 °F
+
+    """
+  expect report("10 °C (33 °F)") == """
+    ms:1:1: wrong: 10 °C (33 °F)
+      the words around it don't settle whether it's a reading or a change
+      as a reading, it doesn't agree: suggest 50 °F
+      as a change, it doesn't agree: suggest 18 °F
+
+    """
+  expect brief("5,500 °C (9,900 °F)").starts_with("unclear")  // It agrees both ways.
+}
+
+test "zeros at the end are placeholders, unless they're asked to count" {
+  expect brief("1,000 miles (1,600 km)") == "ok, it agrees: converts to 1,600 km"
+  expect brief("1,000 miles (1,600 km)", strict_zeros: true)
+    == "wrong, it doesn't agree: suggest 1,609 km"
+}
+
+test "a temperature's first two digits always count" {
+  expect brief("at 10 °C (55 °F)") == "wrong, as a reading, it doesn't agree: suggest 50 °F"
+  expect brief("at 350 °F (180 °C)") == "ok, as a reading, it agrees: converts to 180 °C"
+}
+
+test "a suggestion is written as the author wrote the figure" {
+  expect brief("10–12 miles (16 to 25 km)") == "wrong, it doesn't agree: suggest 16 to 19 km"
+  expect brief("93 million miles (170 million km)")
+    == "wrong, it doesn't agree: suggest 150 million km"
+}
+
+test "a figure can have any number of digits" {
+  zeros = "0".repeat(40)
+  expect brief("1.{zeros}0 in (2.54{zeros} cm)").starts_with("ok")
+  expect brief("1.{zeros}0 in (2.54{zeros[3..]}1 cm)").starts_with("wrong")
+}
+
+test "a phrase that isn't checked says why" {
+  expect brief("1 pint (470 g)") == "unchecked, volume doesn't convert to mass"
+}
+
+test "control characters aren't passed on" {
+  [finding] = check("12 miles (25 km)", sample_table()) else panic("one pair")
+  expect finding.lines("\u{1b}[2J").starts_with("\u{fffd}[2J:1:1: wrong")
+}
