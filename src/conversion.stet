@@ -107,3 +107,12 @@ proof fn keeps_order(conversion: Conversion, a: Fraction, b: Fraction) {
     negative(conversion.exact_offset(conversion.to)),
   )
 }
+
+pub fn have_same_zero(from: Scale, to: Scale) -> Bool {
+  claim result == equal(
+    product(from.offset.exact(), from.factor.exact()),
+    product(to.offset.exact(), to.factor.exact()),
+  )
+
+  from.offset.times(from.factor).equals(to.offset.times(to.factor))
+}

@@ -7,6 +7,7 @@ import ./tokens { Passage, Position }
 import ./units { Table }
 import ./verdict { Figures, Outcome, Verdict }
 import ./wording
+import ./conversion
 
 pub table Status | label: Str {
   ok             | "ok"
@@ -49,7 +50,7 @@ fn finding_for(found: Found, passage: Passage, strict_zeros: Bool) -> Finding {
 
 fn judge(pair: Pair, passage: Passage, strict_zeros: Bool) -> Verdict {
   (from, to) = (pair.first.unit.scale, pair.second.unit.scale)
-  zeros = zeros_rule(strict_zeros, is_temperature: not verdict.have_same_zero(from, to))
+  zeros = zeros_rule(strict_zeros, is_temperature: not conversion.have_same_zero(from, to))
   ends = List.filled_by(pair.first.numerals.size, at => Figures {
     first: pair.first.numerals[at].figure(zeros),
     second: pair.second.numerals[at].figure(zeros),

@@ -1,7 +1,8 @@
 // Finds paired measurements, such as "12 miles (19 km)".
+import ./conversion
 import ./measurements { Measurement }
 import ./tokens { Passage, word_list }
-import ./units { Table }
+import ./units { Table, Unit }
 
 // The phrase runs from `first.start` up to the token `end`.
 pub data Pair { first: Measurement, second: Measurement, end: Int }
@@ -22,21 +23,64 @@ const hedges =
 
 // The phrases are returned in the order that they're written.
 pub fn find(passage: Passage, table: Table) -> List<Found> {
-  var found = List<Found>()
+  var found = List<Found>(), read_up_to = 0
   for at, token in passage.tokens {
-    if token.key is "(" | "[" and in_brackets(passage, table, at) is some(pair) {
+    if at < read_up_to { continue }
+    candidates: List<Pair> = match token.text {
+      "(" | "[" => in_brackets(passage, table, at) else []
+      "," => if after_or(passage, table, at) is some(pair) { [pair] } else { [] }
+      "/" => if after_slash(passage, table, at) is some(pair) { [pair] } else { [] }
+      else => continue
+    }
+
+    for pair in candidates {
       found.push(vetted(pair, passage, table))
+      read_up_to = pair.end
     }
   }
 
   found
 }
 
-fn in_brackets(passage: Passage, table: Table, opening: Int) -> Pair? {
-  (second, after) = try second_at(passage, table, opening + 1)
-  if passage.key(after) is not ")" | "]" { return none }
-  Pair { first: try first_before(passage, table, opening), second, end: after + 1 }
+// Reads "12 miles (19 km)". There's a pair for each conversion in "12 miles (19 km; 10 nmi)".
+fn in_brackets(passage: Passage, table: Table, opening: Int) -> List<Pair>? {
+  var seconds = List<Measurement>(), at = opening
+  while passage.key(at) is not ")" | "]" {
+    if passage.key(at) == "," and passage.key(at + 1) == "or" { at += 1 }
+    if at > opening and passage.key(at) is not ";" | "or" { return none }
+    (second, after) = try second_at(passage, table, at + 1)
+    seconds.push(second)
+    at = after
+  }
+
+  first = try first_before(passage, table, opening)
+  seconds.map(second => Pair { first, second, end: at + 1 })
 }
+
+// Reads "12 miles, or 19 km." If the clause goes on, it's more likely to be offering a choice.
+fn after_or(passage: Passage, table: Table, comma: Int) -> Pair? {
+  if passage.key(comma + 1) != "or" { return none }
+  (second, end) = try second_at(passage, table, comma + 2)
+  ends_clause = passage.key(end) is "" | "." | ";" | ")" | "—" | "!" | "?" | "”" | "\""
+    or (passage.key(end) == "," and not measurements.is_quantity(passage, end + 1))
+  first = try first_before(passage, table, comma)
+  if ends_clause and are_convertible(first.unit, second.unit) {
+    Pair { first, second, end }
+  } else {
+    none
+  }
+}
+
+// Reads "180 °C/350 °F". Between other units a slash may mean "per", as in "50 g/1 kg".
+fn after_slash(passage: Passage, table: Table, slash: Int) -> Pair? {
+  second = try measurements.starting_at(passage, table, slash + 1)
+  first = try measurements.ending_at(passage, table, slash)
+  is_temperature = are_convertible(first.unit, second.unit)
+    and not conversion.have_same_zero(first.unit.scale, second.unit.scale)
+  if is_temperature { Pair { first, second, end: second.end } } else { none }
+}
+
+fn are_convertible(from: Unit, to: Unit) -> Bool { from.kind == to.kind and from.line != to.line }
 
 fn first_before(passage: Passage, table: Table, end: Int) -> Measurement? {
   if not descriptions.has(passage.key(end - 1)) {

@@ -45,3 +45,26 @@ test "a pair that isn't a plain conversion is left unchecked" {
 test "ranges pair up" {
   expect found_in("between 10 and 12 miles (16–19 km)") == "10 and 12 miles = 16–19 km"
 }
+
+test "brackets can hold several conversions" {
+  expect found_in("12 miles (19 km{each("; ", " or ", ", or about ")}10 nmi)")
+    == "12 miles = 19 km; 12 miles = 10 nmi"
+}
+
+test "a conversion can follow a comma and 'or'" {
+  expect found_in("12 miles, or {each("19 km", "about 19 km.", "19 km, from here")}")
+    == "12 miles = 19 km"
+  expect found_in(
+    each(
+      "5 km, or 10 miles if you're fit",
+      "5 km, or 10 km.",
+      "5 km or 10 miles.",
+      "178 cm, or 5 feet, 10 inches",
+    )
+  ) == ""
+}
+
+test "only temperatures pair across a slash" {
+  expect found_in("180°C/350°F/gas 4") == "180°C = 350°F"
+  expect found_in(each("50 g/1 kg", "1 °C/100 m", "180C/160C fan")) == ""
+}

@@ -14,15 +14,6 @@ pub type Verdict =
   | settled(Sense, Outcome)
   | unsettled(as_reading: Outcome, as_change: Outcome)
 
-pub fn have_same_zero(from: Scale, to: Scale) -> Bool {
-  claim result == equal(
-    product(from.offset.exact(), from.factor.exact()),
-    product(to.offset.exact(), to.factor.exact()),
-  )
-
-  from.offset.times(from.factor).equals(to.offset.times(to.factor))
-}
-
 spec fn all_overlap(from: Scale, to: Scale, sense: Sense, ends: [Figures]) -> Bool {
   every end in ends {
     Conversion { from, to, sense }.overlaps(end.first, end.second)
@@ -40,7 +31,7 @@ spec fn Outcome.is_for(self, from: Scale, to: Scale, sense: Sense, ends: [Figure
 
 // `sense` is none if the words around the pair don't settle it.
 pub fn judge(from: Scale, to: Scale, sense: Sense?, ends: [Figures]) -> Verdict {
-  claim (result is :plain(_)) == have_same_zero(from, to)
+  claim (result is :plain(_)) == conversion.have_same_zero(from, to)
   claim match result {
     :plain(outcome) => outcome.is_for(from, to, :reading, ends)
     :settled(chosen, outcome) => sense == chosen and outcome.is_for(from, to, chosen, ends)
@@ -50,12 +41,12 @@ pub fn judge(from: Scale, to: Scale, sense: Sense?, ends: [Figures]) -> Verdict 
   }
 
   // Without a cue, a pair that's right in either sense is never called wrong.
-  claim if sense is none and not have_same_zero(from, to) {
+  claim if sense is none and not conversion.have_same_zero(from, to) {
     result.is_wrong()
       == not (all_overlap(from, to, :reading, ends) or all_overlap(from, to, :change, ends))
   }
 
-  if have_same_zero(from, to) { return :plain(outcome_as(from, to, :reading, ends)) }
+  if conversion.have_same_zero(from, to) { return :plain(outcome_as(from, to, :reading, ends)) }
   if sense is some(chosen) { return :settled(chosen, outcome_as(from, to, chosen, ends)) }
   :unsettled(outcome_as(from, to, :reading, ends), outcome_as(from, to, :change, ends))
 }
