@@ -99,6 +99,7 @@ fn describe_obstacle(obstacle: Obstacle) -> Text {
     :different_kinds(first, second) => "{first} doesn't convert to {second}"
     :same_unit => "both measurements are in the same unit"
     :range_and_single => "one is a range and the other isn't"
+    :unreadable => "it has a number, a unit or a wording that isn't recognized"
   }
 }
 

@@ -1,6 +1,7 @@
 // Finds paired measurements, such as "12 miles (19 km)".
 import ./conversion
 import ./measurements { Measurement }
+import ./numerals
 import ./tokens { Passage, word_list }
 import ./units { Table, Unit }
 
@@ -8,7 +9,12 @@ import ./units { Table, Unit }
 pub data Pair { first: Measurement, second: Measurement, end: Int }
 
 // Why a phrase that looks like a pair can't be checked.
-pub type Obstacle = part_of_quantity | different_kinds(Text, Text) | same_unit | range_and_single
+pub type Obstacle =
+  | part_of_quantity
+  | different_kinds(Text, Text)
+  | same_unit
+  | range_and_single
+  | unreadable
 
 pub type Found = pair(Pair) | unchecked(start: Int, end: Int, Obstacle)
 
@@ -31,6 +37,12 @@ pub fn find(passage: Passage, table: Table) -> List<Found> {
       "," => if after_or(passage, table, at) is some(pair) { [pair] } else { [] }
       "/" => if after_slash(passage, table, at) is some(pair) { [pair] } else { [] }
       else => continue
+    }
+
+    if candidates.is_empty()
+        and token.text is "(" | "["
+        and near_miss(passage, table, at) is some((start, end)) {
+      found.push(:unchecked(start, end, :unreadable))
     }
 
     for pair in candidates {
@@ -104,7 +116,13 @@ fn second_at(passage: Passage, table: Table, start: Int) -> (Measurement, Int)? 
 
 fn vetted(pair: Pair, passage: Passage, table: Table) -> Found {
   reason = obstacle(pair, passage, table) else return :pair(pair)
-  :unchecked(pair.first.start, pair.end, reason)
+  start = if reason is :part_of_quantity {
+    quantity_start(passage, pair.first.start)
+  } else {
+    pair.first.start
+  }
+
+  :unchecked(start, pair.end, reason)
 }
 
 fn obstacle(pair: Pair, passage: Passage, table: Table) -> Obstacle? {
@@ -117,4 +135,54 @@ fn obstacle(pair: Pair, passage: Passage, table: Table) -> Obstacle? {
   is_below_zero = passage.key(pair.end) == "below" and passage.key(pair.end + 1) == "zero"
   if is_below_zero or not pair.first.is_whole(passage, table) { return :part_of_quantity }
   none
+}
+
+// The most tokens that an unreadable phrase is searched for, on each side of its opening bracket.
+const near_miss_reach = 16
+
+// Finds a phrase that looks like a pair but couldn't be read as one, such as "2½ miles (4 km)", so
+// that the editor can check it by hand. Returns its start and its end.
+fn near_miss(passage: Passage, table: Table, opening: Int) -> (Int, Int)? {
+  closing = try closing_bracket(passage, opening)
+  holds_measurement = any at in opening + 1..closing {
+    numerals.is_number_part(passage, at - 1) and table.read(passage, at) is not none
+  }
+
+  // As in "12 miles (19 klicks)", but not "12 miles (1994)".
+  holds_quantity = passage.has(opening + 1, :number)
+    and (passage.has(opening + 2, :word) or passage.key(opening + 2) == "°")
+  if not holds_measurement and not holds_quantity { return none }
+  if first_before(passage, table, opening) is some(first) {
+    return (quantity_start(passage, first.start), closing + 1)
+  }
+
+  if not holds_measurement { return none }
+
+  start = quantity_start(passage, opening)
+  if start < opening { return (start, closing + 1) }
+
+  // As in "a mile (1.6 km)".
+  follows_unit =
+    passage.key(opening - 2) is "a" | "an" and table.read(passage, opening - 1) is not none
+  if follows_unit { (opening - 2, closing + 1) } else { none }
+}
+
+fn closing_bracket(passage: Passage, opening: Int) -> Int? {
+  for at in opening + 1..=opening + near_miss_reach {
+    if passage.key(at) is ")" | "]" { return at }
+    if passage.key(at) is "(" | "[" { break }
+  }
+
+  none
+}
+
+// Goes back from `end` over the numbers that stand close together there, to show all of a quantity.
+fn quantity_start(passage: Passage, end: Int) -> Int {
+  var start = end
+  for at in reverse max(end - near_miss_reach, 0)..end {
+    if start - at > 4 or passage.key(at) is "(" | "[" | ")" | "]" | ";" | "—" { break }
+    if measurements.is_quantity(passage, at) { start = at }
+  }
+
+  start
 }

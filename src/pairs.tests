@@ -38,7 +38,7 @@ test "a pair that isn't a plain conversion is left unchecked" {
   expect found_in("12 miles (19 kg)") == `12 miles (19 kg): different_kinds("length", "mass")`
   expect found_in("12 miles (19 mi)") == "12 miles (19 mi): same_unit"
   expect found_in("10–12 miles (19 km)") == "10–12 miles (19 km): range_and_single"
-  expect found_in("1/2 inch (13 mm)") == "2 inch (13 mm): part_of_quantity"
+  expect found_in("1/2 inch (13 mm)") == "1/2 inch (13 mm): part_of_quantity"
   expect found_in("20 °C (4 °F) below zero") == "20 °C (4 °F): part_of_quantity"
 }
 
@@ -67,4 +67,22 @@ test "a conversion can follow a comma and 'or'" {
 test "only temperatures pair across a slash" {
   expect found_in("180°C/350°F/gas 4") == "180°C = 350°F"
   expect found_in(each("50 g/1 kg", "1 °C/100 m", "180C/160C fan")) == ""
+}
+
+test "a phrase that only looks like a pair is listed whole" {
+  phrase = each(
+    "2½ miles (4 km)",
+    "half a mile (800 m)",
+    "a mile (1.6 km)",
+    "1,5 km (1 mile)",
+    "12 furlongs (2.4 km)",
+    "12 miles (19 klicks)",
+    "178 cm (5 ft 10 in)",
+    "178 cm (5 feet, 10 inches)",
+    "12 miles (over 15 km)",
+    "10 degrees (18 °F)",
+    "3 × 4 m (10 × 13 ft)",
+    "13 mm (1/2 inch)",
+  )
+  expect found_in("It was {phrase} or so.") == "{phrase}: unreadable"
 }
