@@ -33,13 +33,14 @@ volume | 3.785411784     | 0 | gal, gal., gallon, gallons, US gal, US gallon, US
 volume | 0.56826125      | 0 | imperial pint, imperial pints
 volume | 4.54609         | 0 | imp gal, imperial gallon, imperial gallons
 
-# The base is the kilogram. A plain "ton" could be any of three, so it's left out.
+# The base is the kilogram. A plain "ton" could be any of three, and "st" would make a weight of
+# "21st", so they're left out.
 mass | 0.001          | 0 | g, gram, grams
 mass | 1              | 0 | kg, kilogram, kilograms, kilo, kilos
 mass | 1000           | 0 | t, tonne, tonnes, metric ton, metric tons
 mass | 0.028349523125 | 0 | oz, oz., ounce, ounces
 mass | 0.45359237     | 0 | lb, lb., lbs, lbs., pound, pounds
-mass | 6.35029318     | 0 | st, stone
+mass | 6.35029318     | 0 | stone
 mass | 907.18474      | 0 | short ton, short tons
 mass | 1016.0469088   | 0 | long ton, long tons
 

@@ -81,3 +81,8 @@ test "control characters aren't passed on" {
   [finding] = check("12 miles (25 km)", sample_table()) else panic("one pair")
   expect finding.lines("\u{1b}[2J").starts_with("\u{fffd}[2J:1:1: wrong")
 }
+
+test "an ordinal isn't a weight, and a negative isn't positive" {
+  expect brief("He finished 1st (70 kg).").starts_with("unchecked")
+  expect brief("at negative 5 °C (23 °F)").starts_with("ok")
+}

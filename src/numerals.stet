@@ -101,7 +101,7 @@ pub fn read(passage: Passage, start: Int) -> (Numeral, Int)? {
 // A dash is a sign in "(-5" and "to -5", but not in "10-12", "a - 5", "far--12 miles" or "+/-2".
 fn is_minus(passage: Passage, at: Int) -> Bool {
   if passage.key(at - 2) is "+" | "plus" and passage.key(at - 1) is "/" | "or" { return false }
-  if passage.key(at) != "-" { return passage.key(at) == "minus" }
+  if passage.key(at) != "-" { return passage.key(at) is "minus" | "negative" }
   if passage.tokens[at].text == "−" { return true }
   can_start_number = not passage.is_attached(at) or openers.has(passage.key(at - 1))
   can_start_number and passage.is_attached(at + 1)
