@@ -63,7 +63,9 @@ fn check_file(file: cli.File?, table: Table, options: Options, edit statuses: Li
 }
 
 fn summary(statuses: [Status]) -> Text {
-  counts = Status.all.map(status => "{statuses.count(each => each == status)} {status.label}")
+  counts = Status.all.map(
+    status => "{statuses.count(each => each == status).with_commas()} {status.label}"
+  )
   "{statuses.size.with_noun("pair", "pairs")}: {counts.join(", ")}"
 }
 

@@ -1,0 +1,31 @@
+#!/bin/sh
+# Runs the built program, $PROGRAM, on inputs that would show work that grows faster than the text.
+set -eu
+
+printf 'length | 1609.344 | 0 | miles\nlength | 1000 | 0 | km\n' > units
+printf 'temperature | 1 | 0 | °C\ntemperature | 5/9 | -32 | °F\n' >> units
+
+repeat() { awk -v count="$1" -v text="$2" 'BEGIN { for (i = 0; i < count; i++) printf "%s", text }'; }
+
+# Checks the manuscript in the file "in", which has a wrong pair, and compares the summary.
+expect_summary() {
+  code=0
+  "$PROGRAM" --units units in > out 2> err || code=$?
+  [ "$code" = 1 ] || { echo "expected exit code 1, but got $code: $(cat err)"; exit 1; }
+  echo "$1" | diff - err
+}
+
+# About a million words, in paragraphs.
+repeat 50000 'We ran 12 miles (19 km) that day, or so they said,\nand the air was at 10 °C (50 °F).\n\n' > in
+echo 'Then 12 miles (25 km).' >> in
+expect_summary '100,001 pairs: 100,000 ok, 1 wrong, 0 unclear, 0 not checked'
+grep -qF 'in:150001:6: wrong: 12 miles (25 km)' out
+
+# One sentence on one line.
+repeat 20000 'at 10 °C (55 °F) ( ' > in
+expect_summary '20,000 pairs: 0 ok, 20,000 wrong, 0 unclear, 0 not checked'
+
+# Figures that differ only in their 100,000th digit.
+zeros=$(repeat 100000 0)
+echo "1.000000${zeros}0 miles (1.609344${zeros}2 km), 1.000000${zeros}0 miles (1.609344${zeros}1 km)" > in
+expect_summary '2 pairs: 1 ok, 1 wrong, 0 unclear, 0 not checked'
