@@ -17,3 +17,19 @@
 5. If I put the suggested figure in the manuscript, the pair passes.
 6. A pair is never judged on a piece of a measurement, such as the "2 inch" in "1/2 inch".
 7. Each finding points to the line and column where its pair starts.
+
+## Other rules that a user would notice
+- A phrase can wrap across lines, but not across a blank line. Columns count characters from 1.
+- A suggestion is rounded where the author rounded the second figure, but has at least two
+  significant digits unless it's zero. A tie rounds away from zero.
+- "Temperature" means any two units whose zeros differ, whatever the table calls their kind. So
+  kelvins and degrees Rankine convert like lengths.
+- A range agrees only if both of its ends do, in the same sense.
+- Two measurements in brackets are "not checked", and not wrong, if they're in the same unit or of
+  different kinds, or if only one is a range.
+- "A, or B" is taken as a conversion only if the clause ends after B.
+- Spaces and hyphens in a unit's name don't matter. Nor does case in a word of four or more letters
+  that's capitalized or all in capitals, but it does in a symbol such as mW.
+- A table is refused if it's empty, gives one name to two units, has a factor that isn't above 0, or
+  has a comma in a number. A # in it starts a comment.
+- A manuscript that's missing or isn't UTF-8 is reported, and the others are still checked.
