@@ -83,7 +83,11 @@ pub proof fn honest_rounding_agrees(
   keeps_order(conversion, first.exact_low(), value.exact())
   keeps_order(conversion, value.exact(), first.exact_high())
   converted = conversion.exact(value.exact())
+
+  // The converted value is in both intervals, so the first can't lie wholly above the second,
   ratio.order_is_transitive(conversion.exact(first.exact_low()), converted, second.exact_high())
+
+  // and it can't lie wholly below it.
   ratio.order_is_transitive(second.exact_low(), converted, conversion.exact(first.exact_high()))
 }
 
@@ -96,7 +100,8 @@ proof fn keeps_order(conversion: Conversion, a: Fraction, b: Fraction) {
   offset = conversion.exact_offset(conversion.from)
   factor = conversion.from.factor.exact()
   divisor = inverse(conversion.to.factor.exact())
-  ratio.sum_keeps_order(a, b, offset)
+
+  // Each of the conversion's four operations keeps the order, since both factors are positive.
   ratio.product_keeps_order(sum(a, offset), sum(b, offset), factor)
   a_in_base = product(sum(a, offset), factor)
   b_in_base = product(sum(b, offset), factor)
@@ -115,4 +120,47 @@ pub fn have_same_zero(from: Scale, to: Scale) -> Bool {
   )
 
   from.offset.times(from.factor).equals(to.offset.times(to.factor))
+}
+
+// So between such units, nothing is lost by converting a change as if it were a reading.
+pub proof fn same_zero_makes_senses_alike(from: Scale, to: Scale, value: Ratio) {
+  require equal(
+    product(from.offset.exact(), from.factor.exact()),
+    product(to.offset.exact(), to.factor.exact()),
+  )
+  claim equal(
+    Conversion { from, to, sense: :reading }.exact(value.exact()),
+    Conversion { from, to, sense: :change }.exact(value.exact()),
+  )
+
+  offsets_cancel(
+    value.exact(),
+    from.offset.exact(),
+    from.factor.exact(),
+    to.offset.exact(),
+    to.factor.exact(),
+  )
+}
+
+proof fn offsets_cancel(
+  value: Fraction,
+  offset: Fraction,
+  factor: Fraction,
+  to_offset: Fraction,
+  to_factor: Fraction,
+) {
+  require equal(product(offset, factor), product(to_offset, to_factor))
+  claim equal(
+    sum(product(product(sum(value, offset), factor), inverse(to_factor)), negative(to_offset)),
+    product(product(value, factor), inverse(to_factor)),
+  )
+
+  in_base = product(sum(value, offset), factor)
+  reading = sum(product(in_base, inverse(to_factor)), negative(to_offset))
+  change = product(product(value, factor), inverse(to_factor))
+
+  // The reading is the change with its top and bottom both multiplied by this.
+  common = offset.bottom * to_offset.bottom
+  prove reading.bottom == change.bottom * common
+  prove reading.top == change.top * common
 }

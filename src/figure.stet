@@ -60,6 +60,11 @@ pub fn Figure.nearest(value: Ratio, place: Int) -> Figure {
 
   steps = value.over(step(place))
   count = steps.top.div_rounded(steps.bottom, :half_up) else panic("a denominator is never zero")
+
+  // Rounding moved it by at most half a step.
+  prove (2 * count.value() - 1) * steps.bottom.value()
+    <= 2 * steps.top.value()
+    <= (2 * count.value() + 1) * steps.bottom.value()
   Figure { count, place }
 }
 
