@@ -86,3 +86,41 @@ test "an ordinal isn't a weight, and a negative isn't positive" {
   expect brief("He finished 1st (70 kg).").starts_with("unchecked")
   expect brief("at negative 5 °C (23 °F)").starts_with("ok")
 }
+
+test "a change that's led by 'below', 'hit', 'at' or 'to' is unclear, and not wrong" {
+  expect report("Nations agreed to stay below 2 °C (3.6 °F).") == """
+    ms:1:30: unclear: 2 °C (3.6 °F)
+      the words around it don't settle whether it's a reading or a change
+      as a reading, it doesn't agree: suggest 35.6 °F
+      as a change, it agrees: converts to 3.6 °F
+
+    """
+  expect brief("We could hit 3 °C (5.4 °F) by 2100.")
+    == "unclear, as a change, it agrees: converts to 5.4 °F"
+  expect brief("Cool the kiln at 50 °C (90 °F) an hour.")
+    == "unclear, as a change, it agrees: converts to 90 °F"
+  expect brief("Current policies lead to 2.5–3.0 °C (4.5–5.4 °F).")
+    == "unclear, as a change, it agrees: converts to 4.5–5.4 °F"
+  expect brief("Summers will be from 2 °C (3.6 °F) to 4 °C (7.2 °F) warmer.")
+    == "unclear, as a change, it agrees: converts to 3.6 °F; "
+      + "ok, as a change, it agrees: converts to 7.2 °F"
+}
+
+test "any other pair that's led by such a word is a reading" {
+  expect brief("Bake at 350 °F (180 °C).") == "ok, as a reading, it agrees: converts to 180 °C"
+  expect brief("Bake at 350 °F (250 °C).")
+    == "wrong, as a reading, it doesn't agree: suggest 180 °C"
+  expect brief("The surface glows at 5,500 °C (9,900 °F).")
+    == "ok, as a reading, it agrees: converts to 9,900 °F"
+  expect brief("stay below 2 °C (35.6 °F)") == "ok, as a reading, it agrees: converts to 35.6 °F"
+}
+
+test "another sign of a reading settles it" {
+  expect brief(
+    each(
+      "It hit a high of 10 °C (18 °F).",
+      "It stood at 10 °C (18 °F) outside.",
+      "The gauge read 10 °C (18 °F).",
+    )
+  ) == "wrong, as a reading, it doesn't agree: suggest 50 °F"
+}
