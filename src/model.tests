@@ -1,5 +1,5 @@
 // Compares the whole checker, from text to finding, with a model that's written from the spec.
-import ./findings { Finding }
+import ./findings { Finding, Status }
 import ./samples { sample_table }
 import ./tokens
 
@@ -41,6 +41,17 @@ fn interval(case: Case, count: Int, decimals: Decimals, strict_zeros: Bool) -> (
   (value - step / 2, value + step / 2)
 }
 
+// The second figure is drawn close to the truth, where verdicts are hardest.
+fn near_truth(case: Case, count: Int, decimals: Decimals, second_decimals: Decimals) -> Int {
+  scale = 10.pow(decimals)
+  (count * case.times + case.plus * scale) * 10.pow(second_decimals) / (case.over * scale)
+}
+
+fn are_apart(case: Case, first: (Int, Int), second: (Int, Int)) -> Bool {
+  first.1 * case.times + case.plus * one < second.0 * case.over
+    or first.0 * case.times + case.plus * one > second.1 * case.over
+}
+
 fn only_finding(case: Case, first: Str, second: Str, strict_zeros: Bool) -> Finding {
   text = "{case.lead} {first} {case.from} ({second})"
   [finding] = findings.check(text, sample_table(), strict_zeros) else panic("one pair: {text}")
@@ -55,14 +66,12 @@ test "a pair is wrong exactly when its intervals don't overlap, and its suggesti
   miss: Miss,
   strict_zeros: Bool,
 ) {
-  // The second figure is close to the truth, where verdicts are hardest.
-  scale = 10.pow(decimals)
-  second_count =
-    (count * case.times + case.plus * scale) * 10.pow(second_decimals) / (case.over * scale) + miss
-  (low, high) = interval(case, count, decimals, strict_zeros)
-  (second_low, second_high) = interval(case, second_count, second_decimals, strict_zeros)
-  is_apart = high * case.times + case.plus * one < second_low * case.over
-    or low * case.times + case.plus * one > second_high * case.over
+  second_count = near_truth(case, count, decimals, second_decimals) + miss
+  is_apart = are_apart(
+    case,
+    interval(case, count, decimals, strict_zeros),
+    interval(case, second_count, second_decimals, strict_zeros),
+  )
 
   first = written(count, decimals)
   finding =
@@ -72,6 +81,36 @@ test "a pair is wrong exactly when its intervals don't overlap, and its suggesti
     (_, some(suggestion)) = finding.details[0].cut_text("suggest ") else panic("a suggestion")
     expect only_finding(case, first, suggestion, strict_zeros).status == :ok
   }
+}
+
+const leads =
+  tokens.word_list("at to from above below hit hits hitting reach reaches reached reaching")
+
+test "after a leading word alone, a pair is a reading unless it's only right as a change" (
+  is_change: Bool,
+  count: i16,
+  decimals: Decimals,
+  miss: Miss,
+  is_hedged: Bool,
+) {
+  second_count =
+    near_truth(if is_change { :change } else { :reading }, count, decimals, decimals) + miss
+  first = interval(:reading, count, decimals, strict_zeros: false)
+  second = interval(:reading, second_count, decimals, strict_zeros: false)
+  expected: Status = if not are_apart(:reading, first, second) {
+    :ok
+  } else if not are_apart(:change, first, second) {
+    :unclear
+  } else {
+    :wrong
+  }
+
+  pair = "{written(count, decimals)} °C ({written(second_count, decimals)} °F)"
+  hedge = if is_hedged { "about " } else { "" }
+  text = leads.map(lead => "We saw it {lead} {hedge}{pair}.").join("\n\n")
+  found = findings.check(text, sample_table())
+  expect found.map(finding => finding.status) == List.filled(leads.size, expected)
+  expect found.all(finding => finding.details.size == if expected == :unclear { 3 } else { 1 })
 }
 
 const pieces = tokens.word_list("""
