@@ -17,6 +17,8 @@
 5. If I put the suggested figure in the manuscript, the pair passes.
 6. A pair is never judged on a piece of a measurement, such as the "2 inch" in "1/2 inch".
 7. Each finding points to the line and column where its pair starts.
+8. A temperature that's right as a change is never called wrong on the strength of a leading word
+   alone: "at", "to", "from", "above", "below", or a form of "hit" or "reach".
 
 ## Other rules that a user would notice
 - A phrase can wrap across lines, but not across a blank line. Columns count characters from 1.
@@ -24,6 +26,8 @@
   significant digits unless it's zero. A tie rounds away from zero.
 - "Temperature" means any two units whose zeros differ, whatever the table calls their kind. So
   kelvins and degrees Rankine convert like lengths.
+- A sign of a reading counts only next to the pair, apart from words such as "about". So in "the
+  temperature was above 2 °C (3.6 °F)", the leading word is the only sign.
 - A range agrees only if both of its ends do, in the same sense.
 - Two measurements in brackets are "not checked", and not wrong, if they're in the same unit or of
   different kinds, or if only one is a range.

@@ -47,8 +47,12 @@ Zeros at the end of a whole number are placeholders, so 1,600 covers 1,550 to 1,
 - **Numbers:** `1,250.5`, `.5`, `-40`, `minus 40`, `twenty-five`, `two hundred`, `93 million`, and
   ranges such as `10–12 miles (16 to 19 km)`.
 - **Changes:** "a rise of", "fell by", "a … drop", "… warmer", "… above normal" and the like.
-- **Readings:** "a high of", "the temperature was", "at", "rose to", "reached" and the like, unless
-  the sentence seems to be about a change, as in "limit warming to".
+- **Readings:** "a high of", "the temperature was", "… outside" and the like, unless the sentence
+  seems to be about a change, as in "limit warming to".
+- **Leading words:** where the only sign of a reading is that the pair is led by "at", "to", "from",
+  "above", "below" or a form of "hit" or "reach", it's unclear if it agrees as a change and not as a
+  reading, as "stay below 2 °C (3.6 °F)" does. Otherwise it's judged as a reading. So a change that
+  was converted as a reading isn't caught: "stay below 2 °C (35.6 °F)" passes as a reading.
 - **Not checked:** fractions, mixed units such as `5 ft 10 in`, dimensions such as `3 × 4 m`,
   scientific notation, decimal commas, "below zero", and units that aren't in the table. These are
   listed if they're in the bracketed form and one of the units is recognized.
@@ -61,6 +65,9 @@ figures and units:
 - A reading converts with the offsets, and a change converts without them.
 - If no sense is given for a temperature, the verdict holds both results, and is "wrong" only when
   both disagree.
+- If the words only suggest a reading, the verdict holds both results exactly when the pair agrees
+  as a change and not as a reading. Otherwise it's judged as a reading. So it's never "wrong" if it
+  agrees as a change. Finding that a leading word is the only sign is only tested.
 - A suggested figure agrees with the first figure.
 
 Only tested: reading the table, finding pairs and their positions, deciding which digits are

@@ -56,7 +56,7 @@ fn judge(pair: Pair, passage: Passage, strict_zeros: Bool) -> Verdict {
     second: pair.second.numerals[at].figure(zeros),
   })
 
-  verdict.judge(from, to, wording.sense_of(pair, passage), ends)
+  verdict.judge(from, to, wording.evidence_for(pair, passage), ends)
 }
 
 // Nobody who writes "10 °C" means anything from 5 to 15.

@@ -9,6 +9,12 @@ pub data Figures { first: Figure, second: Figure }
 // There's a suggestion for each second figure, even if it already agrees.
 pub data Outcome { agrees: Bool, suggestions: List<Figure> }
 
+// What the words around a pair say about its sense.
+pub type Evidence =
+  | settles(Sense)
+  | suggests_reading  // It's taken as a reading, unless it only agrees as a change.
+  | inconclusive
+
 pub type Verdict =
   | plain(Outcome)  // The units have the same zero, so a reading converts just as a change does.
   | settled(Sense, Outcome)
@@ -29,26 +35,40 @@ spec fn Outcome.is_for(self, from: Scale, to: Scale, sense: Sense, ends: [Figure
     }
 }
 
-// `sense` is none if the words around the pair don't settle it.
-pub fn judge(from: Scale, to: Scale, sense: Sense?, ends: [Figures]) -> Verdict {
+pub fn judge(from: Scale, to: Scale, evidence: Evidence, ends: [Figures]) -> Verdict {
   claim (result is :plain(_)) == conversion.have_same_zero(from, to)
   claim match result {
     :plain(outcome) => outcome.is_for(from, to, :reading, ends)
-    :settled(chosen, outcome) => sense == chosen and outcome.is_for(from, to, chosen, ends)
-    :unsettled(as_reading, as_change) => sense is none
+    :settled(chosen, outcome) => outcome.is_for(from, to, chosen, ends)
+      and (evidence == :settles(chosen) or (evidence == :suggests_reading and chosen == :reading))
+    :unsettled(as_reading, as_change) => evidence is not :settles(_)
       and as_reading.is_for(from, to, :reading, ends)
       and as_change.is_for(from, to, :change, ends)
   }
 
-  // Without a cue, a pair that's right in either sense is never called wrong.
-  claim if sense is none and not conversion.have_same_zero(from, to) {
+  claim if evidence == :suggests_reading and not conversion.have_same_zero(from, to) {
+    (result is :unsettled(_, _))
+      == (all_overlap(from, to, :change, ends) and not all_overlap(from, to, :reading, ends))
+  }
+
+  // Unless the words settle it, a pair that's right in either sense is never called wrong, and any
+  // other always is.
+  claim if evidence is not :settles(_) and not conversion.have_same_zero(from, to) {
     result.is_wrong()
       == not (all_overlap(from, to, :reading, ends) or all_overlap(from, to, :change, ends))
   }
 
   if conversion.have_same_zero(from, to) { return :plain(outcome_as(from, to, :reading, ends)) }
-  if sense is some(chosen) { return :settled(chosen, outcome_as(from, to, chosen, ends)) }
-  :unsettled(outcome_as(from, to, :reading, ends), outcome_as(from, to, :change, ends))
+  if evidence is :settles(sense) { return :settled(sense, outcome_as(from, to, sense, ends)) }
+
+  as_reading = outcome_as(from, to, :reading, ends)
+  if evidence == :suggests_reading and as_reading.agrees { return :settled(:reading, as_reading) }
+  as_change = outcome_as(from, to, :change, ends)
+  if evidence == :suggests_reading and not as_change.agrees {
+    return :settled(:reading, as_reading)
+  }
+
+  :unsettled(as_reading, as_change)
 }
 
 fn outcome_as(from: Scale, to: Scale, sense: Sense, ends: [Figures]) -> Outcome {

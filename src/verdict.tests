@@ -15,25 +15,26 @@ fn celsius() -> Scale { Scale { factor: Ratio.of(1), offset: Ratio.of(0) } }
 fn fahrenheit() -> Scale { Scale { factor: Ratio.of(5, 9), offset: Ratio.of(-32) } }
 
 test "a settled pair is judged in its own sense alone" {
-  expect judge(celsius(), fahrenheit(), :reading, [figures(10, 50)])
+  expect judge(celsius(), fahrenheit(), :settles(:reading), [figures(10, 50)])
     == :settled(:reading, outcome(true, 50))
-  expect judge(celsius(), fahrenheit(), :change, [figures(10, 50)])
+  expect judge(celsius(), fahrenheit(), :settles(:change), [figures(10, 50)])
     == :settled(:change, outcome(false, 18))
 }
 
 test "an unsettled pair has both results, and is wrong only if both disagree" {
-  verdict = judge(celsius(), fahrenheit(), none, [figures(10, 18)])
+  verdict = judge(celsius(), fahrenheit(), :inconclusive, [figures(10, 18)])
   expect verdict == :unsettled(outcome(false, 50), outcome(true, 18))
   expect not verdict.is_wrong()
-  expect judge(celsius(), fahrenheit(), none, [figures(10, 30)]).is_wrong()
+  expect judge(celsius(), fahrenheit(), :inconclusive, [figures(10, 30)]).is_wrong()
 }
 
 test "both ends of a range have to agree in the same sense" {
-  expect judge(celsius(), fahrenheit(), none, [figures(10, 18), figures(20, 68)]).is_wrong()
+  evidence = each(Evidence.inconclusive, :suggests_reading)
+  expect judge(celsius(), fahrenheit(), evidence, [figures(10, 18), figures(20, 68)]).is_wrong()
 }
 
 test "the sense doesn't matter between kelvins and degrees Rankine" {
   kelvin = Scale { factor: Ratio.of(1), offset: Ratio.of(-27315, 100) }
   rankine = Scale { factor: Ratio.of(5, 9), offset: Ratio.of(-49167, 100) }
-  expect judge(kelvin, rankine, none, [figures(10, 18)]) == :plain(outcome(true, 18))
+  expect judge(kelvin, rankine, :inconclusive, [figures(10, 18)]) == :plain(outcome(true, 18))
 }

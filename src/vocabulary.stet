@@ -38,9 +38,11 @@ pub const hints = word_list("""
 pub const levels =
   word_list("temperature temperatures reading readings high highs low lows point fever")
 
-pub const reading_leads = word_list("""
-  at to from above below reach reaches reached reaching hit hits read reads registered
-  """)
+pub const reading_verbs = word_list("read reads registered")
+
+// These usually lead up to a reading, but not in "stay below 2 °C" or "cool it at 50 °C an hour".
+pub const leading_words =
+  word_list("at to from above below reach reaches reached reaching hit hits hitting")
 
 // What a reading may describe, as in "a 200 °C oven".
 pub const settings = word_list("outside outdoors indoors oven heat day weather fever water air oil")

@@ -1,26 +1,26 @@
 // Decides from the words around a temperature whether it's a reading or a change. A wrong guess
-// would accuse a correct pair, while no guess only shows both results, so any doubt gives none.
+// would accuse a correct pair, while no guess only shows both results, so any doubt leaves it open.
 import unicode
-import ./conversion { Sense }
 import ./pairs { Pair }
 import ./tokens { Passage }
+import ./verdict { Evidence }
 import ./vocabulary
 
 // What the words on one side of a pair say about it.
-type Cue = nothing | reading | change | certain_change | doubt
+type Cue = nothing | leading_word | reading | change | certain_change | doubt
 
-// Returns none if the words don't settle it.
-pub fn sense_of(pair: Pair, passage: Passage) -> Sense? {
+pub fn evidence_for(pair: Pair, passage: Passage) -> Evidence {
   settle(cue_before(pair, passage), cue_after(pair, passage))
 }
 
-table settle(before: Cue, after: Cue) -> Sense? {
-  _                  | :certain_change               => :change
-  :change            | :nothing or :change or :doubt => :change
-  :nothing or :doubt | :change                       => :change
-  :reading           | :nothing or :reading          => :reading
-  :nothing           | :reading                      => :reading
-  _                  | _                             => none
+table settle(before: Cue, after: Cue) -> Evidence {
+  _                         | :certain_change               => :settles(:change)
+  :change                   | :nothing or :change or :doubt => :settles(:change)
+  :nothing or :doubt        | :change                       => :settles(:change)
+  :reading                  | :nothing or :reading          => :settles(:reading)
+  :nothing or :leading_word | :reading                      => :settles(:reading)
+  :leading_word             | :nothing                      => :suggests_reading
+  _                         | _                             => :inconclusive
 }
 
 fn cue_before(pair: Pair, passage: Passage) -> Cue {
@@ -63,7 +63,8 @@ fn cue_before(pair: Pair, passage: Passage) -> Cue {
     return :doubt
   }
 
-  if vocabulary.reading_leads.has(word) { :reading } else { :nothing }
+  if vocabulary.reading_verbs.has(word) { return :reading }
+  if vocabulary.leading_words.has(word) { :leading_word } else { :nothing }
 }
 
 // Finds the word that leads up to token `start`, past any such as "about" and "more than". Also

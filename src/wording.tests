@@ -6,7 +6,11 @@ fn senses(text: Str) -> Text {
   var found = List<Text>()
   for phrase in pairs.find(passage, sample_table()) {
     :pair(pair) = phrase else panic("every phrase here is a pair")
-    found.push(if sense_of(pair, passage) is some(sense) { "{sense}" } else { "unsettled" })
+    found.push(match evidence_for(pair, passage) {
+      :settles(sense) => "{sense}"
+      :suggests_reading => "led"
+      :inconclusive => "unsettled"
+    })
   }
 
   found.join(" ")
@@ -31,12 +35,19 @@ test "words that make it a change" {
 
 test "words that make it a reading" {
   phrases = """
-    a reading of @; a high of nearly @; The temperature was @.; Water boils at @.; It reached @.;
-    it rose to @; temperatures drop to @; the temperature rises above @; keep it below @;
-    at @ or higher; It was @ outside.; a @ oven; The rise (so far). It reached @.;
-    at @ changes occur
+    a reading of @; a high of nearly @; The temperature was @.; It was @ outside.; a @ oven;
+    it registered @; it reached @ outside; it hit a high of @
     """
   expect exceptions(phrases, "reading") == []
+}
+
+test "leading words that only suggest a reading" {
+  phrases = """
+    Water boils at @.; It reached @.; it rose to @; temperatures drop to @;
+    the temperature rises above @; keep it below @; at @ or higher; The rise (so far). It reached @.;
+    at @ changes occur; hitting @; the temperature was above @
+    """
+  expect exceptions(phrases, "led") == []
 }
 
 test "words that don't settle it" {
@@ -66,13 +77,13 @@ test "a reading isn't taken for a change because of a word nearby" {
 }
 
 test "each pair in a sentence has its own sense" {
-  expect senses("Temperatures rise from @ to @.") == "reading reading"
-  expect senses("It was at @, and then fell by @.") == "reading change"
+  expect senses("Temperatures rise from @ to @.") == "led led"
+  expect senses("It was at @, and then fell by @.") == "led change"
   expect senses("It rose @ to @.") == "change unsettled"
 }
 
 test "a range has one sense" {
-  expect senses("it rose from 10 to 20 °C (50 to 68 °F)") == "reading"
+  expect senses("it rose from 10 to 20 °C (50 to 68 °F)") == "led"
   expect senses("it rose by 10 to 20 °C (18 to 36 °F)") == "change"
   expect senses("the difference between 10 and 20 °C (50 and 68 °F)") == "unsettled"
   expect senses("keep it within 10–20 °C (50–68 °F)") == "unsettled"
