@@ -124,3 +124,17 @@ test "another sign of a reading settles it" {
     )
   ) == "wrong, as a reading, it doesn't agree: suggest 50 °F"
 }
+
+test "a sign can be joined to its number by a hyphen" {
+  expect report("It was minus-20 °C (-4 °F) outside.")
+    == "ms:1:8: ok: minus-20 °C (-4 °F)\n  as a reading, it agrees: converts to -4.0 °F\n"
+  expect report("It was negative-30 °C (minus-22 °F) outside.")
+    == "ms:1:8: ok: negative-30 °C (minus-22 °F)\n  as a reading, it agrees: converts to -22 °F\n"
+  expect report("It was minus-20 °C (68 °F) outside.")
+    == "ms:1:8: wrong: minus-20 °C (68 °F)\n  as a reading, it doesn't agree: suggest -4.0 °F\n"
+}
+
+test "the 'minus' in 'plus or minus' isn't a sign, with or without hyphens" {
+  lead = each("plus or minus ", "plus or minus-", "plus-or-minus ", "plus-or-minus-")
+  expect brief("{lead}2 °C (3.6 °F)") == "ok, as a change, it agrees: converts to 3.6 °F"
+}
