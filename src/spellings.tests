@@ -1,0 +1,75 @@
+// However a number is spelled, its pair is judged on all of it or not at all.
+import ./findings { Finding }
+import ./samples { sample_table }
+import ./tokens { word_list }
+
+table Spelling    | is_judged: Bool {
+  plain           | true
+  signed          | true
+  signed_hundreds | true
+  signed_range    | true
+}
+
+type Small = Int where 1 <= it <= 99
+type Miss = Int where -2 <= it <= 2
+
+// The choices that an author has within one spelling.
+data Style { in_words: Bool, is_hyphenated: Bool, variant: u8 }
+
+const ones = word_list("""
+  zero one two three four five six seven eight nine ten eleven twelve thirteen fourteen fifteen
+  sixteen seventeen eighteen nineteen
+  """)
+const tens = word_list("twenty thirty forty fifty sixty seventy eighty ninety")
+
+fn words(number: Small) -> Text {
+  if number < 20 { return ones[number] }
+  tens[number / 10 - 2] + if number % 10 == 0 { "" } else { "-{ones[number % 10]}" }
+}
+
+fn Style.number(self, number: Small) -> Text {
+  if @in_words { words(number) } else { "{number}" }
+}
+
+fn Style.gap(self) -> Str {
+  if @is_hyphenated { "-" } else { " " }
+}
+
+fn Style.one_of(self, choices: [Str]) -> Text { choices[Int(@variant) % choices.size] }
+
+// Returns what the author writes, and the values that it means.
+fn spell(spelling: Spelling, style: Style, a: Small, b: Small) -> (Text, List<Int>) {
+  minus = style.one_of(["minus", "negative", "Minus"]) + style.gap()
+  match spelling {
+    :plain => (style.number(a), [a])
+    :signed => (minus + style.number(a), [-a])
+    :signed_hundreds => ("{minus}{words(a)} hundred thousand", [-a * 100_000])
+    :signed_range => ("{minus}{style.number(a)} to {minus}{style.number(b)}", [-a, -b])
+  }
+}
+
+fn digits(values: [Int]) -> Text { values.map(value => "{value}").join(" to ") }
+
+fn only_finding(phrase: Str) -> Finding {
+  text = "On May 5 it was {phrase} outside."
+  [finding] = findings.check(text, sample_table()) else panic("one pair: {text}")
+  finding
+}
+
+test "a pair is shown whole, and is judged as it would be in digits or else not checked" (
+  spelling: Spelling,
+  style: Style,
+  a: Small,
+  b: Small,
+  miss: Miss,
+) {
+  (written, values) = spell(spelling, style, a, b)
+  other = "{digits(values.map(value => value * 9 / 5 + 32 + miss))} °F"
+  for form in ["@ °C ({other})", "{other} (@ °C)"] {
+    phrase = form.replace("@", written)
+    finding = only_finding(phrase)
+    in_digits = only_finding(form.replace("@", digits(values)))
+    expect finding.phrase == phrase
+    expect finding.status == if spelling.is_judged { in_digits.status } else { :unchecked }
+  }
+}
