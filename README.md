@@ -44,8 +44,8 @@ Zeros at the end of a whole number are placeholders, so 1,600 covers 1,550 to 1,
 ## Phrasings
 - **Pairs:** `12 miles (19 km)`, `12 miles [about 19 km]`, `a 12-mile-long (19 km) hike`,
   `12 miles (19 km; 10 nmi)`, `12 miles, or 19 km.` and, for temperatures, `180°C/350°F`.
-- **Numbers:** `1,250.5`, `.5`, `-40`, `minus 40`, `twenty-five`, `two hundred`, `93 million`, and
-  ranges such as `10–12 miles (16 to 19 km)`.
+- **Numbers:** `1,250.5`, `.5`, `-40`, `minus 40`, `negative-40`, `twenty-five`, `two hundred`,
+  `93 million`, and ranges such as `10–12 miles (16 to 19 km)`.
 - **Changes:** "a rise of", "fell by", "a … drop", "… warmer", "… above normal" and the like.
 - **Readings:** "a high of", "the temperature was", "… outside" and the like, unless the sentence
   seems to be about a change, as in "limit warming to".

@@ -13,9 +13,9 @@ pub data Measurement {
   end: Int,
 }
 
-// The most tokens in a numeral and the hyphen after it, as in "minus twenty-five hundred
+// The most tokens in a numeral and the hyphen after it, as in "minus-twenty-five hundred
 // thousand-".
-const most_number_tokens = 7
+const most_number_tokens = 8
 
 pub fn starting_at(passage: Passage, table: Table, start: Int) -> Measurement? {
   range_at(passage, table, start) else single_at(passage, table, start)
@@ -79,20 +79,15 @@ const connectors = word_list("""
 pub fn Measurement.is_whole(self, passage: Passage, table: Table) -> Bool {
   if passage.is_attached(@start) and passage.has(@start - 1, :word) { return false }
 
-  previous = before_hyphen(passage, @start)
+  previous = passage.before_hyphen(@start)
   is_connected = connectors.has(passage.key(previous))
     or (passage.key(previous) == ":" and passage.is_attached(@start))
   if is_quantity(passage, previous) { return false }
-  if is_connected and is_quantity(passage, before_hyphen(passage, previous)) { return false }
+  if is_connected and is_quantity(passage, passage.before_hyphen(previous)) { return false }
 
   larger_end = if passage.key(previous) is "," | "and" { previous } else { previous + 1 }
   larger = ending_at(passage, table, larger_end) else return true
   larger.unit.kind != @unit.kind or larger.unit.line == @unit.line
-}
-
-// The token before `at`, or the one before that if it's a hyphen.
-fn before_hyphen(passage: Passage, at: Int) -> Int {
-  if passage.key(at - 1) == "-" { at - 2 } else { at - 1 }
 }
 
 pub fn is_quantity(passage: Passage, at: Int) -> Bool {

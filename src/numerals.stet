@@ -92,19 +92,32 @@ pub fn Numeral.rewrite(self, figure: Figure) -> Text {
 // Reads the numeral that starts at token `start`, and returns it with the index of the next token.
 pub fn read(passage: Passage, start: Int) -> (Numeral, Int)? {
   is_negative = is_minus(passage, start)
-  has_sign = is_negative or (passage.key(start) == "+" and passage.is_attached(start + 1))
-  (numeral, end) = try read_unsigned(passage, if has_sign { start + 1 } else { start })
+  (numeral, end) = try read_unsigned(passage, past_sign(passage, start))
   multiplier = Multiplier.from_name(passage.key(end))
   (Numeral { ..numeral, is_negative, multiplier }, if multiplier is none { end } else { end + 1 })
 }
 
+// Skips any sign at token `at`, along with the hyphen in "minus-20".
+fn past_sign(passage: Passage, at: Int) -> Int {
+  is_plus = passage.key(at) == "+" and passage.is_attached(at + 1)
+  if not is_plus and not is_minus(passage, at) { return at }
+  has_hyphen = passage.has(at, :word) and passage.key(at + 1) == "-" and passage.is_attached(at + 1)
+  if has_hyphen { at + 2 } else { at + 1 }
+}
+
 // A dash is a sign in "(-5" and "to -5", but not in "10-12", "a - 5", "far--12 miles" or "+/-2".
 fn is_minus(passage: Passage, at: Int) -> Bool {
-  if passage.key(at - 2) is "+" | "plus" and passage.key(at - 1) is "/" | "or" { return false }
+  if follows_plus_or(passage, at) { return false }
   if passage.key(at) != "-" { return passage.key(at) is "minus" | "negative" }
   if passage.tokens[at].text == "−" { return true }
   can_start_number = not passage.is_attached(at) or openers.has(passage.key(at - 1))
   can_start_number and passage.is_attached(at + 1)
+}
+
+// Whether this token comes after "+/", "plus or" or "plus-or-".
+pub fn follows_plus_or(passage: Passage, at: Int) -> Bool {
+  joiner = passage.before_hyphen(at)
+  passage.key(joiner) is "/" | "or" and passage.key(passage.before_hyphen(joiner)) is "+" | "plus"
 }
 
 const openers = word_list(`( [ / — ~ ≈ = < > : , ; " ' “ ‘ _ *`)

@@ -33,6 +33,8 @@ test "numbers can be words, or have a multiplier" {
 
 test "a dash is a sign only where it can't be anything else" {
   expect figure_in(each("-5", "–5", "−5", "− 5", "minus five", "negative 5")) == "-5e0"
+  expect figure_in(each("minus-5", "negative-five", "minus-\n5")) == "-5e0"
+  expect figure_in("negative - 5") == "none"
   expect figure_in("+5") == "5e0"
   expect figure_in(each("(-5", "to -5", "—-5"), at: 1) == "-5e0"
   expect figure_in(each("10-12", "a - 5", "sub-5", ")–20"), at: 1) == "none"

@@ -85,6 +85,11 @@ pub fn Passage.is_attached(self, at: Int) -> Bool {
   @tokens.get(at) is some(token) and not token.follows_space
 }
 
+// The token before `at`, or the one before that if it's a hyphen.
+pub fn Passage.before_hyphen(self, at: Int) -> Int {
+  if @key(at - 1) == "-" { at - 2 } else { at - 1 }
+}
+
 // The tokens from `start` up to `end` as they were written, but on one line.
 pub fn Passage.excerpt(self, start: Int, end: Int) -> Text {
   var excerpt = ""
