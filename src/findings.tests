@@ -138,3 +138,43 @@ test "the 'minus' in 'plus or minus' isn't a sign, with or without hyphens" {
   lead = each("plus or minus ", "plus or minus-", "plus-or-minus ", "plus-or-minus-")
   expect brief("{lead}2 °C (3.6 °F)") == "ok, as a change, it agrees: converts to 3.6 °F"
 }
+
+fn as_part(phrase: Str, column: Int) -> Text {
+  "ms:1:{column}: not checked: {phrase}\n  it seems to be part of a longer quantity\n"
+}
+
+test "a temperature that's counted from zero isn't judged on its zero" {
+  phrase = each(
+    "20 degrees below zero Fahrenheit (-29 °C)",
+    "20 degrees below zero Fahrenheit (-18 °C)",
+    "forty below zero Fahrenheit (-18 °C)",
+    "10 degrees above zero Fahrenheit (-12 °C)",
+    "20 degrees below 0 °F (-29 °C)",
+    "20 to 30 degrees below zero Fahrenheit (-29 to -34 °C)",
+    "minus 20 degrees below zero Fahrenheit (-29 °C)",
+    "two and a half degrees below zero Celsius (27.5 °F)",
+    "half a degree below zero Celsius (31 °F)",
+    "20 degrees below zero Fahrenheit, or -29 °C",
+    "20 below 0 °F/-29 °C",
+  )
+  expect report("It was {phrase}.") == as_part(phrase, 8)
+  expect report("It was 20 °F (-29 °C) below 0.") == as_part("20 °F (-29 °C)", 8)
+}
+
+test "a zero that nothing is counted from is still judged" {
+  expect report("It fell below zero Fahrenheit (-18 °C).")
+    == "ms:1:15: ok: zero Fahrenheit (-18 °C)\n  as a reading, it agrees: converts to -18 °C\n"
+  before = each(
+    "It fell",
+    "It spent 20 days",
+    "It fell on May 5 to",
+    "It fell in 1990",
+    "It was day 20.",
+    "It was day 20 -",
+    "It stayed for 20 miles",
+    "It was a few degrees",
+  )
+  expect brief("{before} below zero Fahrenheit (-29 °C).")
+    == "wrong, as a reading, it doesn't agree: suggest -18 °C"
+  expect brief("It was 5 degrees below {each("20", "0.5")} °C (90 °F).").starts_with("wrong")
+}
