@@ -158,6 +158,7 @@ test "a temperature that's counted from zero isn't judged on its zero" {
     "20 below 0 °F/-29 °C",
   )
   expect report("It was {phrase}.") == as_part(phrase, 8)
+  expect report("On May 5 it was {phrase}.") == as_part(phrase, 17)
   expect report("It was 20 °F (-29 °C) below 0.") == as_part("20 °F (-29 °C)", 8)
 }
 

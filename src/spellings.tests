@@ -8,6 +8,9 @@ table Spelling    | is_judged: Bool {
   signed          | true
   signed_hundreds | true
   signed_range    | true
+  below_zero      | false
+  above_zero      | false
+  range_from_zero | false
 }
 
 type Small = Int where 1 <= it <= 99
@@ -40,18 +43,23 @@ fn Style.one_of(self, choices: [Str]) -> Text { choices[Int(@variant) % choices.
 // Returns what the author writes, and the values that it means.
 fn spell(spelling: Spelling, style: Style, a: Small, b: Small) -> (Text, List<Int>) {
   minus = style.one_of(["minus", "negative", "Minus"]) + style.gap()
+  degrees = style.one_of(["", " degrees", "°", " °C", " Celsius degrees", "-odd degrees", " or so"])
+  zero = if style.in_words { "zero" } else { "0" }
   match spelling {
     :plain => (style.number(a), [a])
     :signed => (minus + style.number(a), [-a])
     :signed_hundreds => ("{minus}{words(a)} hundred thousand", [-a * 100_000])
     :signed_range => ("{minus}{style.number(a)} to {minus}{style.number(b)}", [-a, -b])
+    :below_zero => (["{style.number(a)}{degrees}", "below", zero].join(style.gap()), [-a])
+    :above_zero => (["{style.number(a)}{degrees}", "above", zero].join(style.gap()), [a])
+    :range_from_zero => ("{style.number(a)} to {style.number(b)}{degrees} below {zero}", [-a, -b])
   }
 }
 
 fn digits(values: [Int]) -> Text { values.map(value => "{value}").join(" to ") }
 
 fn only_finding(phrase: Str) -> Finding {
-  text = "On May 5 it was {phrase} outside."
+  text = "It was {phrase} outside."
   [finding] = findings.check(text, sample_table()) else panic("one pair: {text}")
   finding
 }
