@@ -15,7 +15,8 @@
 4. When the words don't settle whether it's a change or a reading, the report says so and shows
    both results.
 5. If I put the suggested figure in the manuscript, the pair passes.
-6. A pair is never judged on a piece of a measurement, such as the "2 inch" in "1/2 inch".
+6. A pair is never passed or called wrong on a piece of what the author wrote as its number, such as
+   the "2 inch" in "1/2 inch" or the "20 °C" in "minus-20 °C".
 7. Each finding points to the line and column where its pair starts.
 8. A temperature that's right as a change is never called wrong on the strength of a leading word
    alone: "at", "to", "from", "above", "below", or a form of "hit" or "reach".
@@ -31,6 +32,9 @@
 - A range agrees only if both of its ends do, in the same sense.
 - Two measurements in brackets are "not checked", and not wrong, if they're in the same unit or of
   different kinds, or if only one is a range.
+- A number of degrees below, above, under or over zero (or 0) is "not checked", and is shown from its
+  first number. With no number, as in "fell below zero Fahrenheit" or "a few degrees below zero
+  Fahrenheit", the zero is judged. A pair that's followed by "below zero" or "below 0" isn't checked.
 - "A, or B" is taken as a conversion only if the clause ends after B.
 - Spaces and hyphens in a unit's name don't matter. Nor does case in a word of four or more letters
   that's capitalized or all in capitals, but it does in a symbol such as mW.

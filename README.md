@@ -54,8 +54,8 @@ Zeros at the end of a whole number are placeholders, so 1,600 covers 1,550 to 1,
   reading, as "stay below 2 °C (3.6 °F)" does. Otherwise it's judged as a reading. So a change that
   was converted as a reading isn't caught: "stay below 2 °C (35.6 °F)" passes as a reading.
 - **Not checked:** fractions, mixed units such as `5 ft 10 in`, dimensions such as `3 × 4 m`,
-  scientific notation, decimal commas, "below zero", and units that aren't in the table. These are
-  listed if they're in the bracketed form and one of the units is recognized.
+  scientific notation, decimal commas, counts from zero such as `20 degrees below zero Fahrenheit`,
+  and units that aren't in the table. These are listed if they're in the bracketed form and one of the units is recognized.
 
 ## What's proved, and what's tested
 Proved, for all figures, factors and offsets, from the point where the text has been read into

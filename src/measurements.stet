@@ -90,6 +90,51 @@ pub fn Measurement.is_whole(self, passage: Passage, table: Table) -> Bool {
   larger.unit.kind != @unit.kind or larger.unit.line == @unit.line
 }
 
+// If this is only the zero in "20 degrees below zero Fahrenheit", returns where all of that starts.
+pub fn Measurement.start_of_count(self, passage: Passage, table: Table) -> Int? {
+  direction = passage.before_hyphen(@start)
+  is_counted_from = passage.key(direction) is "below" | "above" | "under" | "over"
+  if not is_counted_from or not @numerals[0].is_zero() { return none }
+
+  last = before_degrees(passage, direction)
+  if is_quantity(passage, last) { return number_start(passage, last) }
+
+  // As in "20 °F below zero", but not "20 miles below zero".
+  count = try ending_at(passage, table, last + 1)
+  if count.unit.kind == @unit.kind { number_start(passage, count.start) } else { none }
+}
+
+const degree_words = word_list("° º deg degree degrees tenth tenths odd some plus full whole")
+
+// Finds the last token before `end`, past any words that go with a count of degrees, as they do in
+// "twenty-odd degrees", "20 or so" and "a quarter of a degree".
+fn before_degrees(passage: Passage, end: Int) -> Int {
+  var at = end - 1
+  loop {
+    match (passage.key(at - 1), passage.key(at)) {
+      ("or", "so" | "more") | ("deg", ".") => at -= 2
+      ("a", "degree") => at -= if passage.key(at - 2) == "of" { 3 } else { 2 }
+      (_, "-") if passage.is_attached(at) => at -= 1
+      (_, word) if degree_words.has(word) => at -= 1
+      else => return at
+    }
+  }
+}
+
+// Goes back from token `last` to the start of a number such as "-20 to -30" or "two and a half".
+fn number_start(passage: Passage, last: Int) -> Int {
+  var first = last
+  for at in reverse 0..last {
+    if is_quantity(passage, at) {
+      first = at
+    } else if not connectors.has(passage.key(at)) and passage.key(at) is not "-" | "a" | "minus" {
+      break
+    }
+  }
+
+  [first - 2, first - 1].first_where(at => numerals.past_sign(passage, at) == first) else first
+}
+
 pub fn is_quantity(passage: Passage, at: Int) -> Bool {
   numerals.is_number_part(passage, at) and not is_year(passage, at)
 }

@@ -42,6 +42,8 @@ fn is_grouped_in_threes(whole: Str) -> Bool {
   1 <= groups[0].size <= 3 and groups[0][0] != '0' and groups[1..].all(group => group.size == 3)
 }
 
+pub fn Numeral.is_zero(self) -> Bool { @digits.bytes.all(digit => digit == '0') }
+
 pub fn Numeral.negated(self) -> Numeral { Numeral { ..self, is_negative: not @is_negative } }
 
 pub fn Numeral.figure(self, zeros: Zeros) -> Figure {
@@ -98,7 +100,7 @@ pub fn read(passage: Passage, start: Int) -> (Numeral, Int)? {
 }
 
 // Skips any sign at token `at`, along with the hyphen in "minus-20".
-fn past_sign(passage: Passage, at: Int) -> Int {
+pub fn past_sign(passage: Passage, at: Int) -> Int {
   is_plus = passage.key(at) == "+" and passage.is_attached(at + 1)
   if not is_plus and not is_minus(passage, at) { return at }
   has_hyphen = passage.has(at, :word) and passage.key(at + 1) == "-" and passage.is_attached(at + 1)

@@ -115,6 +115,11 @@ fn second_at(passage: Passage, table: Table, start: Int) -> (Measurement, Int)? 
 }
 
 fn vetted(pair: Pair, passage: Passage, table: Table) -> Found {
+  if are_convertible(pair.first.unit, pair.second.unit)
+      and pair.first.start_of_count(passage, table) is some(start) {
+    return :unchecked(start, pair.end, :part_of_quantity)
+  }
+
   reason = obstacle(pair, passage, table) else return :pair(pair)
   start = if reason is :part_of_quantity {
     quantity_start(passage, pair.first.start)
@@ -132,7 +137,9 @@ fn obstacle(pair: Pair, passage: Passage, table: Table) -> Obstacle? {
   if pair.first.numerals.size != pair.second.numerals.size { return :range_and_single }
 
   // "Below zero" is a minus sign, and it isn't clear which of the figures it's on.
-  is_below_zero = passage.key(pair.end) == "below" and passage.key(pair.end + 1) == "zero"
+  is_below_zero = passage.key(pair.end) == "below"
+    and numerals.read(passage, pair.end + 1) is some((numeral, _))
+    and numeral.is_zero()
   if is_below_zero or not pair.first.is_whole(passage, table) { return :part_of_quantity }
   none
 }
