@@ -179,3 +179,33 @@ test "a zero that nothing is counted from is still judged" {
     == "wrong, as a reading, it doesn't agree: suggest -18 °C"
   expect brief("It was 5 degrees below {each("20", "0.5")} °C (90 °F).").starts_with("wrong")
 }
+
+test "a range that may share its 'hundred' isn't checked" {
+  phrase = each(
+    "two to three hundred miles (320 to 480 km)",
+    "two or three hundred miles (320 or 480 km)",
+    "two to three hundred miles (3.2 to 480 km)",
+    "2.5–three hundred miles (400–480 km)",
+    "two to three hundred miles (400 km)",
+    "320 to 480 km (two to three hundred miles)",
+    "two to three hundred thousand miles (320,000 to 480,000 km)",
+  )
+  expect report("It is {phrase} away.") == as_part(phrase, 7)
+  expect report("Route 66 is {phrase} away.") == as_part(phrase, 13)
+  expect report("It is between fifteen and sixteen hundred miles (2,400 and 2,600 km) away.")
+    == as_part("fifteen and sixteen hundred miles (2,400 and 2,600 km)", 15)
+}
+
+test "a range that can't share its 'hundred' is still judged" {
+  expect report("It is fifty to two hundred miles (80 to 320 km) away.")
+    == "ms:1:7: ok: fifty to two hundred miles (80 to 320 km)\n  it agrees: converts to 80 to 320 km\n"
+  expect brief("It is two hundred to three hundred miles (320 to 480 km) away.")
+    == "ok, it agrees: converts to 320 to 480 km"
+  expect brief("two to two hundred miles (32 to 320 km)")
+    == "wrong, it doesn't agree: suggest 3.2 to 320 km"
+  expect brief("two to 300 miles (320 to 480 km)")
+    == "wrong, it doesn't agree: suggest 3.2 to 480 km"
+  expect brief("two thousand to three hundred thousand miles (3 thousand to 480 thousand km)")
+    .starts_with("ok")
+  expect brief("at minus two hundred to three hundred °C (-330 to 570 °F)").starts_with("ok")
+}
