@@ -11,6 +11,9 @@ table Spelling    | is_judged: Bool {
   below_zero      | false
   above_zero      | false
   range_from_zero | false
+  shared_hundred  | false
+  last_hundred    | true
+  both_hundreds   | true
 }
 
 type Small = Int where 1 <= it <= 99
@@ -45,6 +48,8 @@ fn spell(spelling: Spelling, style: Style, a: Small, b: Small) -> (Text, List<In
   minus = style.one_of(["minus", "negative", "Minus"]) + style.gap()
   degrees = style.one_of(["", " degrees", "°", " °C", " Celsius degrees", "-odd degrees", " or so"])
   zero = if style.in_words { "zero" } else { "0" }
+  to = style.one_of([" to ", " or ", " and ", "–"])
+  (low, high) = (min(a, b), max(a, b))
   match spelling {
     :plain => (style.number(a), [a])
     :signed => (minus + style.number(a), [-a])
@@ -53,6 +58,11 @@ fn spell(spelling: Spelling, style: Style, a: Small, b: Small) -> (Text, List<In
     :below_zero => (["{style.number(a)}{degrees}", "below", zero].join(style.gap()), [-a])
     :above_zero => (["{style.number(a)}{degrees}", "above", zero].join(style.gap()), [a])
     :range_from_zero => ("{style.number(a)} to {style.number(b)}{degrees} below {zero}", [-a, -b])
+    :shared_hundred if low < high =>
+      ("{style.number(low)}{to}{words(high)} hundred", [low * 100, high * 100])
+    :shared_hundred => ("one{to}two hundred", [100, 200])
+    :last_hundred => ("{style.number(high)}{to}{words(low)} hundred", [high, low * 100])
+    :both_hundreds => ("{words(a)} hundred to {words(b)} hundred", [a * 100, b * 100])
   }
 }
 
