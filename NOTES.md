@@ -35,6 +35,8 @@
 - A number of degrees below, above, under or over zero (or 0) is "not checked", and is shown from its
   first number. With no number, as in "fell below zero Fahrenheit" or "a few degrees below zero
   Fahrenheit", the zero is judged. A pair that's followed by "below zero" or "below 0" isn't checked.
+- A pair is "not checked" if either measurement is a range where only the last number has "hundred",
+  and the first is smaller than the number before "hundred". Zero and negative numbers are smaller.
 - "A, or B" is taken as a conversion only if the clause ends after B.
 - Spaces and hyphens in a unit's name don't matter. Nor does case in a word of four or more letters
   that's capitalized or all in capitals, but it does in a symbol such as mW.

@@ -55,7 +55,8 @@ Zeros at the end of a whole number are placeholders, so 1,600 covers 1,550 to 1,
   was converted as a reading isn't caught: "stay below 2 °C (35.6 °F)" passes as a reading.
 - **Not checked:** fractions, mixed units such as `5 ft 10 in`, dimensions such as `3 × 4 m`,
   scientific notation, decimal commas, counts from zero such as `20 degrees below zero Fahrenheit`,
-  and units that aren't in the table. These are listed if they're in the bracketed form and one of the units is recognized.
+  ranges that may share a "hundred" such as `two to three hundred miles`, and units that aren't in
+  the table. These are listed if they're in the bracketed form and one of the units is recognized.
 
 ## What's proved, and what's tested
 Proved, for all figures, factors and offsets, from the point where the text has been read into

@@ -40,8 +40,14 @@ fn range_at(passage: Passage, table: Table, start: Int) -> Measurement? {
   if with_unit is some(first) and first.unit.line != high.unit.line { return none }
 
   // In "2 to 3 million" and "500 to 2 million", nothing says whether the first is in millions.
-  if low.multiplier != high.numerals[0].multiplier { return none }
-  Measurement { ..high, numerals: [low, high.numerals[0]], joiner, start }
+  // "Two to three hundred thousand" is read, so that it's reported as sharing its "hundred".
+  range = Measurement { ..high, numerals: [low, high.numerals[0]], joiner, start }
+  if low.multiplier != high.numerals[0].multiplier and not range.may_share_hundred() { return none }
+  range
+}
+
+pub fn Measurement.may_share_hundred(self) -> Bool {
+  @numerals is [first, last] and numerals.may_share_hundred(first, last)
 }
 
 // Returns the joiner, and the index of the token after it.

@@ -1,6 +1,7 @@
 // Numbers as authors write them, and which of their digits are significant.
 import big { Integer }
 import ./figure { Figure }
+import ./ratio { Ratio }
 import ./tokens { Passage, word_list }
 
 pub table Multiplier | exponent: Int {
@@ -18,6 +19,7 @@ pub type Numeral {
   digits: Digits,
   decimals: Size = 0,
   has_commas: Bool = false,
+  hundreds: Int? = none,  // The number before the word "hundred", if it has that word.
   pub readonly multiplier: Multiplier? = none,
 }
 
@@ -54,6 +56,12 @@ pub fn Numeral.figure(self, zeros: Zeros) -> Figure {
     count: if @is_negative { count.neg() } else { count },
     place: @exponent() + placeholders - @decimals,
   }
+}
+
+// Whether a range's first numeral may be in hundreds too, as it is in "two to three hundred".
+pub fn may_share_hundred(first: Numeral, last: Numeral) -> Bool {
+  hundreds = last.hundreds else return false
+  first.hundreds is none and not Ratio.of(hundreds).is_at_most(first.figure(:significant).value())
 }
 
 fn Numeral.exponent(self) -> Int { @multiplier?.exponent else 0 }
@@ -141,8 +149,7 @@ fn read_unsigned(passage: Passage, start: Int) -> (Numeral, Int)? {
   }
 
   if passage.key(end) == "hundred" {
-    value *= 100
-    end += 1
+    return (Numeral { digits: "{value * 100}", hundreds: value }, end + 1)
   }
 
   (Numeral { digits: "{value}" }, end)

@@ -116,7 +116,7 @@ fn second_at(passage: Passage, table: Table, start: Int) -> (Measurement, Int)? 
 
 fn vetted(pair: Pair, passage: Passage, table: Table) -> Found {
   if are_convertible(pair.first.unit, pair.second.unit)
-      and pair.first.start_of_count(passage, table) is some(start) {
+      and misread_start(pair, passage, table) is some(start) {
     return :unchecked(start, pair.end, :part_of_quantity)
   }
 
@@ -128,6 +128,14 @@ fn vetted(pair: Pair, passage: Passage, table: Table) -> Found {
   }
 
   :unchecked(start, pair.end, reason)
+}
+
+// If a number was read without its "below zero" or its "hundred", returns where the phrase starts.
+fn misread_start(pair: Pair, passage: Passage, table: Table) -> Int? {
+  first = pair.first
+  if first.start_of_count(passage, table) is some(start) { return start }
+  if not first.may_share_hundred() and not pair.second.may_share_hundred() { return none }
+  if first.is_whole(passage, table) { first.start } else { quantity_start(passage, first.start) }
 }
 
 fn obstacle(pair: Pair, passage: Passage, table: Table) -> Obstacle? {
