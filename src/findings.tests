@@ -209,3 +209,15 @@ test "a range that can't share its 'hundred' is still judged" {
     .starts_with("ok")
   expect brief("at minus two hundred to three hundred °C (-330 to 570 °F)").starts_with("ok")
 }
+
+test "a number in words isn't judged on what follows its comma" {
+  phrase = each(
+    "two thousand, five hundred feet (760 m)",
+    "one million, two hundred thousand miles (1.9 million km)",
+  )
+  expect report("It is {phrase} away.") == as_part(phrase, 7)
+
+  // These commas aren't inside a number.
+  before = each("a city of two million, three hundred", "a town of two thousand, twelve")
+  expect brief("{before} miles (900 km) away").starts_with("wrong")
+}
