@@ -14,6 +14,8 @@ table Spelling    | is_judged: Bool {
   shared_hundred  | false
   last_hundred    | true
   both_hundreds   | true
+  thousands       | false
+  millions        | false
 }
 
 type Small = Int where 1 <= it <= 99
@@ -49,6 +51,7 @@ fn spell(spelling: Spelling, style: Style, a: Small, b: Small) -> (Text, List<In
   degrees = style.one_of(["", " degrees", "°", " °C", " Celsius degrees", "-odd degrees", " or so"])
   zero = if style.in_words { "zero" } else { "0" }
   to = style.one_of([" to ", " or ", " and ", "–"])
+  comma = style.one_of([", ", " ", " and "])
   (low, high) = (min(a, b), max(a, b))
   match spelling {
     :plain => (style.number(a), [a])
@@ -63,6 +66,9 @@ fn spell(spelling: Spelling, style: Style, a: Small, b: Small) -> (Text, List<In
     :shared_hundred => ("one{to}two hundred", [100, 200])
     :last_hundred => ("{style.number(high)}{to}{words(low)} hundred", [high, low * 100])
     :both_hundreds => ("{words(a)} hundred to {words(b)} hundred", [a * 100, b * 100])
+    :thousands => ("{words(a)} thousand{comma}{words(b)} hundred", [a * 1000 + b * 100])
+    :millions =>
+      ("{style.number(a)} million{comma}{style.number(b)} thousand", [a * 1_000_000 + b * 1000])
   }
 }
 
