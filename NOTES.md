@@ -37,6 +37,8 @@
   Fahrenheit", the zero is judged. A pair that's followed by "below zero" or "below 0" isn't checked.
 - A pair is "not checked" if either measurement is a range where only the last number has "hundred",
   and the first is smaller than the number before "hundred". Zero and negative numbers are smaller.
+- A comma is taken to be inside a number if the next smaller group follows it, as in "two thousand,
+  five hundred feet", which is "not checked". Otherwise it ends the number.
 - "A, or B" is taken as a conversion only if the clause ends after B.
 - Spaces and hyphens in a unit's name don't matter. Nor does case in a word of four or more letters
   that's capitalized or all in capitals, but it does in a symbol such as mW.

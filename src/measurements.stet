@@ -1,5 +1,5 @@
 // Reads a measurement, such as "12 miles", from a passage.
-import ./numerals { Numeral }
+import ./numerals { Multiplier, Numeral }
 import ./tokens { Passage, word_list }
 import ./units { Table, Unit }
 
@@ -90,6 +90,13 @@ pub fn Measurement.is_whole(self, passage: Passage, table: Table) -> Bool {
     or (passage.key(previous) == ":" and passage.is_attached(@start))
   if is_quantity(passage, previous) { return false }
   if is_connected and is_quantity(passage, passage.before_hyphen(previous)) { return false }
+
+  // As in "two thousand, five hundred feet", but not "a town of two thousand, twelve miles away".
+  if passage.key(previous) == ","
+      and Multiplier.from_name(passage.key(previous - 1)) is some(multiplier)
+      and @numerals[0].can_follow(multiplier) {
+    return false
+  }
 
   larger_end = if passage.key(previous) is "," | "and" { previous } else { previous + 1 }
   larger = ending_at(passage, table, larger_end) else return true

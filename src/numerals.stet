@@ -64,6 +64,11 @@ pub fn may_share_hundred(first: Numeral, last: Numeral) -> Bool {
   first.hundreds is none and not Ratio.of(hundreds).is_at_most(first.figure(:significant).value())
 }
 
+// Whether this could be the next group of a longer number, as "five hundred" is after "thousand".
+pub fn Numeral.can_follow(self, larger: Multiplier) -> Bool {
+  larger.exponent == @exponent() + 3 and (@multiplier is not none or @hundreds is not none)
+}
+
 fn Numeral.exponent(self) -> Int { @multiplier?.exponent else 0 }
 
 fn Numeral.placeholder_count(self, zeros: Zeros) -> Int {
