@@ -89,11 +89,19 @@ test "a pair is shown whole, and is judged as it would be in digits or else not 
 ) {
   (written, values) = spell(spelling, style, a, b)
   other = "{digits(values.map(value => value * 9 / 5 + 32 + miss))} °F"
+
+  // "Twenty–one hundred" also spells 2,100, so there's no telling that it's a range.
+  is_ambiguous = spelling == :last_hundred and written.contains("ty–") and min(a, b) < 10
+  is_judged = spelling.is_judged and not is_ambiguous
   for form in ["@ °C ({other})", "{other} (@ °C)"] {
     phrase = form.replace("@", written)
     finding = only_finding(phrase)
     in_digits = only_finding(form.replace("@", digits(values)))
     expect finding.phrase == phrase
-    expect finding.status == if spelling.is_judged { in_digits.status } else { :unchecked }
+    expect finding.status == if is_judged { in_digits.status } else { :unchecked }
   }
+}
+
+test "a range that also spells one number isn't checked" {
+  expect only_finding("twenty–one hundred °C (68 to 212 °F)").status == :unchecked
 }
