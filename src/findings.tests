@@ -156,6 +156,8 @@ test "a temperature that's counted from zero isn't judged on its zero" {
     "half a degree below zero Celsius (31 °F)",
     "20 degrees below zero Fahrenheit, or -29 °C",
     "20 below 0 °F/-29 °C",
+    "20 deg. F below 0 °F (-29 °C)",
+    "20 kelvins under zero Celsius (-4 °F)",
   )
   expect report("It was {phrase}.") == as_part(phrase, 8)
   expect report("On May 5 it was {phrase}.") == as_part(phrase, 17)

@@ -117,7 +117,8 @@ pub fn Measurement.start_of_count(self, passage: Passage, table: Table) -> Int? 
   if count.unit.kind == @unit.kind { number_start(passage, count.start) } else { none }
 }
 
-const degree_words = word_list("° º deg degree degrees tenth tenths odd some plus full whole")
+// "C" and "F" are here for tables that lack "degrees F".
+const degree_words = word_list("° º deg degree degrees c f tenth tenths odd some plus full whole")
 
 // Finds the last token before `end`, past any words that go with a count of degrees, as they do in
 // "twenty-odd degrees", "20 or so" and "a quarter of a degree".

@@ -25,6 +25,11 @@ grep -qF 'in:150001:6: wrong: 12 miles (25 km)' out
 repeat 20000 'at 10 °C (55 °F) ( ' > in
 expect_summary '20,000 pairs: 0 ok, 20,000 wrong, 0 unclear, 0 not checked'
 
+# Long runs of the words that are searched backward for the start of a number.
+repeat 20000 'at 2 °C (3.6 °F), 20 below 0 °F/-29 °C, two to three hundred miles (320 to 480 km), ' > in
+{ repeat 100000 '1 to '; printf '2 '; repeat 100000 'degrees '; echo 'below 0 °F (-29 °C). 12 miles (25 km)'; } >> in
+expect_summary '60,002 pairs: 0 ok, 1 wrong, 20,000 unclear, 40,001 not checked'
+
 # Figures that differ only in their 100,000th digit.
 zeros=$(repeat 100000 0)
 echo "1.000000${zeros}0 miles (1.609344${zeros}2 km), 1.000000${zeros}0 miles (1.609344${zeros}1 km)" > in
