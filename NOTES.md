@@ -1,11 +1,9 @@
 # Notes
 
 ## Open questions about the spec
-- **Do intervals that only touch overlap?** The spec says that 2.5 covers 2.45 to 2.55, and not
-  which way a tie rounds. Both ends are included here, so "2.5 cm (26 mm)" passes: exactly 2.55 cm
-  could have been written either way.
-- **Which of the two figures is the mistake?** The program can't know. It takes the first as the
-  source, and suggests a replacement for the second.
+- **Is "the temperature was" another sign of a reading when a leading word follows it?** Here a sign
+  counts only next to the pair, apart from words such as "about". So "the temperature was above 2 °C
+  (3.6 °F)" has only its leading word, and is unclear.
 
 ## Rules that must always hold
 1. A pair is never called wrong if some real measurement rounds to both of its figures.
@@ -22,19 +20,19 @@
    alone: "at", "to", "from", "above", "below", or a form of "hit" or "reach".
 
 ## Other rules that a user would notice
+- Intervals that only touch do overlap, so "2.5 cm (26 mm)" passes.
+- The first figure is taken as the source, and the suggestion replaces the second.
 - A phrase can wrap across lines, but not across a blank line. Columns count characters from 1.
 - A suggestion is rounded where the author rounded the second figure, but has at least two
   significant digits unless it's zero. A tie rounds away from zero.
 - "Temperature" means any two units whose zeros differ, whatever the table calls their kind. So
   kelvins and degrees Rankine convert like lengths.
-- A sign of a reading counts only next to the pair, apart from words such as "about". So in "the
-  temperature was above 2 °C (3.6 °F)", the leading word is the only sign.
 - A range agrees only if both of its ends do, in the same sense.
 - Two measurements in brackets are "not checked", and not wrong, if they're in the same unit or of
   different kinds, or if only one is a range.
-- A number of degrees below, above, under or over zero (or 0) is "not checked", and is shown from its
-  first number. With no number, as in "fell below zero Fahrenheit" or "a few degrees below zero
-  Fahrenheit", the zero is judged. A pair that's followed by "below zero" or "below 0" isn't checked.
+- A number of degrees below, above, under or over zero (or 0) is "not checked", and is shown from
+  its first number. With no number, as in "fell below zero Fahrenheit" or "a few degrees below zero
+  Fahrenheit", the zero is judged. A pair followed by "below zero" or "below 0" is "not checked".
 - A pair is "not checked" if either measurement is a range where only the last number has "hundred",
   and the first is smaller than the number before "hundred". Zero and negative numbers are smaller.
 - A comma is taken to be inside a number if the next smaller group follows it, as in "two thousand,

@@ -20,7 +20,7 @@ with 2 for a bad option, table or file, and otherwise with 0.
 | Finding | Meaning |
 |-|-|
 | wrong | The two intervals don't overlap. If it's not settled whether a temperature is a reading or a change, they don't overlap either way. |
-| unclear | A temperature could be a reading or a change, and agrees as at least one of them. |
+| unclear | A temperature could be a reading or a change, and agrees as at least one of them. See also "Leading words" below. |
 | not checked | It looks like a pair, but can't be read as one. Check it by hand. |
 
 ## The table of units
@@ -44,6 +44,8 @@ Zeros at the end of a whole number are placeholders, so 1,600 covers 1,550 to 1,
 ## Phrasings
 - **Pairs:** `12 miles (19 km)`, `12 miles [about 19 km]`, `a 12-mile-long (19 km) hike`,
   `12 miles (19 km; 10 nmi)`, `12 miles, or 19 km.` and, for temperatures, `180°C/350°F`.
+  "A, or B." is always taken as a conversion, so a real choice, such as "5 km, or 10 miles.", is
+  called wrong.
 - **Numbers:** `1,250.5`, `.5`, `-40`, `minus 40`, `negative-40`, `twenty-five`, `two hundred`,
   `93 million`, and ranges such as `10–12 miles (16 to 19 km)`.
 - **Changes:** "a rise of", "fell by", "a … drop", "… warmer", "… above normal" and the like.
@@ -73,5 +75,6 @@ figures and units:
 
 Only tested: reading the table, finding pairs and their positions, deciding which digits are
 significant, telling a reading from a change by the words, and writing the report and its suggested
-figures. A model checks verdicts and suggestions from text to finding. The word rules are a
-heuristic, so a wrong temperature's finding says which sense it was taken in.
+figures. A model checks verdicts and suggestions from text to finding, and drawn spellings check that
+a number is judged whole or not at all. The word rules are a heuristic, so a wrong temperature's
+finding says which sense it was taken in.
