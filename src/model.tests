@@ -1,85 +1,137 @@
 // Compares the whole checker, from text to finding, with a model that's written from the spec.
+import big { Integer }
+import ./definitions { Kind, Unit }
 import ./findings { Finding, Status }
 import ./samples { sample_table }
 import ./tokens
-
-// A value of x in the first unit is (x × times + plus) / over in the second. These come from the
-// units' definitions, and not from units.txt.
-table Case     | lead: Str      | from: Str | to: Str  | times: Int | plus: Int | over: Int {
-  distance     | "ran"          | "miles"   | "km"     | 1_609_344  | 0         | 1_000_000
-  height       | "stood"        | "cm"      | "inches" | 100        | 0         | 254
-  ties         | "grew"         | "cm"      | "mm"     | 10         | 0         | 1
-  reading      | "a reading of" | "°C"      | "°F"     | 9          | 160       | 5
-  reading_back | "a reading of" | "°F"      | "°C"     | 5          | -160      | 9
-  kelvins      | "a reading of" | "K"       | "°F"     | 180        | -45_967   | 100
-  change       | "a rise of"    | "°C"      | "°F"     | 9          | 0         | 5
-  change_back  | "a rise of"    | "°F"      | "K"      | 5          | 0         | 9
-}
+import ./units { Table }
 
 type Decimals = Int where 0 <= it <= 3
 type Miss = Int where -12 <= it <= 12
 
-// The model's numbers are whole ten-thousandths.
-const one = 10_000
+// The model's values are whole numbers of 10^-24, which is finer than any suggestion.
+fn ten_to(place: Int) -> Integer { Integer.from_int(10).pow(24 + place) }
 
-fn written(count: Int, decimals: Decimals) -> Text {
-  unit = 10.pow(decimals)
-  sign = if count < 0 { "-" } else { "" }
-  fraction = if decimals == 0 { "" } else { ".{(count.abs() % unit).zero_pad(decimals)}" }
-  "{sign}{(count.abs() / unit).with_commas()}{fraction}"
+fn quotient(top: Integer, bottom: Integer) -> Integer {
+  (top.div_rem_truncated(bottom) else panic("nothing is divided by 0")).quotient
 }
 
-// The lowest and highest values that round to a written number.
-fn interval(case: Case, count: Int, decimals: Decimals, strict_zeros: Bool) -> (Int, Int) {
-  value = count * one / 10.pow(decimals)
-  var step = one / 10.pow(decimals)
-  if decimals == 0 and count != 0 and not strict_zeros {
-    least_count = if case.lead.starts_with("a ") { 10 } else { 1 }
-    while value % (step * 10) == 0 and value.abs() / (step * 10) >= least_count { step *= 10 }
+// A number as it's written: 2.50 is 250 with two decimals.
+data Number { count: Integer, decimals: Int }
+
+fn Number.value(self) -> Integer { @count.mul(ten_to(-@decimals)) }
+
+fn Number.text(self, with_commas: Bool = true) -> Text {
+  var digits = "{@count.abs()}".pad_start(@decimals + 1, '0')
+  whole = digits.size - @decimals
+  if @decimals > 0 { digits.insert(whole, ".") }
+  for at in reverse 1..whole {
+    if (with_commas or whole > 4) and (whole - at) % 3 == 0 { digits.insert(at, ",") }
   }
 
-  (value - step / 2, value + step / 2)
+  if @count.negative { "-{digits}" } else { digits }
+}
+
+data Case { from: Unit, to: Unit, is_change: Bool, strict_zeros: Bool }
+
+// The place of a number's last significant digit.
+fn Case.place_of(self, number: Number) -> Int {
+  if number.decimals > 0 or @strict_zeros { return -number.decimals }
+  always_counted = if @from.kind == :temperature { 2 } else { 1 }
+  var digits = "{number.count.abs()}", place = 0
+  while digits.ends_with("0") and digits.size > always_counted {
+    _ = digits.pop()
+    place += 1
+  }
+
+  place
+}
+
+// Where a value lies on the scale that all of its kind share.
+fn Case.absolute(self, value: Integer, unit: Unit) -> Integer {
+  value.mul_int(unit.size).add(ten_to(0).mul_int(if @is_change { 0 } else { unit.zero }))
+}
+
+// The lowest and highest values that round to a number, on that scale.
+fn Case.interval(self, number: Number, unit: Unit) -> (Integer, Integer) {
+  half = ten_to(@place_of(number) - 1).mul_int(5)
+  (@absolute(number.value().sub(half), unit), @absolute(number.value().add(half), unit))
+}
+
+fn Case.agrees(self, first: Number, second: Number) -> Bool {
+  (a, b) = (@interval(first, @from), @interval(second, @to))
+  a.0.compare(b.1) <= 0 and b.0.compare(a.1) <= 0
+}
+
+// The conversion of `first` in steps of 10^`place`, to the nearest, with a tie away from zero.
+fn Case.steps(self, first: Number, place: Int) -> Integer {
+  exact = @absolute(first.value(), @from).sub(@absolute(Integer.from_int(0), @to))
+  step = ten_to(place).mul_int(@to.size)
+  quotient(exact.mul_int(2).add(step.mul_int(exact.sign())), step.mul_int(2))
 }
 
 // The second figure is drawn close to the truth, where verdicts are hardest.
-fn near_truth(case: Case, count: Int, decimals: Decimals, second_decimals: Decimals) -> Int {
-  scale = 10.pow(decimals)
-  (count * case.times + case.plus * scale) * 10.pow(second_decimals) / (case.over * scale)
+fn Case.near_truth(self, first: Number, decimals: Int, miss: Miss) -> Number {
+  Number { count: @steps(first, -decimals).add_int(miss), decimals }
 }
 
-fn are_apart(case: Case, first: (Int, Int), second: (Int, Int)) -> Bool {
-  first.1 * case.times + case.plus * one < second.0 * case.over
-    or first.0 * case.times + case.plus * one > second.1 * case.over
+// It's rounded where the author rounded, or as little finer as gives it two digits.
+fn Case.suggestion(self, first: Number, second: Number) -> Text {
+  var place = @place_of(second)
+  if @steps(first, -24).is_zero() {
+    place = min(place, 0)
+  } else {
+    while "{@steps(first, place).abs()}".size < 2 { place -= 1 }
+  }
+
+  count = @steps(first, place).mul(Integer.from_int(10).pow(max(place, 0)))
+  Number { count, decimals: max(-place, 0) }.text(with_commas: second.text().contains(","))
 }
 
-fn only_finding(case: Case, first: Str, second: Str, strict_zeros: Bool) -> Finding {
-  text = "{case.lead} {first} {case.from} ({second})"
-  [finding] = findings.check(text, sample_table(), strict_zeros) else panic("one pair: {text}")
+// The line of the report that says whether the figures agree.
+fn Case.detail(self, first: Number, second: Number, name: Str) -> Text {
+  sense = if @is_change { "as a change, " } else { "as a reading, " }
+  result = if @agrees(first, second) {
+    "it agrees: converts to"
+  } else {
+    "it doesn't agree: suggest"
+  }
+
+  "{if @from.kind == :temperature { sense } else { "" }}{result} {@suggestion(first, second)} {name}"
+}
+
+fn only_finding(text: Str, table: Table, strict_zeros: Bool) -> Finding {
+  [finding] = findings.check(text, table, strict_zeros) else panic("one pair: {text}")
   finding
 }
 
+// Every two units that convert to each other.
+const unit_pairs: List<(Unit, Unit)> = Unit.all.flat_map(
+  from => Unit.all.filter(to => to.kind == from.kind and to != from).map(to => (from, to))
+)
+
 test "a pair is wrong exactly when its intervals don't overlap, and its suggestion passes" (
-  case: Case,
   count: i16,
   decimals: Decimals,
   second_decimals: Decimals,
   miss: Miss,
+  is_change: Bool,
   strict_zeros: Bool,
+  spelling: u8,
 ) {
-  second_count = near_truth(case, count, decimals, second_decimals) + miss
-  is_apart = are_apart(
-    case,
-    interval(case, count, decimals, strict_zeros),
-    interval(case, second_count, second_decimals, strict_zeros),
-  )
+  table = sample_table()
+  first = Number { count: Integer.from_int(count), decimals }
+  lead = if is_change { "a rise of" } else { "a reading of" }
+  for (from, to) in unit_pairs {
+    case = Case { from, to, is_change, strict_zeros }
+    second = case.near_truth(first, second_decimals, miss)
+    (opening, name) = ("{lead} {first.text()} {from.spelling(spelling)}", to.spelling(spelling))
+    finding = only_finding("{opening} ({second.text()} {name})", table, strict_zeros)
+    expect finding.status == if case.agrees(first, second) { :ok } else { :wrong }
+    expect finding.details == [case.detail(first, second, name)]
 
-  first = written(count, decimals)
-  finding =
-    only_finding(case, first, "{written(second_count, second_decimals)} {case.to}", strict_zeros)
-  expect finding.status == if is_apart { :wrong } else { :ok }
-  if is_apart {
-    (_, some(suggestion)) = finding.details[0].cut_text("suggest ") else panic("a suggestion")
-    expect only_finding(case, first, suggestion, strict_zeros).status == :ok
+    mended = "{opening} ({case.suggestion(first, second)} {name})"
+    expect only_finding(mended, table, strict_zeros).status == :ok
   }
 }
 
@@ -93,19 +145,18 @@ test "after a leading word alone, a pair is a reading unless it's only right as 
   miss: Miss,
   is_hedged: Bool,
 ) {
-  second_count =
-    near_truth(if is_change { :change } else { :reading }, count, decimals, decimals) + miss
-  first = interval(:reading, count, decimals, strict_zeros: false)
-  second = interval(:reading, second_count, decimals, strict_zeros: false)
-  expected: Status = if not are_apart(:reading, first, second) {
+  meant = Case { from: :celsius, to: :fahrenheit, is_change, strict_zeros: false }
+  first = Number { count: Integer.from_int(count), decimals }
+  second = meant.near_truth(first, decimals, miss)
+  expected: Status = if Case { ..meant, is_change: false }.agrees(first, second) {
     :ok
-  } else if not are_apart(:change, first, second) {
+  } else if Case { ..meant, is_change: true }.agrees(first, second) {
     :unclear
   } else {
     :wrong
   }
 
-  pair = "{written(count, decimals)} °C ({written(second_count, decimals)} °F)"
+  pair = "{first.text()} °C ({second.text()} °F)"
   hedge = if is_hedged { "about " } else { "" }
   text = leads.map(lead => "We saw it {lead} {hedge}{pair}.").join("\n\n")
   found = findings.check(text, sample_table())
