@@ -16,19 +16,33 @@ fn quotient(top: Integer, bottom: Integer) -> Integer {
   (top.div_rem_truncated(bottom) else panic("nothing is divided by 0")).quotient
 }
 
+table Multiplier | zeros: Int {
+  one            | 0
+  thousand       | 3
+  million        | 6
+  billion        | 9
+  trillion       | 12
+}
+
 // A number as it's written: 2.50 is 250 with two decimals.
-data Number { count: Integer, decimals: Int }
+data Number {
+  count: Integer,
+  decimals: Int,
+  multiplier: Multiplier = :one,
+  has_commas: Bool = true,
+}
 
-fn Number.value(self) -> Integer { @count.mul(ten_to(-@decimals)) }
+fn Number.value(self) -> Integer { @count.mul(ten_to(@multiplier.zeros - @decimals)) }
 
-fn Number.text(self, with_commas: Bool = true) -> Text {
+fn Number.text(self) -> Text {
   var digits = "{@count.abs()}".pad_start(@decimals + 1, '0')
   whole = digits.size - @decimals
   if @decimals > 0 { digits.insert(whole, ".") }
   for at in reverse 1..whole {
-    if (with_commas or whole > 4) and (whole - at) % 3 == 0 { digits.insert(at, ",") }
+    if (@has_commas or whole > 4) and (whole - at) % 3 == 0 { digits.insert(at, ",") }
   }
 
+  if @multiplier != :one { digits.add(" {@multiplier.name}") }
   if @count.negative { "-{digits}" } else { digits }
 }
 
@@ -36,9 +50,10 @@ data Case { from: Unit, to: Unit, is_change: Bool, strict_zeros: Bool }
 
 // The place of a number's last significant digit.
 fn Case.place_of(self, number: Number) -> Int {
-  if number.decimals > 0 or @strict_zeros { return -number.decimals }
+  var place = number.multiplier.zeros - number.decimals
+  if number.decimals > 0 or @strict_zeros { return place }
   always_counted = if @from.kind == :temperature { 2 } else { 1 }
-  var digits = "{number.count.abs()}", place = 0
+  var digits = "{number.count.abs()}"
   while digits.ends_with("0") and digits.size > always_counted {
     _ = digits.pop()
     place += 1
@@ -70,13 +85,20 @@ fn Case.steps(self, first: Number, place: Int) -> Integer {
   quotient(exact.mul_int(2).add(step.mul_int(exact.sign())), step.mul_int(2))
 }
 
+// How a figure is written.
+data Style { decimals: Decimals, multiplier: Multiplier = :one }
+
+fn Style.number(self, count: Integer) -> Number {
+  Number { count, decimals: @decimals, multiplier: @multiplier }
+}
+
 // The second figure is drawn close to the truth, where verdicts are hardest.
-fn Case.near_truth(self, first: Number, decimals: Int, miss: Miss) -> Number {
-  Number { count: @steps(first, -decimals).add_int(miss), decimals }
+fn Case.near_truth(self, first: Number, style: Style, miss: Miss) -> Number {
+  style.number(@steps(first, style.multiplier.zeros - style.decimals).add_int(miss))
 }
 
 // It's rounded where the author rounded, or as little finer as gives it two digits.
-fn Case.suggestion(self, first: Number, second: Number) -> Text {
+fn Case.suggestion(self, first: Number, second: Number) -> Number {
   var place = @place_of(second)
   if @steps(first, -24).is_zero() {
     place = min(place, 0)
@@ -84,25 +106,30 @@ fn Case.suggestion(self, first: Number, second: Number) -> Text {
     while "{@steps(first, place).abs()}".size < 2 { place -= 1 }
   }
 
-  count = @steps(first, place).mul(Integer.from_int(10).pow(max(place, 0)))
-  Number { count, decimals: max(-place, 0) }.text(with_commas: second.text().contains(","))
+  decimals = second.multiplier.zeros - place
+  count = @steps(first, place).mul(Integer.from_int(10).pow(max(-decimals, 0)))
+  Number { ..second, count, decimals: max(decimals, 0), has_commas: second.text().contains(",") }
+}
+
+fn Case.label(self) -> Str {
+  if @from.kind != :temperature {
+    ""
+  } else if @is_change {
+    "as a change, "
+  } else {
+    "as a reading, "
+  }
 }
 
 // The line of the report that says whether the figures agree.
 fn Case.detail(self, first: Number, second: Number, name: Str) -> Text {
-  sense = if @is_change { "as a change, " } else { "as a reading, " }
   result = if @agrees(first, second) {
     "it agrees: converts to"
   } else {
     "it doesn't agree: suggest"
   }
 
-  "{if @from.kind == :temperature { sense } else { "" }}{result} {@suggestion(first, second)} {name}"
-}
-
-fn only_finding(text: Str, table: Table, strict_zeros: Bool) -> Finding {
-  [finding] = findings.check(text, table, strict_zeros) else panic("one pair: {text}")
-  finding
+  "{@label()}{result} {@suggestion(first, second).text()} {name}"
 }
 
 // Every two units that convert to each other.
@@ -110,28 +137,73 @@ const unit_pairs: List<(Unit, Unit)> = Unit.all.flat_map(
   from => Unit.all.filter(to => to.kind == from.kind and to != from).map(to => (from, to))
 )
 
+table Wording  | lead: Str {
+  reading      | "a reading of"
+  change       | "a rise of"
+  leading_word | "We saw it hit"
+  silent       | "The log said"
+}
+
+// The case in each sense that the report should show.
+fn Wording.senses(self, case: Case, agrees: fn(Case) -> Bool) -> List<Case> {
+  (reading, change) = (Case { ..case, is_change: false }, Case { ..case, is_change: true })
+  if case.from.kind != :temperature { return [reading] }
+  match self {
+    :reading => [reading]
+    :change => [change]
+    :leading_word if agrees(reading) or not agrees(change) => [reading]
+    :leading_word | :silent => [reading, change]
+  }
+}
+
+const unsettled = "the words around it don't settle whether it's a reading or a change"
+
+// Compares the checker's finding with the model's, and returns the senses that it shows.
+fn compare(
+  case: Case,
+  wording: Wording,
+  first: Number,
+  second: Number,
+  spelling: u8,
+  table: Table,
+) -> List<Case> {
+  name = case.to.spelling(spelling)
+  text = "{wording.lead} {first.text()} {case.from.spelling(spelling)} ({second.text()} {name})"
+  [finding] = findings.check(text, table, case.strict_zeros) else panic("one pair: {text}")
+
+  senses = wording.senses(case, sense => sense.agrees(first, second))
+  passing: Status = if senses.size == 2 { :unclear } else { :ok }
+  expect finding.status
+    == if senses.any(sense => sense.agrees(first, second)) { passing } else { :wrong }
+
+  var details = senses.map(sense => sense.detail(first, second, name))
+  if senses.size == 2 { details.insert(0, unsettled) }
+  expect finding.details == details
+  senses
+}
+
 test "a pair is wrong exactly when its intervals don't overlap, and its suggestion passes" (
   count: i16,
-  decimals: Decimals,
-  second_decimals: Decimals,
+  first_style: Style,
+  second_style: Style,
   miss: Miss,
   is_change: Bool,
   strict_zeros: Bool,
   spelling: u8,
 ) {
   table = sample_table()
-  first = Number { count: Integer.from_int(count), decimals }
-  lead = if is_change { "a rise of" } else { "a reading of" }
+  first = first_style.number(Integer.from_int(count))
   for (from, to) in unit_pairs {
     case = Case { from, to, is_change, strict_zeros }
-    second = case.near_truth(first, second_decimals, miss)
-    (opening, name) = ("{lead} {first.text()} {from.spelling(spelling)}", to.spelling(spelling))
-    finding = only_finding("{opening} ({second.text()} {name})", table, strict_zeros)
-    expect finding.status == if case.agrees(first, second) { :ok } else { :wrong }
-    expect finding.details == [case.detail(first, second, name)]
-
-    mended = "{opening} ({case.suggestion(first, second)} {name})"
-    expect only_finding(mended, table, strict_zeros).status == :ok
+    second = case.near_truth(first, second_style, miss)
+    for wording in Wording.all {
+      if from.kind != :temperature and wording != :change { continue }
+      for sense in compare(case, wording, first, second, spelling, table) {
+        suggested = sense.suggestion(first, second)
+        expect sense.agrees(first, suggested)
+        _ = compare(case, wording, first, suggested, spelling, table)
+      }
+    }
   }
 }
 
@@ -147,7 +219,7 @@ test "after a leading word alone, a pair is a reading unless it's only right as 
 ) {
   meant = Case { from: :celsius, to: :fahrenheit, is_change, strict_zeros: false }
   first = Number { count: Integer.from_int(count), decimals }
-  second = meant.near_truth(first, decimals, miss)
+  second = meant.near_truth(first, Style { decimals }, miss)
   expected: Status = if Case { ..meant, is_change: false }.agrees(first, second) {
     :ok
   } else if Case { ..meant, is_change: true }.agrees(first, second) {
