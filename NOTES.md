@@ -25,6 +25,8 @@
 - A phrase can wrap across lines, but not across a blank line. Columns count characters from 1.
 - A suggestion is rounded where the author rounded the second figure, but has at least two
   significant digits unless it's zero. A tie rounds away from zero.
+- A suggested range is joined as the author's was, except that a dash before a minus sign becomes
+  "to", as in "-10 to -5".
 - "Temperature" means any two units whose zeros differ, whatever the table calls their kind. So
   kelvins and degrees Rankine convert like lengths.
 - A range agrees only if both of its ends do, in the same sense.

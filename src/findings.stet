@@ -85,7 +85,16 @@ fn describe_verdict(judged: Verdict, second: Measurement) -> List<Text> {
 fn describe_outcome(outcome: Outcome, second: Measurement) -> Text {
   figures =
     List.filled_by(second.numerals.size, at => second.numerals[at].rewrite(outcome.suggestions[at]))
-  converted = "{figures.join(second.joiner)} {second.unit_name}"
+
+  // "-10--5" couldn't be read as a range.
+  is_dash = not second.joiner.starts_with(" ")
+  joiner = if is_dash and outcome.suggestions is [_, last] and last.count.negative {
+    " to "
+  } else {
+    second.joiner
+  }
+
+  converted = "{figures.join(joiner)} {second.unit_name}"
   if outcome.agrees {
     "it agrees: converts to {converted}"
   } else {

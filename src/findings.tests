@@ -223,3 +223,11 @@ test "a number in words isn't judged on what follows its comma" {
   before = each("a city of two million, three hundred", "a town of two thousand, twelve")
   expect brief("{before} miles (900 km) away").starts_with("wrong")
 }
+
+test "a suggested range has no dash before a minus sign, so that it can be read again" {
+  expect brief("at 14–23 °F (10{each("–", "-", " - ")}15 °C)")
+    == "wrong, as a reading, it doesn't agree: suggest -10 to -5.0 °C"
+  expect brief("at 14–23 °F (-10 to -5.0 °C)").starts_with("ok")
+  expect brief("at 14–41 °F (10–15 °C)")
+    == "wrong, as a reading, it doesn't agree: suggest -10–5.0 °C"
+}

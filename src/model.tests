@@ -121,15 +121,35 @@ fn Case.label(self) -> Str {
   }
 }
 
-// The line of the report that says whether the figures agree.
-fn Case.detail(self, first: Number, second: Number, name: Str) -> Text {
-  result = if @agrees(first, second) {
-    "it agrees: converts to"
-  } else {
-    "it doesn't agree: suggest"
-  }
+// A pair's figures. A pair of ranges has two ends.
+data End { first: Number, second: Number }
 
-  "{@label()}{result} {@suggestion(first, second).text()} {name}"
+fn Case.all_agree(self, ends: [End]) -> Bool { ends.all(end => @agrees(end.first, end.second)) }
+
+fn Case.mended(self, ends: [End]) -> List<End> {
+  ends.map(end => End { ..end, second: @suggestion(end.first, end.second) })
+}
+
+table Joiner | text: Str {
+  en_dash    | "–"
+  hyphen     | "-"
+  word_to    | " to "
+  word_or    | " or "
+  word_and   | " and "
+}
+
+// How a measurement is written. `name` picks one of its unit's names.
+data Layout { joiner: Joiner, name: u8 }
+
+// A range is "-10 to -5", and never "-10--5".
+fn Layout.suited_to(self, numbers: [Number]) -> Layout {
+  is_clash = @joiner is :en_dash | :hyphen and numbers is [_, last] and last.count.negative
+  if is_clash { Layout { ..self, joiner: :word_to } } else { self }
+}
+
+fn Layout.write(self, numbers: [Number], unit: Unit) -> Text {
+  joiner = @suited_to(numbers).joiner.text
+  "{numbers.map(number => number.text()).join(joiner)} {unit.spelling(@name)}"
 }
 
 // Every two units that convert to each other.
@@ -145,63 +165,79 @@ table Wording  | lead: Str {
 }
 
 // The case in each sense that the report should show.
-fn Wording.senses(self, case: Case, agrees: fn(Case) -> Bool) -> List<Case> {
+fn Wording.senses(self, case: Case, ends: [End]) -> List<Case> {
   (reading, change) = (Case { ..case, is_change: false }, Case { ..case, is_change: true })
   if case.from.kind != :temperature { return [reading] }
   match self {
     :reading => [reading]
     :change => [change]
-    :leading_word if agrees(reading) or not agrees(change) => [reading]
+    :leading_word if reading.all_agree(ends) or not change.all_agree(ends) => [reading]
     :leading_word | :silent => [reading, change]
   }
 }
 
 const unsettled = "the words around it don't settle whether it's a reading or a change"
 
-// Compares the checker's finding with the model's, and returns the senses that it shows.
-fn compare(
-  case: Case,
-  wording: Wording,
-  first: Number,
-  second: Number,
-  spelling: u8,
-  table: Table,
-) -> List<Case> {
-  name = case.to.spelling(spelling)
-  text = "{wording.lead} {first.text()} {case.from.spelling(spelling)} ({second.text()} {name})"
-  [finding] = findings.check(text, table, case.strict_zeros) else panic("one pair: {text}")
+// Compares the checker's finding with the model's.
+fn compare(case: Case, wording: Wording, ends: [End], layout: Layout, table: Table) {
+  (firsts, seconds) = (ends.map(end => end.first), ends.map(end => end.second))
+  phrase = "{layout.write(firsts, case.from)} ({layout.write(seconds, case.to)})"
+  [finding] = findings.check("{wording.lead} {phrase}", table, case.strict_zeros)
+    else panic("one pair: {phrase}")
+  expect finding.phrase == phrase
 
-  senses = wording.senses(case, sense => sense.agrees(first, second))
+  senses = wording.senses(case, ends)
   passing: Status = if senses.size == 2 { :unclear } else { :ok }
-  expect finding.status
-    == if senses.any(sense => sense.agrees(first, second)) { passing } else { :wrong }
+  expect finding.status == if senses.any(sense => sense.all_agree(ends)) { passing } else { :wrong }
 
-  var details = senses.map(sense => sense.detail(first, second, name))
-  if senses.size == 2 { details.insert(0, unsettled) }
+  var details: List<Text> = if senses.size == 2 { [unsettled] } else { [] }
+  for sense in senses {
+    result = if sense.all_agree(ends) {
+      "it agrees: converts to"
+    } else {
+      "it doesn't agree: suggest"
+    }
+
+    suggested = layout.suited_to(seconds).write(sense.mended(ends).map(end => end.second), case.to)
+    details.push("{sense.label()}{result} {suggested}")
+  }
+
   expect finding.details == details
-  senses
 }
 
+// One end of the first measurement, and how far the second is from its true conversion.
+data Draw { count: i16, miss: Miss }
+
 test "a pair is wrong exactly when its intervals don't overlap, and its suggestion passes" (
-  count: i16,
+  low: Draw,
+  high: Draw?,
   first_style: Style,
   second_style: Style,
-  miss: Miss,
+  layout: Layout,
   is_change: Bool,
   strict_zeros: Bool,
-  spelling: u8,
 ) {
   table = sample_table()
-  first = first_style.number(Integer.from_int(count))
+  draws: List<Draw> = if high is some(draw) { [low, draw] } else { [low] }
   for (from, to) in unit_pairs {
     case = Case { from, to, is_change, strict_zeros }
-    second = case.near_truth(first, second_style, miss)
+    ends = draws.map(draw => {
+      first = first_style.number(Integer.from_int(draw.count))
+      End { first, second: case.near_truth(first, second_style, draw.miss) }
+    })
+
     for wording in Wording.all {
       if from.kind != :temperature and wording != :change { continue }
-      for sense in compare(case, wording, first, second, spelling, table) {
-        suggested = sense.suggestion(first, second)
-        expect sense.agrees(first, suggested)
-        _ = compare(case, wording, first, suggested, spelling, table)
+      compare(case, wording, ends, layout, table)
+      for sense in wording.senses(case, ends) {
+        expect sense.all_agree(sense.mended(ends))
+        compare(
+          case,
+          wording,
+          sense.mended(ends),
+          layout.suited_to(ends.map(end => end.second)),
+          table,
+        )
       }
     }
   }
