@@ -39,6 +39,9 @@
   and the first is smaller than the number before "hundred". Zero and negative numbers are smaller.
 - A comma is taken to be inside a number if the next smaller group follows it, as in "two thousand,
   five hundred feet", which is "not checked". Otherwise it ends the number.
+- A fraction of one unit, as in "a tenth of one mile", is "not checked". In "half of 12 miles", the
+  12 miles is judged.
+- A comma before just three digits marks thousands, so "1,500 km" is never 1.5 km.
 - "A, or B" is taken as a conversion only if the clause ends after B.
 - Spaces and hyphens in a unit's name don't matter. Nor does case in a word of four or more letters
   that's capitalized or all in capitals, but it does in a symbol such as mW.

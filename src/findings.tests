@@ -231,3 +231,21 @@ test "a suggested range has no dash before a minus sign, so that it can be read 
   expect brief("at 14–41 °F (10–15 °C)")
     == "wrong, as a reading, it doesn't agree: suggest -10–5.0 °C"
 }
+
+test "a fraction or a spoken decimal isn't judged on its last piece" {
+  phrase = each(
+    "1\u{2215}2 inch (13 mm)",
+    "one-tenth of one mile (160 m)",
+    "one point oh five miles (1.7 km)",
+    "nought point five miles (800 m)",
+  )
+  expect report("It is {phrase} away.") == as_part(phrase, 7)
+  expect brief(
+    each("half of 12 miles (25 km)", "his fifth 12-mile (25 km) race", "a gap of one mile (9 km)")
+  ).starts_with("wrong")
+}
+
+test "a phrase that isn't checked is shown from its start, whatever the reason" {
+  expect report("It is 1/4-1/2 inch (6-13 mm).").starts_with("ms:1:7: not checked: 1/4-1/2 inch")
+  expect report("Day 5 was 20 °F (-29 °C) below zero.") == as_part("20 °F (-29 °C)", 11)
+}

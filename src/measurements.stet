@@ -78,7 +78,8 @@ pub fn ending_at(passage: Passage, table: Table, end: Int) -> Measurement? {
 
 // What can join two numbers into one quantity. The units are here for tables that lack them.
 const connectors = word_list("""
-  / \u{2044} ^ × x * · ± + ' ’ ′ ° e and or to by times point through foot feet ft stone st pound pounds lb
+  / \u{2044} \u{2215} \u{ff0f} ^ × x * · ± + ' ’ ′ ° e and or to by times point through
+  foot feet ft stone st pound pounds lb
   """)
 
 // False if this is only the tail of a quantity, as in "1/2 inch", "1 000 m" or "5 ft 10 in".
@@ -90,6 +91,13 @@ pub fn Measurement.is_whole(self, passage: Passage, table: Table) -> Bool {
     or (passage.key(previous) == ":" and passage.is_attached(@start))
   if is_quantity(passage, previous) { return false }
   if is_connected and is_quantity(passage, passage.before_hyphen(previous)) { return false }
+
+  // As in "a tenth of one mile", but not "half of 12 miles".
+  if passage.key(previous) == "of"
+      and passage.key(@start) is "one" | "1"
+      and (numerals.is_denominator(passage, previous - 1) or is_quantity(passage, previous - 1)) {
+    return false
+  }
 
   // As in "two thousand, five hundred feet", but not "a town of two thousand, twelve miles away".
   if passage.key(previous) == ","

@@ -171,5 +171,13 @@ pub fn is_number_part(passage: Passage, at: Int) -> Bool {
   passage.has(at, :number)
     or word_value(key) is not none
     or Multiplier.from_name(key) is not none
-    or key is "hundred" | "dozen" | "half" | "quarter" | "quarters"
+    or key is "hundred" | "dozen" | "half" | "quarter" | "quarters" | "nought" | "oh"
+}
+
+const denominators =
+  word_list("half third quarter fourth fifth sixth eighth tenth sixteenth hundredth thousandth")
+
+// Whether this token can end a fraction in words, as in "two thirds".
+pub fn is_denominator(passage: Passage, at: Int) -> Bool {
+  denominators.has(passage.key(at).trim_suffix("s"))
 }

@@ -121,13 +121,12 @@ fn vetted(pair: Pair, passage: Passage, table: Table) -> Found {
   }
 
   reason = obstacle(pair, passage, table) else return :pair(pair)
-  start = if reason is :part_of_quantity {
-    quantity_start(passage, pair.first.start)
-  } else {
-    pair.first.start
-  }
+  :unchecked(phrase_start(pair.first, passage, table), pair.end, reason)
+}
 
-  :unchecked(start, pair.end, reason)
+// Where the quantity that ends with this measurement starts.
+fn phrase_start(first: Measurement, passage: Passage, table: Table) -> Int {
+  if first.is_whole(passage, table) { first.start } else { quantity_start(passage, first.start) }
 }
 
 // If a number was read without its "below zero" or its "hundred", returns where the phrase starts.
@@ -135,7 +134,7 @@ fn misread_start(pair: Pair, passage: Passage, table: Table) -> Int? {
   first = pair.first
   if first.start_of_count(passage, table) is some(start) { return start }
   if not first.may_share_hundred() and not pair.second.may_share_hundred() { return none }
-  if first.is_whole(passage, table) { first.start } else { quantity_start(passage, first.start) }
+  phrase_start(first, passage, table)
 }
 
 fn obstacle(pair: Pair, passage: Passage, table: Table) -> Obstacle? {
@@ -160,7 +159,8 @@ const near_miss_reach = 16
 fn near_miss(passage: Passage, table: Table, opening: Int) -> (Int, Int)? {
   closing = try closing_bracket(passage, opening)
   holds_measurement = any at in opening + 1..closing {
-    numerals.is_number_part(passage, at - 1) and table.read(passage, at) is not none
+    numerals.is_number_part(passage, passage.before_hyphen(at))
+      and table.read(passage, at) is not none
   }
 
   // As in "12 miles (19 klicks)", but not "12 miles (1994)".
@@ -192,11 +192,18 @@ fn closing_bracket(passage: Passage, opening: Int) -> Int? {
 }
 
 // Goes back from `end` over the numbers that stand close together there, to show all of a quantity.
+// The hyphens in "two-and-a-half" don't set them further apart.
 fn quantity_start(passage: Passage, end: Int) -> Int {
-  var start = end
+  var start = end, gap = 0
   for at in reverse max(end - near_miss_reach, 0)..end {
-    if start - at > 4 or passage.key(at) is "(" | "[" | ")" | "]" | ";" | "—" { break }
-    if measurements.is_quantity(passage, at) { start = at }
+    if gap > 3 or passage.key(at) is "(" | "[" | ")" | "]" | ";" | "—" { break }
+    is_part = numerals.is_denominator(passage, at) and passage.key(at + 1) == "of"
+    if is_part or measurements.is_quantity(passage, at) {
+      start = at
+      gap = 0
+    } else if passage.key(at) != "-" or not passage.is_attached(at + 1) {
+      gap += 1
+    }
   }
 
   start

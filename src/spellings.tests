@@ -1,7 +1,7 @@
 // However a number is spelled, its pair is judged on all of it or not at all.
 import ./findings { Finding }
 import ./samples { sample_table }
-import ./tokens { word_list }
+import ./styles { Small, Style, words }
 
 table Spelling    | is_judged: Bool {
   plain           | true
@@ -18,32 +18,7 @@ table Spelling    | is_judged: Bool {
   millions        | false
 }
 
-type Small = Int where 1 <= it <= 99
 type Miss = Int where -2 <= it <= 2
-
-// The choices that an author has within one spelling.
-data Style { in_words: Bool, is_hyphenated: Bool, variant: u8 }
-
-const ones = word_list("""
-  zero one two three four five six seven eight nine ten eleven twelve thirteen fourteen fifteen
-  sixteen seventeen eighteen nineteen
-  """)
-const tens = word_list("twenty thirty forty fifty sixty seventy eighty ninety")
-
-fn words(number: Small) -> Text {
-  if number < 20 { return ones[number] }
-  tens[number / 10 - 2] + if number % 10 == 0 { "" } else { "-{ones[number % 10]}" }
-}
-
-fn Style.number(self, number: Small) -> Text {
-  if @in_words { words(number) } else { "{number}" }
-}
-
-fn Style.gap(self) -> Str {
-  if @is_hyphenated { "-" } else { " " }
-}
-
-fn Style.one_of(self, choices: [Str]) -> Text { choices[Int(@variant) % choices.size] }
 
 // Returns what the author writes, and the values that it means.
 fn spell(spelling: Spelling, style: Style, a: Small, b: Small) -> (Text, List<Int>) {

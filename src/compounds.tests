@@ -1,0 +1,104 @@
+// A quantity that's written in several pieces is never judged on one of them.
+import ./findings
+import ./samples { sample_table }
+import ./styles { Small, Style, words }
+import ./units { Table }
+
+// That's how the report shows a phrase.
+fn with_plain_spaces(text: Str) -> Text { text.replace("\u{a0}", " ").replace("\u{202f}", " ") }
+
+// Tries the quantity on each side of each kind of pair. The bracketed ones have to be listed whole.
+fn expect_unchecked(quantity: Str, other: Str, table: Table) {
+  for (first, second) in [(quantity, other), (other, quantity)] {
+    for phrase in ["{first} ({second})", "{first} [about {second}]"] {
+      found = findings.check("It was {phrase} in all.", table)
+      expect found.map(finding => (finding.status, finding.position.column, finding.phrase))
+        == [(:unchecked, 8, with_plain_spaces(phrase))]
+    }
+
+    for text in ["{first}, or {second}.", "{first}, or {second}, in all.", "{first}/{second}"] {
+      judged = findings.check(text, table).filter(finding => finding.status != :unchecked)
+      expect judged.map(finding => finding.phrase) == []
+    }
+  }
+}
+
+const unit_pairs = [("inches", "mm"), ("miles", "km"), ("lb", "kg"), ("pints", "ml"), ("°F", "°C")]
+
+type Fraction =
+  | slashed
+  | whole_and_slashed
+  | slashed_range
+  | one_character
+  | whole_and_character
+  | and_a_half
+  | part_of_one
+
+fn Fraction.spell(self, style: Style, a: Small, b: Small, c: Small) -> Text {
+  slash = style.one_of(["/", "\u{2044}", "\u{2215}", " / ", "\u{ff0f}"])
+  character = style.one_of(["½", "¼", "¾", "⅓", "⅛", "⅝", "⅒"])
+  match self {
+    :slashed => "{a}{slash}{b}"
+    :whole_and_slashed => "{a}{style.one_of([" ", "-", " and ", "\u{a0}"])}{b}{slash}{c}"
+    :slashed_range => "{a}{slash}{b}{style.one_of([" to ", "–", " or "])}{c}"
+    :one_character => character
+    :whole_and_character => "{a}{style.one_of(["", " ", "-"])}{character}"
+    :and_a_half => [style.number(a), "and", style.one_of(["a", "one"]), "half"].join(style.gap())
+    :part_of_one => {
+      part = style.one_of(["half", "one-tenth", "two thirds", "three-quarters", "{a}/{b}"])
+      "{part} of {style.number(1)}"
+    }
+  }
+}
+
+test "a fraction isn't judged on a piece" (
+  style: Style,
+  a: Small,
+  b: Small,
+  c: Small,
+  other: Small,
+) {
+  table = sample_table()
+  for fraction in Fraction.all {
+    for (unit, other_unit) in unit_pairs {
+      quantity = "{fraction.spell(style, a, b, c)}{style.gap()}{unit}"
+      expect_unchecked(quantity, "{other} {other_unit}", table)
+    }
+  }
+}
+
+type Separator = comma | comma_below_one | comma_after_groups | comma_range | raised_point | spoken
+
+// A comma before just three digits is left out, since "1,500" is how a thousand is written.
+fn Separator.spell(self, style: Style, a: Small, b: Small, c: Small) -> Text {
+  decimals = style.one_of(["{b}", b.zero_pad(2), b.zero_pad(4)])
+  match self {
+    :comma => "{a},{decimals}"
+    :comma_below_one => "0,{b.zero_pad(1 + c % 4)}"
+    :comma_after_groups =>
+      "{a}{style.one_of([".", " ", "\u{202f}", "’"])}{c.zero_pad(3)},{decimals}"
+    :comma_range => "{a},{decimals}{style.one_of([" to ", "–"])}{c}"
+    :raised_point => "{a}·{decimals}"
+    :spoken => {
+      whole = style.one_of([words(a), "zero", "nought"])
+      zero = style.one_of(["", "oh ", "zero ", "nought "])
+      "{whole} point {zero}{words(b % 9 + 1)}"
+    }
+  }
+}
+
+test "a decimal with a comma, or in words, isn't judged on a piece" (
+  style: Style,
+  a: Small,
+  b: Small,
+  c: Small,
+  other: Small,
+) {
+  table = sample_table()
+  for separator in Separator.all {
+    for (unit, other_unit) in unit_pairs {
+      quantity = "{separator.spell(style, a, b, c)}{style.gap()}{unit}"
+      expect_unchecked(quantity, "{other} {other_unit}", table)
+    }
+  }
+}
