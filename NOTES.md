@@ -41,6 +41,9 @@
   five hundred feet", which is "not checked". Otherwise it ends the number.
 - A fraction of one unit, as in "a tenth of one mile", is "not checked". In "half of 12 miles", the
   12 miles is judged.
+- A measurement is the end of a mixed one, and "not checked", if it follows a larger unit of its kind
+  with only a comma, "and" or "plus" between them. Usual ones, such as the "st." in "11 st. 4 lb",
+  count even if the table lacks them.
 - A comma before just three digits marks thousands, so "1,500 km" is never 1.5 km.
 - "A, or B" is taken as a conversion only if the clause ends after B.
 - Spaces and hyphens in a unit's name don't matter. Nor does case in a word of four or more letters

@@ -1,6 +1,6 @@
 // A quantity that's written in several pieces is never judged on one of them.
 import ./findings
-import ./samples { sample_table }
+import ./samples { sample_table, table_text }
 import ./styles { Small, Style, words }
 import ./units { Table }
 
@@ -99,6 +99,48 @@ test "a decimal with a comma, or in words, isn't judged on a piece" (
     for (unit, other_unit) in unit_pairs {
       quantity = "{separator.spell(style, a, b, c)}{style.gap()}{unit}"
       expect_unchecked(quantity, "{other} {other_unit}", table)
+    }
+  }
+}
+
+// Some of the larger units aren't in units.txt.
+table Mixed     | larger: Str                   | smaller: Str          | other: Str {
+  height        | "feet, foot, ft, ft."         | "inches, in, in."     | "cm"
+  cloth         | "yards, yd, yd."              | "feet, ft, ft."       | "m"
+  race          | "miles, mi, mi."              | "yards, yd, yd."      | "km"
+  metric_height | "m, meters"                   | "cm, centimeters"     | "inches"
+  baby          | "pounds, lb, lb., lbs."       | "ounces, oz, oz."     | "kg"
+  adult         | "stone, st, st."              | "pounds, lb, lb."     | "kg"
+  cargo         | "tons, ton, long tons"        | "pounds, lb"          | "kg"
+  jug           | "quarts, qt, qt., pints, pt." | "fl oz, fluid ounces" | "ml"
+  tank          | "gallons, gal, gal."          | "pints"               | "liters"
+}
+
+const links = [" ", "-", ", ", " and ", ", and ", " plus ", " + "]
+
+// A user's table may not list "ft." beside "ft".
+fn table_without_periods() -> Table {
+  var text = "{table_text}"
+  for name in ["ft", "yd", "mi", "lb", "lbs", "gal"] { text = text.replace(", {name}.,", ",") }
+  Table.parse(text) catch _ { panic("it's still valid") }
+}
+
+test "mixed units aren't judged on one of them" (
+  larger: Style,
+  smaller: Style,
+  a: Small,
+  b: Small,
+  other: Small,
+  has_periods: Bool,
+) {
+  table = if has_periods { sample_table() } else { table_without_periods() }
+  count = smaller.one_of([larger.number(a), larger.number(a), "a", "{a}½", "{a},5"])
+  for mixed in Mixed.all {
+    head = "{count}{larger.gap()}{larger.one_of(mixed.larger.split_text(", ").list())}"
+    tail =
+      "{smaller.number(b)}{smaller.gap()}{smaller.one_of(mixed.smaller.split_text(", ").list())}"
+    for link in links {
+      expect_unchecked("{head}{link}{tail}", "{other} {mixed.other}", table)
     }
   }
 }

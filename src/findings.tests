@@ -249,3 +249,30 @@ test "a phrase that isn't checked is shown from its start, whatever the reason" 
   expect report("It is 1/4-1/2 inch (6-13 mm).").starts_with("ms:1:7: not checked: 1/4-1/2 inch")
   expect report("Day 5 was 20 °F (-29 °C) below zero.") == as_part("20 °F (-29 °C)", 11)
 }
+
+test "mixed units aren't judged on one of them, however they're joined" {
+  phrase = each(
+    "5 feet, and 10 inches (178 cm)",
+    "5 feet plus 10 inches (178 cm)",
+    "a foot and 2 inches (36 cm)",
+    "11 st. 4 lb (72 kg)",
+    "2 tons 500 lb (2,040 kg)",
+    "1,5 m 20 cm (5.6 ft)",
+    "1 m 2 cm (40 in)",  // "m 2" is also a name for a square meter.
+  )
+  expect report("It is {phrase} in all.") == as_part(phrase, 7)
+  expect report("It is 178 cm, or 5 feet, and 10 inches.") == ""
+}
+
+test "a pair is still judged next to a measurement that isn't part of it" {
+  text = each(
+    "It weighed 5 tons, and 12 miles (25 km) were left.",
+    "We ran 5 km, and 12 miles (25 km) were left.",
+    "We ran 5 km, 12 miles (25 km) and more.",
+    "We ran 5 nautical miles. 12 miles (25 km) were left.",
+    "It cost 5 pounds, 12 miles (25 km) from here.",
+    "We ran 12 miles, or 25 km, and 3 hours passed.",
+    "We ran 12 miles, or 25 km. 100 m were left.",
+  )
+  expect brief(text) == "wrong, it doesn't agree: suggest 19 km"
+}

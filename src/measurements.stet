@@ -106,9 +106,62 @@ pub fn Measurement.is_whole(self, passage: Passage, table: Table) -> Bool {
     return false
   }
 
-  larger_end = if passage.key(previous) is "," | "and" { previous } else { previous + 1 }
-  larger = ending_at(passage, table, larger_end) else return true
-  larger.unit.kind != @unit.kind or larger.unit.line == @unit.line
+  @start_of_larger_part(passage, table) is none
+}
+
+// Units that are often written together, each with the smaller ones that follow it. A table may
+// lack the larger, or its abbreviation's period.
+table usual_followers(larger: Str) -> Str {
+  "foot" or "feet" or "ft"             => "in inch inches"
+  "yard" or "yards" or "yd" or "yds"   => "ft foot feet in inch inches"
+  "mile" or "miles" or "mi"            => "yd yds yard yards ft foot feet"
+  "pound" or "pounds" or "lb" or "lbs" => "oz ounce ounces"
+  "stone" or "st" or "ton" or "tons"   => "lb lbs pound pounds"
+  "pint" or "pints" or "pt"            => "fl fluid"
+  "quart" or "quarts" or "qt" or "gallon" or "gallons" or "gal" => "fl fluid pint pints pt"
+  else                                 => ""
+}
+
+// If this is the "10 in" of "5 ft 10 in" or "a foot, and 10 in", returns where the "5" or "a" is.
+pub fn Measurement.start_of_larger_part(self, passage: Passage, table: Table) -> Int? {
+  var end = passage.before_hyphen(@start) + 1
+  if passage.key(end - 1) is "and" | "plus" | "+" { end -= 1 }
+  if passage.key(end - 1) == "," { end -= 1 }
+  if counted_unit_ending_at(passage, table, end) is some((count, unit))
+      and unit.kind == @unit.kind
+      and not unit.scale.factor.is_at_most(@unit.scale.factor) {
+    return count
+  }
+
+  has_period = passage.key(end - 1) == "." and passage.key(end - 2).size <= 3
+  name = if has_period { end - 2 } else { end - 1 }
+  is_usual =
+    usual_followers(passage.key(name)).words().any(word => word == Passage(@unit_name).key(0))
+  if is_usual { count_before(passage, name) } else { none }
+}
+
+// Finds a unit whose name ends before `end`, and its count. That may be one that can't be read.
+fn counted_unit_ending_at(passage: Passage, table: Table, end: Int) -> (Int, Unit)? {
+  for name in max(end - table.most_name_tokens, 0)..end {
+    if count_before(passage, name) is some(count)
+        and table.named(passage, name, end) is some(unit) {
+      return (count, unit)
+    }
+  }
+
+  none
+}
+
+fn count_before(passage: Passage, name: Int) -> Int? {
+  at = passage.before_hyphen(name)
+  if is_quantity(passage, at) or passage.key(at) is "a" | "an" { at } else { none }
+}
+
+// True of the "a" in "a mile" and "a ton".
+pub fn is_one_unit(passage: Passage, table: Table, at: Int) -> Bool {
+  name = past_hyphen(passage, at + 1)
+  passage.key(at) is "a" | "an"
+    and (table.read(passage, name) is not none or not usual_followers(passage.key(name)).is_empty())
 }
 
 // If this is only the zero in "20 degrees below zero Fahrenheit", returns where all of that starts.

@@ -76,10 +76,21 @@ fn after_or(passage: Passage, table: Table, comma: Int) -> Pair? {
   ends_clause = passage.key(end) is "" | "." | ";" | ")" | "—" | "!" | "?" | "”" | "\""
     or (passage.key(end) == "," and not measurements.is_quantity(passage, end + 1))
   first = try first_before(passage, table, comma)
-  if ends_clause and are_convertible(first.unit, second.unit) {
+  if ends_clause
+      and not has_smaller_part(second, passage, table)
+      and are_convertible(first.unit, second.unit) {
     Pair { first, second, end }
   } else {
     none
+  }
+}
+
+// True of the "5 feet" in "5 feet, and 10 inches" and the "5 ft" in "5 ft. 10 in".
+fn has_smaller_part(larger: Measurement, passage: Passage, table: Table) -> Bool {
+  any at in larger.end + 1..=larger.end + 3 {
+    measurements.starting_at(passage, table, at)?.start_of_larger_part(passage, table)
+        is some(count)
+      and count < larger.end
   }
 }
 
@@ -126,7 +137,8 @@ fn vetted(pair: Pair, passage: Passage, table: Table) -> Found {
 
 // Where the quantity that ends with this measurement starts.
 fn phrase_start(first: Measurement, passage: Passage, table: Table) -> Int {
-  if first.is_whole(passage, table) { first.start } else { quantity_start(passage, first.start) }
+  if first.is_whole(passage, table) { return first.start }
+  quantity_start(passage, table, first.start_of_larger_part(passage, table) else first.start)
 }
 
 // If a number was read without its "below zero" or its "hundred", returns where the phrase starts.
@@ -168,18 +180,23 @@ fn near_miss(passage: Passage, table: Table, opening: Int) -> (Int, Int)? {
     and (passage.has(opening + 2, :word) or passage.key(opening + 2) == "°")
   if not holds_measurement and not holds_quantity { return none }
   if first_before(passage, table, opening) is some(first) {
-    return (quantity_start(passage, first.start), closing + 1)
+    return (
+      quantity_start(passage, table, first.start_of_larger_part(passage, table) else first.start),
+      closing + 1,
+    )
   }
 
   if not holds_measurement { return none }
 
-  start = quantity_start(passage, opening)
+  start = quantity_start(passage, table, opening)
   if start < opening { return (start, closing + 1) }
 
   // As in "a mile (1.6 km)".
-  follows_unit =
-    passage.key(opening - 2) is "a" | "an" and table.read(passage, opening - 1) is not none
-  if follows_unit { (opening - 2, closing + 1) } else { none }
+  if measurements.is_one_unit(passage, table, opening - 2) {
+    (opening - 2, closing + 1)
+  } else {
+    none
+  }
 }
 
 fn closing_bracket(passage: Passage, opening: Int) -> Int? {
@@ -192,16 +209,19 @@ fn closing_bracket(passage: Passage, opening: Int) -> Int? {
 }
 
 // Goes back from `end` over the numbers that stand close together there, to show all of a quantity.
-// The hyphens in "two-and-a-half" don't set them further apart.
-fn quantity_start(passage: Passage, end: Int) -> Int {
+// The hyphens in "two-and-a-half" don't set them further apart, and nor does the period in "ft.,".
+fn quantity_start(passage: Passage, table: Table, end: Int) -> Int {
   var start = end, gap = 0
   for at in reverse max(end - near_miss_reach, 0)..end {
     if gap > 3 or passage.key(at) is "(" | "[" | ")" | "]" | ";" | "—" { break }
-    is_part = numerals.is_denominator(passage, at) and passage.key(at + 1) == "of"
+
+    // As in "a tenth of one mile" and "a mile and a half".
+    is_part = (numerals.is_denominator(passage, at) and passage.key(at + 1) == "of")
+      or (start < end and measurements.is_one_unit(passage, table, at))
     if is_part or measurements.is_quantity(passage, at) {
       start = at
       gap = 0
-    } else if passage.key(at) != "-" or not passage.is_attached(at + 1) {
+    } else if passage.key(at) is not "-" | "." or not passage.is_attached(at + 1) {
       gap += 1
     }
   }

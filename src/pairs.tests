@@ -74,6 +74,8 @@ test "a phrase that only looks like a pair is listed whole" {
     "2½ miles (4 km)",
     "half a mile (800 m)",
     "a mile (1.6 km)",
+    "a ton (900 kg)",
+    "a mile and a half (2.4 km)",
     "1,5 km (1 mile)",
     "12 furlongs (2.4 km)",
     "12 miles (19 klicks)",

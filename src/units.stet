@@ -95,11 +95,16 @@ fn spelling(token: Token) -> Text {
 // Finds the longest name that starts at token `start`, and returns its unit with the index of the
 // next token.
 pub fn Table.read(self, passage: Passage, start: Int) -> (Unit, Int)? {
-  if start < 0 or passage.key(start) == "-" { return none }
-  for end in reverse start + 1..=min(start + @most_name_tokens, passage.tokens.size) {
-    if passage.key(end - 1) == "-" { continue }
-    if @by_name.get(name_key(passage.tokens[start..end])) is some(unit) { return (unit, end) }
+  for end in reverse start + 1..=start + @most_name_tokens {
+    if @named(passage, start, end) is some(unit) { return (unit, end) }
   }
 
   none
+}
+
+// The unit whose name is just the tokens from `start` up to `end`.
+pub fn Table.named(self, passage: Passage, start: Int, end: Int) -> Unit? {
+  if start < 0 or end > passage.tokens.size { return none }
+  if passage.key(start) == "-" or passage.key(end - 1) == "-" { return none }
+  try @by_name.get(name_key(passage.tokens[start..end]))
 }
