@@ -44,6 +44,8 @@
 - A measurement is the end of a mixed one, and "not checked", if it follows a larger unit of its kind
   with only a comma, "and" or "plus" between them. Usual ones, such as the "st." in "11 st. 4 lb",
   count even if the table lacks them.
+- "3 m × 4 m (13 ft)" is "not checked". In "3 m by 4 m (13 ft)" the 4 m is judged, since "by" may
+  give a margin, as in "beat 8 m by 2 cm (0.8 in)".
 - A comma before just three digits marks thousands, so "1,500 km" is never 1.5 km.
 - "A, or B" is taken as a conversion only if the clause ends after B.
 - Spaces and hyphens in a unit's name don't matter. Nor does case in a word of four or more letters

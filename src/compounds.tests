@@ -144,3 +144,31 @@ test "mixed units aren't judged on one of them" (
     }
   }
 }
+
+const times_signs = [" × ", "×", " x ", "x", " X ", "-x-", " ✕ ", " * "]
+
+// "3 m by 4 m" is left out, since "beat 8 m by 2 cm (0.8 in)" is a pair.
+test "dimensions aren't judged on one side" (
+  style: Style,
+  a: Small,
+  b: Small,
+  c: Small,
+  has_three_sides: Bool,
+) {
+  table = sample_table()
+  (unit, other_unit) = (style.one_of(["m", "ft", "in.", "inches", "meters"]), "cm")
+  sides = if has_three_sides { [a, b, c][..] } else { [a, b][..] }
+  numbers = sides.map(side => "{side}")
+  for times in times_signs[..] + [" by ", "-by-"] {
+    quantity = "{numbers.join(times)}{style.gap()}{unit}"
+    expect_unchecked(quantity, "{c} {other_unit}", table)
+    expect_unchecked(quantity, "{numbers.join(times)} {other_unit}", table)
+  }
+
+  // Each side can have its own unit.
+  for times in times_signs.filter(sign => sign != "x") {
+    quantity = numbers.map(number => "{number}{style.gap()}{unit}").join(times)
+    expect_unchecked(quantity, "{c} {other_unit}", table)
+    expect_unchecked(quantity, numbers.map(number => "{number} {other_unit}").join(times), table)
+  }
+}

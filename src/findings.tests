@@ -276,3 +276,11 @@ test "a pair is still judged next to a measurement that isn't part of it" {
   )
   expect brief(text) == "wrong, it doesn't agree: suggest 19 km"
 }
+
+test "dimensions aren't judged on their last side, unless each has its own conversion" {
+  phrase = each("3 m × 4 m (10 ft)", "1 in. x 2 in. (25 mm)", "3 ✕ 4 m (10 ft)")
+  expect report("It is {phrase} in all.") == as_part(phrase, 7)
+  expect brief("1 ft (30 cm) × 2 ft (91 cm)")
+    == "ok, it agrees: converts to 30 cm; wrong, it doesn't agree: suggest 61 cm"
+  expect brief("She beat 8 m by 2 cm (1.8 in).").starts_with("wrong")
+}

@@ -62,7 +62,7 @@ fn joiner_at(passage: Passage, at: Int) -> (Text, Int)? {
   if word_at > at { (passage.excerpt(at, word_at), word_at) } else { none }
 }
 
-fn past_hyphen(passage: Passage, at: Int) -> Int {
+pub fn past_hyphen(passage: Passage, at: Int) -> Int {
   if passage.key(at) == "-" { at + 1 } else { at }
 }
 
@@ -78,7 +78,7 @@ pub fn ending_at(passage: Passage, table: Table, end: Int) -> Measurement? {
 
 // What can join two numbers into one quantity. The units are here for tables that lack them.
 const connectors = word_list("""
-  / \u{2044} \u{2215} \u{ff0f} ^ × x * · ± + ' ’ ′ ° e and or to by times point through
+  / \u{2044} \u{2215} \u{ff0f} ^ × ✕ x * · ± + ' ’ ′ ° e and or to by times point through
   foot feet ft stone st pound pounds lb
   """)
 
@@ -106,7 +106,7 @@ pub fn Measurement.is_whole(self, passage: Passage, table: Table) -> Bool {
     return false
   }
 
-  @start_of_larger_part(passage, table) is none
+  @start_of_earlier_part(passage, table) is none
 }
 
 // Units that are often written together, each with the smaller ones that follow it. A table may
@@ -122,14 +122,17 @@ table usual_followers(larger: Str) -> Str {
   else                                 => ""
 }
 
-// If this is the "10 in" of "5 ft 10 in" or "a foot, and 10 in", returns where the "5" or "a" is.
-pub fn Measurement.start_of_larger_part(self, passage: Passage, table: Table) -> Int? {
+// If this is the "10 in" of "5 ft 10 in", "a foot, and 10 in" or "5 in × 10 in", returns where the
+// "5" or "a" is.
+pub fn Measurement.start_of_earlier_part(self, passage: Passage, table: Table) -> Int? {
   var end = passage.before_hyphen(@start) + 1
+  is_side = passage.key(end - 1) is "×" | "✕" | "x" | "*"
+  if is_side { end = passage.before_hyphen(end - 1) + 1 }
   if passage.key(end - 1) is "and" | "plus" | "+" { end -= 1 }
   if passage.key(end - 1) == "," { end -= 1 }
   if counted_unit_ending_at(passage, table, end) is some((count, unit))
       and unit.kind == @unit.kind
-      and not unit.scale.factor.is_at_most(@unit.scale.factor) {
+      and (is_side or not unit.scale.factor.is_at_most(@unit.scale.factor)) {
     return count
   }
 

@@ -88,7 +88,7 @@ fn after_or(passage: Passage, table: Table, comma: Int) -> Pair? {
 // True of the "5 feet" in "5 feet, and 10 inches" and the "5 ft" in "5 ft. 10 in".
 fn has_smaller_part(larger: Measurement, passage: Passage, table: Table) -> Bool {
   any at in larger.end + 1..=larger.end + 3 {
-    measurements.starting_at(passage, table, at)?.start_of_larger_part(passage, table)
+    measurements.starting_at(passage, table, at)?.start_of_earlier_part(passage, table)
         is some(count)
       and count < larger.end
   }
@@ -138,7 +138,7 @@ fn vetted(pair: Pair, passage: Passage, table: Table) -> Found {
 // Where the quantity that ends with this measurement starts.
 fn phrase_start(first: Measurement, passage: Passage, table: Table) -> Int {
   if first.is_whole(passage, table) { return first.start }
-  quantity_start(passage, table, first.start_of_larger_part(passage, table) else first.start)
+  quantity_start(passage, table, first.start_of_earlier_part(passage, table) else first.start)
 }
 
 // If a number was read without its "below zero" or its "hundred", returns where the phrase starts.
@@ -164,6 +164,7 @@ fn obstacle(pair: Pair, passage: Passage, table: Table) -> Obstacle? {
 }
 
 // The most tokens that an unreadable phrase is searched for, on each side of its opening bracket.
+// Hyphens inside the brackets don't count.
 const near_miss_reach = 16
 
 // Finds a phrase that looks like a pair but couldn't be read as one, such as "2½ miles (4 km)", so
@@ -181,7 +182,7 @@ fn near_miss(passage: Passage, table: Table, opening: Int) -> (Int, Int)? {
   if not holds_measurement and not holds_quantity { return none }
   if first_before(passage, table, opening) is some(first) {
     return (
-      quantity_start(passage, table, first.start_of_larger_part(passage, table) else first.start),
+      quantity_start(passage, table, first.start_of_earlier_part(passage, table) else first.start),
       closing + 1,
     )
   }
@@ -200,7 +201,9 @@ fn near_miss(passage: Passage, table: Table, opening: Int) -> (Int, Int)? {
 }
 
 fn closing_bracket(passage: Passage, opening: Int) -> Int? {
-  for at in opening + 1..=opening + near_miss_reach {
+  var at = opening
+  for _ in 0..near_miss_reach {
+    at = measurements.past_hyphen(passage, at + 1)
     if passage.key(at) is ")" | "]" { return at }
     if passage.key(at) is "(" | "[" { break }
   }
