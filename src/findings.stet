@@ -86,7 +86,7 @@ fn describe_outcome(outcome: Outcome, second: Measurement) -> Text {
   figures =
     List.filled_by(second.numerals.size, at => second.numerals[at].rewrite(outcome.suggestions[at]))
 
-  // "-10--5" couldn't be read as a range.
+  // "-10--5" couldn't be read as a range, and "-10–-5" is hardly better.
   is_dash = not second.joiner.starts_with(" ")
   joiner = if is_dash and outcome.suggestions is [_, last] and last.count.negative {
     " to "

@@ -284,3 +284,10 @@ test "dimensions aren't judged on their last side, unless each has its own conve
     == "ok, it agrees: converts to 30 cm; wrong, it doesn't agree: suggest 61 cm"
   expect brief("She beat 8 m by 2 cm (1.8 in).").starts_with("wrong")
 }
+
+test "a temperature isn't judged without its sign" {
+  after = each("under zero", "under 0", "below-zero")
+  expect report("It was 20 °F (-29 °C) {after}.") == as_part("20 °F (-29 °C)", 8)
+  expect brief("at -10–-5 °C (23 °F)") == "unchecked, one is a range and the other isn't"
+  expect brief("at -10–-5 °C (14–23 °F)") == "ok, as a reading, it agrees: converts to 14–23 °F"
+}

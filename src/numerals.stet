@@ -120,12 +120,15 @@ pub fn past_sign(passage: Passage, at: Int) -> Int {
   if has_hyphen { at + 2 } else { at + 1 }
 }
 
-// A dash is a sign in "(-5" and "to -5", but not in "10-12", "a - 5", "far--12 miles" or "+/-2".
+// A dash is a sign in "(-5", "to -5" and "-10–-5", but not in "10-12", "a - 5", "far--12 miles" or
+// "+/-2".
 fn is_minus(passage: Passage, at: Int) -> Bool {
   if follows_plus_or(passage, at) { return false }
   if passage.key(at) != "-" { return passage.key(at) is "minus" | "negative" }
   if passage.tokens[at].text == "−" { return true }
-  can_start_number = not passage.is_attached(at) or openers.has(passage.key(at - 1))
+  follows_range_dash = passage.tokens[at].text == "-" and passage.tokens.get(at - 1)?.text == "–"
+  can_start_number =
+    not passage.is_attached(at) or follows_range_dash or openers.has(passage.key(at - 1))
   can_start_number and passage.is_attached(at + 1)
 }
 

@@ -156,8 +156,9 @@ fn obstacle(pair: Pair, passage: Passage, table: Table) -> Obstacle? {
   if pair.first.numerals.size != pair.second.numerals.size { return :range_and_single }
 
   // "Below zero" is a minus sign, and it isn't clear which of the figures it's on.
-  is_below_zero = passage.key(pair.end) == "below"
-    and numerals.read(passage, pair.end + 1) is some((numeral, _))
+  is_below_zero = passage.key(pair.end) is "below" | "under"
+    and numerals.read(passage, measurements.past_hyphen(passage, pair.end + 1))
+      is some((numeral, _))
     and numeral.is_zero()
   if is_below_zero or not pair.first.is_whole(passage, table) { return :part_of_quantity }
   none
