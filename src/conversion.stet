@@ -61,7 +61,7 @@ pub fn Conversion.agrees(self, first: Figure, second: Figure) -> Bool {
 
 // Converts `first`, and rounds it to `place`, which is where the author rounded the second figure.
 pub fn Conversion.suggest(self, first: Figure, place: Int) -> Figure {
-  claim result.place <= place
+  claim result.is_suggestion_for(@exact(first.exact()), place)
   claim @overlaps(first, result)
 
   value = first.value()

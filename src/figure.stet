@@ -12,6 +12,10 @@ pub spec fn exact_step(place: Int) -> Fraction {
   Fraction { top: big.power(10, max(place, 0)), bottom: big.power(10, max(-place, 0)) }
 }
 
+pub spec fn Figure.exact(self) -> Fraction {
+  product(Fraction { top: @count.value(), bottom: 1 }, exact_step(@place))
+}
+
 // Half a step below the figure.
 pub spec fn Figure.exact_low(self) -> Fraction {
   product(Fraction { top: 2 * @count.value() - 1, bottom: 2 }, exact_step(@place))
@@ -27,6 +31,32 @@ pub spec fn Figure.covers(self, value: Fraction) -> Bool {
   at_most(@exact_low(), value) and at_most(value, @exact_high())
 }
 
+// Whether no figure at this place is nearer to `value`. A tie has to have gone away from zero.
+pub spec fn Figure.is_nearest_to(self, value: Fraction) -> Bool {
+  @covers(value)
+    and (@count.value() > 0 or not at_most(value, @exact_low()))
+    and (@count.value() < 0 or not at_most(@exact_high(), value))
+}
+
+// Whether `value` is less than 9.5 steps from zero, so that it rounds to one digit at this place.
+pub spec fn has_one_digit_at(value: Fraction, place: Int) -> Bool {
+  size = Fraction { top: value.top.abs(), bottom: value.bottom }
+  not at_most(product(Fraction { top: 19, bottom: 2 }, exact_step(place)), size)
+}
+
+// Whether this is the figure to suggest for `value`, where the author rounded at `place`. It's the
+// nearest, it has two digits unless it's zero, and it's no finer than `place` unless it needs to
+// be.
+pub spec fn Figure.is_suggestion_for(self, value: Fraction, place: Int) -> Bool {
+  @is_nearest_to(value)
+    and if value.top == 0 {
+      @count.value() == 0 and @place == min(place, 0)
+    } else {
+      @count.value().abs() >= 10
+        and (@place == place or (@place < place and has_one_digit_at(value, @place + 1)))
+    }
+}
+
 // Returns 10^`place`.
 pub fn step(place: Int) -> Ratio {
   claim result.exact() == exact_step(place)
@@ -36,7 +66,7 @@ pub fn step(place: Int) -> Ratio {
 }
 
 pub fn Figure.value(self) -> Ratio {
-  claim result.exact() == product(Fraction { top: @count.value(), bottom: 1 }, exact_step(@place))
+  claim result.exact() == @exact()
   claim @covers(result.exact())
 
   Ratio { top: @count, bottom: Integer.from_int(1) }.times(step(@place))
@@ -56,7 +86,9 @@ pub fn Figure.high(self) -> Ratio {
 
 // Rounds to the given place, with ties going away from zero.
 pub fn Figure.nearest(value: Ratio, place: Int) -> Figure {
-  claim result.place == place and result.covers(value.exact())
+  claim result.place == place and result.is_nearest_to(value.exact())
+  claim (result.count.value().abs() < 10) == has_one_digit_at(value.exact(), place)
+  claim if value.exact().top == 0 { result.count.value() == 0 }
 
   steps = value.over(step(place))
   count = steps.top.div_rounded(steps.bottom, :half_up) else panic("a denominator is never zero")
@@ -71,15 +103,50 @@ pub fn Figure.nearest(value: Ratio, place: Int) -> Figure {
 // Rounds to the given place, or to a finer one if that would leave less than two digits. Otherwise
 // a wild figure, as in "1 inch (100 cm)", would get a suggestion of 0.
 pub fn Figure.with_two_digits(value: Ratio, place: Int) -> Figure {
-  claim result.place <= place and result.covers(value.exact())
+  claim result.is_suggestion_for(value.exact(), place)
 
   if value.top.is_zero() { return Figure.nearest(value, min(place, 0)) }
 
   // This is within one place of the value's first digit, so the loop is short.
   magnitude = digit_count(value.top) - digit_count(value.bottom)
+  proof no_place_is_skipped(value.exact(), digit_count(value.top), digit_count(value.bottom))
   var figure = Figure.nearest(value, min(place, magnitude))
-  while digit_count(figure.count) < 2 { figure = Figure.nearest(value, figure.place - 1) }
+  while digit_count(figure.count) < 2 {
+    invariant figure.is_nearest_to(value.exact())
+    invariant (figure.count.value().abs() < 10) == has_one_digit_at(value.exact(), figure.place)
+    invariant figure.place == place
+      or (figure.place < place and has_one_digit_at(value.exact(), figure.place + 1))
+
+    figure = Figure.nearest(value, figure.place - 1)
+  }
+
   figure
 }
 
-fn digit_count(number: Integer) -> Int { number.magnitude.decimal().size }
+fn digit_count(number: Integer) -> Int {
+  claim result == decimal(number.value().abs()).size
+  claim (result < 2) == (number.value().abs() < 10)
+
+  number.magnitude.decimal().size
+}
+
+proof fn digits_bound_a_number(number: Int) {
+  require number > 0
+  claim big.power(10, decimal(number).size - 1) <= number < big.power(10, decimal(number).size)
+
+  if number >= 10 { digits_bound_a_number(number / 10) }
+}
+
+// Just above the place where `with_two_digits` starts, the value is less than one step.
+proof fn no_place_is_skipped(value: Fraction, top_digits: Int, bottom_digits: Int) {
+  require value.top != 0, value.bottom > 0
+  require top_digits == decimal(value.top.abs()).size, bottom_digits == decimal(value.bottom).size
+  claim has_one_digit_at(value, top_digits - bottom_digits + 1)
+
+  digits_bound_a_number(value.top.abs())
+  digits_bound_a_number(value.bottom)
+  place = top_digits - bottom_digits + 1
+  big.exponents_add(10, top_digits, max(-place, 0))
+  big.exponents_add(10, bottom_digits - 1, max(place, 0))
+  prove value.top.abs() * exact_step(place).bottom < value.bottom * exact_step(place).top
+}

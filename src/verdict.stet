@@ -28,10 +28,15 @@ spec fn all_overlap(from: Scale, to: Scale, sense: Sense, ends: [Figures]) -> Bo
 
 // Whether this is the right outcome for the figures, when they're taken in this sense.
 spec fn Outcome.is_for(self, from: Scale, to: Scale, sense: Sense, ends: [Figures]) -> Bool {
+  conversion = Conversion { from, to, sense }
   @agrees == all_overlap(from, to, sense, ends)
     and @suggestions.size == ends.size
     and every at, end in ends {
-      Conversion { from, to, sense }.overlaps(end.first, @suggestions[at])
+      conversion.overlaps(end.first, @suggestions[at])
+        and @suggestions[at].is_suggestion_for(
+          conversion.exact(end.first.exact()),
+          end.second.place,
+        )
     }
 }
 
