@@ -1,5 +1,6 @@
 // Numbers as authors write them, and which of their digits are significant.
-import big { Integer }
+import big { Integer, Nat }
+import ./digit_strings { are_zeros, value_of }
 import ./figure { Figure }
 import ./ratio { Ratio }
 import ./tokens { Passage, word_list }
@@ -29,6 +30,16 @@ pub type Zeros =
   | two_digits    // It's to the nearest hundred, since its first two digits always count.
   | significant   // It's to the nearest one.
 
+// Whether a number may be taken as the significant digits `size`, and then so many placeholders.
+pub spec fn Zeros.allow(self, size: Int, placeholders: Int, decimals: Int) -> Bool {
+  if decimals > 0 or size == 0 { return placeholders == 0 }
+  match self {
+    :placeholders => size % 10 != 0
+    :two_digits => (size % 10 != 0 or size < 100) and (size >= 10 or placeholders == 0)
+    :significant => placeholders == 0
+  }
+}
+
 // Reads digits with no sign, such as "12", ".5" or "1,250.50".
 pub fn Numeral.parse(text: Str) -> Numeral? {
   (whole, after_point) = text.cut('.')
@@ -48,12 +59,25 @@ pub fn Numeral.is_zero(self) -> Bool { @digits.bytes.all(digit => digit == '0') 
 
 pub fn Numeral.negated(self) -> Numeral { Numeral { ..self, is_negative: not @is_negative } }
 
+// Whether the figure has this numeral's value, and just its significant digits.
+pub spec fn Numeral.means(self, figure: Figure, zeros: Zeros) -> Bool {
+  size = figure.count.value().abs()
+  placeholders = figure.place - (@exponent() - @decimals)
+  placeholders >= 0
+    and size * big.power(10, placeholders) == value_of(@digits)
+    and figure.count.value() == (if @is_negative { -size } else { size })
+    and zeros.allow(size, placeholders, @decimals)
+}
+
 pub fn Numeral.figure(self, zeros: Zeros) -> Figure {
+  claim @means(result, zeros)
+
   placeholders = @placeholder_count(zeros)
   kept = @digits[..@digits.size - placeholders]
-  count = Integer.parse_decimal(kept, max_digits: kept.size) else panic("these are all digits")
+  size = Nat.parse_decimal(kept, max_digits: kept.size) else panic("these are all digits")
+  proof digit_strings.trailing_zeros_multiply(@digits, kept.size)
   Figure {
-    count: if @is_negative { count.neg() } else { count },
+    count: Integer.from_sign_and_magnitude(@is_negative, size),
     place: @exponent() + placeholders - @decimals,
   }
 }
@@ -72,6 +96,13 @@ pub fn Numeral.can_follow(self, larger: Multiplier) -> Bool {
 fn Numeral.exponent(self) -> Int { @multiplier?.exponent else 0 }
 
 fn Numeral.placeholder_count(self, zeros: Zeros) -> Int {
+  claim 0 <= result < @digits.size and are_zeros(@digits.bytes[@digits.size - result..])
+  claim zeros.allow(value_of(@digits.bytes[..@digits.size - result]), result, @decimals)
+
+  proof if are_zeros(@digits) {
+    digit_strings.leading_zeros_add_nothing(@digits, @digits.size)
+  }
+
   first = @digits.bytes.find_where(digit => digit != '0') else return 0
   last = @digits.bytes.find_last_where(digit => digit != '0') else panic("there's a first")
   if @decimals > 0 { return 0 }
@@ -81,6 +112,10 @@ fn Numeral.placeholder_count(self, zeros: Zeros) -> Int {
     :significant => @digits.size - 1
   }
 
+  proof digit_strings.size_bounds_value(
+    @digits.bytes[..min(last_significant + 1, @digits.size)],
+    first,
+  )
   max(@digits.size - 1 - last_significant, 0)
 }
 
