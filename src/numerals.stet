@@ -1,6 +1,8 @@
 // Numbers as authors write them, and which of their digits are significant.
 import big { Integer, Nat }
-import ./digit_strings { are_zeros, value_of }
+import ./digit_strings {
+  are_digits, are_zeros, has_group_commas, is_grouped_in_threes, value_of, without_commas,
+}
 import ./figure { Figure }
 import ./ratio { Ratio }
 import ./tokens { Passage, word_list }
@@ -40,19 +42,37 @@ pub spec fn Zeros.allow(self, size: Int, placeholders: Int, decimals: Int) -> Bo
   }
 }
 
-// Reads digits with no sign, such as "12", ".5" or "1,250.50".
-pub fn Numeral.parse(text: Str) -> Numeral? {
+// Whether `text` is a well-formed way to write these digits, of which the last are `decimals`.
+pub spec fn spells(text: [u8], digits: [u8], decimals: Int) -> Bool {
   (whole, after_point) = text.cut('.')
-  fraction = after_point else ""
-  has_commas = whole.contains(",")
-  if after_point == "" or (has_commas and not is_grouped_in_threes(whole)) { return none }
-  digits = try Digits.of(whole.replace(",", "") + fraction)
-  Numeral { digits, decimals: fraction.size, has_commas }
+  fraction = after_point else []
+  digits.size > 0
+    and are_digits(digits)
+    and digits == without_commas(whole) + fraction
+    and decimals == fraction.size
+    and (after_point is none or decimals > 0)
+    and (not whole.has(',') or (has_group_commas(whole) and whole[0] != '0'))
 }
 
-fn is_grouped_in_threes(whole: Str) -> Bool {
-  groups = whole.split(',').list()
-  1 <= groups[0].size <= 3 and groups[0][0] != '0' and groups[1..].all(group => group.size == 3)
+// Reads digits with no sign, such as "12", ".5" or "1,250.50".
+pub fn Numeral.parse(text: Str) -> Numeral? {
+  claim if result is some(numeral) {
+    spells(text, numeral.digits, numeral.decimals)
+      and not numeral.is_negative
+      and numeral.multiplier is none
+  }
+
+  claim every digits: Text, decimals: Size {
+    if spells(text, digits, decimals) { result is not none }
+  }
+
+  (whole, after_point) = text.cut('.')
+  fraction = after_point else ""
+  has_commas = whole.has(',')
+  if after_point == "" or (has_commas and not is_grouped_in_threes(whole)) { return none }
+  proof digit_strings.replace_drops_commas(whole)
+  digits = try Digits.of(whole.replace(",", "") + fraction)
+  Numeral { digits, decimals: fraction.size, has_commas }
 }
 
 pub fn Numeral.is_zero(self) -> Bool { @digits.bytes.all(digit => digit == '0') }
@@ -121,22 +141,45 @@ fn Numeral.placeholder_count(self, zeros: Zeros) -> Int {
 
 // Writes a figure that can take this numeral's place, with the same multiplier.
 pub fn Numeral.rewrite(self, figure: Figure) -> Text {
+  claim result
+    == (if figure.count.value() < 0 { "-" } else { "" })
+      + @unsigned_text(figure)
+      + (if @multiplier is some(multiplier) { " {multiplier.name}" } else { "" })
+
+  sign = if figure.count.sign() < 0 { "-" } else { "" }
+  text = sign + @unsigned_text(figure)
+  if @multiplier is some(multiplier) { "{text} {multiplier.name}" } else { text }
+}
+
+// The digits that are written for a figure whose last one is at `place`.
+spec fn written_digits(figure: Figure, place: Int) -> [u8] {
+  zeros = if figure.count.value() == 0 { 0 } else { max(place, 0) }
+  digits = decimal(figure.count.value().abs()) + repeated_byte('0', zeros)
+  repeated_byte('0', max(-place, 0) + 1 - digits.size) + digits
+}
+
+// Writes the part that `parse` reads.
+fn Numeral.unsigned_text(self, figure: Figure) -> Text {
+  claim spells(
+    result,
+    written_digits(figure, figure.place - @exponent()),
+    max(@exponent() - figure.place, 0),
+  )
+
   place = figure.place - @exponent()
   decimals = max(-place, 0)
   zeros = if figure.count.is_zero() { 0 } else { max(place, 0) }
-  digits = (figure.count.magnitude.decimal() + "0".repeat(zeros)).pad_start(decimals + 1, '0')
+  unpadded = figure.count.magnitude.decimal() + "0".repeat(zeros)
+  digits = "0".repeat(decimals + 1 - unpadded.size) + unpadded
+  prove digits.bytes == written_digits(figure, place)
+  prove are_digits(digits)
   whole = digits[..digits.size - decimals]
-
-  var text = if figure.count.negative { "-" } else { "" }
-  for at, digit in whole.chars.list() {
-    starts_group = at > 0 and (whole.size - at) % 3 == 0
-    if starts_group and (@has_commas or whole.size > 4) { text.push(',') }
-    text.push_char(digit)
-  }
-
-  if decimals > 0 { text.add(".{digits[whole.size..]}") }
-  if @multiplier is some(multiplier) { text.add(" {multiplier.name}") }
-  text
+  is_grouped = whole.size > if @has_commas { 3 } else { 4 }
+  grouped = if is_grouped { digit_strings.group_in_threes(whole) } else { "{whole}" }
+  prove without_commas(grouped) == whole.bytes
+  prove not grouped.bytes.has('.')
+  prove not grouped.bytes.has(',') or (has_group_commas(grouped) and grouped[0] != '0')
+  if decimals > 0 { "{grouped}.{digits[whole.size..]}" } else { grouped }
 }
 
 // Reads the numeral that starts at token `start`, and returns it with the index of the next token.
