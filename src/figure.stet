@@ -150,3 +150,21 @@ proof fn no_place_is_skipped(value: Fraction, top_digits: Int, bottom_digits: In
   big.exponents_add(10, bottom_digits - 1, max(place, 0))
   prove value.top.abs() * exact_step(place).bottom < value.bottom * exact_step(place).top
 }
+
+// 1,600 to the nearest hundred covers all that 1,600 to the nearest ten does.
+pub proof fn coarser_figure_covers(fine: Figure, coarse: Figure, value: Fraction) {
+  require value.bottom > 0, fine.covers(value), coarse.place >= fine.place
+  require coarse.count.value() * big.power(10, coarse.place - fine.place) == fine.count.value()
+  claim coarse.covers(value)
+
+  times = big.power(10, coarse.place - fine.place)
+  (small, large) = (exact_step(fine.place), exact_step(coarse.place))
+  big.exponents_add(10, max(coarse.place, 0), max(-fine.place, 0))
+  big.exponents_add(10, max(fine.place, 0), max(-coarse.place, 0))
+  big.exponents_add(10, coarse.place - fine.place, max(fine.place, 0) + max(-coarse.place, 0))
+  prove large.top * small.bottom == times * (small.top * large.bottom)
+  prove at_most(coarse.exact_low(), fine.exact_low())
+  prove at_most(fine.exact_high(), coarse.exact_high())
+  ratio.order_is_transitive(coarse.exact_low(), fine.exact_low(), value)
+  ratio.order_is_transitive(value, fine.exact_high(), coarse.exact_high())
+}

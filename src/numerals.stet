@@ -1,9 +1,12 @@
 // Numbers as authors write them, and which of their digits are significant.
+part read_back
+
 import big { Integer, Nat }
 import ./digit_strings {
   are_digits, are_zeros, has_group_commas, is_grouped_in_threes, value_of, without_commas,
 }
-import ./figure { Figure }
+import ./conversion { Conversion, honest_rounding_agrees }
+import ./figure { Figure, coarser_figure_covers }
 import ./ratio { Ratio }
 import ./tokens { Passage, word_list }
 
@@ -42,28 +45,26 @@ pub spec fn Zeros.allow(self, size: Int, placeholders: Int, decimals: Int) -> Bo
   }
 }
 
-// Whether `text` is a well-formed way to write these digits, of which the last are `decimals`.
-pub spec fn spells(text: [u8], digits: [u8], decimals: Int) -> Bool {
+spec fn decimals_in(text: [u8]) -> [u8] { text.cut('.').1 else [] }
+spec fn digits_in(text: [u8]) -> [u8] { without_commas(text.cut('.').0) + decimals_in(text) }
+
+// Any point has digits after it, and any commas mark thousands.
+spec fn is_well_formed(text: [u8]) -> Bool {
   (whole, after_point) = text.cut('.')
-  fraction = after_point else []
-  digits.size > 0
-    and are_digits(digits)
-    and digits == without_commas(whole) + fraction
-    and decimals == fraction.size
-    and (after_point is none or decimals > 0)
+  digits_in(text).size > 0
+    and are_digits(digits_in(text))
+    and (after_point is none or decimals_in(text).size > 0)
     and (not whole.has(',') or (has_group_commas(whole) and whole[0] != '0'))
 }
 
 // Reads digits with no sign, such as "12", ".5" or "1,250.50".
 pub fn Numeral.parse(text: Str) -> Numeral? {
+  claim (result is not none) == is_well_formed(text)
   claim if result is some(numeral) {
-    spells(text, numeral.digits, numeral.decimals)
+    numeral.digits == digits_in(text)
+      and numeral.decimals == decimals_in(text).size
       and not numeral.is_negative
       and numeral.multiplier is none
-  }
-
-  claim every digits: Text, decimals: Size {
-    if spells(text, digits, decimals) { result is not none }
   }
 
   (whole, after_point) = text.cut('.')
@@ -160,11 +161,9 @@ spec fn written_digits(figure: Figure, place: Int) -> [u8] {
 
 // Writes the part that `parse` reads.
 fn Numeral.unsigned_text(self, figure: Figure) -> Text {
-  claim spells(
-    result,
-    written_digits(figure, figure.place - @exponent()),
-    max(@exponent() - figure.place, 0),
-  )
+  claim is_well_formed(result)
+  claim digits_in(result) == written_digits(figure, figure.place - @exponent())
+  claim decimals_in(result).size == max(@exponent() - figure.place, 0)
 
   place = figure.place - @exponent()
   decimals = max(-place, 0)
