@@ -5,9 +5,9 @@ import ./numerals { Zeros }
 import ./pairs { Found, Obstacle, Pair }
 import ./tokens { Passage, Position }
 import ./units { Table }
-import ./verdict { Figures, Outcome, Verdict }
+import ./verdict { Evidence, Figures, Outcome, Verdict, all_overlap }
 import ./wording
-import ./conversion
+import ./conversion { Scale }
 
 pub table Status | label: Str {
   ok             | "ok"
@@ -18,8 +18,29 @@ pub table Status | label: Str {
 
 pub data Finding { position: Position, status: Status, phrase: Text, details: List<Text> }
 
+// The status that a pair's figures call for, given what the words around it say.
+spec fn due_status(from: Scale, to: Scale, evidence: Evidence, ends: [Figures]) -> Status {
+  as_reading = all_overlap(from, to, :reading, ends)
+  as_change = all_overlap(from, to, :change, ends)
+  if conversion.have_same_zero(from, to) {
+    return if as_reading { :ok } else { :wrong }
+  }
+
+  match evidence {
+    :settles(:reading) => if as_reading { :ok } else { :wrong }
+    :settles(:change) => if as_change { :ok } else { :wrong }
+    :suggests_reading => if as_reading { :ok } else if as_change { :unclear } else { :wrong }
+    :inconclusive => if as_reading or as_change { :unclear } else { :wrong }
+  }
+}
+
 // With `strict_zeros`, the zeros at the end of a whole number are significant.
 pub fn check(manuscript: Str, table: Table, strict_zeros: Bool = false) -> List<Finding> {
+  // Each phrase that's found is judged with the given option, and no finding is lost or changed.
+  claim finding_for.calls.size == pairs.find.calls.sum(call => call.result?.size else 0)
+  claim before finding_for(_, _, is_strict) { is_strict == strict_zeros }
+  claim result.map(finding => some(finding)) == finding_for.calls.map(call => call.result)
+
   var findings = List<Finding>()
   tokens.each_paragraph(manuscript, passage => {
     for found in pairs.find(passage, table) {
@@ -31,6 +52,18 @@ pub fn check(manuscript: Str, table: Table, strict_zeros: Bool = false) -> List<
 }
 
 fn finding_for(found: Found, passage: Passage, strict_zeros: Bool) -> Finding {
+  claim match found {
+    :unchecked(_, _, _) => result.status == :unchecked
+    :pair(pair) => result.status == due_status(
+      pair.first.unit.scale,
+      pair.second.unit.scale,
+      wording.evidence_for(pair, passage),
+      figures_of(pair, strict_zeros),
+    )
+  }
+
+  claim if found is :pair(pair) { result.position == passage.tokens[pair.first.start].position }
+
   (start, end, status, details) = match found {
     :unchecked(start, end, obstacle) =>
       (start, end, Status.unchecked, List.filled(1, describe_obstacle(obstacle)))
@@ -49,14 +82,38 @@ fn finding_for(found: Found, passage: Passage, strict_zeros: Bool) -> Finding {
 }
 
 fn judge(pair: Pair, passage: Passage, strict_zeros: Bool) -> Verdict {
+  evidence = wording.evidence_for(pair, passage)
+  verdict.judge(
+    pair.first.unit.scale,
+    pair.second.unit.scale,
+    evidence,
+    figures_of(pair, strict_zeros),
+  )
+}
+
+fn figures_of(pair: Pair, strict_zeros: Bool) -> List<Figures> {
+  require pair.first.numerals.size == pair.second.numerals.size
+  spec is_temperature = not conversion.have_same_zero(pair.first.unit.scale, pair.second.unit.scale)
+  spec rule = if strict_zeros {
+    Zeros.significant
+  } else if is_temperature {
+    Zeros.two_digits
+  } else {
+    Zeros.placeholders
+  }
+
+  claim result.size == pair.first.numerals.size
+  claim every at, end in result {
+    pair.first.numerals[at].means(end.first, rule)
+      and pair.second.numerals[at].means(end.second, rule)
+  }
+
   (from, to) = (pair.first.unit.scale, pair.second.unit.scale)
   zeros = zeros_rule(strict_zeros, is_temperature: not conversion.have_same_zero(from, to))
-  ends = List.filled_by(pair.first.numerals.size, at => Figures {
+  List.filled_by(pair.first.numerals.size, at => Figures {
     first: pair.first.numerals[at].figure(zeros),
     second: pair.second.numerals[at].figure(zeros),
   })
-
-  verdict.judge(from, to, wording.evidence_for(pair, passage), ends)
 }
 
 // Nobody who writes "10 °C" means anything from 5 to 15.

@@ -29,6 +29,13 @@ const hedges =
 
 // The phrases are returned in the order that they're written.
 pub fn find(passage: Passage, table: Table) -> List<Found> {
+  // Only like is compared with like.
+  claim every phrase in result {
+    if phrase is :pair(Pair { first, second, .. }) {
+      first.unit.kind == second.unit.kind and first.numerals.size == second.numerals.size
+    }
+  }
+
   var found = List<Found>(), read_up_to = 0
   for at, token in passage.tokens {
     if at < read_up_to { continue }

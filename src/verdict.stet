@@ -20,7 +20,7 @@ pub type Verdict =
   | settled(Sense, Outcome)
   | unsettled(as_reading: Outcome, as_change: Outcome)
 
-spec fn all_overlap(from: Scale, to: Scale, sense: Sense, ends: [Figures]) -> Bool {
+pub spec fn all_overlap(from: Scale, to: Scale, sense: Sense, ends: [Figures]) -> Bool {
   every end in ends {
     Conversion { from, to, sense }.overlaps(end.first, end.second)
   }
