@@ -4,7 +4,7 @@
 import cli
 import io
 import system
-import ./findings { Status }
+import ./findings { Finding, Status }
 import ./units { Table }
 
 // Checks the unit conversions in plain-text manuscripts, such as "12 miles (19 km)".
@@ -51,15 +51,35 @@ fn read_table(file: cli.File) -> Table {
   table
 }
 
-// Prints one manuscript's findings, and adds their statuses to `statuses`.
-fn check_file(file: cli.File?, table: Table, options: Options, edit statuses: List<Status>) {
-  found = findings.check(read_text(file), table, options.strict_zeros)
-  statuses.append(found.map(finding => finding.status))
+fn print_findings(found: [Finding], file_name: Str, all: Bool) {
+  // Each is printed once and in order. Only the pairs that agree may be left out.
+  claim if succeeds {
+    io.printed() == found.flat_map(finding => if all or finding.status != :ok {
+      finding.lines(file_name).bytes
+    } else {
+      []
+    })
+  }
+
   io.with_stdout(print => {
     for finding in found {
-      if options.all or finding.status != :ok { print(finding.lines(name_of(file))) }
+      if all or finding.status != :ok { print(finding.lines(file_name)) }
     }
   })
+}
+
+// Prints one manuscript's findings, and adds their statuses to `statuses`.
+fn check_file(file: cli.File?, table: Table, options: Options, edit statuses: List<Status>) {
+  claim before findings.check(_, _, is_strict) { is_strict == options.strict_zeros }
+  claim before print_findings(shown, _, all) {
+    all == options.all and findings.check returned shown
+  }
+
+  claim if succeeds { print_findings returned _ }
+
+  found = findings.check(read_text(file), table, options.strict_zeros)
+  statuses.append(found.map(finding => finding.status))
+  print_findings(found, name_of(file), options.all)
 }
 
 fn summary(statuses: [Status]) -> Text {
@@ -73,7 +93,25 @@ fn complain(problem: BadInput) -> u8 {
   io.report(2, "convcheck: {system.unquoted_line(problem.message)}")
 }
 
+spec fn has_found_wrong_pair() -> Bool {
+  any findings.check returned found { found.any(finding => finding.status == :wrong) }
+}
+
 fn main() -> u8 {
+  // It exits with 2 if a file couldn't be used, else with 1 if a pair is wrong, and else with 0.
+  claim if read_table failed _ or check_file failed _ { result == 2 }
+  claim if read_table returned _ and check_file never failed {
+    result == if has_found_wrong_pair() { 1 } else { 0 }
+  }
+
+  // A script that sees 0 can trust that each manuscript was checked, and that nothing was wrong.
+  claim if result == 0 { not has_found_wrong_pair() }
+  claim if result == 0 {
+    every cli.read<Options>(_, _, _, _, _) returned options {
+      findings.check.calls.size == max(options.files.size, 1)
+    }
+  }
+
   options = cli.read<Options>("convcheck") catch e { return cli.report(e) }
   table = read_table(options.units) catch e { return complain(e) }
 
@@ -85,7 +123,11 @@ fn main() -> u8 {
     options.files.map(file => some(file))
   }
 
-  for file in files {
+  for at, file in files {
+    invariant statuses.has(:wrong) == has_found_wrong_pair()
+    invariant error_code == if check_file never failed { 0 } else { 2 }
+    invariant error_code != 0 or findings.check.calls.size == at
+
     check_file(file, table, options, edit statuses) catch e {
       match e {
         BadInput(problem) => error_code = complain(problem)
