@@ -73,7 +73,6 @@ pub fn group_in_threes(digits: Str) -> Text {
       == if at == 0 { 0 } else { total - (digits.size - at) - (digits.size - at) / 3 }
     invariant every i in 0..text.size { (text[i] == ',') == ((total - i) % 4 == 0) }
     invariant without_commas(text) == digits.bytes[..at]
-    invariant at == 0 or text[0] == digits[0]
 
     if at > 0 and (digits.size - at) % 3 == 0 { text.push(',') }
     text.push(digit)
@@ -88,10 +87,6 @@ pub proof fn replace_drops_commas(text: [u8]) {
 
   if text.find_bytes(",") is some(at) {
     replace_drops_commas(text[at + 1..])
-    prove text == text[..at] + [','] + text[at + 1..]
-    prove every i in 0..at { not appears_at(text, ",", i) }
     prove without_commas(text[..at]) == text[..at]
-  } else {
-    prove every i in 0..text.size { not appears_at(text, ",", i) }
   }
 }

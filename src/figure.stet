@@ -112,10 +112,7 @@ pub fn Figure.with_two_digits(value: Ratio, place: Int) -> Figure {
   proof no_place_is_skipped(value.exact(), digit_count(value.top), digit_count(value.bottom))
   var figure = Figure.nearest(value, min(place, magnitude))
   while digit_count(figure.count) < 2 {
-    invariant figure.is_nearest_to(value.exact())
     invariant (figure.count.value().abs() < 10) == has_one_digit_at(value.exact(), figure.place)
-    invariant figure.place == place
-      or (figure.place < place and has_one_digit_at(value.exact(), figure.place + 1))
 
     figure = Figure.nearest(value, figure.place - 1)
   }
@@ -143,12 +140,12 @@ proof fn no_place_is_skipped(value: Fraction, top_digits: Int, bottom_digits: In
   require top_digits == decimal(value.top.abs()).size, bottom_digits == decimal(value.bottom).size
   claim has_one_digit_at(value, top_digits - bottom_digits + 1)
 
+  // The top is below 10^top_digits, and the bottom is at least 10^(bottom_digits - 1).
   digits_bound_a_number(value.top.abs())
   digits_bound_a_number(value.bottom)
   place = top_digits - bottom_digits + 1
   big.exponents_add(10, top_digits, max(-place, 0))
   big.exponents_add(10, bottom_digits - 1, max(place, 0))
-  prove value.top.abs() * exact_step(place).bottom < value.bottom * exact_step(place).top
 }
 
 // 1,600 to the nearest hundred covers all that 1,600 to the nearest ten does.

@@ -177,7 +177,6 @@ fn Numeral.unsigned_text(self, figure: Figure) -> Text {
   grouped = if is_grouped { digit_strings.group_in_threes(whole) } else { "{whole}" }
   prove without_commas(grouped) == whole.bytes
   prove not grouped.bytes.has('.')
-  prove not grouped.bytes.has(',') or (has_group_commas(grouped) and grouped[0] != '0')
   if decimals > 0 { "{grouped}.{digits[whole.size..]}" } else { grouped }
 }
 

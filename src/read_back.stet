@@ -35,7 +35,6 @@ proof fn written_value(figure: Figure, place: Int) {
   size = figure.count.value().abs()
   digits = decimal(size) + repeated_byte('0', if size == 0 { 0 } else { max(place, 0) })
   padded = written_digits(figure, place)
-  decimal_back(size)
   digit_strings.trailing_zeros_multiply(digits, decimal(size).size)
   digit_strings.leading_zeros_add_nothing(padded, padded.size - digits.size)
 }
@@ -62,6 +61,8 @@ proof fn no_digit_is_gained(written: Numeral, suggested: Figure, reread: Figure,
     big.exponents_add(10, filled - dropped, dropped)
     prove reread.count.value().abs()
       == suggested.count.value().abs() * big.power(10, filled - dropped)
+
+    // So it would have three digits or more and end in 0, which only strict zeros allow.
     prove reread.count.value().abs()
       == 10 * (suggested.count.value().abs() * big.power(10, filled - dropped - 1))
   }
