@@ -4,6 +4,8 @@
 - **Is "the temperature was" another sign of a reading when a leading word follows it?** Here a sign
   counts only next to the pair, apart from words such as "about". So "the temperature was above 2 °C
   (3.6 °F)" has only its leading word, and is unclear.
+- **Should "1, 500 km" and "(5 ft; 10 in)" count as one number, for rule 6?** Here they don't, since
+  they look just like "on May 1, 500 km" and "(19 km; 10 nmi)". So each piece is judged by itself.
 
 ## Rules that must always hold
 1. A pair is never called wrong if some real measurement rounds to both of its figures.

@@ -61,20 +61,51 @@ Zeros at the end of a whole number are placeholders, so 1,600 covers 1,550 to 1,
   the table. These are listed if they're in the bracketed form and one of the units is recognized.
 
 ## What's proved, and what's tested
-Proved, for all figures, factors and offsets, from the point where the text has been read into
-figures and units:
+The proofs start once a pair has been found, and cover all digits, factors and offsets. They're about
+runs that finish, and don't rule out a panic or a hang.
+
+**Reading a figure**
+- Digits such as "1,250.50" are accepted exactly when they're well formed, and get their true value.
+  Their significant digits are as "Precision" says. Reading a sign, a word such as "million" or a
+  number in words is only tested.
+
+**The verdict**
 - Two figures agree exactly when their intervals overlap, in arithmetic that never rounds.
 - If some value rounds to the first figure, and its conversion rounds to the second, they agree.
 - A reading converts with the offsets, and a change converts without them.
-- If no sense is given for a temperature, the verdict holds both results, and is "wrong" only when
-  both disagree.
-- If the words only suggest a reading, the verdict holds both results exactly when the pair agrees
-  as a change and not as a reading. Otherwise it's judged as a reading. So it's never "wrong" if it
-  agrees as a change. Finding that a leading word is the only sign is only tested.
-- A suggested figure agrees with the first figure.
+- Only units of one kind are compared, and a range only with a range. Both of its ends have to agree.
+- If no sense is given for a temperature, the verdict holds both results. Its status is "wrong" if
+  both disagree, and otherwise "unclear".
+- If the words only suggest a reading, the verdict holds both results, and the status is "unclear",
+  exactly when the pair agrees as a change and not as a reading. So it's never "wrong" if it agrees
+  as a change.
+- Any other pair is "ok" if it agrees, in its own sense for a temperature, and otherwise "wrong".
+  Which sense the words give is only tested.
 
-Only tested: reading the table, finding pairs and their positions, deciding which digits are
-significant, telling a reading from a change by the words, and writing the report and its suggested
-figures. A model checks verdicts and suggestions from text to finding, and drawn spellings check that
-a number is judged whole or not at all. The word rules are a heuristic, so a wrong temperature's
-finding says which sense it was taken in.
+**The suggestion**
+- It's the nearest figure to the exact conversion, and a tie goes away from zero. It's rounded where
+  the author rounded, or just enough finer to have two digits. For an exact zero, it's rounded to a
+  whole number or finer.
+- Its digits, as they're written out with their commas, point and zeros, can be read again. With the
+  same sign and multiplier, they then agree with the first figure, with or without `--strict-zeros`.
+  Putting them in the report's line, and finding them again in a sentence, is only tested.
+
+**The report and the exit code**
+- There's one finding for each phrase that's found. Unless writing fails, each is printed once and in
+  order, and only those that are "ok" are left out without `--all`. The words of a finding, and the
+  counts in the last line, are only tested.
+- It exits with 2 if the table or a manuscript can't be used, or the report can't be written.
+  Otherwise it exits with 1 if a finding is "wrong", and with 0 if none is. It exits with 0 only after
+  checking as many manuscripts as were named. The exit code for a bad option is only tested.
+
+**Only tested:** reading the table, finding pairs and their positions, reading a number whole, and
+telling a reading from a change by the words.
+- A model checks each finding's status, phrase and lines of detail, and checks them again with the
+  suggestion put in. It draws every two units of a kind in units.txt under each of their names, with
+  factors worked out from their definitions. It also draws ranges, multipliers, and temperatures
+  whose sense is settled, suggested or open.
+- Drawn spellings check that a number is judged whole or not at all: signs, words, counts from zero,
+  fractions, decimal commas, mixed units and dimensions. A spelling that they don't draw could still
+  be judged on a piece.
+- The word rules are a heuristic, so a wrong temperature's finding says which sense it was taken in.
+  So is finding the start of a phrase that's not checked, which may take in a number just before it.
