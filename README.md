@@ -96,7 +96,8 @@ runs that finish, and don't rule out a panic or a hang.
   counts in the last line, are only tested.
 - It exits with 2 if the table or a manuscript can't be used, or the report can't be written.
   Otherwise it exits with 1 if a finding is "wrong", and with 0 if none is. It exits with 0 only after
-  checking as many manuscripts as were named. The exit code for a bad option is only tested.
+  checking as many manuscripts as were named. The exit code for a bad option is only tested, and so
+  is the 141 for a closed pipe.
 
 **Only tested:** reading the table, finding pairs and their positions, reading a number whole, and
 telling a reading from a change by the words.

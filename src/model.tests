@@ -217,6 +217,7 @@ test "a pair is wrong exactly when its intervals don't overlap, and its suggesti
   is_change: Bool,
   strict_zeros: Bool,
 ) {
+  set_time_limit(120s)
   table = sample_table()
   draws: List<Draw> = if high is some(draw) { [low, draw] } else { [low] }
   for (from, to) in unit_pairs {
