@@ -291,3 +291,26 @@ test "a temperature isn't judged without its sign" {
   expect brief("at -10–-5 °C (23 °F)") == "unchecked, one is a range and the other isn't"
   expect brief("at -10–-5 °C (14–23 °F)") == "ok, as a reading, it agrees: converts to 14–23 °F"
 }
+
+test "a minus sign is read whichever dash it is, and whatever punctuation leads up to it" {
+  first = each("\u{2012}20", "\u{ff0d}20", "-\u{2060}20", "…-20", "«-20", "|-20", "≤-20")
+  expect brief("It was {first} °C (-4 °F) outside.")
+    == "ok, as a reading, it agrees: converts to -4.0 °F"
+}
+
+test "a pair isn't checked if the dash before it may be a minus sign" {
+  expect report("It was —20 °C (-4 °F).") == as_part("—20 °C (-4 °F)", 8)
+  expect report("It was --430 m (-1,410 ft).") == as_part("--430 m (-1,410 ft)", 8)
+  expect report("It was c.-20 °C (68 °F).") == as_part("-20 °C (68 °F)", 10)
+
+  // These dashes are only punctuation.
+  expect brief("It was warm{each("—", "--", " – ", "”—")}20 °C (68 °F) outside.").starts_with("ok")
+  expect brief("We ran —12 miles (25 km).").starts_with("wrong")
+}
+
+test "a temperature isn't judged without the words after it that give its sign" {
+  expect report("It was 20 °F, or -29 °C, below zero.") == as_part("20 °F, or -29 °C", 8)
+  after = each("below", "beneath zero", "below the zero mark", "sub-zero", "of frost")
+  expect report("It was 20 °F (-29 °C) {after}.") == as_part("20 °F (-29 °C)", 8)
+  expect brief("The lake lay 12 miles (25 km) below.").starts_with("wrong")
+}
