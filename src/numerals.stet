@@ -21,7 +21,7 @@ type Digits = Text where it.size > 0 and it.bytes.all(byte => byte.is_digit())
 
 // "-1,250.50 million" has the digits 125050, of which two are decimals.
 pub type Numeral {
-  is_negative: Bool = false,
+  pub readonly is_negative: Bool = false,
   digits: Digits,
   decimals: Size = 0,
   has_commas: Bool = false,
@@ -208,13 +208,25 @@ fn is_minus(passage: Passage, at: Int) -> Bool {
   can_start_number and passage.is_attached(at + 1)
 }
 
+// If the number at token `at` has a dash that wasn't read as its sign but may be one, returns where
+// the dash starts. That's so in "was —20" and "c.-20", but not in "cold—20" or "+/-2".
+pub fn doubtful_sign_before(passage: Passage, at: Int) -> Int? {
+  var dash = at
+  while passage.is_attached(dash) and passage.key(dash - 1) is "-" | "—" | "―" { dash -= 1 }
+  if dash == at or follows_plus_or(passage, dash) { return none }
+  is_long = at - dash > 1 or passage.key(dash) != "-"
+  is_punctuation = passage.is_attached(dash)
+    and (is_long or not passage.has(dash - 1, :symbol) or passage.key(dash - 1) is ")" | "]")
+  if is_punctuation { none } else { dash }
+}
+
 // Whether this token comes after "+/", "plus or" or "plus-or-".
 pub fn follows_plus_or(passage: Passage, at: Int) -> Bool {
   joiner = passage.before_hyphen(at)
   passage.key(joiner) is "/" | "or" and passage.key(passage.before_hyphen(joiner)) is "+" | "plus"
 }
 
-const openers = word_list(`( [ / — ~ ≈ = < > : , ; " ' “ ‘ _ *`)
+const openers = word_list(`( [ / — { | ~ ≈ = < > ≤ ≥ : , ; … " ' “ ‘ „ « ‹ _ *`)
 const below_twenty = word_list("""
   zero one two three four five six seven eight nine ten eleven twelve thirteen fourteen fifteen
   sixteen seventeen eighteen nineteen

@@ -6,7 +6,21 @@ import ./tokens { Passage, word_list }
 import ./units { Table, Unit }
 
 // The phrase runs from `first.start` up to the token `end`.
-pub data Pair { first: Measurement, second: Measurement, end: Int }
+pub data Pair {
+  first: Measurement,
+  second: Measurement,
+  end: Int,
+  has_closing_comma: Bool = false,  // As in "12 miles, or 19 km, from here".
+}
+
+// The token where the sentence goes on.
+pub fn Pair.next(self) -> Int {
+  if @has_closing_comma { @end + 1 } else { @end }
+}
+
+fn Pair.is_temperature(self) -> Bool {
+  not conversion.have_same_zero(@first.unit.scale, @second.unit.scale)
+}
 
 // Why a phrase that looks like a pair can't be checked.
 pub type Obstacle =
@@ -86,7 +100,7 @@ fn after_or(passage: Passage, table: Table, comma: Int) -> Pair? {
   if ends_clause
       and not has_smaller_part(second, passage, table)
       and are_convertible(first.unit, second.unit) {
-    Pair { first, second, end }
+    Pair { first, second, end, has_closing_comma: passage.key(end) == "," }
   } else {
     none
   }
@@ -105,9 +119,8 @@ fn has_smaller_part(larger: Measurement, passage: Passage, table: Table) -> Bool
 fn after_slash(passage: Passage, table: Table, slash: Int) -> Pair? {
   second = try measurements.starting_at(passage, table, slash + 1)
   first = try measurements.ending_at(passage, table, slash)
-  is_temperature = are_convertible(first.unit, second.unit)
-    and not conversion.have_same_zero(first.unit.scale, second.unit.scale)
-  if is_temperature { Pair { first, second, end: second.end } } else { none }
+  pair = Pair { first, second, end: second.end }
+  if are_convertible(first.unit, second.unit) and pair.is_temperature() { pair } else { none }
 }
 
 fn are_convertible(from: Unit, to: Unit) -> Bool { from.kind == to.kind and from.line != to.line }
@@ -148,10 +161,19 @@ fn phrase_start(first: Measurement, passage: Passage, table: Table) -> Int {
   quantity_start(passage, table, first.start_of_earlier_part(passage, table) else first.start)
 }
 
-// If a number was read without its "below zero" or its "hundred", returns where the phrase starts.
+// If a number may have been read without its sign, its "below zero" or its "hundred", returns where
+// the phrase starts.
 fn misread_start(pair: Pair, passage: Passage, table: Table) -> Int? {
   first = pair.first
   if first.start_of_count(passage, table) is some(start) { return start }
+
+  // Between units with the same zero, the second figure shows whether the first can be negative.
+  if (pair.is_temperature() or pair.second.numerals[0].is_negative)
+      and first.is_whole(passage, table)
+      and numerals.doubtful_sign_before(passage, first.start) is some(dash) {
+    return dash
+  }
+
   if not first.may_share_hundred() and not pair.second.may_share_hundred() { return none }
   phrase_start(first, passage, table)
 }
@@ -161,14 +183,30 @@ fn obstacle(pair: Pair, passage: Passage, table: Table) -> Obstacle? {
   if from.kind != to.kind { return :different_kinds(from.kind, to.kind) }
   if from.line == to.line { return :same_unit }
   if pair.first.numerals.size != pair.second.numerals.size { return :range_and_single }
+  if is_put_below_zero(pair, passage) or not pair.first.is_whole(passage, table) {
+    return :part_of_quantity
+  }
 
-  // "Below zero" is a minus sign, and it isn't clear which of the figures it's on.
-  is_below_zero = passage.key(pair.end) is "below" | "under"
-    and numerals.read(passage, measurements.past_hyphen(passage, pair.end + 1))
-      is some((numeral, _))
-    and numeral.is_zero()
-  if is_below_zero or not pair.first.is_whole(passage, table) { return :part_of_quantity }
   none
+}
+
+// "Below zero" after a pair is a minus sign, and it isn't clear which of the figures it's on.
+fn is_put_below_zero(pair: Pair, passage: Passage) -> Bool {
+  at = pair.next()
+  object = measurements.past_hyphen(passage, at + 1)
+  zero = if passage.key(object) == "the" { object + 1 } else { object }
+  if passage.key(at) is "below" | "under" | "beneath" | "sub"
+      and numerals.read(passage, zero) is some((numeral, _))
+      and numeral.is_zero() {
+    return true
+  }
+
+  pair.is_temperature() and match passage.key(at) {
+    "subzero" => true
+    "of" => passage.key(object) == "frost"
+    "below" => not passage.has(object, :word) and not passage.has(object, :number)
+    else => false
+  }
 }
 
 // The most tokens that an unreadable phrase is searched for, on each side of its opening bracket.

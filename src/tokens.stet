@@ -18,6 +18,9 @@ pub data Token {
 // end, so that a caller can look around a token without testing where it is.
 pub type Passage { pub readonly tokens: List<Token> }
 
+// Typesetters put this after a minus sign, to keep it on the same line as its number.
+const word_joiner = '\u{2060}'
+
 pub fn Passage.new(text: Str, first_line: Int = 1) -> Passage {
   var tokens = List<Token>(), start = 0, follows_space = true
   var position = Position { line: first_line, column: 1 }
@@ -30,7 +33,7 @@ pub fn Passage.new(text: Str, first_line: Int = 1) -> Passage {
       }
 
       start += size
-      follows_space = true
+      if first != word_joiner { follows_space = true }
       continue
     }
 
@@ -71,7 +74,7 @@ fn is_numeric(c: Char) -> Bool { c is '0'..='9' | '¼'..='¾' | '⅐'..='⅞' }
 fn has_digit_at(text: Str, at: Int) -> Bool { text.get(at) is some(byte) and byte.is_digit() }
 
 fn key_of(written: Str) -> Text {
-  if written is "‐" | "‑" | "–" | "−" { "-" } else { unicode.lower(written) }
+  if written is "‐" | "‑" | "‒" | "–" | "−" | "﹣" | "－" { "-" } else { unicode.lower(written) }
 }
 
 pub fn Passage.key(self, at: Int) -> Str {
