@@ -314,3 +314,29 @@ test "a temperature isn't judged without the words after it that give its sign" 
   expect report("It was 20 °F (-29 °C) {after}.") == as_part("20 °F (-29 °C)", 8)
   expect brief("The lake lay 12 miles (25 km) below.").starts_with("wrong")
 }
+
+test "a number isn't judged on what follows a symbol or a stray space inside it" {
+  phrase = each(
+    "2⋅5 m (8.2 ft)",
+    "1_500 m (4,900 ft)",
+    "10**3 m (3,300 ft)",
+    "¹/2 inch (13 mm)",
+    "10—12 miles (16 km)",
+    "-10--5 °C (23 °F)",
+    "1, 500 km (930 miles)",
+    "·5 m (1.6 ft)",
+  )
+  expect report("It is {phrase} in all.") == as_part(phrase, 7)
+}
+
+test "a range isn't cut short because its first number could be a year" {
+  expect report("It lies in 1500–2000 m (4,900–6,600 ft) of water.")
+    == "ms:1:12: ok: 1500–2000 m (4,900–6,600 ft)\n  it agrees: converts to 4,900–6,600 ft\n"
+  expect brief("It lies in 1500–2000 m (4,900 ft) of water.").starts_with("unchecked")
+}
+
+test "a number that's only next to another is still judged" {
+  before =
+    each("On May 1, ", "On Jan. 12, ", "In 1990, ", "It grew in 1990—", "|3|", "Leg 3(", "So,")
+  expect brief("{before}500 km (930 miles)") == "wrong, it doesn't agree: suggest 310 miles"
+}
