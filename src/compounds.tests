@@ -1,4 +1,5 @@
 // A quantity that's written in several pieces is never judged on one of them.
+import unicode
 import ./findings
 import ./samples { sample_table, table_text }
 import ./styles { Small, Style, words }
@@ -171,4 +172,39 @@ test "dimensions aren't judged on one side" (
     expect_unchecked(quantity, "{c} {other_unit}", table)
     expect_unchecked(quantity, numbers.map(number => "{number} {other_unit}").join(times), table)
   }
+}
+
+// ASCII, Latin-1, general punctuation, superscripts, mathematical operators and the wide forms.
+const symbol_blocks = [(0x21, 0xff), (0x2010, 0x208e), (0x2200, 0x22ff), (0xff01, 0xff20)]
+
+// Brackets and a table's bars are left out, since they keep numbers apart.
+const symbols: List<Char> = symbol_blocks
+  .flat_map(((low, high)) => List.filled_by(high - low + 1, at => Char.of(u32(low + at))))
+  .filter_map(symbol => symbol)
+  .filter(symbol => not unicode.is_letter(symbol) and not "()[]|".contains("{symbol}"))
+
+test "whatever symbols stand between two runs of digits, the last run isn't judged alone" (
+  a: Small,
+  b: Small,
+  is_doubled: Bool,
+  could_be_year: Bool,
+) {
+  table = sample_table()
+  misread = symbols.filter(symbol => {
+    // A year may be followed by punctuation, but not by a range's dash.
+    head = if could_be_year and symbol is '-' | '–' { "{1900 + a}" } else { "{a}" }
+    glue = "{symbol}".repeat(if is_doubled and head.size < 4 { 2 } else { 1 })
+    findings.check("It lies in {head}{glue}{b} m (5 ft) of water.", table)
+      .any(finding => finding.status != :unchecked and finding.position.column != 12)
+  })
+
+  expect misread == []
+}
+
+test "a number with a space after a comma isn't judged on its last groups" (a: Small, b: Small) {
+  space = each(" ", "\n", "\u{a0}")
+  head = each("{a}", "{a},{b.zero_pad(3)}")
+  text = "It was {head},{space}{100 + b}{each("", ".5", ",000")} km (5 miles) in all."
+  expect findings.check(text, sample_table()).map(found => (found.status, found.position.column))
+    == [(:unchecked, 8)]
 }
