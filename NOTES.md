@@ -4,8 +4,8 @@
 - **Is "the temperature was" another sign of a reading when a leading word follows it?** Here a sign
   counts only next to the pair, apart from words such as "about". So "the temperature was above 2 °C
   (3.6 °F)" has only its leading word, and is unclear.
-- **Should "1, 500 km" and "(5 ft; 10 in)" count as one number, for rule 6?** Here they don't, since
-  they look just like "on May 1, 500 km" and "(19 km; 10 nmi)". So each piece is judged by itself.
+- **Should "(5 ft; 10 in)" count as one number, for rule 6?** Here it doesn't, since it looks just
+  like "1 m (3.3 ft; 39 in)". So each piece is judged by itself.
 
 ## Rules that must always hold
 1. A pair is never called wrong if some real measurement rounds to both of its figures.
@@ -45,6 +45,9 @@
   and the first is smaller than the number before "hundred". Zero and negative numbers are smaller.
 - A comma is taken to be inside a number if the next smaller group follows it, as in "two thousand,
   five hundred feet", which is "not checked". Otherwise it ends the number.
+- Digits that are joined by symbols with no space, as in "2⋅5" and "10—12", are one number. It's "not
+  checked" unless it can be read whole. Brackets and "|" keep numbers apart, and so does a year's
+  punctuation in "in 1990—12 miles". "1, 500 km" is "not checked" too, unless a month comes before it.
 - A fraction of one unit, as in "a tenth of one mile", is "not checked". In "half of 12 miles", the
   12 miles is judged.
 - A measurement is the end of a mixed one, and "not checked", if it follows a larger unit of its kind

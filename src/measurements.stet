@@ -122,9 +122,50 @@ table usual_followers(larger: Str) -> Str {
   else                                 => ""
 }
 
+// If this is the last part of a quantity, returns a token in the part before it.
+pub fn Measurement.start_of_earlier_part(self, passage: Passage, table: Table) -> Int? {
+  @earlier_digits(passage, table) else @earlier_count(passage, table)
+}
+
+const months = word_list("""
+  january february march april may june july august september october november december
+  jan feb mar apr jun jul aug sep sept oct nov dec
+  """)
+
+// Finds the rest of a number that has symbols inside it, as "2⋅5", "10—12" and "1, 500" do.
+fn Measurement.earlier_digits(self, passage: Passage, table: Table) -> Int? {
+  var at = @start
+  while passage.is_attached(at) {
+    at -= 1
+    if passage.has_digits(at) {
+      return if is_year(passage, at) { none } else { at }
+    }
+
+    is_inside = passage.has(at, :symbol)
+      and passage.key(at) is not "(" | "[" | ")" | "]" | "|"
+      and table.named(passage, at, at + 1) is none
+    if not is_inside { return none }
+  }
+
+  // As in "·5".
+  if at == @start - 1 and passage.key(at) is "·" | "⋅" | "," { return at }
+
+  // The 1 in "on May 1, 500 km" is a date, and so is the 1990 in "in 1990, 500 km".
+  head = @start - 2
+  month = if passage.key(head - 1) == "." { head - 2 } else { head - 1 }
+  is_split = passage.key(head + 1) == ","
+    and passage.has(head, :number)
+    and first_group(passage.key(head)).size <= 3
+    and passage.has(@start, :number)
+    and first_group(passage.key(@start)).size == 3
+  if is_split and not months.has(passage.key(month)) { head } else { none }
+}
+
+fn first_group(number: Str) -> Str { number.cut('.').0.cut(',').0 }
+
 // If this is the "10 in" of "5 ft 10 in", "a foot, and 10 in" or "5 in × 10 in", returns where the
 // "5" or "a" is.
-pub fn Measurement.start_of_earlier_part(self, passage: Passage, table: Table) -> Int? {
+fn Measurement.earlier_count(self, passage: Passage, table: Table) -> Int? {
   var end = passage.before_hyphen(@start) + 1
   is_side = passage.key(end - 1) is "×" | "✕" | "x" | "*"
   if is_side { end = passage.before_hyphen(end - 1) + 1 }
@@ -210,16 +251,20 @@ fn number_start(passage: Passage, last: Int) -> Int {
     }
   }
 
-  [first - 2, first - 1].first_where(at => numerals.past_sign(passage, at) == first) else first
+  numerals.sign_start(passage, first)
 }
 
 pub fn is_quantity(passage: Passage, at: Int) -> Bool {
   numerals.is_number_part(passage, at) and not is_year(passage, at)
 }
 
-// The year in "rose in 2020 to 30 °C" has nothing to do with the measurement after it.
+// The year in "rose in 2020 to 30 °C" has nothing to do with the measurement after it. But "in
+// 1500–2000 m of water" has no year.
 fn is_year(passage: Passage, at: Int) -> Bool {
-  passage.key(at - 1) is "in" | "since" | "during" | "until"
+  starts_range =
+    passage.key(at + 1) == "-" and passage.is_attached(at + 1) and passage.has(at + 2, :number)
+  not starts_range
+    and passage.key(at - 1) is "in" | "since" | "during" | "until"
     and passage.key(at).size == 4
     and passage.key(at).to_u64() is not none
 }

@@ -196,6 +196,11 @@ pub fn past_sign(passage: Passage, at: Int) -> Int {
   if has_hyphen { at + 2 } else { at + 1 }
 }
 
+// Goes back from the number at token `at` over any sign that it has.
+pub fn sign_start(passage: Passage, at: Int) -> Int {
+  [at - 2, at - 1].first_where(sign => past_sign(passage, sign) == at) else at
+}
+
 // A dash is a sign in "(-5", "to -5" and "-10–-5", but not in "10-12", "a - 5", "far--12 miles" or
 // "+/-2".
 fn is_minus(passage: Passage, at: Int) -> Bool {

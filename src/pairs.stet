@@ -275,5 +275,5 @@ fn quantity_start(passage: Passage, table: Table, end: Int) -> Int {
     }
   }
 
-  start
+  if numerals.is_number_part(passage, start) { numerals.sign_start(passage, start) } else { start }
 }

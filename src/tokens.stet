@@ -83,6 +83,11 @@ pub fn Passage.key(self, at: Int) -> Str {
 
 pub fn Passage.has(self, at: Int, kind: Kind) -> Bool { @tokens.get(at)?.kind == kind }
 
+// This is also true of digits that aren't read as a number, such as "²" and "１".
+pub fn Passage.has_digits(self, at: Int) -> Bool {
+  @key(at).chars.any(c => unicode.category(c) is :decimal_number | :other_number)
+}
+
 // Whether this token is written up against the one before it.
 pub fn Passage.is_attached(self, at: Int) -> Bool {
   @tokens.get(at) is some(token) and not token.follows_space
