@@ -340,3 +340,14 @@ test "a number that's only next to another is still judged" {
     each("On May 1, ", "On Jan. 12, ", "In 1990, ", "It grew in 1990—", "|3|", "Leg 3(", "So,")
   expect brief("{before}500 km (930 miles)") == "wrong, it doesn't agree: suggest 310 miles"
 }
+
+test "a recipe's or a race's mixed units aren't judged on the smaller one" {
+  phrase = each(
+    "1 cup plus 2 fl oz (296 ml)",
+    "7 furlongs 10 yards (1,417 m)",
+    "2 cwt 10 lb (106 kg)",
+    "5 ft & 10 in (178 cm)",
+    "6 feet less 2 inches (178 cm)",
+  )
+  expect report("It is {phrase} in all.") == as_part(phrase, 7)
+}
