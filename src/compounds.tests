@@ -114,10 +114,15 @@ table Mixed     | larger: Str                   | smaller: Str          | other:
   adult         | "stone, st, st."              | "pounds, lb, lb."     | "kg"
   cargo         | "tons, ton, long tons"        | "pounds, lb"          | "kg"
   jug           | "quarts, qt, qt., pints, pt." | "fl oz, fluid ounces" | "ml"
+  recipe        | "cups, cup"                   | "fl oz, fluid ounces" | "ml"
+  gallop        | "furlongs, furlong, chains"   | "yards, yd"           | "m"
+  depth         | "fathoms, fathom"             | "feet, ft"            | "m"
+  horse         | "hands"                       | "inches, in"          | "cm"
+  load          | "cwt, cwt., hundredweight"    | "pounds, lb"          | "kg"
   tank          | "gallons, gal, gal."          | "pints"               | "liters"
 }
 
-const links = [" ", "-", ", ", " and ", ", and ", " plus ", " + "]
+const links = [" ", "-", ", ", " and ", ", and ", " plus ", " + ", " & ", " less "]
 
 // A user's table may not list "ft." beside "ft".
 fn table_without_periods() -> Table {
