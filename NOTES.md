@@ -51,7 +51,7 @@
 - A fraction of one unit, as in "a tenth of one mile", is "not checked". In "half of 12 miles", the
   12 miles is judged.
 - A measurement is the end of a mixed one, and "not checked", if it follows a larger unit of its kind
-  with only a comma, "and" or "plus" between them. Usual ones, such as the "st." in "11 st. 4 lb",
+  with only a comma, "and", "&", "plus" or "less" between them. Usual ones, such as the "st." in "11 st. 4 lb",
   count even if the table lacks them.
 - "3 m × 4 m (13 ft)" is "not checked". In "3 m by 4 m (13 ft)" the 4 m is judged, since "by" may
   give a margin, as in "beat 8 m by 2 cm (0.8 in)".

@@ -112,14 +112,17 @@ pub fn Measurement.is_whole(self, passage: Passage, table: Table) -> Bool {
 // Units that are often written together, each with the smaller ones that follow it. A table may
 // lack the larger, or its abbreviation's period.
 table usual_followers(larger: Str) -> Str {
-  "foot" or "feet" or "ft"             => "in inch inches"
-  "yard" or "yards" or "yd" or "yds"   => "ft foot feet in inch inches"
-  "mile" or "miles" or "mi"            => "yd yds yard yards ft foot feet"
-  "pound" or "pounds" or "lb" or "lbs" => "oz ounce ounces"
-  "stone" or "st" or "ton" or "tons"   => "lb lbs pound pounds"
-  "pint" or "pints" or "pt"            => "fl fluid"
+  "foot" or "feet" or "ft" or "hands"          => "in inch inches"
+  "yard" or "yards" or "yd" or "yds"           => "ft foot feet in inch inches"
+  "mile" or "miles" or "mi"                    => "yd yds yard yards ft foot feet"
+  "furlong" or "furlongs" or "chain" or "chains" => "yd yds yard yards"
+  "fathom" or "fathoms"                        => "ft foot feet"
+  "pound" or "pounds" or "lb" or "lbs"         => "oz ounce ounces"
+  "stone" or "st" or "ton" or "tons"           => "lb lbs pound pounds"
+  "cwt" or "hundredweight"                     => "lb lbs pound pounds"
+  "pint" or "pints" or "pt" or "cup" or "cups" => "fl fluid"
   "quart" or "quarts" or "qt" or "gallon" or "gallons" or "gal" => "fl fluid pint pints pt"
-  else                                 => ""
+  else                                         => ""
 }
 
 // If this is the last part of a quantity, returns a token in the part before it.
@@ -169,7 +172,7 @@ fn Measurement.earlier_count(self, passage: Passage, table: Table) -> Int? {
   var end = passage.before_hyphen(@start) + 1
   is_side = passage.key(end - 1) is "×" | "✕" | "x" | "*"
   if is_side { end = passage.before_hyphen(end - 1) + 1 }
-  if passage.key(end - 1) is "and" | "plus" | "+" { end -= 1 }
+  if passage.key(end - 1) is "and" | "&" | "plus" | "+" | "less" { end -= 1 }
   if passage.key(end - 1) == "," { end -= 1 }
   if counted_unit_ending_at(passage, table, end) is some((count, unit))
       and unit.kind == @unit.kind
