@@ -351,3 +351,19 @@ test "a recipe's or a race's mixed units aren't judged on the smaller one" {
   )
   expect report("It is {phrase} in all.") == as_part(phrase, 7)
 }
+
+test "a correct change isn't called wrong because its sentence starts like a reading" {
+  text = each(
+    "The temperature was 2 °C, or 3.6 °F, above normal.",
+    "The temperature was 2 °C (3.6 °F) or more above normal.",
+    "The temperature was 2 °C (3.6 °F) milder than usual.",
+    "The sensor read 2 °C (3.6 °F) high.",
+    "We saw a 2 °C (3.6 °F) water temperature rise.",
+    "The daily range in temperature is 2 °C (3.6 °F).",
+    "It's warmer by 2 °C (3.6 °F) outside.",
+  )
+  expect brief(text) == "unclear, as a change, it agrees: converts to 3.6 °F"
+  expect brief("The temperature was 2 °C (3.6 °F) to 4 °C (7.2 °F) warmer.")
+    == "unclear, as a change, it agrees: converts to 3.6 °F; "
+      + "ok, as a change, it agrees: converts to 7.2 °F"
+}
