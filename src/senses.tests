@@ -1,0 +1,85 @@
+// Builds sentences whose sense a reader would know. The checker may leave the sense open, but it
+// must never call the right conversion wrong, or pass the one for the other sense.
+import ./findings { Status }
+import ./samples { sample_table }
+import ./styles { Small }
+import ./units { Table }
+import ./conversion { Sense }
+
+// The ways to write a pair, where # is the first measurement and $ is the second.
+const forms = ["# ($)", "# [about $]", "#, or $,", "#/$"]
+
+// The status of the pair that @ stands for, when it's converted in this sense.
+fn status_of(sentence: Str, form: Str, fives: Small, sense: Sense, table: Table) -> Status {
+  fahrenheit = 9 * fives + if sense == :reading { 32 } else { 0 }
+  pair = form.replace("#", "{5 * fives}.0 °C").replace("$", "{fahrenheit}.0 °F")
+  findings.check(sentence.replace("@", pair).replace(",.", "."), table)[0].status
+}
+
+fn expect_never_misjudged(sentences: [Text], sense: Sense, fives: Small, form: u8) {
+  table = sample_table()
+  written = forms[Int(form) % forms.size]
+  other: Sense = if sense == :reading { :change } else { :reading }
+  misjudged = sentences.filter(
+    sentence => status_of(sentence, written, fives, sense, table) == :wrong
+      or status_of(sentence, written, fives, other, table) == :ok
+  )
+  expect misjudged == []
+}
+
+// Every sentence that takes one of the choices from each part. Those are separated by "|".
+fn sentences(parts: [Str]) -> List<Text> {
+  var built: List<Text> = [""]
+  for part in parts {
+    built = built.flat_map(start => part.split('|').map(choice => "{start} {choice.trim()}"))
+  }
+
+  built.map(sentence => "{sentence.trim()}.")
+}
+
+const reading_starts = "The temperature was @ | Highs were about @ | The gauge read @"
+
+test "a comparison is a change, however its sentence starts" (fives: Small, form: u8) {
+  between = "| or more | or so | to 600.0 °C (1,080.0 °F) | and 600.0 °C, or 1,080.0 °F,"
+  comparisons = """
+    warmer | lower than in May | milder than usual | more extreme than in May | above normal |
+    below the average | beyond the norm | shy of the record | away from boiling | from the target |
+    outside the normal range | in excess of the limit | different | too high | high | low | off
+    """
+  expect_never_misjudged(sentences([reading_starts, between, comparisons]), :change, fives, form)
+}
+
+test "a figure that measures a rise or a range is a change" (fives: Small, form: u8) {
+  things = "water | air temperature | heat | day-night | oven temperature"
+  changes = "rise | gain | swing | difference | drops"
+  amounts = sentences([
+    "The range of | A boost in | An elevation in | The excess",
+    "temperature was @ | temperature of @",
+  ])
+  expect_never_misjudged(amounts, :change, fives, form)
+  expect_never_misjudged(
+    sentences(["It's warmer | It's milder", "by @ outside"]),
+    :change,
+    fives,
+    form,
+  )
+
+  // "A, or B, water rise" isn't English, so these are only written with brackets.
+  described = sentences(["We saw a @ | It registered @", things, changes])
+  expect_never_misjudged(described, :change, fives, form % 2)
+}
+
+test "a plain reading is still settled" (fives: Small) {
+  table = sample_table()
+  endings = """
+    | at noon | on Tuesday | Tuesday | outside the house | from noon to three | and rising |
+    before the drop | in the lower valley | and the wind was 5 knots (9 km/h) | rather than less
+    """
+  unsettled = sentences([reading_starts + " | It hit a high of @", endings]).filter(
+    sentence => forms.any(
+      form => status_of(sentence, form, fives, :reading, table) != :ok
+        or status_of(sentence, form, fives, :change, table) != :wrong
+    )
+  )
+  expect unsettled == []
+}
