@@ -50,7 +50,8 @@ Zeros at the end of a whole number are placeholders, so 1,600 covers 1,550 to 1,
   `93 million`, and ranges such as `10–12 miles (16 to 19 km)`.
 - **Changes:** "a rise of", "fell by", "a … drop", "… warmer", "… above normal" and the like.
 - **Readings:** "a high of", "the temperature was", "… outside" and the like, unless the sentence
-  seems to be about a change, as in "limit warming to".
+  seems to be about a change, as in "limit warming to", or goes on to a comparison, as in "the
+  temperature was 2 °C (3.6 °F) milder than usual".
 - **Leading words:** where the only sign of a reading is that the pair is led by "at", "to", "from",
   "above", "below" or a form of "hit" or "reach", it's unclear if it agrees as a change and not as a
   reading, as "stay below 2 °C (3.6 °F)" does. Otherwise it's judged as a reading. So a change that

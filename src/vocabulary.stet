@@ -3,6 +3,10 @@ import ./tokens { word_list }
 
 pub const comparatives = word_list("warmer cooler colder hotter higher lower greater apart")
 
+// After a figure, these may measure it from something else, as in "2 °C shy of the record".
+pub const offsets =
+  word_list("above below over under beyond shy short away different off high low too more less")
+
 // These can be nouns or verbs. "The rise to 2 °C" may be a change, but "they rise to 2 °C" isn't.
 pub const movements = word_list("""
   rise rises increase increases drop drops fall falls decrease decreases jump jumps climb climbs
@@ -38,6 +42,9 @@ pub const hints = word_list("""
 pub const levels =
   word_list("temperature temperatures reading readings high highs low lows point fever")
 
+// Before one of those, these make it a distance on the scale, as in "the range of temperatures".
+pub const extents = word_list("range span excess raising lowering")
+
 pub const reading_verbs = word_list("read reads registered")
 
 // These usually lead up to a reading, but not in "stay below 2 °C" or "cool it at 50 °C an hour".
@@ -49,6 +56,9 @@ pub const settings = word_list("outside outdoors indoors oven heat day weather f
 
 // What a difference may be measured from, as in "2 °C above normal".
 pub const baselines = word_list("average normal usual ambient baseline freezing pre preindustrial")
+
+// What a figure may be "from" or "outside" by some amount, as in "2 °C from the target".
+pub const limits = word_list("target range tolerance limit limits record norm mean boiling")
 
 // What a rate may be measured by, as in "2 °C per hour".
 pub const spans =

@@ -11,7 +11,9 @@ import ./vocabulary
 type Cue = nothing | leading_word | reading | change | certain_change | doubt
 
 pub fn evidence_for(pair: Pair, passage: Passage) -> Evidence {
-  settle(cue_before(pair, passage), cue_after(pair, passage))
+  evidence = settle(cue_before(pair, passage), cue_after(pair, passage))
+  is_doubted = evidence == :settles(:reading) and may_be_difference(pair, passage)
+  if is_doubted { :inconclusive } else { evidence }
 }
 
 table settle(before: Cue, after: Cue) -> Evidence {
@@ -53,7 +55,10 @@ fn cue_before(pair: Pair, passage: Passage) -> Cue {
   }
 
   if may_be_about_change(passage, at) { return :doubt }
-  if is_link and vocabulary.levels.has(passage.key(at - 1)) { return :reading }
+  if word == "by" { return :doubt }
+  if is_link and vocabulary.levels.has(passage.key(at - 1)) {
+    return if is_extent_of(passage, at - 1) { :doubt } else { :reading }
+  }
 
   // In "up 2 °C (3.6 °F) to 4 °C (7.2 °F)", the second pair may be either.
   follows_pair = word == "to" and passage.key(at - 1) is ")" | "]"
@@ -127,6 +132,12 @@ fn change_noun_ending_at(passage: Passage, last: Int) -> Int? {
   has_object = passage.key(last - 1) == "in" and passage.key(last) is "temperature" | "temperatures"
   noun = if has_object { last - 2 } else { last }
   if is_change_noun(passage.key(noun)) { noun } else { none }
+}
+
+// True of the last word in "a boost in temperature" and "the range of temperatures".
+fn is_extent_of(passage: Passage, level: Int) -> Bool {
+  (passage.key(level - 1) == "in" and passage.key(level) is "temperature" | "temperatures")
+    or [1, 2, 3].any(back => vocabulary.extents.has(passage.key(level - back)))
 }
 
 // Whether the sentence so far may have made a change its subject, as in "limit warming to" or "the
@@ -217,4 +228,51 @@ fn describes_change(pair: Pair, passage: Passage) -> Bool {
   is_determiner(passage.key(pair.first.start - 1))
     and is_change_noun(passage.key(noun))
     and not may_describe_more
+}
+
+// The most tokens in the rest of a range and the start of a comparison, or in a compound noun.
+const range_reach = 20
+const noun_reach = 4
+
+// Whether a sentence that starts like a reading goes on as if the pair were a difference.
+fn may_be_difference(pair: Pair, passage: Passage) -> Bool {
+  at = pair.next()
+  is_joined = passage.key(at) is "to" | "and" | "or" | "-"
+  if is_joined and passage.key(at + 1) is "more" | "less" | "so" {
+    return starts_comparison(passage, at + 2)
+  }
+
+  // In "2 °C (3.6 °F) to 4 °C (7.2 °F) warmer", the comparison is for both pairs.
+  if is_joined and numerals.read(passage, at + 1) is not none {
+    for later in at + 2..at + range_reach {
+      if ends_sentence(passage, later) { break }
+      if starts_comparison(passage, later) { return true }
+    }
+  }
+
+  starts_comparison(passage, at) or starts_change_noun(passage, at)
+}
+
+// This is wider than what settles a change, since it only leaves the sense open.
+fn starts_comparison(passage: Passage, at: Int) -> Bool {
+  word = passage.key(at)
+  vocabulary.comparatives.has(word)
+    or vocabulary.offsets.has(word)
+    or (passage.has(at, :word) and word != "rather" and passage.key(at + 1) == "than")
+    or (word == "in" and passage.key(at + 1) == "excess")
+    or (word is "from" | "outside" and [1, 2, 3].any(ahead => is_standard(passage.key(at + ahead))))
+}
+
+fn is_standard(word: Str) -> Bool {
+  vocabulary.baselines.has(word) or vocabulary.limits.has(word)
+}
+
+// True of "water temperature rise" and "day-night swing".
+fn starts_change_noun(passage: Passage, start: Int) -> Bool {
+  for at in start..start + noun_reach {
+    if is_change_noun(passage.key(at)) { return true }
+    if ends_phrase(passage, at) and passage.key(at) != "-" { break }
+  }
+
+  false
 }
