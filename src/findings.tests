@@ -367,3 +367,15 @@ test "a correct change isn't called wrong because its sentence starts like a rea
     == "unclear, as a change, it agrees: converts to 3.6 °F; "
       + "ok, as a change, it agrees: converts to 7.2 °F"
 }
+
+test "a correct reading isn't called wrong because a word near it can mean a change" {
+  text = each(
+    "Water boils at 100 °C (212 °F) under normal pressure.",
+    "The sauna hit 100 °C (212 °F) more than once.",
+    "It reached 100 °C (212 °F) apart from Tuesday.",
+    "The spring's temperature this fall was 100 °C (212 °F).",
+    "Heat the wax, which melts by 100 °C (212 °F).",
+    "They had one hour at 100 °C (212 °F) per day.",
+  )
+  expect brief(text) == "unclear, as a change, it doesn't agree: suggest 180 °F"
+}
