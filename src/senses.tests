@@ -69,6 +69,45 @@ test "a figure that measures a rise or a range is a change" (fives: Small, form:
   expect_never_misjudged(described, :change, fives, form % 2)
 }
 
+test "a reading stays one when the words after it only say when or where" (fives: Small, form: u8) {
+  starts = reading_starts + " | Water boils at @ | It hit @ | It was @"
+  conditions = sentences([
+    starts,
+    "under | over",
+    "normal | ambient | the usual | average",
+    "pressure | summers",
+  ])
+  counts = sentences([starts, "more than | less than", "once | twice | 20 times | an hour later"])
+  others = sentences([starts, "apart from Tuesday"])
+    + sentences(["They had one hour | Bake it for 20 minutes", "at @", "per day | per 500 g"])
+  expect_never_misjudged(conditions + counts + others, :reading, fives, form)
+}
+
+test "a reading stays one when a word before it is about something else" (fives: Small, form: u8) {
+  seasons = sentences(["The high", "this | last | that | each", "fall was @ | fall is about @"])
+  clauses = sentences([
+    "Heat the wax | The highs increased | Warm it up",
+    ", which melts | ; it has melted | , and it melts | , but it melts | until it melts",
+    "by @",
+  ])
+  expect_never_misjudged(seasons + clauses, :reading, fives, form)
+}
+
+test "a plain change is still settled" (fives: Small) {
+  table = sample_table()
+  changes = """
+    It was @ over the average | It is @ over pre-industrial levels | It is @ over baseline values |
+    It is @ above average this year | It is @ more than in May | The two are @ apart |
+    The fall was @ | It saw a fall of @ | It rose, on average, by @ | It rose in May, and by @ |
+    It rose in May and June by @ | Heat it for an hour at a rate of @ per minute
+    """
+  unsettled = sentences([changes]).filter(
+    sentence => status_of(sentence, forms[0], fives, :change, table) != :ok
+      or status_of(sentence, forms[0], fives, :reading, table) != :wrong
+  )
+  expect unsettled == []
+}
+
 test "a plain reading is still settled" (fives: Small) {
   table = sample_table()
   endings = """
