@@ -51,7 +51,7 @@ fn cue_before(pair: Pair, passage: Passage) -> Cue {
 
   is_link = word is "of" | "is" | "are" | "was" | "were"
   if is_link and change_noun_ending_at(passage, at - 1) is some(noun) {
-    if word == "of" or not follows_preposition(passage, noun) { return :change }
+    if word == "of" or not may_say_when(passage, noun) { return :change }
   }
 
   if may_be_about_change(passage, at) { return :doubt }
@@ -101,26 +101,41 @@ fn lead_before(passage: Passage, start: Int) -> (Int, Bool) {
 
 fn is_movement(passage: Passage, at: Int) -> Bool {
   vocabulary.movement_verbs.has(passage.key(at))
-    or (vocabulary.movements.has(passage.key(at)) and not follows_preposition(passage, at))
+    or (vocabulary.movements.has(passage.key(at)) and not may_say_when(passage, at))
 }
 
-// This tells "rose last year by 2 °C" from "followed by 72 °C".
+// This tells "rose last year by 2 °C" from "followed by 72 °C" and "heat it until it melts by 60
+// °C".
 fn follows_movement(passage: Passage, by: Int) -> Bool {
   if passage.key(by - 1) is "followed" | "preceded" | "replaced" { return false }
-  sentence_has(passage, by, at => {
-    word = passage.key(at)
-    vocabulary.movement_verbs.has(word)
-      or vocabulary.verbs_with_by.has(word)
-      or is_change_noun(word)
-  })
+  nearest =
+    last_in_sentence(passage, by, at => starts_clause(passage, at) or takes_by(passage.key(at)))
+  nearest is some(at) and takes_by(passage.key(at))
 }
 
-// As in "in the fall" and "the temperature after cooling", where the noun only says when.
-fn follows_preposition(passage: Passage, noun: Int) -> Bool {
-  [1, 2, 3].any(
-    back => passage.key(noun - back) is "in" | "after" | "before" | "during" | "for" | "at" | "on"
-      | "of"
-  )
+fn takes_by(word: Str) -> Bool {
+  vocabulary.movement_verbs.has(word) or vocabulary.verbs_with_by.has(word) or is_change_noun(word)
+}
+
+// "And" and "but" only start one if a new subject follows, unlike in "rose in May, and by 2 °C".
+fn starts_clause(passage: Passage, at: Int) -> Bool {
+  next = passage.key(at + 1)
+  match passage.key(at) {
+    ";" | "which" | "until" => true
+    "and" | "but" => next is "it" | "they" or is_determiner(next)
+    else => false
+  }
+}
+
+// As in "in the fall", "last fall" and "the temperature after cooling".
+fn may_say_when(passage: Passage, noun: Int) -> Bool {
+  is_season = passage.key(noun) == "fall"
+    and passage.key(noun - 1) is "this" | "that" | "last" | "next" | "each" | "every"
+  is_season
+    or [1, 2, 3].any(
+      back => passage.key(noun - back) is "in" | "after" | "before" | "during" | "for" | "at" | "on"
+        | "of"
+    )
 }
 
 fn is_change_noun(word: Str) -> Bool {
@@ -167,14 +182,18 @@ fn is_determiner(word: Str) -> Bool {
 // How many tokens back a sentence is searched, which keeps a text with no periods quick to check.
 const sentence_reach = 100
 
-// Tests the index of each token that comes before `end` in the same sentence.
-fn sentence_has(passage: Passage, end: Int, matches: fn(Int) -> Bool) -> Bool {
+// Finds the last token that matches, of those before `end` in the same sentence.
+fn last_in_sentence(passage: Passage, end: Int, matches: fn(Int) -> Bool) -> Int? {
   for at in reverse max(end - sentence_reach, 0)..end {
-    if ends_sentence(passage, at) { return false }
-    if matches(at) { return true }
+    if ends_sentence(passage, at) { break }
+    if matches(at) { return at }
   }
 
-  false
+  none
+}
+
+fn sentence_has(passage: Passage, end: Int, matches: fn(Int) -> Bool) -> Bool {
+  last_in_sentence(passage, end, matches) is not none
 }
 
 // The periods in "the U.S. Midwest" and "approx. half" don't.
@@ -197,13 +216,10 @@ fn cue_after(pair: Pair, passage: Passage) -> Cue {
   word = passage.key(pair.end)
   next = passage.key(pair.end + 1)
   match word {
-    // "Above normal" makes a difference, but "above the clouds" is a place.
-    "above" | "below" | "over" | "under" => {
-      object = if next == "the" { passage.key(pair.end + 2) } else { next }
-      certain_if(vocabulary.baselines.has(object))
-    }
-    "per" => certain_if(vocabulary.spans.has(next) or passage.has(pair.end + 1, :number))
-    "more" | "less" => certain_if(next == "than")
+    "above" | "below" | "over" | "under" => certain_if(measures_from_baseline(passage, pair.end))
+    "per" => certain_if(is_rate(pair, passage))
+    "more" | "less" => certain_if(next == "than" and not is_count(passage, pair.end + 2))
+    "apart" if next == "from" => :doubt
     "too" => certain_if(next is "high" | "low" | "hot" | "cold" | "warm" | "cool")
     "of" if next is "warming" | "cooling" => :certain_change
     "off" | "up" | "down" | "short" => :doubt
@@ -214,6 +230,31 @@ fn cue_after(pair: Pair, passage: Passage) -> Cue {
     _ if describes_change(pair, passage) => :change
     else => :nothing
   }
+}
+
+// "Above normal" makes a difference. "Above the clouds" and "under normal pressure" don't.
+fn measures_from_baseline(passage: Passage, preposition: Int) -> Bool {
+  object = if passage.key(preposition + 1) == "the" { preposition + 2 } else { preposition + 1 }
+  after = passage.key(object + 1)
+  vocabulary.baselines.has(passage.key(object))
+    and (passage.key(preposition) is "above" | "below"
+      or ends_phrase(passage, object + 1)
+      or vocabulary.levels.has(after)
+      or after is "level" | "levels" | "value" | "values")
+}
+
+// True of "2 °C per hour", but in "one hour at 37 °C per day" it's the hour that's per day.
+fn is_rate(pair: Pair, passage: Passage) -> Bool {
+  (lead, _) = lead_before(passage, pair.first.start)
+  follows_span =
+    passage.key(lead) == "at" and vocabulary.spans.has(passage.key(lead - 1).trim_suffix("s"))
+  not follows_span
+    and (vocabulary.spans.has(passage.key(pair.end + 1)) or passage.has(pair.end + 1, :number))
+}
+
+// As in "more than once" and "less than an hour later".
+fn is_count(passage: Passage, at: Int) -> Bool {
+  numerals.is_number_part(passage, at) or passage.key(at) is "once" | "twice" | "a" | "an"
 }
 
 fn certain_if(is_change: Bool) -> Cue {
