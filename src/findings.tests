@@ -379,3 +379,9 @@ test "a correct reading isn't called wrong because a word near it can mean a cha
   )
   expect brief(text) == "unclear, as a change, it doesn't agree: suggest 180 °F"
 }
+
+test "a tolerance or another dimension in brackets isn't taken for a conversion" {
+  phrase = each("37 °C (±1 °F)", "12 miles (± 100 m)", "12 miles long (30 m deep)")
+  expect report("It is {phrase}.")
+    == "ms:1:7: not checked: {phrase}\n  the two seem to measure different things\n"
+}
