@@ -88,3 +88,18 @@ test "a phrase that only looks like a pair is listed whole" {
   )
   expect found_in("It was {phrase} or so.") == "{phrase}: unreadable"
 }
+
+const aspects = word_list("long wide high deep thick away warmer colder")
+
+test "two measurements are only a pair if nothing says that they measure different things" {
+  (first, second) = (each(aspects), each(aspects))
+  (opening, closing) = each((" (", ")"), (" (about ", ")"), (", or ", "."))
+  text = "12 miles {first}{opening}19 km {second}{closing}"
+  expect (found_in(text) == "12 miles = 19 km") == (first == second)
+
+  // A tolerance is only converted to a tolerance.
+  tolerance = "{opening}±19 km{closing}"
+  expect found_in("12 miles{tolerance}") != "12 miles = 19 km"
+  expect found_in("{each("±", "± ", "+/-", "plus or minus ", "within ")}12 miles{tolerance}")
+    == "12 miles = 19 km"
+}
