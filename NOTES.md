@@ -33,7 +33,8 @@
   kelvins and degrees Rankine convert like lengths.
 - A range agrees only if both of its ends do, in the same sense.
 - Two measurements in brackets are "not checked", and not wrong, if they're in the same unit or of
-  different kinds, or if only one is a range.
+  different kinds, or if only one is a range. So are two that are described differently, as in
+  "12 miles long (30 m deep)", and a pair where only the second is a tolerance, as in "(±100 m)".
 - A number of degrees below, above, under or over zero (or 0) is "not checked", and is shown from
   its first number. With no number, as in "fell below zero Fahrenheit" or "a few degrees below zero
   Fahrenheit", the zero is judged. A pair is "not checked" if it's followed by words such as "below

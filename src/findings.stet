@@ -163,6 +163,7 @@ fn describe_obstacle(obstacle: Obstacle) -> Text {
   match obstacle {
     :part_of_quantity => "it seems to be part of a longer quantity"
     :different_kinds(first, second) => "{first} doesn't convert to {second}"
+    :different_things => "the two seem to measure different things"
     :same_unit => "both measurements are in the same unit"
     :range_and_single => "one is a range and the other isn't"
     :unreadable => "it has a number, a unit or a wording that isn't recognized"

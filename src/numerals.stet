@@ -225,8 +225,15 @@ pub fn doubtful_sign_before(passage: Passage, at: Int) -> Int? {
   if is_punctuation { none } else { dash }
 }
 
+// True of "±", "+/-" and "plus or minus", with or without hyphens.
+pub fn ends_plus_or_minus(passage: Passage, last: Int) -> Bool {
+  sign = if passage.key(last - 1) == "minus" and passage.key(last) == "-" { last - 1 } else { last }
+  follows_plus = passage.key(sign - 2) is "+" | "plus" or follows_plus_or(passage, sign)
+  passage.key(last) == "±" or (follows_plus and passage.key(sign) is "-" | "minus")
+}
+
 // Whether this token comes after "+/", "plus or" or "plus-or-".
-pub fn follows_plus_or(passage: Passage, at: Int) -> Bool {
+fn follows_plus_or(passage: Passage, at: Int) -> Bool {
   joiner = passage.before_hyphen(at)
   passage.key(joiner) is "/" | "or" and passage.key(passage.before_hyphen(joiner)) is "+" | "plus"
 }

@@ -26,6 +26,7 @@ fn Pair.is_temperature(self) -> Bool {
 pub type Obstacle =
   | part_of_quantity
   | different_kinds(Text, Text)
+  | different_things
   | same_unit
   | range_and_single
   | unreadable
@@ -183,11 +184,23 @@ fn obstacle(pair: Pair, passage: Passage, table: Table) -> Obstacle? {
   if from.kind != to.kind { return :different_kinds(from.kind, to.kind) }
   if from.line == to.line { return :same_unit }
   if pair.first.numerals.size != pair.second.numerals.size { return :range_and_single }
+  if measures_two_things(pair, passage) { return :different_things }
   if is_put_below_zero(pair, passage) or not pair.first.is_whole(passage, table) {
     return :part_of_quantity
   }
 
   none
+}
+
+// True of "12 miles long (30 m deep)" and "12 miles (±100 m)".
+fn measures_two_things(pair: Pair, passage: Passage) -> Bool {
+  first = passage.key(measurements.past_hyphen(passage, pair.first.end))
+  second = passage.key(pair.second.end)
+  if first != second and descriptions.has(first) and descriptions.has(second) { return true }
+
+  lead = pair.first.start - 1
+  is_tolerance = numerals.ends_plus_or_minus(passage, lead) or passage.key(lead) == "within"
+  passage.key(pair.second.start - 1) == "±" and not is_tolerance
 }
 
 // "Below zero" after a pair is a minus sign, and it isn't clear which of the figures it's on.

@@ -29,7 +29,7 @@ table settle(before: Cue, after: Cue) -> Evidence {
 fn cue_before(pair: Pair, passage: Passage) -> Cue {
   (at, is_bound) = lead_before(passage, pair.first.start)
   word = passage.key(at)
-  if ends_plus_or_minus(passage, at) { return :change }
+  if numerals.ends_plus_or_minus(passage, at) { return :change }
   if word == "within" {
     return if passage.key(at - 1) == "to" or passage.key(pair.end) == "of" {
       :change
@@ -68,13 +68,6 @@ fn cue_before(pair: Pair, passage: Passage) -> Cue {
 
   if vocabulary.reading_verbs.has(word) { return :reading }
   if vocabulary.leading_words.has(word) { :leading_word } else { :nothing }
-}
-
-// True of "±", "+/-" and "plus or minus", with or without hyphens.
-fn ends_plus_or_minus(passage: Passage, last: Int) -> Bool {
-  sign = if passage.key(last - 1) == "minus" and passage.key(last) == "-" { last - 1 } else { last }
-  follows_plus = passage.key(sign - 2) is "+" | "plus" or numerals.follows_plus_or(passage, sign)
-  passage.key(last) == "±" or (follows_plus and passage.key(sign) is "-" | "minus")
 }
 
 // Finds the word that leads up to token `start`, past any such as "about" and "more than". Also
