@@ -103,3 +103,15 @@ test "two measurements are only a pair if nothing says that they measure differe
   expect found_in("{each("±", "± ", "+/-", "plus or minus ", "within ")}12 miles{tolerance}")
     == "12 miles = 19 km"
 }
+
+test "a pair with one known unit is listed, however the other side is written" {
+  phrase = each(
+    `178 cm (5'10")`,
+    "500 g (about 2 cups)",
+    "10 km (two leagues)",
+    "3×10⁸ m/s (670 million mph)",
+    "³\u{2044}₄ inch (19 mm)",
+    "a hundred miles (160 km)",
+  )
+  expect found_in("It was {phrase} or so.") == "{phrase}: unreadable"
+}
