@@ -213,3 +213,24 @@ test "a number with a space after a comma isn't judged on its last groups" (a: S
   expect findings.check(text, sample_table()).map(found => (found.status, found.position.column))
     == [(:unchecked, 8)]
 }
+
+test "a unit that isn't in the table is listed, whatever its number" (
+  style: Style,
+  a: Small,
+  b: Small,
+) {
+  table = sample_table()
+  numbers = [style.number(a), "{a}.{b}", "{a}–{b}", "{a} to {b}", "{a}/{b}", "{a}½", "{a} million"]
+  for unknown in numbers.map(number => "{number}{style.gap()}leagues")
+      + ["{a}'", "{a}′{b}\u{2033}"] {
+    expect_unchecked(unknown, "{b} km", table)
+  }
+}
+
+test "a number that can't be read is listed, whatever its unit" (style: Style, a: Small, b: Small) {
+  table = sample_table()
+  unit = style.one_of(["m", "m/s", "km²", "°C", "sq. ft.", "miles per hour", "degrees Fahrenheit"])
+  for number in ["{a}×10⁸", "{a} × 10⁻³", "³\u{2044}₄", "{a},5", "a hundred", "half a million"] {
+    expect_unchecked("{number} {unit}", "{b} km", table)
+  }
+}
