@@ -140,10 +140,14 @@ fn first_before(passage: Passage, table: Table, end: Int) -> Measurement? {
 
 // Returns the measurement and the index of the token after its description.
 fn second_at(passage: Passage, table: Table, start: Int) -> (Measurement, Int)? {
+  second = try measurements.starting_at(passage, table, past_hedges(passage, start))
+  (second, if descriptions.has(passage.key(second.end)) { second.end + 1 } else { second.end })
+}
+
+fn past_hedges(passage: Passage, start: Int) -> Int {
   var at = start
   while hedges.has(passage.key(at)) { at += 1 }
-  second = try measurements.starting_at(passage, table, at)
-  (second, if descriptions.has(passage.key(second.end)) { second.end + 1 } else { second.end })
+  at
 }
 
 fn vetted(pair: Pair, passage: Passage, table: Table) -> Found {
@@ -231,14 +235,10 @@ const near_miss_reach = 16
 fn near_miss(passage: Passage, table: Table, opening: Int) -> (Int, Int)? {
   closing = try closing_bracket(passage, opening)
   holds_measurement = any at in opening + 1..closing {
-    numerals.is_number_part(passage, passage.before_hyphen(at))
-      and table.read(passage, at) is not none
+    ends_number(passage, passage.before_hyphen(at)) and table.read(passage, at) is not none
   }
 
-  // As in "12 miles (19 klicks)", but not "12 miles (1994)".
-  holds_quantity = passage.has(opening + 1, :number)
-    and (passage.has(opening + 2, :word) or passage.key(opening + 2) == "°")
-  if not holds_measurement and not holds_quantity { return none }
+  if not holds_measurement and not starts_quantity(passage, opening + 1) { return none }
   if first_before(passage, table, opening) is some(first) {
     return (
       quantity_start(passage, table, first.start_of_earlier_part(passage, table) else first.start),
@@ -248,7 +248,15 @@ fn near_miss(passage: Passage, table: Table, opening: Int) -> (Int, Int)? {
 
   if not holds_measurement { return none }
 
-  start = quantity_start(passage, table, opening)
+  // A unit's name may be too long for the number before it to count as close to the bracket.
+  var end = opening
+  for name in opening - table.most_name_tokens..opening {
+    if ends_number(passage, name - 1) and table.named(passage, name, opening) is not none {
+      end = min(end, name)
+    }
+  }
+
+  start = quantity_start(passage, table, end)
   if start < opening { return (start, closing + 1) }
 
   // As in "a mile (1.6 km)".
@@ -257,6 +265,26 @@ fn near_miss(passage: Passage, table: Table, opening: Int) -> (Int, Int)? {
   } else {
     none
   }
+}
+
+fn ends_number(passage: Passage, at: Int) -> Bool {
+  numerals.is_number_part(passage, at) or is_odd_digit(passage, at)
+}
+
+// True of the "⁸" in "10⁸", but not of the "²" in "km²" or of a footnote's mark.
+fn is_odd_digit(passage: Passage, at: Int) -> Bool {
+  follows_text =
+    passage.is_attached(at) and (passage.has(at - 1, :word) or passage.key(at - 1) is "." | ",")
+  passage.has(at, :symbol) and passage.has_digits(at) and not follows_text
+}
+
+// Whether a number and some unit start here, as in "about 19 klicks" and "5'10", but not "1994".
+fn starts_quantity(passage: Passage, start: Int) -> Bool {
+  var at = past_hedges(passage, start)
+  if not passage.has(at, :number) and numerals.read(passage, at) is none { return false }
+  at += 1
+  while passage.has(at, :number) or passage.key(at) is "-" | "/" { at += 1 }
+  passage.has(at, :word) or passage.key(at) is "°" | "'" | "’" | "′" | "\"" | "”" | "\u{2033}"
 }
 
 fn closing_bracket(passage: Passage, opening: Int) -> Int? {
@@ -280,7 +308,7 @@ fn quantity_start(passage: Passage, table: Table, end: Int) -> Int {
     // As in "a tenth of one mile" and "a mile and a half".
     is_part = (numerals.is_denominator(passage, at) and passage.key(at + 1) == "of")
       or (start < end and measurements.is_one_unit(passage, table, at))
-    if is_part or measurements.is_quantity(passage, at) {
+    if is_part or measurements.is_quantity(passage, at) or is_odd_digit(passage, at) {
       start = at
       gap = 0
     } else if passage.key(at) is not "-" | "." or not passage.is_attached(at + 1) {
@@ -288,5 +316,11 @@ fn quantity_start(passage: Passage, table: Table, end: Int) -> Int {
     }
   }
 
-  if numerals.is_number_part(passage, start) { numerals.sign_start(passage, start) } else { start }
+  if not numerals.is_number_part(passage, start) { return start }
+
+  // As in "a hundred miles", but not "a five-mile walk".
+  is_one_of = passage.key(start - 1) == "a"
+    and passage.has(start, :word)
+    and numerals.read(passage, start) is none
+  if is_one_of { start - 1 } else { numerals.sign_start(passage, start) }
 }

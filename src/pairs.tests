@@ -32,6 +32,7 @@ test "other brackets aren't pairs" {
   expect found_in(
     each("12 miles (see map)", "12 miles (1994)", "the trail (19 km)", "(", "12 miles (")
   ) == ""
+  expect found_in(each("12 miles (c. 1994)", "12 miles (1994–95)", "the trail² (19 km)")) == ""
 }
 
 test "a pair that isn't a plain conversion is left unchecked" {
