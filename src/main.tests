@@ -81,3 +81,19 @@ test "a reader that goes away ends the tool with 141" with scenarios {
     expect process.wait_for_exit(1m) == 141
   })
 }
+
+test "a manuscript whose lines end with CR alone has its lines counted" with scenarios {
+  with_tool(() => {
+    write_file("old-mac", "Chapter 1\r\r12 miles (25 km)\r")
+    expect run_command("-u units old-mac").stdout.starts_with("old-mac:3:1: wrong")
+  })
+}
+
+test "UTF-16 without a byte-order mark isn't passed as having no pairs" with scenarios {
+  with_tool(() => {
+    write_file("wide", "12 miles (25 km)".bytes.flat_map(byte => [byte, 0]))
+    result = run_command("-u units wide")
+    expect result.exit_code == 2
+    expect result.stderr.starts_with("convcheck: wide:1: this isn't UTF-8 text\n")
+  })
+}
