@@ -97,3 +97,32 @@ test "UTF-16 without a byte-order mark isn't passed as having no pairs" with sce
     expect result.stderr.starts_with("convcheck: wide:1: this isn't UTF-8 text\n")
   })
 }
+
+test "the report is the same however the files' lines end" (gaps: [Bool; 4]) with scenarios {
+  with_tool(() => {
+    text =
+      gaps.map(is_blank => "Part 1\n{if is_blank { "\n" } else { "" }}12 miles (25 km)\n").join("")
+    write_file("ms", text)
+    expected = run_command("-u units --all ms")
+    for line_end in ["\r\n", "\r"] {
+      write_file("ms", text.replace("\n", line_end))
+      write_file("units", samples.table_text.replace("\n", line_end))
+      expect run_command("-u units --all ms") == expected
+    }
+  })
+}
+
+test "a manuscript in a wider encoding is refused" (is_big_endian: Bool, is_32_bit: Bool)
+    with scenarios {
+  with_tool(() => {
+    padding = List.filled(if is_32_bit { 3 } else { 1 }, u8(0))
+    wide = "12 miles (25 km)\n".bytes.flat_map(byte => if is_big_endian {
+      concat([padding, [byte]])
+    } else {
+      concat([[byte], padding])
+    })
+
+    write_file("wide", wide)
+    expect run_command("-u units wide").exit_code == 2
+  })
+}
