@@ -62,4 +62,6 @@
   that's capitalized or all in capitals, but it does in a symbol such as mW.
 - A table is refused if it's empty, gives one name to two units, has a factor that isn't above 0, or
   has a comma in a number. A # in it starts a comment.
-- A manuscript that's missing or isn't UTF-8 is reported, and the others are still checked.
+- A manuscript that's missing or isn't UTF-8 is reported, and the others are still checked. A file
+  with a zero byte doesn't count as UTF-8 text.
+- Lines end with LF or CR LF, or with CR in a file that has no LF.

@@ -27,13 +27,21 @@ fn name_of(file: cli.File?) -> Str {
   if file is some(named) { named.text() } else { "stdin" }
 }
 
+// UTF-16 can be valid UTF-8, with a zero byte beside each letter.
+fn as_text(bytes: [u8]) -> Str? {
+  if bytes.has(0) { none } else { bytes.utf8() }
+}
+
 fn read_text(file: cli.File?) -> Text {
-  bytes = io.reader_or_stdin(file?.path()).read_all() catch e {
+  var bytes = io.reader_or_stdin(file?.path()).read_all() catch e {
     fail BadInput { message: e.unquoted() }
   }
 
-  if bytes.utf8() is some(text) { return text.trim_prefix("\u{feff}") }
-  line = bytes.split('\n').list().find_where(line => line.utf8() is none)
+  // Some word processors end lines with CR alone. Where there's any LF, a stray CR isn't a line
+  // end.
+  if not bytes.has('\n') { bytes = bytes.replace("\r", "\n") }
+  if as_text(bytes) is some(text) { return text.trim_prefix("\u{feff}") }
+  line = bytes.split('\n').list().find_where(line => as_text(line) is none)
     else panic("some line is at fault")
   fail BadInput { message: "{name_of(file)}:{line + 1}: this isn't UTF-8 text" }
 }
