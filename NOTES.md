@@ -38,7 +38,7 @@
 - A number of degrees below, above, under or over zero (or 0) is "not checked", and is shown from
   its first number. With no number, as in "fell below zero Fahrenheit" or "a few degrees below zero
   Fahrenheit", the zero is judged. A pair is "not checked" if it's followed by words such as "below
-  zero" or "sub-zero", or if it's a temperature that's followed by "of frost" or a bare "below".
+  zero", or if it's a temperature that's followed by "sub-zero", "of frost" or a bare "below".
 - A dash that touches a number is its sign after a space or opening punctuation. Where it could be a
   sign or punctuation, as in "was —20 °C" and "c.-20 °C", the pair is "not checked" if it's a
   temperature or its second figure is negative.

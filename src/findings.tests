@@ -312,7 +312,8 @@ test "a temperature isn't judged without the words after it that give its sign" 
   expect report("It was 20 °F, or -29 °C, below zero.") == as_part("20 °F, or -29 °C", 8)
   after = each("below", "beneath zero", "below the zero mark", "sub-zero", "of frost")
   expect report("It was 20 °F (-29 °C) {after}.") == as_part("20 °F (-29 °C)", 8)
-  expect brief("The lake lay 12 miles (25 km) below.").starts_with("wrong")
+  expect brief(each("The lake lay 12 miles (25 km) below.", "a 12-mile (25 km) sub-zero trek"))
+    .starts_with("wrong")
 }
 
 test "a number isn't judged on what follows a symbol or a stray space inside it" {

@@ -37,8 +37,7 @@ fn read_text(file: cli.File?) -> Text {
     fail BadInput { message: e.unquoted() }
   }
 
-  // Some word processors end lines with CR alone. Where there's any LF, a stray CR isn't a line
-  // end.
+  // Some word processors end lines with CR alone. In a file with any LF, a CR isn't a line end.
   if not bytes.has('\n') { bytes = bytes.replace("\r", "\n") }
   if as_text(bytes) is some(text) { return text.trim_prefix("\u{feff}") }
   line = bytes.split('\n').list().find_where(line => as_text(line) is none)

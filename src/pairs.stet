@@ -212,13 +212,11 @@ fn is_put_below_zero(pair: Pair, passage: Passage) -> Bool {
   at = pair.next()
   object = measurements.past_hyphen(passage, at + 1)
   zero = if passage.key(object) == "the" { object + 1 } else { object }
-  if passage.key(at) is "below" | "under" | "beneath" | "sub"
-      and numerals.read(passage, zero) is some((numeral, _))
-      and numeral.is_zero() {
-    return true
-  }
+  is_zero = numerals.read(passage, zero) is some((numeral, _)) and numeral.is_zero()
+  if is_zero and passage.key(at) is "below" | "under" | "beneath" { return true }
 
   pair.is_temperature() and match passage.key(at) {
+    "sub" => is_zero
     "subzero" => true
     "of" => passage.key(object) == "frost"
     "below" => not passage.has(object, :word) and not passage.has(object, :number)

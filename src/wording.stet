@@ -97,8 +97,8 @@ fn is_movement(passage: Passage, at: Int) -> Bool {
     or (vocabulary.movements.has(passage.key(at)) and not may_say_when(passage, at))
 }
 
-// This tells "rose last year by 2 °C" from "followed by 72 °C" and "heat it until it melts by 60
-// °C".
+// This tells "rose last year by 2 °C" from "followed by 72 °C", and from a verb in an earlier
+// clause.
 fn follows_movement(passage: Passage, by: Int) -> Bool {
   if passage.key(by - 1) is "followed" | "preceded" | "replaced" { return false }
   nearest =
