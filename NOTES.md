@@ -5,7 +5,20 @@
   counts only next to the pair, apart from words such as "about". So "the temperature was above 2 °C
   (3.6 °F)" has only its leading word, and is unclear.
 - **Should "(5 ft; 10 in)" count as one number, for rule 6?** Here it doesn't, since it looks just
-  like "1 m (3.3 ft; 39 in)". So each piece is judged by itself.
+  like "1 m (3.3 ft; 39 in)". So each piece is judged by itself, and a right "178 cm" is called
+  wrong. The same goes for "point five miles", "two thousand, fifty miles", "threescore and ten
+  miles" and "3 m by 4 m (10 ft)", which are judged on their last number. Leaving them "not checked"
+  would also leave pairs such as "to a point five miles (8 km) north" unchecked.
+- **Should a pair be "not checked" if it would agree with the first figure's sign turned round?** Here
+  it's wrong, which catches "-430 m (1,410 ft)". But that accuses a right pair after a bullet or a
+  subtraction, as in "-12 miles (19 km)" and "the total minus 12 miles (19 km)", and a right one with
+  a space after its sign, as in "- 20 °C (-4 °F)".
+- **Should a temperature that's right in the other sense always be "unclear"?** Here it's wrong if the
+  words seem to settle the sense, which catches "a rise of 10 °C (50 °F)". But no list of words is
+  always right: "her fever hit a spike of 40 °C (104 °F)" and "steps of 95 °C (203 °F)" are taken as
+  changes, and called wrong.
+- **Should a comparison in brackets be "not checked"?** Here "10 °C (5 °F warmer)" and "3,000 m (500 ft
+  higher)" are taken as conversions, and called wrong.
 
 ## Rules that must always hold
 1. A pair is never called wrong if some real measurement rounds to both of its figures.
@@ -52,8 +65,8 @@
 - A fraction of one unit, as in "a tenth of one mile", is "not checked". In "half of 12 miles", the
   12 miles is judged.
 - A measurement is the end of a mixed one, and "not checked", if it follows a larger unit of its kind
-  with only a comma, "and", "&", "plus" or "less" between them. Usual ones, such as the "st." in "11 st. 4 lb",
-  count even if the table lacks them.
+  with only a comma, "and", "&", "plus" or "less" between them. Usual ones, such as the "st." in
+  "11 st. 4 lb", count even if the table lacks them.
 - "3 m × 4 m (13 ft)" is "not checked". In "3 m by 4 m (13 ft)" the 4 m is judged, since "by" may
   give a margin, as in "beat 8 m by 2 cm (0.8 in)".
 - A comma before just three digits marks thousands, so "1,500 km" is never 1.5 km.

@@ -59,7 +59,8 @@ Zeros at the end of a whole number are placeholders, so 1,600 covers 1,550 to 1,
 - **Not checked:** fractions, mixed units such as `5 ft 10 in`, dimensions such as `3 × 4 m`,
   scientific notation, decimal commas, counts from zero such as `20 degrees below zero Fahrenheit`,
   ranges that may share a "hundred" such as `two to three hundred miles`, and units that aren't in
-  the table. These are listed if they're in the bracketed form and one of the units is recognized.
+  the table. These are listed if they're in the bracketed form and one of the units is recognized,
+  unless the brackets are long, are nested or stand several words from the first number.
 
 ## What's proved, and what's tested
 The proofs start once a pair has been found, and cover all digits, factors and offsets. They're about
@@ -88,8 +89,9 @@ runs that finish, and don't rule out a panic or a hang.
   the author rounded, or just enough finer to have two digits. For an exact zero, it's rounded to a
   whole number or finer.
 - Its digits, as they're written out with their commas, point and zeros, can be read again. With the
-  same sign and multiplier, they then agree with the first figure, with or without `--strict-zeros`.
-  Putting them in the report's line, and finding them again in a sentence, is only tested.
+  same sign and multiplier, they then agree with the first figure, in a run with the same options. A
+  suggestion made without `--strict-zeros` may not pass with it. Putting the digits in the report's
+  line, and finding them again in a sentence, is only tested.
 
 **The report and the exit code**
 - There's one finding for each phrase that's found. Unless writing fails, each is printed once and in
@@ -100,14 +102,16 @@ runs that finish, and don't rule out a panic or a hang.
   checking as many manuscripts as were named. The exit code for a bad option is only tested, and so
   is the 141 for a closed pipe.
 
-**Only tested:** reading the table, finding pairs and their positions, reading a number whole, and
+**Only tested:** reading the files and the table, finding pairs and their positions, reading a number whole, and
 telling a reading from a change by the words.
 - A model checks each finding's status, phrase and lines of detail, and checks them again with the
   suggestion put in. It draws every two units of a kind in units.txt under each of their names, with
   factors worked out from their definitions. It also draws ranges, multipliers, and temperatures
   whose sense is settled, suggested or open.
 - Drawn spellings check that a number is judged whole or not at all: signs, words, counts from zero,
-  fractions, decimal commas, mixed units and dimensions. A spelling that they don't draw could still
-  be judged on a piece.
-- The word rules are a heuristic, so a wrong temperature's finding says which sense it was taken in.
-  So is finding the start of a phrase that's not checked, which may take in a number just before it.
+  fractions, decimal commas, symbols between digits, mixed units and dimensions. A spelling that
+  they don't draw could still be judged on a piece, and NOTES.md lists some that are.
+- Sentences that are built from parts check that a plain reading or change is never taken for the
+  other. The word rules are still a heuristic, so a wrong temperature's finding says which sense it
+  was taken in. Check that before you take its suggestion.
+- The start of a phrase that's not checked is a guess, and may take in a number just before it.
