@@ -17,8 +17,8 @@
   words seem to settle the sense, which catches "a rise of 10 °C (50 °F)". But no list of words is
   always right: "her fever hit a spike of 40 °C (104 °F)" and "steps of 95 °C (203 °F)" are taken as
   changes, and called wrong.
-- **Should a comparison in brackets be "not checked"?** Here "10 °C (5 °F warmer)" and "3,000 m (500 ft
-  higher)" are taken as conversions, and called wrong.
+- **Should a comparison in brackets be "not checked"?** Here "10 °C (5 °F warmer)" and
+  "3,000 m (500 ft higher)" are taken as conversions, and called wrong.
 
 ## Rules that must always hold
 1. A pair is never called wrong if some real measurement rounds to both of its figures.
@@ -59,9 +59,10 @@
   and the first is smaller than the number before "hundred". Zero and negative numbers are smaller.
 - A comma is taken to be inside a number if the next smaller group follows it, as in "two thousand,
   five hundred feet", which is "not checked". Otherwise it ends the number.
-- Digits that are joined by symbols with no space, as in "2⋅5" and "10—12", are one number. It's "not
-  checked" unless it can be read whole. Brackets and "|" keep numbers apart, and so does a year's
-  punctuation in "in 1990—12 miles". "1, 500 km" is "not checked" too, unless a month comes before it.
+- Digits that are joined by symbols with no space, as in "2⋅5" and "10—12", are one number. It's
+  "not checked" unless it can be read whole. Brackets and "|" keep numbers apart, and so does the
+  dash after a year in "in 1990—12 miles". "1, 500 km" is "not checked" too, unless a month comes
+  before it.
 - A fraction of one unit, as in "a tenth of one mile", is "not checked". In "half of 12 miles", the
   12 miles is judged.
 - A measurement is the end of a mixed one, and "not checked", if it follows a larger unit of its kind

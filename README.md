@@ -102,8 +102,8 @@ runs that finish, and don't rule out a panic or a hang.
   checking as many manuscripts as were named. The exit code for a bad option is only tested, and so
   is the 141 for a closed pipe.
 
-**Only tested:** reading the files and the table, finding pairs and their positions, reading a number whole, and
-telling a reading from a change by the words.
+**Only tested:** reading the files and the table, finding pairs and their positions, reading a number
+whole, and telling a reading from a change by the words.
 - A model checks each finding's status, phrase and lines of detail, and checks them again with the
   suggestion put in. It draws every two units of a kind in units.txt under each of their names, with
   factors worked out from their definitions. It also draws ranges, multipliers, and temperatures
