@@ -386,3 +386,22 @@ test "a tolerance or another dimension in brackets isn't taken for a conversion"
   expect report("It is {phrase}.")
     == "ms:1:7: not checked: {phrase}\n  the two seem to measure different things\n"
 }
+
+test "a spike may be a reading or a change, unless it's by some amount" {
+  expect report("She had a fever spike of 39.5 °C (103.1 °F).") == """
+    ms:1:26: unclear: 39.5 °C (103.1 °F)
+      the words around it don't settle whether it's a reading or a change
+      as a reading, it agrees: converts to 103.1 °F
+      as a change, it doesn't agree: suggest 71.1 °F
+
+    """
+  expect report("A 2 °C (3.6 °F) spike followed.") == """
+    ms:1:3: unclear: 2 °C (3.6 °F)
+      the words around it don't settle whether it's a reading or a change
+      as a reading, it doesn't agree: suggest 35.6 °F
+      as a change, it agrees: converts to 3.6 °F
+
+    """
+  expect report("It spikes by 2 °C (3.6 °F).")
+    == "ms:1:14: ok: 2 °C (3.6 °F)\n  as a change, it agrees: converts to 3.6 °F\n"
+}
