@@ -93,13 +93,28 @@ test "a reading stays one when a word before it is about something else" (fives:
   expect_never_misjudged(seasons + clauses, :reading, fives, form)
 }
 
+test "a word that names both a peak and the way up to it settles nothing" (fives: Small, form: u8) {
+  nouns = sentences([
+    "She had a spike | She had fever spikes | The spike | Spikes | A spike in temperature",
+    "of | is | was | are | were",
+    "| about | more than | up to",
+    "@ | @ at night | @ outside",
+  ])
+  verbs = sentences(["Her fever spikes | Fevers can spike", "@ | nearly @", "| at night"])
+  described =
+    sentences(["A | The | Each", "@", "spike | temperature spike", "followed | was brief"])
+  expect_never_misjudged(nouns + verbs + described, each(Sense.all), fives, form)
+}
+
 test "a plain change is still settled" (fives: Small) {
   table = sample_table()
   changes = """
     It was @ over the average | It is @ over pre-industrial levels | It is @ over baseline values |
     It is @ above average this year | It is @ more than in May | The two are @ apart |
     The fall was @ | It saw a fall of @ | It rose, on average, by @ | It rose in May, and by @ |
-    It rose in May and June by @ | Heat it for an hour at a rate of @ per minute
+    It rose in May and June by @ | Heat it for an hour at a rate of @ per minute |
+    It spikes by @ | They spike at night by about @ | It was a spike of @ above normal |
+    The spike was @ higher | The spike was a rise of @ | A spike of ±@ | The spike was a @ jump
     """
   unsettled = sentences([changes]).filter(
     sentence => status_of(sentence, forms[0], fives, :change, table) != :ok
