@@ -15,8 +15,7 @@
   a space after its sign, as in "- 20 °C (-4 °F)".
 - **Should a temperature that's right in the other sense always be "unclear"?** Here it's wrong if the
   words seem to settle the sense, which catches "a rise of 10 °C (50 °F)". But no list of words is
-  always right: "her fever hit a spike of 40 °C (104 °F)" and "steps of 95 °C (203 °F)" are taken as
-  changes, and called wrong.
+  always right: "steps of 95 °C (203 °F)" is taken as a change, and called wrong.
 - **Should a comparison in brackets be "not checked"?** Here "10 °C (5 °F warmer)" and
   "3,000 m (500 ft higher)" are taken as conversions, and called wrong.
 

@@ -49,6 +49,7 @@ Zeros at the end of a whole number are placeholders, so 1,600 covers 1,550 to 1,
 - **Numbers:** `1,250.5`, `.5`, `-40`, `minus 40`, `negative-40`, `twenty-five`, `two hundred`,
   `93 million`, and ranges such as `10–12 miles (16 to 19 km)`.
 - **Changes:** "a rise of", "fell by", "a … drop", "… warmer", "… above normal" and the like.
+  "Spike" is used in both senses, so by itself it leaves the sense open. "Spikes by" is a change.
 - **Readings:** "a high of", "the temperature was", "… outside" and the like, unless the sentence
   seems to be about a change, as in "limit warming to", or goes on to a comparison, as in "the
   temperature was 2 °C (3.6 °F) milder than usual".

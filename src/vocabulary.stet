@@ -13,6 +13,9 @@ pub const movements = word_list("""
   dip dips decline declines change changes swing swings gain gains shift shifts spike spikes
   """)
 
+// Of those, these also name the reading at the top, as in "a fever spike of 40 °C".
+pub const peaks = word_list("spike spikes")
+
 pub const movement_verbs = word_list("""
   rose risen rising increased increasing dropped dropping fell fallen falling decreased decreasing
   jumped climbed dipped declined changed swung gained warmed warms cooled cools plunged plummeted

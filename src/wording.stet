@@ -46,12 +46,14 @@ fn cue_before(pair: Pair, passage: Passage) -> Cue {
   }
 
   if is_moved {
-    return if ends_phrase(passage, pair.end) { :change } else { :doubt }
+    return if ends_phrase(passage, pair.end) { change_unless_peak(word) } else { :doubt }
   }
 
   is_link = word is "of" | "is" | "are" | "was" | "were"
   if is_link and change_noun_ending_at(passage, at - 1) is some(noun) {
-    if word == "of" or not may_say_when(passage, noun) { return :change }
+    if word == "of" or not may_say_when(passage, noun) {
+      return change_unless_peak(passage.key(noun))
+    }
   }
 
   if may_be_about_change(passage, at) { return :doubt }
@@ -68,6 +70,10 @@ fn cue_before(pair: Pair, passage: Passage) -> Cue {
 
   if vocabulary.reading_verbs.has(word) { return :reading }
   if vocabulary.leading_words.has(word) { :leading_word } else { :nothing }
+}
+
+fn change_unless_peak(word: Str) -> Cue {
+  if vocabulary.peaks.has(word) { :doubt } else { :change }
 }
 
 // Finds the word that leads up to token `start`, past any such as "about" and "more than". Also
@@ -220,7 +226,7 @@ fn cue_after(pair: Pair, passage: Passage) -> Cue {
     // "At 30 °C warmer air rises" compares nothing with the figure.
     _ if vocabulary.comparatives.has(word) => certain_if(ends_phrase(passage, pair.end + 1))
     _ if vocabulary.settings.has(word) => :reading
-    _ if describes_change(pair, passage) => :change
+    _ if change_noun_after(pair, passage) is some(noun) => change_unless_peak(passage.key(noun))
     else => :nothing
   }
 }
@@ -254,14 +260,15 @@ fn certain_if(is_change: Bool) -> Cue {
   if is_change { :certain_change } else { :doubt }
 }
 
-// True of "a 2 °C rise", but not "temperatures near 30 °C increase thirst" or "a 10 °C fall day".
-fn describes_change(pair: Pair, passage: Passage) -> Bool {
+// Finds the noun in "a 2 °C rise". There's none in "temperatures near 30 °C increase thirst" or in
+// "a 10 °C fall day".
+fn change_noun_after(pair: Pair, passage: Passage) -> Int? {
   noun = if passage.key(pair.end) == "temperature" { pair.end + 1 } else { pair.end }
   may_describe_more =
     passage.key(noun) is "fall" | "warming" | "cooling" and not ends_phrase(passage, noun + 1)
-  is_determiner(passage.key(pair.first.start - 1))
-    and is_change_noun(passage.key(noun))
-    and not may_describe_more
+  is_described =
+    is_determiner(passage.key(pair.first.start - 1)) and is_change_noun(passage.key(noun))
+  if is_described and not may_describe_more { noun } else { none }
 }
 
 // The most tokens in the rest of a range and the start of a comparison, or in a compound noun.
