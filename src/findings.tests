@@ -405,3 +405,32 @@ test "a spike may be a reading or a change, unless it's by some amount" {
   expect report("It spikes by 2 °C (3.6 °F).")
     == "ms:1:14: ok: 2 °C (3.6 °F)\n  as a change, it agrees: converts to 3.6 °F\n"
 }
+
+test "a wrong temperature says so if it would agree in the other sense" {
+  expect report("There was a rise of 10 °C (50 °F).") == """
+    ms:1:21: wrong: 10 °C (50 °F)
+      as a change, it doesn't agree: suggest 18 °F
+      it would agree as a reading: check which is meant
+
+    """
+  expect report("We had a high of 30 °C (54 °F).") == """
+    ms:1:18: wrong: 30 °C (54 °F)
+      as a reading, it doesn't agree: suggest 86 °F
+      it would agree as a change: check which is meant
+
+    """
+  expect report("There was a rise of 10 °C (30 °F).")
+    == "ms:1:21: wrong: 10 °C (30 °F)\n  as a change, it doesn't agree: suggest 18 °F\n"
+}
+
+test "a range only says so if both of its ends would agree" {
+  expect report("It fell by 10–20 °C (50–68 °F).") == """
+    ms:1:12: wrong: 10–20 °C (50–68 °F)
+      as a change, it doesn't agree: suggest 18–36 °F
+      it would agree as a reading: check which is meant
+
+    """
+  phrase = each("10–20 °C (50–86 °F)", "10–20 °C (18–68 °F)")
+  expect report("It fell by {phrase}.")
+    == "ms:1:12: wrong: {phrase}\n  as a change, it doesn't agree: suggest 18–36 °F\n"
+}
