@@ -7,7 +7,7 @@ import ./tokens { Passage, Position }
 import ./units { Table }
 import ./verdict { Evidence, Figures, Outcome, Verdict, all_overlap }
 import ./wording
-import ./conversion { Scale }
+import ./conversion { Scale, Sense }
 
 pub table Status | label: Str {
   ok             | "ok"
@@ -31,6 +31,14 @@ spec fn due_status(from: Scale, to: Scale, evidence: Evidence, ends: [Figures]) 
     :settles(:change) => if as_change { :ok } else { :wrong }
     :suggests_reading => if as_reading { :ok } else if as_change { :unclear } else { :wrong }
     :inconclusive => if as_reading or as_change { :unclear } else { :wrong }
+  }
+}
+
+// Whether the last line says that the pair would agree in this sense.
+spec fn points_to(details: [Text], sense: Sense) -> Bool {
+  details.last() is some(line) and match sense {
+    :reading => line == "it would agree as a reading: check which is meant"
+    :change => line == "it would agree as a change: check which is meant"
   }
 }
 
@@ -60,6 +68,14 @@ fn finding_for(found: Found, passage: Passage, strict_zeros: Bool) -> Finding {
       wording.evidence_for(pair, passage),
       figures_of(pair, strict_zeros),
     )
+  }
+
+  // Nobody is told to replace a temperature that's right in some sense, without being told which.
+  claim if found is :pair(pair) and pair.is_temperature() and result.status == :wrong {
+    (from, to) = (pair.first.unit.scale, pair.second.unit.scale)
+    ends = figures_of(pair, strict_zeros)
+    points_to(result.details, :reading) == all_overlap(from, to, :reading, ends)
+      and points_to(result.details, :change) == all_overlap(from, to, :change, ends)
   }
 
   claim if found is :pair(pair) { result.position == passage.tokens[pair.first.start].position }

@@ -202,6 +202,14 @@ fn compare(case: Case, wording: Wording, ends: [End], layout: Layout, table: Tab
     details.push("{sense.label()}{result} {suggested}")
   }
 
+  if finding.status == :wrong and case.from.kind == :temperature {
+    for (is_change, name) in [(false, "reading"), (true, "change")] {
+      if Case { ..case, is_change }.all_agree(ends) {
+        details.push("it would agree as a {name}: check which is meant")
+      }
+    }
+  }
+
   expect finding.details == details
 }
 
@@ -241,6 +249,28 @@ test "a pair is wrong exactly when its intervals don't overlap, and its suggesti
         )
       }
     }
+  }
+}
+
+// The test above seldom draws figures that agree, so here each end is right in some sense.
+test "a temperature that's converted in either sense is reported as the model says" (
+  low: (i16, Bool),
+  high: (i16, Bool)?,
+  style: Style,
+  layout: Layout,
+  strict_zeros: Bool,
+) {
+  table = sample_table()
+  draws: List<(i16, Bool)> = if high is some(draw) { [low, draw] } else { [low] }
+  for (from, to) in unit_pairs {
+    if from.kind != :temperature { continue }
+    case = Case { from, to, is_change: false, strict_zeros }
+    ends = draws.map(((count, is_change)) => {
+      first = style.number(Integer.from_int(count))
+      End { first, second: Case { ..case, is_change }.near_truth(first, style, 0) }
+    })
+
+    for wording in Wording.all { compare(case, wording, ends, layout, table) }
   }
 }
 

@@ -18,7 +18,7 @@ pub fn Pair.next(self) -> Int {
   if @has_closing_comma { @end + 1 } else { @end }
 }
 
-fn Pair.is_temperature(self) -> Bool {
+pub fn Pair.is_temperature(self) -> Bool {
   not conversion.have_same_zero(@first.unit.scale, @second.unit.scale)
 }
 
