@@ -13,9 +13,6 @@
   it's wrong, which catches "-430 m (1,410 ft)". But that accuses a right pair after a bullet or a
   subtraction, as in "-12 miles (19 km)" and "the total minus 12 miles (19 km)", and a right one with
   a space after its sign, as in "- 20 °C (-4 °F)".
-- **Should a temperature that's right in the other sense always be "unclear"?** Here it's wrong if the
-  words seem to settle the sense, which catches "a rise of 10 °C (50 °F)". But no list of words is
-  always right: "steps of 95 °C (203 °F)" is taken as a change, and called wrong.
 - **Should a comparison in brackets be "not checked"?** Here "10 °C (5 °F warmer)" and
   "3,000 m (500 ft higher)" are taken as conversions, and called wrong.
 
@@ -32,6 +29,7 @@
 7. Each finding points to the line and column where its pair starts.
 8. A temperature that's right as a change is never called wrong on the strength of a leading word
    alone: "at", "to", "from", "above", "below", or a form of "hit" or "reach".
+9. A temperature that's called wrong always says so if it would agree in the other sense.
 
 ## Other rules that a user would notice
 - Intervals that only touch do overlap, so "2.5 cm (26 mm)" passes.

@@ -23,6 +23,13 @@ with 2 for a bad option, table or file, and otherwise with 0.
 | unclear | A temperature could be a reading or a change, and agrees as at least one of them. See also "Leading words" below. |
 | not checked | It looks like a pair, but can't be read as one. Check it by hand. |
 
+No list of words always tells a reading from a change. So if a temperature is wrong in one sense and
+agrees in the other, at both ends for a range, its finding ends with one more line. It's still wrong:
+
+    stdin:1:21: wrong: 10 °C (50 °F)
+      as a change, it doesn't agree: suggest 18 °F
+      it would agree as a reading: check which is meant
+
 ## The table of units
 [units.txt](units.txt) is one to start from. Each line is `kind | factor | offset | names`:
 
@@ -84,6 +91,8 @@ runs that finish, and don't rule out a panic or a hang.
   as a change.
 - Any other pair is "ok" if it agrees, in its own sense for a temperature, and otherwise "wrong".
   Which sense the words give is only tested.
+- A wrong temperature's finding ends with "it would agree as a reading", or "as a change", exactly
+  when it agrees in that sense.
 
 **The suggestion**
 - It's the nearest figure to the exact conversion, and a tie goes away from zero. It's rounded where
@@ -96,7 +105,7 @@ runs that finish, and don't rule out a panic or a hang.
 
 **The report and the exit code**
 - There's one finding for each phrase that's found. Unless writing fails, each is printed once and in
-  order, and only those that are "ok" are left out without `--all`. The words of a finding, and the
+  order, and only those that are "ok" are left out without `--all`. A finding's other words, and the
   counts in the last line, are only tested.
 - It exits with 2 if the table or a manuscript can't be used, or the report can't be written.
   Otherwise it exits with 1 if a finding is "wrong", and with 0 if none is. It exits with 0 only after

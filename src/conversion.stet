@@ -8,6 +8,10 @@ pub data Scale { factor: Ratio, offset: Ratio } where factor.is_positive()
 // A reading is a point on a scale, and a change is the distance between two points.
 pub type Sense = reading | change
 
+pub fn Sense.opposite(self) -> Sense {
+  if self == :reading { :change } else { :reading }
+}
+
 pub data Conversion { from: Scale, to: Scale, sense: Sense }
 
 spec fn Conversion.exact_offset(self, scale: Scale) -> Fraction {

@@ -144,9 +144,19 @@ fn status_of(judged: Verdict) -> Status {
 }
 
 fn describe_verdict(judged: Verdict, second: Measurement) -> List<Text> {
+  claim points_to(result, :reading) == (judged is :settled(:change, _, true))
+  claim points_to(result, :change) == (judged is :settled(:reading, _, true))
+
   match judged {
     :plain(outcome) => [describe_outcome(outcome, second)]
-    :settled(sense, outcome) => ["as a {sense}, {describe_outcome(outcome, second)}"]
+    :settled(sense, outcome, only_opposite_agrees) => {
+      var details: List<Text> = ["as a {sense}, {describe_outcome(outcome, second)}"]
+      if only_opposite_agrees {
+        details.push("it would agree as a {sense.opposite()}: check which is meant")
+      }
+
+      details
+    }
     :unsettled(as_reading, as_change) => [
       "the words around it don't settle whether it's a reading or a change",
       "as a reading, {describe_outcome(as_reading, second)}",

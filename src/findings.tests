@@ -12,6 +12,12 @@ fn brief(manuscript: Str, strict_zeros: Bool = false) -> Text {
     .join("; ")
 }
 
+// The status and all the lines of the only finding.
+fn in_full(manuscript: Str) -> Text {
+  [finding] = check(manuscript, sample_table()) else panic("one pair")
+  "{finding.status}, {finding.details.join("; ")}"
+}
+
 test "a mismatch has its place and a suggestion" {
   expect report("Title\n\n“We ran 12\nmiles (25 km).”")
     == "ms:3:9: wrong: 12 miles (25 km)\n  it doesn't agree: suggest 19 km\n"
@@ -26,10 +32,13 @@ test "2.50 is held to more than 2.5 is" {
 test "a rise of 10 Celsius is 18 Fahrenheit, while a reading of 10 is 50" {
   expect brief("a rise of 10 degrees Celsius (18 Fahrenheit)")
     == "ok, as a change, it agrees: converts to 18 Fahrenheit"
-  expect brief("a rise of 10 °C (50 °F)") == "wrong, as a change, it doesn't agree: suggest 18 °F"
+  expect in_full("a rise of 10 °C (50 °F)")
+    == "wrong, as a change, it doesn't agree: suggest 18 °F; "
+      + "it would agree as a reading: check which is meant"
   expect brief("a reading of 10 °C (50 °F)") == "ok, as a reading, it agrees: converts to 50 °F"
-  expect brief("a reading of 10 °C (18 °F)")
-    == "wrong, as a reading, it doesn't agree: suggest 50 °F"
+  expect in_full("a reading of 10 °C (18 °F)")
+    == "wrong, as a reading, it doesn't agree: suggest 50 °F; "
+      + "it would agree as a change: check which is meant"
 }
 
 test "an unsettled temperature says so, and shows both results" {
@@ -116,13 +125,14 @@ test "any other pair that's led by such a word is a reading" {
 }
 
 test "another sign of a reading settles it" {
-  expect brief(
-    each(
-      "It hit a high of 10 °C (18 °F).",
-      "It stood at 10 °C (18 °F) outside.",
-      "The gauge read 10 °C (18 °F).",
-    )
-  ) == "wrong, as a reading, it doesn't agree: suggest 50 °F"
+  text = each(
+    "It hit a high of 10 °C (18 °F).",
+    "It stood at 10 °C (18 °F) outside.",
+    "The gauge read 10 °C (18 °F).",
+  )
+  expect in_full(text)
+    == "wrong, as a reading, it doesn't agree: suggest 50 °F; "
+      + "it would agree as a change: check which is meant"
 }
 
 test "a sign can be joined to its number by a hyphen" {

@@ -17,7 +17,7 @@ pub type Evidence =
 
 pub type Verdict =
   | plain(Outcome)  // The units have the same zero, so a reading converts just as a change does.
-  | settled(Sense, Outcome)
+  | settled(Sense, Outcome, only_opposite_agrees: Bool)
   | unsettled(as_reading: Outcome, as_change: Outcome)
 
 pub spec fn all_overlap(from: Scale, to: Scale, sense: Sense, ends: [Figures]) -> Bool {
@@ -44,7 +44,9 @@ pub fn judge(from: Scale, to: Scale, evidence: Evidence, ends: [Figures]) -> Ver
   claim (result is :plain(_)) == conversion.have_same_zero(from, to)
   claim match result {
     :plain(outcome) => outcome.is_for(from, to, :reading, ends)
-    :settled(chosen, outcome) => outcome.is_for(from, to, chosen, ends)
+    :settled(chosen, outcome, only_opposite_agrees) => outcome.is_for(from, to, chosen, ends)
+      and only_opposite_agrees
+        == (not outcome.agrees and all_overlap(from, to, chosen.opposite(), ends))
       and (evidence == :settles(chosen) or (evidence == :suggests_reading and chosen == :reading))
     :unsettled(as_reading, as_change) => evidence is not :settles(_)
       and as_reading.is_for(from, to, :reading, ends)
@@ -64,13 +66,20 @@ pub fn judge(from: Scale, to: Scale, evidence: Evidence, ends: [Figures]) -> Ver
   }
 
   if conversion.have_same_zero(from, to) { return :plain(outcome_as(from, to, :reading, ends)) }
-  if evidence is :settles(sense) { return :settled(sense, outcome_as(from, to, sense, ends)) }
+  if evidence is :settles(sense) {
+    outcome = outcome_as(from, to, sense, ends)
+    only_opposite_agrees = not outcome.agrees and all_agree(from, to, sense.opposite(), ends)
+    return :settled(sense, outcome, only_opposite_agrees)
+  }
 
   as_reading = outcome_as(from, to, :reading, ends)
-  if evidence == :suggests_reading and as_reading.agrees { return :settled(:reading, as_reading) }
+  if evidence == :suggests_reading and as_reading.agrees {
+    return :settled(:reading, as_reading, only_opposite_agrees: false)
+  }
+
   as_change = outcome_as(from, to, :change, ends)
   if evidence == :suggests_reading and not as_change.agrees {
-    return :settled(:reading, as_reading)
+    return :settled(:reading, as_reading, only_opposite_agrees: false)
   }
 
   :unsettled(as_reading, as_change)
@@ -81,16 +90,21 @@ fn outcome_as(from: Scale, to: Scale, sense: Sense, ends: [Figures]) -> Outcome 
 
   conversion = Conversion { from, to, sense }
   Outcome {
-    agrees: ends.all(end => conversion.agrees(end.first, end.second)),
+    agrees: all_agree(from, to, sense, ends),
     suggestions: ends.map(end => conversion.suggest(end.first, end.second.place)),
   }
 }
 
+fn all_agree(from: Scale, to: Scale, sense: Sense, ends: [Figures]) -> Bool {
+  conversion = Conversion { from, to, sense }
+  ends.all(end => conversion.agrees(end.first, end.second))
+}
+
 pub fn Verdict.is_wrong(self) -> Bool {
-  claim if self is :plain(outcome) | :settled(_, outcome) { result == not outcome.agrees }
+  claim if self is :plain(outcome) | :settled(_, outcome, _) { result == not outcome.agrees }
 
   match self {
-    :plain(outcome) | :settled(_, outcome) => not outcome.agrees
+    :plain(outcome) | :settled(_, outcome, _) => not outcome.agrees
     :unsettled(as_reading, as_change) => not as_reading.agrees and not as_change.agrees
   }
 }

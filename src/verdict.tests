@@ -14,11 +14,11 @@ fn outcome(agrees: Bool, suggestion: Int) -> Outcome {
 fn celsius() -> Scale { Scale { factor: Ratio.of(1), offset: Ratio.of(0) } }
 fn fahrenheit() -> Scale { Scale { factor: Ratio.of(5, 9), offset: Ratio.of(-32) } }
 
-test "a settled pair is judged in its own sense alone" {
+test "a settled pair is judged in its own sense, even if it only agrees in the other" {
   expect judge(celsius(), fahrenheit(), :settles(:reading), [figures(10, 50)])
-    == :settled(:reading, outcome(true, 50))
+    == :settled(:reading, outcome(true, 50), only_opposite_agrees: false)
   expect judge(celsius(), fahrenheit(), :settles(:change), [figures(10, 50)])
-    == :settled(:change, outcome(false, 18))
+    == :settled(:change, outcome(false, 18), only_opposite_agrees: true)
 }
 
 test "an unsettled pair has both results, and is wrong only if both disagree" {
