@@ -444,3 +444,46 @@ test "a range only says so if both of its ends would agree" {
   expect report("It fell by {phrase}.")
     == "ms:1:12: wrong: {phrase}\n  as a change, it doesn't agree: suggest 18–36 °F\n"
 }
+
+test "a pair isn't checked if it depends on whether a dash or a word is a sign" {
+  (before, phrase, after) = each(
+    ("", "-2 oz (57 g)", " butter"),
+    ("", "-2–3 oz (57–85 g)", " sugar"),
+    ("The road ", "–12 miles (19 km)", "– is long."),
+    ("We walked the total ", "minus 12 miles (19 km)", "."),
+    ("It was ", "- 20 °C (-4 °F)", " outside."),
+    ("The shore is at ", "– 430 m (-1,410 ft)", "."),
+    ("The shore is at ", "-430 m (1,410 ft)", "."),
+  )
+  expect report("{before}{phrase}{after}") == """
+    ms:1:{before.char_count() + 1}: not checked: {phrase}
+      it depends on whether the first figure has a minus sign
+
+    """
+}
+
+test "any other pair with a dash is judged" {
+  expect report("-2 oz (75 g) butter")
+    == "ms:1:1: wrong: -2 oz (75 g)\n  it doesn't agree: suggest -57 g\n"
+  expect report("- 2 oz (57 g) sugar") == "ms:1:3: ok: 2 oz (57 g)\n  it agrees: converts to 57 g\n"
+  expect report("- 2 oz (75 g) flour")
+    == "ms:1:3: wrong: 2 oz (75 g)\n  it doesn't agree: suggest 57 g\n"
+  expect report("It was -20 °C (68 °F) outside.")
+    == "ms:1:8: wrong: -20 °C (68 °F)\n  as a reading, it doesn't agree: suggest -4.0 °F\n"
+  expect report("It was 20 °C (-4 °F) outside.")
+    == "ms:1:8: wrong: 20 °C (-4 °F)\n  as a reading, it doesn't agree: suggest 68 °F\n"
+  expect report("The shore is at -430 m (-1,410 ft).")
+    == "ms:1:17: ok: -430 m (-1,410 ft)\n  it agrees: converts to -1,410 ft\n"
+
+  // Only the first number's sign is in doubt, and only if nothing else gives it one.
+  text = each(
+    "2 oz (-57 g)",
+    "-2 to -3 oz (57 to 85 g)",
+    "2 to -3 oz (57 to 85 g)",
+    "- 2 to 3 oz (-57 to -85 g)",
+    "- -20 °C (68 °F)",
+    "- +20 °C (-4 °F)",
+    "+/- 2 °C (28.4 °F)",
+  )
+  expect brief(text).starts_with("wrong")
+}
