@@ -9,17 +9,14 @@
   wrong. The same goes for "point five miles", "two thousand, fifty miles", "threescore and ten
   miles" and "3 m by 4 m (10 ft)", which are judged on their last number. Leaving them "not checked"
   would also leave pairs such as "to a point five miles (8 km) north" unchecked.
-- **Should a pair be "not checked" if it would agree with the first figure's sign turned round?** Here
-  it's wrong, which catches "-430 m (1,410 ft)". But that accuses a right pair after a bullet or a
-  subtraction, as in "-12 miles (19 km)" and "the total minus 12 miles (19 km)", and a right one with
-  a space after its sign, as in "- 20 °C (-4 °F)".
 - **Should a comparison in brackets be "not checked"?** Here "10 °C (5 °F warmer)" and
   "3,000 m (500 ft higher)" are taken as conversions, and called wrong.
 
 ## Rules that must always hold
 1. A pair is never called wrong if some real measurement rounds to both of its figures.
-2. A pair whose intervals don't overlap is always called wrong, however small the gap. The
-   program's own rounding never changes a verdict.
+2. A pair whose intervals don't overlap is always called wrong, however small the gap, unless
+   it's only wrong by a first sign that's in doubt, as README.md's "Dashes" says. The program's own
+   rounding never changes a verdict.
 3. A temperature change converts without the offset, and a reading converts with it.
 4. When the words don't settle whether it's a change or a reading, the report says so and shows
    both results.
@@ -30,6 +27,8 @@
 8. A temperature that's right as a change is never called wrong on the strength of a leading word
    alone: "at", "to", "from", "above", "below", or a form of "hit" or "reach".
 9. A temperature that's called wrong always says so if it would agree in the other sense.
+10. A doubt about the first figure's sign never excuses a pair that's wrong under both signs. A pair
+    that it does excuse is still listed.
 
 ## Other rules that a user would notice
 - Intervals that only touch do overlap, so "2.5 cm (26 mm)" passes.
@@ -52,6 +51,9 @@
 - A dash that touches a number is its sign after a space or opening punctuation. Where it could be a
   sign or punctuation, as in "was —20 °C" and "c.-20 °C", the pair is "not checked" if it's a
   temperature or its second figure is negative.
+- For README.md's "Dashes", "—" and "--" are dashes too, but the end of "+/-" isn't. A dash before a
+  number that has its own sign, as in "- +20 °C", is never its sign. When a dash is tried as the sign,
+  the words before it give the sense, so "a high of - 20 °C (-36 °F)" is wrong under both signs.
 - A pair is "not checked" if either measurement is a range where only the last number has "hundred",
   and the first is smaller than the number before "hundred". Zero and negative numbers are smaller.
 - A comma is taken to be inside a number if the next smaller group follows it, as in "two thousand,

@@ -21,7 +21,7 @@ with 2 for a bad option, table or file, and otherwise with 0.
 |-|-|
 | wrong | The two intervals don't overlap. If it's not settled whether a temperature is a reading or a change, they don't overlap either way. |
 | unclear | A temperature could be a reading or a change, and agrees as at least one of them. See also "Leading words" below. |
-| not checked | It looks like a pair, but can't be read as one. Check it by hand. |
+| not checked | It looks like a pair, but can't be read as one, or its sign is in doubt. Check it by hand. |
 
 No list of words always tells a reading from a change. So if a temperature is wrong in one sense and
 agrees in the other, at both ends for a range, its finding ends with one more line. It's still wrong:
@@ -64,6 +64,12 @@ Zeros at the end of a whole number are placeholders, so 1,600 covers 1,550 to 1,
   "above", "below" or a form of "hit" or "reach", it's unclear if it agrees as a change and not as a
   reading, as "stay below 2 °C (3.6 °F)" does. Otherwise it's judged as a reading. So a change that
   was converted as a reading isn't caught: "stay below 2 °C (35.6 °F)" passes as a reading.
+- **Dashes:** a pair that would be wrong is "not checked" if that depends on the first figure's sign,
+  in one of two ways. It isn't a temperature, and would agree without its minus sign or word, as in
+  "-2 oz (57 g) butter". Or a dash and a space stand just before it, and it wouldn't be wrong with
+  that dash as its sign, as in "- 20 °C (-4 °F)". "-20 °C (68 °F)" and "-2 oz (75 g)" are wrong. The
+  limit is that a sign that was really lost, as in "-430 m (1,410 ft)", is listed but doesn't fail a
+  run.
 - **Not checked:** fractions, mixed units such as `5 ft 10 in`, dimensions such as `3 × 4 m`,
   scientific notation, decimal commas, counts from zero such as `20 degrees below zero Fahrenheit`,
   ranges that may share a "hundred" such as `two to three hundred miles`, and units that aren't in
@@ -91,6 +97,9 @@ runs that finish, and don't rule out a panic or a hang.
   as a change.
 - Any other pair is "ok" if it agrees, in its own sense for a temperature, and otherwise "wrong".
   Which sense the words give is only tested.
+- The one exception is a wrong pair whose first sign is in doubt. It's "not checked" exactly when it
+  wouldn't be wrong with the other sign, so a pair that agrees under neither is always "wrong". Which
+  dashes and words put a sign in doubt is only tested.
 - A wrong temperature's finding ends with "it would agree as a reading", or "as a change", exactly
   when it agrees in that sense.
 

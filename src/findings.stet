@@ -34,6 +34,10 @@ spec fn due_status(from: Scale, to: Scale, evidence: Evidence, ends: [Figures]) 
   }
 }
 
+spec fn overlap_somehow(from: Scale, to: Scale, ends: [Figures]) -> Bool {
+  all_overlap(from, to, :reading, ends) or all_overlap(from, to, :change, ends)
+}
+
 // Whether the last line says that the pair would agree in this sense.
 spec fn points_to(details: [Text], sense: Sense) -> Bool {
   details.last() is some(line) and match sense {
@@ -60,14 +64,33 @@ pub fn check(manuscript: Str, table: Table, strict_zeros: Bool = false) -> List<
 }
 
 fn finding_for(found: Found, passage: Passage, strict_zeros: Bool) -> Finding {
-  claim match found {
-    :unchecked(_, _, _) => result.status == :unchecked
-    :pair(pair) => result.status == due_status(
-      pair.first.unit.scale,
-      pair.second.unit.scale,
-      wording.evidence_for(pair, passage),
-      figures_of(pair, strict_zeros),
-    )
+  claim if found is :unchecked(_, _, _) { result.status == :unchecked }
+
+  // A pair has the status that's due, unless it's only wrong by a sign that's in doubt.
+  claim if found is :pair(pair) {
+    (from, to) = (pair.first.unit.scale, pair.second.unit.scale)
+    due = due_status(from, to, wording.evidence_for(pair, passage), figures_of(pair, strict_zeros))
+    if due == :wrong
+        and pair.with_other_sign(passage) is some(other)
+        and due_status(
+          from,
+          to,
+          wording.evidence_for(other, passage),
+          figures_of(other, strict_zeros),
+        ) != :wrong {
+      result.status == :unchecked and result.position == passage.tokens[other.first.start].position
+    } else {
+      result.status == due and result.position == passage.tokens[pair.first.start].position
+    }
+  }
+
+  // Whatever stands around it, a pair that agrees under neither sign is wrong.
+  claim if found is :pair(pair) {
+    (from, to) = (pair.first.unit.scale, pair.second.unit.scale)
+    if not overlap_somehow(from, to, figures_of(pair, strict_zeros))
+        and not overlap_somehow(from, to, figures_of(pair.with_first_negated(), strict_zeros)) {
+      result.status == :wrong
+    }
   }
 
   // Nobody is told to replace a temperature that's right in some sense, without being told which.
@@ -78,17 +101,33 @@ fn finding_for(found: Found, passage: Passage, strict_zeros: Bool) -> Finding {
       and points_to(result.details, :change) == all_overlap(from, to, :change, ends)
   }
 
-  claim if found is :pair(pair) { result.position == passage.tokens[pair.first.start].position }
-
-  (start, end, status, details) = match found {
-    :unchecked(start, end, obstacle) =>
-      (start, end, Status.unchecked, List.filled(1, describe_obstacle(obstacle)))
+  match found {
+    :unchecked(start, end, obstacle) => not_checked(passage, start, end, obstacle)
     :pair(pair) => {
       judged = judge(pair, passage, strict_zeros)
-      (pair.first.start, pair.end, status_of(judged), describe_verdict(judged, pair.second))
+      if judged.is_wrong()
+          and pair.with_other_sign(passage) is some(other)
+          and not judge(other, passage, strict_zeros).is_wrong() {
+        return not_checked(passage, other.first.start, pair.end, :doubtful_sign)
+      }
+
+      details = describe_verdict(judged, pair.second)
+      finding_at(passage, pair.first.start, pair.end, status_of(judged), details)
     }
   }
+}
 
+fn not_checked(passage: Passage, start: Int, end: Int, obstacle: Obstacle) -> Finding {
+  finding_at(passage, start, end, :unchecked, [describe_obstacle(obstacle)])
+}
+
+fn finding_at(
+  passage: Passage,
+  start: Int,
+  end: Int,
+  status: Status,
+  take details: List<Text>,
+) -> Finding {
   Finding {
     position: passage.tokens[start].position,
     status,
@@ -190,6 +229,7 @@ fn describe_obstacle(obstacle: Obstacle) -> Text {
     :part_of_quantity => "it seems to be part of a longer quantity"
     :different_kinds(first, second) => "{first} doesn't convert to {second}"
     :different_things => "the two seem to measure different things"
+    :doubtful_sign => "it depends on whether the first figure has a minus sign"
     :same_unit => "both measurements are in the same unit"
     :range_and_single => "one is a range and the other isn't"
     :unreadable => "it has a number, a unit or a wording that isn't recognized"

@@ -78,7 +78,15 @@ pub fn Numeral.parse(text: Str) -> Numeral? {
 
 pub fn Numeral.is_zero(self) -> Bool { @digits.bytes.all(digit => digit == '0') }
 
-pub fn Numeral.negated(self) -> Numeral { Numeral { ..self, is_negative: not @is_negative } }
+pub fn Numeral.negated(self) -> Numeral {
+  claim every figure: Figure, opposite: Figure, zeros: Zeros {
+    if opposite.place == figure.place and opposite.count.value() == -figure.count.value() {
+      result.means(opposite, zeros) == @means(figure, zeros)
+    }
+  }
+
+  Numeral { ..self, is_negative: not @is_negative }
+}
 
 // Whether the figure has this numeral's value, and just its significant digits.
 pub spec fn Numeral.means(self, figure: Figure, zeros: Zeros) -> Bool {
@@ -216,14 +224,31 @@ fn is_minus(passage: Passage, at: Int) -> Bool {
 // If the number at token `at` has a dash that wasn't read as its sign but may be one, returns where
 // the dash starts. That's so in "was —20" and "c.-20", but not in "cold—20" or "+/-2".
 pub fn doubtful_sign_before(passage: Passage, at: Int) -> Int? {
-  var dash = at
-  while passage.is_attached(dash) and passage.key(dash - 1) is "-" | "—" | "―" { dash -= 1 }
+  dash = before_dashes(passage, at)
   if dash == at or follows_plus_or(passage, dash) { return none }
   is_long = at - dash > 1 or passage.key(dash) != "-"
   is_punctuation = passage.is_attached(dash)
     and (is_long or not passage.has(dash - 1, :symbol) or passage.key(dash - 1) is ")" | "]")
   if is_punctuation { none } else { dash }
 }
+
+// If the number at token `at` has no sign, and follows a dash and a space, returns where the dash
+// starts. That's so in "was - 20" and "was -- 20", but not in "- +20" or "+/- 2".
+pub fn spaced_dash_before(passage: Passage, at: Int) -> Int? {
+  has_sign = past_sign(passage, at) > at
+  if has_sign or passage.is_attached(at) or not is_dash(passage, at - 1) { return none }
+  dash = before_dashes(passage, at - 1)
+  if follows_plus_or(passage, dash) { none } else { dash }
+}
+
+// Goes back from token `at` over the dashes that are written up against it.
+fn before_dashes(passage: Passage, at: Int) -> Int {
+  var start = at
+  while passage.is_attached(start) and is_dash(passage, start - 1) { start -= 1 }
+  start
+}
+
+fn is_dash(passage: Passage, at: Int) -> Bool { passage.key(at) is "-" | "—" | "―" }
 
 // True of "±", "+/-" and "plus or minus", with or without hyphens.
 pub fn ends_plus_or_minus(passage: Passage, last: Int) -> Bool {

@@ -22,11 +22,37 @@ pub fn Pair.is_temperature(self) -> Bool {
   not conversion.have_same_zero(@first.unit.scale, @second.unit.scale)
 }
 
+// If the first number's sign is in doubt, returns the pair as it would be read with the other one.
+// The dash in "-2 oz" may be a bullet, and the one in "- 20 °C" may be a minus sign. Either way,
+// that pair starts at the dash.
+pub fn Pair.with_other_sign(self, passage: Passage) -> Pair? {
+  start = if @first.numerals[0].is_negative {
+    if @is_temperature() { return none }
+    @first.start
+  } else {
+    try numerals.spaced_dash_before(passage, @first.start)
+  }
+
+  var other = @with_first_negated()
+  other.first.start = start
+  other
+}
+
+pub fn Pair.with_first_negated(self) -> Pair {
+  claim result.first.numerals == [@first.numerals[0].negated()] + @first.numerals[1..]
+  claim result.second == @second
+
+  var pair = self
+  pair.first.numerals[0] = @first.numerals[0].negated()
+  pair
+}
+
 // Why a phrase that looks like a pair can't be checked.
 pub type Obstacle =
   | part_of_quantity
   | different_kinds(Text, Text)
   | different_things
+  | doubtful_sign
   | same_unit
   | range_and_single
   | unreadable

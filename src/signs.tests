@@ -73,7 +73,8 @@ test "a length that's right under either sign is never wrong, and any other alwa
           [:ok, :unchecked, :wrong, :wrong]
         }
 
-      expect found.all(finding => finding.status != :unchecked or finding.phrase.starts_with(mark))
+      shown = mark.replace("\u{2060}", "")  // No phrase shows a word joiner.
+      expect found.all(finding => finding.status != :unchecked or finding.phrase.starts_with(shown))
     }
   }
 }
