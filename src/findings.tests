@@ -487,3 +487,27 @@ test "any other pair with a dash is judged" {
   )
   expect brief(text).starts_with("wrong")
 }
+
+test "a comparison in brackets isn't taken for a conversion" {
+  (before, phrase) = each(
+    ("The camp is at ", "3,000 m (500 ft higher)"),
+    ("Tuesday was ", "10 °C (5 °F warmer)"),
+    ("The hut is at ", "300 m [about 980 ft lower]"),
+  )
+  expect report("{before}{phrase}.") == """
+    ms:1:{before.size + 1}: not checked: {phrase}
+      the two seem to measure different things
+
+    """
+}
+
+test "a comparison that's for both measurements is judged" {
+  expect report("The camp is 300 m higher (1,000 ft higher).")
+    == "ms:1:13: ok: 300 m higher (1,000 ft higher)\n  it agrees: converts to 1,000 ft\n"
+  expect report("The camp is 250 m (520 ft) higher.")
+    == "ms:1:13: wrong: 250 m (520 ft)\n  it doesn't agree: suggest 820 ft\n"
+  expect report("It was 2 °C, or 3.6 °F warmer.")
+    == "ms:1:8: ok: 2 °C, or 3.6 °F warmer\n  as a change, it agrees: converts to 3.6 °F\n"
+  expect report("The trail is 12 miles (25 km long).")
+    == "ms:1:14: wrong: 12 miles (25 km long)\n  it doesn't agree: suggest 19 km\n"
+}
