@@ -105,6 +105,35 @@ test "two measurements are only a pair if nothing says that they measure differe
     == "12 miles = 19 km"
 }
 
+const comparisons = word_list("warmer cooler colder hotter higher lower")
+
+test "a comparison in brackets is only a conversion of the same comparison" {
+  (first, second) = each(("300 m", "980 ft"), ("2–3 °C", "4–5 °F"))
+  word = each(comparisons)
+  (opening, closing) = each((" (", ")"), (" [about ", "]"))
+  for own in ["", " long"] + comparisons.flat_map(own => [" {own}", "-{own}"]) {
+    text = "{first}{own}{opening}{second} {word}{closing}"
+    expect found_in(text)
+      == if own.ends_with(word) { "{first} = {second}" } else { "{text}: different_things" }
+  }
+
+  // Each measurement in the brackets stands by itself.
+  text = "{first}{opening}{second}; {second} {word.upper_ascii()}{closing}"
+  expect found_in(text) == "{first} = {second}; {text}: different_things"
+}
+
+test "a comparison in brackets is the reason, even if they hold no conversion anyway" {
+  inside = each("50 m @", "5 kg @", "50–60 ft @", "50 ft @ than the hut")
+  text = "300 m ({inside.replace("@", each(comparisons))})"
+  expect found_in(text) == "{text}: different_things"
+}
+
+test "a comparison anywhere else is for both measurements" {
+  form = each("# @ ($)", "# ($) @", "#, or $ @.", "(#, or $ @)", "#/$ @", "[#/$ @]")
+  text = form.replace("#", "2 °C").replace("$", "3.6 °F").replace("@", each(comparisons))
+  expect found_in(text) == "2 °C = 3.6 °F"
+}
+
 test "a pair with one known unit is listed, however the other side is written" {
   phrase = each(
     `178 cm (5'10")`,
