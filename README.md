@@ -70,6 +70,9 @@ Zeros at the end of a whole number are placeholders, so 1,600 covers 1,550 to 1,
   that dash as its sign, as in "- 20 °C (-4 °F)". "-20 °C (68 °F)" and "-2 oz (75 g)" are wrong. The
   limit is that a sign that was really lost, as in "-430 m (1,410 ft)", is listed but doesn't fail a
   run.
+- **Comparisons:** a measurement in brackets that's followed there by "warmer", "cooler", "colder",
+  "hotter", "higher" or "lower", as in "3,000 m (500 ft higher)", is "not checked" even if it agrees.
+  It's judged if the first measurement has the same word, as in "300 m higher (1,000 ft higher)".
 - **Not checked:** fractions, mixed units such as `5 ft 10 in`, dimensions such as `3 × 4 m`,
   scientific notation, decimal commas, counts from zero such as `20 degrees below zero Fahrenheit`,
   ranges that may share a "hundred" such as `two to three hundred miles`, and units that aren't in

@@ -10,6 +10,7 @@ pub data Pair {
   first: Measurement,
   second: Measurement,
   end: Int,
+  is_bracketed: Bool = false,
   has_closing_comma: Bool = false,  // As in "12 miles, or 19 km, from here".
 }
 
@@ -59,10 +60,10 @@ pub type Obstacle =
 
 pub type Found = pair(Pair) | unchecked(start: Int, end: Int, Obstacle)
 
+const comparisons = word_list("warmer cooler colder hotter higher lower")
+
 // These may follow either measurement, as in "12 miles long (19 km)".
-const descriptions = word_list("""
-  long wide high tall deep thick away across apart warmer cooler colder hotter higher lower
-  """)
+const descriptions = word_list("long wide high tall deep thick away across apart") + comparisons
 
 // These may come before the second measurement. "Over" isn't one, since a bound isn't a conversion.
 const hedges =
@@ -90,7 +91,7 @@ pub fn find(passage: Passage, table: Table) -> List<Found> {
     if candidates.is_empty()
         and token.text is "(" | "["
         and near_miss(passage, table, at) is some((start, end)) {
-      found.push(:unchecked(start, end, :unreadable))
+      found.push(:unchecked(start, end, near_miss_obstacle(passage, table, at)))
     }
 
     for pair in candidates {
@@ -114,7 +115,7 @@ fn in_brackets(passage: Passage, table: Table, opening: Int) -> List<Pair>? {
   }
 
   first = try first_before(passage, table, opening)
-  seconds.map(second => Pair { first, second, end: at + 1 })
+  seconds.map(second => Pair { first, second, end: at + 1, is_bracketed: true })
 }
 
 // Reads "12 miles, or 19 km." If the clause goes on, it's more likely to be offering a choice.
@@ -210,6 +211,10 @@ fn misread_start(pair: Pair, passage: Passage, table: Table) -> Int? {
 }
 
 fn obstacle(pair: Pair, passage: Passage, table: Table) -> Obstacle? {
+  if pair.is_bracketed and adds_comparison(pair.first, pair.second, passage) {
+    return :different_things
+  }
+
   (from, to) = (pair.first.unit, pair.second.unit)
   if from.kind != to.kind { return :different_kinds(from.kind, to.kind) }
   if from.line == to.line { return :same_unit }
@@ -220,6 +225,12 @@ fn obstacle(pair: Pair, passage: Passage, table: Table) -> Obstacle? {
   }
 
   none
+}
+
+// True of "3,000 m (500 ft higher)", but not of "300 m higher (1,000 ft higher)".
+fn adds_comparison(first: Measurement, second: Measurement, passage: Passage) -> Bool {
+  word = passage.key(second.end)
+  comparisons.has(word) and word != passage.key(measurements.past_hyphen(passage, first.end))
 }
 
 // True of "12 miles long (30 m deep)" and "12 miles (±100 m)".
@@ -289,6 +300,14 @@ fn near_miss(passage: Passage, table: Table, opening: Int) -> (Int, Int)? {
   } else {
     none
   }
+}
+
+// "3,000 m (500 ft higher than the hut)" can't be read as a pair, but it's plain why.
+fn near_miss_obstacle(passage: Passage, table: Table, opening: Int) -> Obstacle {
+  is_comparison = second_at(passage, table, opening + 1) is some((second, _))
+    and first_before(passage, table, opening) is some(first)
+    and adds_comparison(first, second, passage)
+  if is_comparison { :different_things } else { :unreadable }
 }
 
 fn ends_number(passage: Passage, at: Int) -> Bool {

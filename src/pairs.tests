@@ -105,13 +105,13 @@ test "two measurements are only a pair if nothing says that they measure differe
     == "12 miles = 19 km"
 }
 
-const comparisons = word_list("warmer cooler colder hotter higher lower")
+const comparatives = word_list("warmer cooler colder hotter higher lower")
 
 test "a comparison in brackets is only a conversion of the same comparison" {
   (first, second) = each(("300 m", "980 ft"), ("2–3 °C", "4–5 °F"))
-  word = each(comparisons)
+  word = each(comparatives)
   (opening, closing) = each((" (", ")"), (" [about ", "]"))
-  for own in ["", " long"] + comparisons.flat_map(own => [" {own}", "-{own}"]) {
+  for own in ["", " long"] + comparatives.flat_map(own => [" {own}", "-{own}"]) {
     text = "{first}{own}{opening}{second} {word}{closing}"
     expect found_in(text)
       == if own.ends_with(word) { "{first} = {second}" } else { "{text}: different_things" }
@@ -124,13 +124,13 @@ test "a comparison in brackets is only a conversion of the same comparison" {
 
 test "a comparison in brackets is the reason, even if they hold no conversion anyway" {
   inside = each("50 m @", "5 kg @", "50–60 ft @", "50 ft @ than the hut")
-  text = "300 m ({inside.replace("@", each(comparisons))})"
+  text = "300 m ({inside.replace("@", each(comparatives))})"
   expect found_in(text) == "{text}: different_things"
 }
 
 test "a comparison anywhere else is for both measurements" {
   form = each("# @ ($)", "# ($) @", "#, or $ @.", "(#, or $ @)", "#/$ @", "[#/$ @]")
-  text = form.replace("#", "2 °C").replace("$", "3.6 °F").replace("@", each(comparisons))
+  text = form.replace("#", "2 °C").replace("$", "3.6 °F").replace("@", each(comparatives))
   expect found_in(text) == "2 °C = 3.6 °F"
 }
 
