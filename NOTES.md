@@ -1,14 +1,7 @@
 # Notes
 
 ## Open questions about the spec
-- **Is "the temperature was" another sign of a reading when a leading word follows it?** Here a sign
-  counts only next to the pair, apart from words such as "about". So "the temperature was above 2 °C
-  (3.6 °F)" has only its leading word, and is unclear.
-- **Should "(5 ft; 10 in)" count as one number, for rule 6?** Here it doesn't, since it looks just
-  like "1 m (3.3 ft; 39 in)". So each piece is judged by itself, and a right "178 cm" is called
-  wrong. The same goes for "point five miles", "two thousand, fifty miles", "threescore and ten
-  miles" and "3 m by 4 m (10 ft)", which are judged on their last number. Leaving them "not checked"
-  would also leave pairs such as "to a point five miles (8 km) north" unchecked.
+None.
 
 ## Rules that must always hold
 1. A pair is never called wrong if some real measurement rounds to both of its figures.
@@ -20,7 +13,8 @@
    both results.
 5. If I put the suggested figure in the manuscript, the pair passes.
 6. A pair is never passed or called wrong on a piece of what the author wrote as its number, such as
-   the "2 inch" in "1/2 inch" or the "20 °C" in "minus-20 °C".
+   the "2 inch" in "1/2 inch" or the "20 °C" in "minus-20 °C". The exceptions are the spellings
+   that the text can't settle, which README.md names under "Limits".
 7. Each finding points to the line and column where its pair starts.
 8. A temperature that's right as a change is never called wrong on the strength of a leading word
    alone: "at", "to", "from", "above", "below", or a form of "hit" or "reach".
@@ -34,10 +28,13 @@
 - A phrase can wrap across lines, but not across a blank line. Columns count characters from 1.
 - A suggestion is rounded where the author rounded the second figure, but has at least two
   significant digits unless it's zero. A tie rounds away from zero.
+- A suggestion keeps the author's multiplier, even in "0.000000 million km".
 - A suggested range is joined as the author's was, except that a dash before a minus sign becomes
   "to", as in "-10 to -5".
 - "Temperature" means any two units whose zeros differ, whatever the table calls their kind. So
   kelvins and degrees Rankine convert like lengths.
+- A sign of a reading counts only next to the pair, apart from words such as "about". So "the
+  temperature was above 2 °C (3.6 °F)" has only its leading word, and is unclear.
 - A range agrees only if both of its ends do, in the same sense.
 - Two measurements in brackets are "not checked", and not wrong, if they're in the same unit or of
   different kinds, or if only one is a range. So are two that are described differently, as in

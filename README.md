@@ -79,6 +79,18 @@ Zeros at the end of a whole number are placeholders, so 1,600 covers 1,550 to 1,
   the table. These are listed if they're in the bracketed form and one of the units is recognized,
   unless the brackets are long, are nested or stand several words from the first number.
 
+## Limits
+The text can't settle these spellings, since real pairs look the same. Each is judged on a piece of
+its number, so a right conversion may be called wrong, and a wrong one may pass.
+
+| Spelling | What's judged | It looks like |
+|-|-|-|
+| `178 cm (5 ft; 10 in)` | 5 ft and 10 in, each by itself | `1 m (3.3 ft; 39 in)` |
+| `point five miles` | five miles | `to a point five miles (8 km) north` |
+| `two thousand, fifty miles` | fifty miles | `a town of two thousand, fifty miles (80 km) away` |
+| `threescore and ten miles` | ten miles | `uphill and ten miles (16 km) long` |
+| `3 m by 4 m (10 ft)` | 4 m | `beat 8 m by 2 cm (0.8 in)` |
+
 ## What's proved, and what's tested
 The proofs start once a pair has been found, and cover all digits, factors and offsets. They're about
 runs that finish, and don't rule out a panic or a hang.
@@ -132,7 +144,7 @@ whole, and telling a reading from a change by the words.
   whose sense is settled, suggested or open.
 - Drawn spellings check that a number is judged whole or not at all: signs, words, counts from zero,
   fractions, decimal commas, symbols between digits, mixed units and dimensions. A spelling that
-  they don't draw could still be judged on a piece, and NOTES.md lists some that are.
+  they don't draw could still be judged on a piece, and "Limits" names some that are.
 - Sentences that are built from parts check that a plain reading or change is never taken for the
   other. The word rules are still a heuristic, so a wrong temperature's finding says which sense it
   was taken in. Check that before you take its suggestion.
