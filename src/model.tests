@@ -178,6 +178,13 @@ fn Wording.senses(self, case: Case, ends: [End]) -> List<Case> {
 
 const unsettled = "the words around it don't settle whether it's a reading or a change"
 
+// Whether a pair that isn't a temperature is only wrong by the minus sign of its first number.
+fn Case.is_only_wrong_by_sign(self, ends: [End]) -> Bool {
+  var unsigned = copy ends
+  unsigned[0].first.count = ends[0].first.count.abs()
+  @from.kind != :temperature and not @all_agree(ends) and @all_agree(unsigned)
+}
+
 // Compares the checker's finding with the model's.
 fn compare(case: Case, wording: Wording, ends: [End], layout: Layout, table: Table) {
   (firsts, seconds) = (ends.map(end => end.first), ends.map(end => end.second))
@@ -185,6 +192,12 @@ fn compare(case: Case, wording: Wording, ends: [End], layout: Layout, table: Tab
   [finding] = findings.check("{wording.lead} {phrase}", table, case.strict_zeros)
     else panic("one pair: {phrase}")
   expect finding.phrase == phrase
+
+  if case.is_only_wrong_by_sign(ends) {
+    expect finding.status == :unchecked
+    expect finding.details == ["it depends on whether the first figure has a minus sign"]
+    return
+  }
 
   senses = wording.senses(case, ends)
   passing: Status = if senses.size == 2 { :unclear } else { :ok }
@@ -272,6 +285,26 @@ test "a temperature that's converted in either sense is reported as the model sa
 
     for wording in Wording.all { compare(case, wording, ends, layout, table) }
   }
+}
+
+test "a pair whose first number has gained a minus sign is reported as the model says" (
+  low: Draw,
+  high: Draw?,
+  style: Style,
+  layout: Layout,
+  strict_zeros: Bool,
+  units: u16,
+) {
+  (from, to) = unit_pairs[Int(units) % unit_pairs.size]
+  case = Case { from, to, is_change: false, strict_zeros }
+  draws: List<Draw> = if high is some(draw) { [low, draw] } else { [low] }
+  var ends = draws.map(draw => {
+    first = style.number(Integer.from_int(draw.count).abs())
+    End { first, second: case.near_truth(first, style, draw.miss / 6) }
+  })
+
+  ends[0].first.count = ends[0].first.count.mul_int(-1)
+  compare(case, :reading, ends, layout, sample_table())
 }
 
 const leads =
