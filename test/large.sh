@@ -30,6 +30,11 @@ repeat 20000 'at 2 °C (3.6 °F), 20 below 0 °F/-29 °C, two to three hundred m
 { repeat 100000 '1 to '; printf '2 '; repeat 100000 'degrees '; echo 'below 0 °F (-29 °C). 12 miles (25 km)'; } >> in
 expect_summary '60,002 pairs: 0 ok, 1 wrong, 20,000 unclear, 40,001 not checked'
 
+# Pairs that are judged twice, for the other sign or the other sense, and a long run of dashes.
+repeat 20000 'a rise of 10 °C (50 °F), -2 miles (3.2 km), at - 20 °C (-4 °F), 3 km (1 miles higher), ' > in
+{ repeat 100000 '-'; echo ' 12 miles (-19 km)'; } >> in
+expect_summary '80,001 pairs: 0 ok, 20,000 wrong, 0 unclear, 60,001 not checked'
+
 # Figures that differ only in their 100,000th digit.
 zeros=$(repeat 100000 0)
 echo "1.000000${zeros}0 miles (1.609344${zeros}2 km), 1.000000${zeros}0 miles (1.609344${zeros}1 km)" > in
