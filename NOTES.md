@@ -1,7 +1,9 @@
 # Notes
 
 ## Open questions about the spec
-None.
+- **Does a comparison in brackets also cover an earlier measurement there?** Here it counts only for
+  the one just before it, so the 9,800 ft in "3,000 m (9,800 ft; 500 ft higher)" is judged. But so is
+  the 500 ft in "3,000 m (500 ft or 170 yd higher)", which is called wrong.
 
 ## Rules that must always hold
 1. A pair is never called wrong if some real measurement rounds to both of its figures.
@@ -39,8 +41,6 @@ None.
 - Two measurements in brackets are "not checked", and not wrong, if they're in the same unit or of
   different kinds, or if only one is a range. So are two that are described differently, as in
   "12 miles long (30 m deep)", and a pair where only the second is a tolerance, as in "(±100 m)".
-- A comparison in brackets counts only for the measurement just before it. So in "3,000 m (9,800 ft;
-  500 ft higher)" the 9,800 ft is judged, and so is the 500 ft in "3,000 m (500 ft or 170 yd higher)".
 - A number of degrees below, above, under or over zero (or 0) is "not checked", and is shown from
   its first number. With no number, as in "fell below zero Fahrenheit" or "a few degrees below zero
   Fahrenheit", the zero is judged. A pair is "not checked" if it's followed by words such as "below

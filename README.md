@@ -112,9 +112,9 @@ runs that finish, and don't rule out a panic or a hang.
   as a change.
 - Any other pair is "ok" if it agrees, in its own sense for a temperature, and otherwise "wrong".
   Which sense the words give is only tested.
-- The one exception is a wrong pair whose first sign is in doubt. It's "not checked" exactly when it
-  wouldn't be wrong with the other sign, so a pair that agrees under neither is always "wrong". Which
-  dashes and words put a sign in doubt is only tested.
+- The one exception to these statuses is a wrong pair whose first sign is in doubt. It's "not
+  checked" exactly when it wouldn't be wrong with the other sign, so a pair that agrees under neither
+  is always "wrong". Which dashes and words put a sign in doubt is only tested.
 - A wrong temperature's finding ends with "it would agree as a reading", or "as a change", exactly
   when it agrees in that sense.
 
