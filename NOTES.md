@@ -1,38 +1,51 @@
 # Notes
 
 ## Open questions about the spec
-- **Does a comparison in brackets also cover an earlier measurement there?** Here it counts only for
-  the one just before it, so the 9,800 ft in "3,000 m (9,800 ft; 500 ft higher)" is judged. But so is
-  the 500 ft in "3,000 m (500 ft or 170 yd higher)", which is called wrong.
+- **What's suggested for "10 in (1 ft 2 in)"?** The smaller unit alone would give "10 in (10 in)",
+  which is "not checked", and rule 5 says that it has to pass. So where the first figure is in that
+  same unit, the suggestion keeps both parts: "0 ft 10 in".
+- **Is a suggestion for "(4 ft 6½ in)" rounded to halves or to quarters?** A mixed figure goes to its
+  step, and a fraction in halves goes to quarters. Here it's halves, unless only the smaller unit is
+  left.
+- **Is "11 stone, 4 lb (170 lb)" wrong?** From after its comma it would be "4 lb (170 lb)", which is
+  "not checked" only for being in one unit. Here a later start has to agree, so it's wrong.
+- **Should a later fraction change how a plain temperature is taken?** In "The temperature was 2 °C
+  (3.6 °F) to 2½ °C (4.5 °F) warmer", the first pair is taken as a reading and called wrong, as it was
+  before fractions were read. With "3 °C" or "2 1/2 °C" after it, it's unclear.
 
 ## Rules that must always hold
-1. A pair is never called wrong if some real measurement rounds to both of its figures.
+1. A pair is never called wrong if some real measurement rounds to both of its figures, at the steps
+   that README.md's "Precision" gives them.
 2. A pair whose intervals don't overlap is always called wrong, however small the gap, unless
-   it's only wrong by a first sign that's in doubt, as README.md's "Dashes" says. The program's own
-   rounding never changes a verdict.
+   it's only wrong by a first sign that's in doubt, or by where its first figure starts, as README.md's
+   "Dashes" and "Where the first figure starts" say. The program's own rounding never changes a verdict.
 3. A temperature change converts without the offset, and a reading converts with it.
 4. When the words don't settle whether it's a change or a reading, the report says so and shows
    both results.
-5. If I put the suggested figure in the manuscript, the pair passes.
+5. If I put the suggested figure in the manuscript, the pair passes. It's fit to print: its fraction
+   is in lowest terms, and nothing is left to carry.
 6. A pair is never passed or called wrong on a piece of what the author wrote as its number, such as
-   the "2 inch" in "1/2 inch" or the "20 °C" in "minus-20 °C". The exceptions are the spellings
-   that the text can't settle, which README.md names under "Limits".
+   the "2 inch" in "1/2 inch", the "2 in" in "6 ft 2 in" or the "20 °C" in "minus-20 °C". The
+   exceptions are the spellings that the text can't settle, which README.md names under "Limits".
 7. Each finding points to the line and column where its pair starts.
 8. A temperature that's right as a change is never called wrong on the strength of a leading word
    alone: "at", "to", "from", "above", "below", or a form of "hit" or "reach".
 9. A temperature that's called wrong always says so if it would agree in the other sense.
 10. A doubt about the first figure's sign never excuses a pair that's wrong under both signs. A pair
     that it does excuse is still listed.
+11. A doubt about where the first figure starts never excuses a pair that's wrong from each start, or
+    one with no fraction or mixed units. A pair that it does excuse is still listed, in full.
 
 ## Other rules that a user would notice
 - Intervals that only touch do overlap, so "2.5 cm (26 mm)" passes.
 - The first figure is taken as the source, and the suggestion replaces the second.
 - A phrase can wrap across lines, but not across a blank line. Columns count characters from 1.
-- A suggestion is rounded where the author rounded the second figure, but has at least two
-  significant digits unless it's zero. A tie rounds away from zero.
+- A suggestion in decimals is rounded where the author rounded the second figure, but has at least two
+  significant digits unless it's zero or mixed. A tie rounds away from zero, in any suggestion.
 - A suggestion keeps the author's multiplier, even in "0.000000 million km".
 - A suggested range is joined as the author's was, except that a dash before a minus sign becomes
-  "to", as in "-10 to -5".
+  "to", as in "-10 to -5". So does a hyphen or an "and" that would make one number of the two ends, as
+  in "1 to 3/4".
 - "Temperature" means any two units whose zeros differ, whatever the table calls their kind. So
   kelvins and degrees Rankine convert like lengths.
 - A sign of a reading counts only next to the pair, apart from words such as "about". So "the
@@ -61,9 +74,21 @@
   before it.
 - A fraction of one unit, as in "a tenth of one mile", is "not checked". In "half of 12 miles", the
   12 miles is judged.
-- A measurement is the end of a mixed one, and "not checked", if it follows a larger unit of its kind
-  with only a comma, "and", "&", "plus" or "less" between them. Usual ones, such as the "st." in
+- A fraction's slash has no spaces, and its whole number is in digits. "1-½" and "0-1/2" are one
+  number, and "1–1/2", with an en dash, is a range. "1 and 1/2" is "not checked", but "0 and 1/2" is a
+  range.
+- The ½ in "5 ft ½ in" or "0½" isn't the entire figure, so its step isn't halved. Each end of a range
+  is a figure of its own, and only its first end can start later.
+- A mixed measurement's parts are joined by a space, a comma or a hyphen. Its last part has no sign, and
+  no word such as "thousand". A suggestion is written with spaces, even for "6-foot-2-inch".
+- Unless the two are read as one, a measurement is "not checked" if it follows a larger unit of its
+  kind with only a comma, "and", "&", "plus" or "less" between them. Usual ones, such as the "st." in
   "11 st. 4 lb", count even if the table lacks them.
+- A mixed measurement is "not checked" if a dash or a word such as "to" or "by" joins it to an earlier
+  one of its kind. In brackets, "(5 ft 10 in or 6 ft)" and "(5 ft 10 in or 11 in)" are ranges, and
+  "(5 ft 10 in or 70 in)" is two conversions.
+- A comparison in brackets counts only for the measurement just before it, so the 9,800 ft in
+  "3,000 m (9,800 ft; 500 ft higher)" is judged.
 - "3 m × 4 m (13 ft)" is "not checked". In "3 m by 4 m (13 ft)" the 4 m is judged, since "by" may
   give a margin, as in "beat 8 m by 2 cm (0.8 in)".
 - A comma before just three digits marks thousands, so "1,500 km" is never 1.5 km.
