@@ -24,14 +24,17 @@ area | 0.09290304     | 0 | ft², ft2, sq ft, sq. ft., square foot, square feet
 area | 4046.8564224   | 0 | acre, acres
 area | 2589988.110336 | 0 | mi², mi2, sq mi, sq. mi., square mile, square miles
 
-# The base is the liter. Plain gallons, pints and fluid ounces are American here.
-volume | 0.001           | 0 | ml, mL, milliliter, milliliters, millilitre, millilitres
-volume | 1               | 0 | l, L, liter, liters, litre, litres
-volume | 0.0295735295625 | 0 | fl oz, fl. oz., fluid ounce, fluid ounces
-volume | 0.473176473     | 0 | pint, pints, US pint, US pints
-volume | 3.785411784     | 0 | gal, gal., gallon, gallons, US gal, US gallon, US gallons
-volume | 0.56826125      | 0 | imperial pint, imperial pints
-volume | 4.54609         | 0 | imp gal, imperial gallon, imperial gallons
+# The base is the liter. Plain gallons, pints, cups, fluid ounces and spoons are American here.
+volume | 0.001            | 0 | ml, mL, milliliter, milliliters, millilitre, millilitres
+volume | 1                | 0 | l, L, liter, liters, litre, litres
+volume | 0.00492892159375 | 0 | tsp, tsp., teaspoon, teaspoons
+volume | 0.01478676478125 | 0 | tbsp, tbsp., tablespoon, tablespoons
+volume | 0.0295735295625  | 0 | fl oz, fl. oz., fluid ounce, fluid ounces
+volume | 0.2365882365     | 0 | cup, cups, US cup, US cups
+volume | 0.473176473      | 0 | pint, pints, US pint, US pints
+volume | 3.785411784      | 0 | gal, gal., gallon, gallons, US gal, US gallon, US gallons
+volume | 0.56826125       | 0 | imperial pint, imperial pints
+volume | 4.54609          | 0 | imp gal, imperial gallon, imperial gallons
 
 # The base is the kilogram. A plain "ton" could be any of three, and "st" would make a weight of
 # "21st", so they're left out.

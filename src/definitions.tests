@@ -35,7 +35,10 @@ pub table Unit    | kind: Kind   | size: Int             | zero: Int            
   square_mile     | :area        | mile.pow(2)           | 0                      | "sq mi"
   milliliter      | :volume      | liter / 1000          | 0                      | "ml"
   liters          | :volume      | liter                 | 0                      | "liters"
+  teaspoon        | :volume      | gallon / 128 / 6      | 0                      | "tsp"
+  tablespoon      | :volume      | gallon / 128 / 2      | 0                      | "tbsp"
   fluid_ounce     | :volume      | gallon / 128          | 0                      | "fl oz"
+  cup             | :volume      | gallon / 128 * 8      | 0                      | "cups"
   pint            | :volume      | gallon / 8            | 0                      | "pints"
   gallons         | :volume      | gallon                | 0                      | "gallons"
   british_pint    | :volume      | imperial_gallon / 8   | 0                      | "imperial pints"

@@ -511,3 +511,9 @@ test "a comparison that's for both measurements is judged" {
   expect report("The trail is 12 miles (25 km long).")
     == "ms:1:14: wrong: 12 miles (25 km long)\n  it doesn't agree: suggest 19 km\n"
 }
+
+test "the starter table has the American cup and spoons" {
+  expect brief("2.000 cups (16.00 fl oz)") == "ok, it agrees: converts to 16.00 fl oz"
+  expect brief("1 Tbsp. (15 ml)") == "ok, it agrees: converts to 15 ml"
+  expect brief("2 teaspoons (15 ml)") == "wrong, it doesn't agree: suggest 10 ml"
+}

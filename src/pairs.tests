@@ -137,7 +137,7 @@ test "a comparison anywhere else is for both measurements" {
 test "a pair with one known unit is listed, however the other side is written" {
   phrase = each(
     `178 cm (5'10")`,
-    "500 g (about 2 cups)",
+    "500 g (about 2 mugs)",
     "10 km (two leagues)",
     "3×10⁸ m/s (670 million mph)",
     "³\u{2044}₄ inch (19 mm)",
