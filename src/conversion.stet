@@ -1,6 +1,7 @@
 // Converts between two units, and decides whether two figures can describe the same measurement.
 import ./figure { Figure }
 import ./ratio { Fraction, Ratio, at_most, equal, inverse, negative, product, sum }
+import ./rounding { Rounding }
 
 // A value of x in a unit is (x + offset) × factor in the base unit of its kind.
 pub data Scale { factor: Ratio, offset: Ratio } where factor.is_positive()
@@ -63,13 +64,13 @@ pub fn Conversion.agrees(self, first: Figure, second: Figure) -> Bool {
   @apply(first.low()).is_at_most(second.high()) and second.low().is_at_most(@apply(first.high()))
 }
 
-// Converts `first`, and rounds it to `place`, which is where the author rounded the second figure.
-pub fn Conversion.suggest(self, first: Figure, place: Int) -> Figure {
-  claim result.is_suggestion_for(@exact(first.exact()), place)
+// Converts `first`, and rounds it as the author rounded the second figure.
+pub fn Conversion.suggest(self, first: Figure, rounding: Rounding) -> Figure {
+  claim rounding.gives(result, @exact(first.exact()))
   claim @overlaps(first, result)
 
   value = first.value()
-  suggestion = Figure.with_two_digits(@apply(value), place)
+  suggestion = rounding.round(@apply(value))
   proof honest_rounding_agrees(self, value, first, suggestion)
   suggestion
 }

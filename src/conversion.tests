@@ -53,15 +53,16 @@ test "the verdict is the same whichever interval is converted" (
 }
 
 test "a suggestion keeps the author's precision" {
-  expect miles_to_km().suggest(figure(12), 0) == figure(19)
-  expect miles_to_km().suggest(figure(12), -2) == figure(1931, -2)
-  expect miles_to_km().suggest(figure(3000), 1) == figure(483, 1)
+  expect miles_to_km().suggest(figure(12), Rounding { place: 0 }) == figure(19)
+  expect miles_to_km().suggest(figure(12), Rounding { place: -2 }) == figure(1931, -2)
+  expect miles_to_km().suggest(figure(3000), Rounding { place: 1 }) == figure(483, 1)
 }
 
 test "a suggestion has at least two digits, unless it's zero" {
-  expect miles_to_km().suggest(figure(12), 3) == figure(19)
-  expect miles_to_km().suggest(figure(1, -3), 0) == figure(16, -4)
-  expect miles_to_km().suggest(figure(62, -1), 0) == figure(10)
-  expect celsius_to_fahrenheit(:reading).suggest(figure(-20), 1) == figure(-40, -1)
-  expect miles_to_km().suggest(figure(0), 2) == figure(0)
+  expect miles_to_km().suggest(figure(12), Rounding { place: 3 }) == figure(19)
+  expect miles_to_km().suggest(figure(1, -3), Rounding { place: 0 }) == figure(16, -4)
+  expect miles_to_km().suggest(figure(62, -1), Rounding { place: 0 }) == figure(10)
+  expect celsius_to_fahrenheit(:reading).suggest(figure(-20), Rounding { place: 1 })
+    == figure(-40, -1)
+  expect miles_to_km().suggest(figure(0), Rounding { place: 2 }) == figure(0)
 }

@@ -4,26 +4,29 @@ import ./ratio { Fraction, Ratio, at_most, product }
 
 // The number `count` × 10^`place`, where `place` is that of its last significant digit. So 2.5 is
 // 25 at place -1, 2.50 is 250 at place -2, and 1,600 to the nearest hundred is 16 at place 2.
-pub data Figure { count: Integer, place: Int }
+// A fraction splits that step into `parts`, so 1¾ is 7 at place 0, in 4 parts.
+pub data Figure { count: Integer, place: Int, parts: Parts = 1 }
 
-pub spec fn exact_step(place: Int) -> Fraction {
+pub type Parts = Int where it > 0
+
+pub spec fn exact_step(place: Int, parts: Parts) -> Fraction {
   claim result.top > 0 and result.bottom > 0
 
-  Fraction { top: big.power(10, max(place, 0)), bottom: big.power(10, max(-place, 0)) }
+  Fraction { top: big.power(10, max(place, 0)), bottom: big.power(10, max(-place, 0)) * parts }
 }
 
 pub spec fn Figure.exact(self) -> Fraction {
-  product(Fraction { top: @count.value(), bottom: 1 }, exact_step(@place))
+  product(Fraction { top: @count.value(), bottom: 1 }, exact_step(@place, @parts))
 }
 
 // Half a step below the figure.
 pub spec fn Figure.exact_low(self) -> Fraction {
-  product(Fraction { top: 2 * @count.value() - 1, bottom: 2 }, exact_step(@place))
+  product(Fraction { top: 2 * @count.value() - 1, bottom: 2 }, exact_step(@place, @parts))
 }
 
 // Half a step above the figure.
 pub spec fn Figure.exact_high(self) -> Fraction {
-  product(Fraction { top: 2 * @count.value() + 1, bottom: 2 }, exact_step(@place))
+  product(Fraction { top: 2 * @count.value() + 1, bottom: 2 }, exact_step(@place, @parts))
 }
 
 // Whether `value` could have been rounded to this figure. A tie may have gone either way.
@@ -31,7 +34,7 @@ pub spec fn Figure.covers(self, value: Fraction) -> Bool {
   at_most(@exact_low(), value) and at_most(value, @exact_high())
 }
 
-// Whether no figure at this place is nearer to `value`. A tie has to have gone away from zero.
+// Whether no figure with this step is nearer to `value`. A tie has to have gone away from zero.
 pub spec fn Figure.is_nearest_to(self, value: Fraction) -> Bool {
   @covers(value)
     and (@count.value() > 0 or not at_most(value, @exact_low()))
@@ -41,14 +44,15 @@ pub spec fn Figure.is_nearest_to(self, value: Fraction) -> Bool {
 // Whether `value` is less than 9.5 steps from zero, so that it rounds to one digit at this place.
 pub spec fn has_one_digit_at(value: Fraction, place: Int) -> Bool {
   size = Fraction { top: value.top.abs(), bottom: value.bottom }
-  not at_most(product(Fraction { top: 19, bottom: 2 }, exact_step(place)), size)
+  not at_most(product(Fraction { top: 19, bottom: 2 }, exact_step(place, 1)), size)
 }
 
 // Whether this is the figure to suggest for `value`, where the author rounded at `place`. It's the
 // nearest, it has two digits unless it's zero, and it's no finer than `place` unless it needs to
 // be.
 pub spec fn Figure.is_suggestion_for(self, value: Fraction, place: Int) -> Bool {
-  @is_nearest_to(value)
+  @parts == 1
+    and @is_nearest_to(value)
     and if value.top == 0 {
       @count.value() == 0 and @place == min(place, 0)
     } else {
@@ -57,47 +61,54 @@ pub spec fn Figure.is_suggestion_for(self, value: Fraction, place: Int) -> Bool 
     }
 }
 
-// Returns 10^`place`.
-pub fn step(place: Int) -> Ratio {
-  claim result.exact() == exact_step(place)
+// Returns 10^`place` / `parts`.
+pub fn step(place: Int, parts: Parts) -> Ratio {
+  claim result.exact() == exact_step(place, parts)
 
   ten = Integer.from_int(10)
-  Ratio { top: ten.pow(max(place, 0)), bottom: ten.pow(max(-place, 0)) }
+  Ratio { top: ten.pow(max(place, 0)), bottom: ten.pow(max(-place, 0)).mul_int(parts) }
 }
 
 pub fn Figure.value(self) -> Ratio {
   claim result.exact() == @exact()
   claim @covers(result.exact())
 
-  Ratio { top: @count, bottom: Integer.from_int(1) }.times(step(@place))
+  Ratio { top: @count, bottom: Integer.from_int(1) }.times(step(@place, @parts))
 }
 
 pub fn Figure.low(self) -> Ratio {
   claim result.exact() == @exact_low()
 
-  Ratio { top: @count.mul_int(2).sub_int(1), bottom: Integer.from_int(2) }.times(step(@place))
+  Ratio { top: @count.mul_int(2).sub_int(1), bottom: Integer.from_int(2) }.times(
+    step(@place, @parts)
+  )
 }
 
 pub fn Figure.high(self) -> Ratio {
   claim result.exact() == @exact_high()
 
-  Ratio { top: @count.mul_int(2).add_int(1), bottom: Integer.from_int(2) }.times(step(@place))
+  Ratio { top: @count.mul_int(2).add_int(1), bottom: Integer.from_int(2) }.times(
+    step(@place, @parts)
+  )
 }
 
-// Rounds to the given place, with ties going away from zero.
-pub fn Figure.nearest(value: Ratio, place: Int) -> Figure {
-  claim result.place == place and result.is_nearest_to(value.exact())
-  claim (result.count.value().abs() < 10) == has_one_digit_at(value.exact(), place)
+// Rounds to the given step, with ties going away from zero.
+pub fn Figure.nearest(value: Ratio, place: Int, parts: Parts = 1) -> Figure {
+  claim result.place == place and result.parts == parts and result.is_nearest_to(value.exact())
+  claim if parts == 1 {
+    (result.count.value().abs() < 10) == has_one_digit_at(value.exact(), place)
+  }
+
   claim if value.exact().top == 0 { result.count.value() == 0 }
 
-  steps = value.over(step(place))
+  steps = value.over(step(place, parts))
   count = steps.top.div_rounded(steps.bottom, :half_up) else panic("a denominator is never zero")
 
   // Rounding moved it by at most half a step.
   prove (2 * count.value() - 1) * steps.bottom.value()
     <= 2 * steps.top.value()
     <= (2 * count.value() + 1) * steps.bottom.value()
-  Figure { count, place }
+  Figure { count, place, parts }
 }
 
 // Rounds to the given place, or to a finer one if that would leave less than two digits. Otherwise
@@ -151,11 +162,12 @@ proof fn no_place_is_skipped(value: Fraction, top_digits: Int, bottom_digits: In
 // 1,600 to the nearest hundred covers all that 1,600 to the nearest ten does.
 pub proof fn coarser_figure_covers(fine: Figure, coarse: Figure, value: Fraction) {
   require value.bottom > 0, fine.covers(value), coarse.place >= fine.place
+  require fine.parts == 1, coarse.parts == 1
   require coarse.count.value() * big.power(10, coarse.place - fine.place) == fine.count.value()
   claim coarse.covers(value)
 
   times = big.power(10, coarse.place - fine.place)
-  (small, large) = (exact_step(fine.place), exact_step(coarse.place))
+  (small, large) = (exact_step(fine.place, 1), exact_step(coarse.place, 1))
   big.exponents_add(10, max(coarse.place, 0), max(-fine.place, 0))
   big.exponents_add(10, max(fine.place, 0), max(-coarse.place, 0))
   big.exponents_add(10, coarse.place - fine.place, max(fine.place, 0) + max(-coarse.place, 0))

@@ -19,3 +19,9 @@ test "a value rounds to the nearest figure, and a tie goes away from zero" {
   expect Figure.nearest(Ratio.of(255, 100), -1) == figure(26, -1)
   expect Figure.nearest(Ratio.of(-255, 100), -1) == figure(-26, -1)
 }
+
+test "a figure in quarters covers an eighth on each side" {
+  quarters = Figure { ..figure(7, 0), parts: 4 }
+  expect quarters.low().equals(Ratio.of(13, 8)) and quarters.high().equals(Ratio.of(15, 8))
+  expect Figure.nearest(Ratio.of(13, 8), 0, parts: 4) == quarters
+}

@@ -8,6 +8,7 @@ import ./digit_strings {
 import ./conversion { Conversion, honest_rounding_agrees }
 import ./figure { Figure, coarser_figure_covers }
 import ./ratio { Ratio }
+import ./rounding { Rounding }
 import ./tokens { Passage, word_list }
 
 pub table Multiplier | exponent: Int {
@@ -80,7 +81,8 @@ pub fn Numeral.is_zero(self) -> Bool { @digits.bytes.all(digit => digit == '0') 
 
 pub fn Numeral.negated(self) -> Numeral {
   claim every figure: Figure, opposite: Figure, zeros: Zeros {
-    if opposite.place == figure.place and opposite.count.value() == -figure.count.value() {
+    if (opposite.place, opposite.parts) == (figure.place, figure.parts)
+        and opposite.count.value() == -figure.count.value() {
       result.means(opposite, zeros) == @means(figure, zeros)
     }
   }
@@ -92,7 +94,8 @@ pub fn Numeral.negated(self) -> Numeral {
 pub spec fn Numeral.means(self, figure: Figure, zeros: Zeros) -> Bool {
   size = figure.count.value().abs()
   placeholders = figure.place - (@exponent() - @decimals)
-  placeholders >= 0
+  figure.parts == 1
+    and placeholders >= 0
     and size * big.power(10, placeholders) == value_of(@digits)
     and figure.count.value() == (if @is_negative { -size } else { size })
     and zeros.allow(size, placeholders, @decimals)

@@ -11,7 +11,7 @@ pub fn suggestion_passes(
 ) -> Bool {
   claim result
 
-  suggested = conversion.suggest(first, second.figure(zeros).place)
+  suggested = conversion.suggest(first, Rounding { place: second.figure(zeros).place })
   unsigned = Numeral.parse(second.unsigned_text(suggested)) else return false
   written = Numeral {
     ..unsigned,

@@ -2,9 +2,11 @@
 import ./conversion { Conversion, Scale, Sense }
 import ./figure { Figure }
 import ./ratio { equal, product }
+import ./rounding { Rounding }
 
 // Two figures that should be the same measurement. A pair of ranges has one of these for each end.
-pub data Figures { first: Figure, second: Figure }
+// `rounding` is for the suggestion.
+pub data Figures { first: Figure, second: Figure, rounding: Rounding }
 
 // There's a suggestion for each second figure, even if it already agrees.
 pub data Outcome { agrees: Bool, suggestions: List<Figure> }
@@ -33,10 +35,7 @@ spec fn Outcome.is_for(self, from: Scale, to: Scale, sense: Sense, ends: [Figure
     and @suggestions.size == ends.size
     and every at, end in ends {
       conversion.overlaps(end.first, @suggestions[at])
-        and @suggestions[at].is_suggestion_for(
-          conversion.exact(end.first.exact()),
-          end.second.place,
-        )
+        and end.rounding.gives(@suggestions[at], conversion.exact(end.first.exact()))
     }
 }
 
@@ -91,7 +90,7 @@ fn outcome_as(from: Scale, to: Scale, sense: Sense, ends: [Figures]) -> Outcome 
   conversion = Conversion { from, to, sense }
   Outcome {
     agrees: all_agree(from, to, sense, ends),
-    suggestions: ends.map(end => conversion.suggest(end.first, end.second.place)),
+    suggestions: ends.map(end => conversion.suggest(end.first, end.rounding)),
   }
 }
 

@@ -4,7 +4,7 @@ import ./ratio { Ratio }
 fn whole(count: Int) -> Figure { Figure { count: Integer.from_int(count), place: 0 } }
 
 fn figures(first: Int, second: Int) -> Figures {
-  Figures { first: whole(first), second: whole(second) }
+  Figures { first: whole(first), second: whole(second), rounding: Rounding { place: 0 } }
 }
 
 fn outcome(agrees: Bool, suggestion: Int) -> Outcome {
