@@ -24,6 +24,17 @@ fn expect_unchecked(quantity: Str, other: Str, table: Table) {
   }
 }
 
+// The same for a quantity that can be read. It has to be judged, and on all of it.
+fn expect_judged(quantity: Str, other: Str, table: Table) {
+  for (first, second) in [(quantity, other), (other, quantity)] {
+    for phrase in ["{first} ({second})", "{first} [about {second}]", "{first}, or {second}"] {
+      [finding] = findings.check("It was {phrase}, in all.", table) else panic("one pair: {phrase}")
+      expect (finding.position.column, finding.phrase) == (8, with_plain_spaces(phrase))
+      expect finding.status != :unchecked
+    }
+  }
+}
+
 const unit_pairs = [("inches", "mm"), ("miles", "km"), ("lb", "kg"), ("pints", "ml"), ("°F", "°C")]
 
 type Fraction =
@@ -52,6 +63,21 @@ fn Fraction.spell(self, style: Style, a: Small, b: Small, c: Small) -> Text {
   }
 }
 
+fn is_usual(numerator: Small, denominator: Small) -> Bool {
+  numerator < denominator and denominator is 2 | 3 | 4 | 8 | 16 | 32 | 64
+}
+
+// Whether it's one of the spellings that README.md's "Fractions" lists.
+fn Fraction.is_read(self, spelled: Str, a: Small, b: Small, c: Small) -> Bool {
+  if ["\u{2215}", " / ", "\u{ff0f}", "⅒", "and"].any(odd => spelled.contains(odd)) { return false }
+  match self {
+    :slashed => is_usual(a, b)
+    :whole_and_slashed => is_usual(b, c)
+    :one_character | :whole_and_character => true
+    :slashed_range | :and_a_half | :part_of_one => false  // The range has no range to pair with.
+  }
+}
+
 test "a fraction isn't judged on a piece" (
   style: Style,
   a: Small,
@@ -62,8 +88,13 @@ test "a fraction isn't judged on a piece" (
   table = sample_table()
   for fraction in Fraction.all {
     for (unit, other_unit) in unit_pairs {
-      quantity = "{fraction.spell(style, a, b, c)}{style.gap()}{unit}"
-      expect_unchecked(quantity, "{other} {other_unit}", table)
+      spelled = fraction.spell(style, a, b, c)
+      quantity = "{spelled}{style.gap()}{unit}"
+      if fraction.is_read(spelled, a, b, c) {
+        expect_judged(quantity, "{other} {other_unit}", table)
+      } else {
+        expect_unchecked(quantity, "{other} {other_unit}", table)
+      }
     }
   }
 }

@@ -3,7 +3,6 @@ import printf
 import ./measurements { Measurement }
 import ./numerals { Zeros }
 import ./pairs { Found, Obstacle, Pair }
-import ./rounding { Rounding }
 import ./tokens { Passage, Position }
 import ./units { Table }
 import ./verdict { Evidence, Figures, Outcome, Verdict, all_overlap }
@@ -162,18 +161,15 @@ fn figures_of(pair: Pair, strict_zeros: Bool) -> List<Figures> {
   claim every at, end in result {
     pair.first.numerals[at].means(end.first, rule)
       and pair.second.numerals[at].means(end.second, rule)
-      and end.rounding == Rounding { place: end.second.place }
+      and end.rounding == pair.second.rounding(at, rule)
   }
 
   (from, to) = (pair.first.unit.scale, pair.second.unit.scale)
   zeros = zeros_rule(strict_zeros, is_temperature: not conversion.have_same_zero(from, to))
-  List.filled_by(pair.first.numerals.size, at => {
-    second = pair.second.numerals[at].figure(zeros)
-    Figures {
-      first: pair.first.numerals[at].figure(zeros),
-      second,
-      rounding: Rounding { place: second.place },
-    }
+  List.filled_by(pair.first.numerals.size, at => Figures {
+    first: pair.first.numerals[at].figure(zeros),
+    second: pair.second.numerals[at].figure(zeros),
+    rounding: pair.second.rounding(at, zeros),
   })
 }
 

@@ -1,5 +1,6 @@
 // Reads a measurement, such as "12 miles", from a passage.
-import ./numerals { Multiplier, Numeral }
+import ./numerals { Multiplier, Numeral, Zeros }
+import ./rounding { Rounding }
 import ./tokens { Passage, word_list }
 import ./units { Table, Unit }
 
@@ -22,7 +23,7 @@ pub fn starting_at(passage: Passage, table: Table, start: Int) -> Measurement? {
 }
 
 fn single_at(passage: Passage, table: Table, start: Int) -> Measurement? {
-  (numeral, after) = try numerals.read(passage, start)
+  (numeral, after) = try numerals.read_with_fraction(passage, start)
   name_start = past_hyphen(passage, after)
   (unit, end) = try table.read(passage, name_start)
   unit_name = passage.excerpt(name_start, end)
@@ -36,7 +37,7 @@ fn range_at(passage: Passage, table: Table, start: Int) -> Measurement? {
   low_end = with_unit?.end else if passage.key(after) == "°" { after + 1 } else { after }
   (joiner, high_start) = try joiner_at(passage, low_end)
   high = try single_at(passage, table, high_start)
-  if is_year(passage, start) { return none }
+  if is_year(passage, start) or not high.is_plain() { return none }
   if with_unit is some(first) and first.unit.line != high.unit.line { return none }
 
   // In "2 to 3 million" and "500 to 2 million", nothing says whether the first is in millions.
@@ -44,6 +45,15 @@ fn range_at(passage: Passage, table: Table, start: Int) -> Measurement? {
   range = Measurement { ..high, numerals: [low, high.numerals[0]], joiner, start }
   if low.multiplier != high.numerals[0].multiplier and not range.may_share_hundred() { return none }
   range
+}
+
+// Whether it has no fraction.
+pub fn Measurement.is_plain(self) -> Bool { @numerals.all(numeral => numeral.fraction is none) }
+
+// How to round a suggestion for the numeral at `at`.
+pub fn Measurement.rounding(self, at: Int, zeros: Zeros) -> Rounding {
+  numeral = @numerals[at]
+  Rounding { place: numeral.figure(zeros).place, denominator: numeral.fraction?.denominator }
 }
 
 pub fn Measurement.may_share_hundred(self) -> Bool {
@@ -66,11 +76,16 @@ pub fn past_hyphen(passage: Passage, at: Int) -> Int {
   if passage.key(at) == "-" { at + 1 } else { at }
 }
 
-// Finds the longest measurement whose last token is the one before `end`.
+// Finds the longest measurement whose last token is the one before `end`. A fraction is only read
+// if it's the whole quantity, which it isn't in "8 × 11½ in".
 pub fn ending_at(passage: Passage, table: Table, end: Int) -> Measurement? {
   longest_range = 2 * (most_number_tokens + table.most_name_tokens) + 3
+  var is_tail = false
   for start in max(end - longest_range, 0)..end {
-    if starting_at(passage, table, start) is some(found) and found.end == end { return found }
+    if starting_at(passage, table, start) is some(found) and found.end == end {
+      if found.is_plain() or (not is_tail and found.is_whole(passage, table)) { return found }
+      is_tail = true
+    }
   }
 
   none
@@ -82,7 +97,7 @@ const connectors = word_list("""
   foot feet ft stone st pound pounds lb
   """)
 
-// False if this is only the tail of a quantity, as in "1/2 inch", "1 000 m" or "5 ft 10 in".
+// False if this is only the tail of a quantity, as in "3/5 inch", "1 000 m" or "5 ft 10 in".
 pub fn Measurement.is_whole(self, passage: Passage, table: Table) -> Bool {
   if passage.is_attached(@start) and passage.has(@start - 1, :word) { return false }
 
@@ -95,6 +110,7 @@ pub fn Measurement.is_whole(self, passage: Passage, table: Table) -> Bool {
   // As in "a tenth of one mile", but not "half of 12 miles".
   if passage.key(previous) == "of"
       and passage.key(@start) is "one" | "1"
+      and @is_plain()
       and (numerals.is_denominator(passage, previous - 1) or is_quantity(passage, previous - 1)) {
     return false
   }
@@ -160,7 +176,7 @@ fn Measurement.earlier_digits(self, passage: Passage, table: Table) -> Int? {
     and passage.has(head, :number)
     and first_group(passage.key(head)).size <= 3
     and passage.has(@start, :number)
-    and first_group(passage.key(@start)).size == 3
+    and first_group(passage.key(@start)).bytes.count(byte => byte.is_digit()) == 3
   if is_split and not months.has(passage.key(month)) { head } else { none }
 }
 

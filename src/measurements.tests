@@ -9,17 +9,26 @@ fn last_in(text: Str) -> Text {
 }
 
 test "a measurement is a numeral and a unit" {
-  measurement =
-    each("12 miles", "12-mile", "19km", "-40 °C", "twenty-five feet", "93 million miles")
+  measurement = each(
+    "12 miles",
+    "12-mile",
+    "19km",
+    "-40 °C",
+    "twenty-five feet",
+    "93 million miles",
+    "2½ miles",
+    "1/2 inch",
+    "1 1/2 inches",
+  )
   expect last_in("it was {measurement}") == measurement
-  expect last_in(each("12", "miles", "12 long miles", "1,5 km", "2½ miles", "10² m")) == "none"
+  expect last_in(each("12", "miles", "12 long miles", "1,5 km", "2⅕ miles", "10² m")) == "none"
 }
 
 test "the tail of a longer quantity isn't whole" {
   expect last_in(
     each(
-      "1/2 inch",
-      "1 1/2 inches",
+      "3/5 inch",
+      "1 3/5 inches",
       "1 000 m",
       "1e3 m",
       "1e-3 m",

@@ -7,6 +7,7 @@ import ./digit_strings {
 }
 import ./conversion { Conversion, honest_rounding_agrees }
 import ./figure { Figure, coarser_figure_covers }
+import ./fractions { Denominator, Proper }
 import ./ratio { Ratio }
 import ./rounding { Rounding }
 import ./tokens { Passage, word_list }
@@ -20,7 +21,7 @@ pub table Multiplier | exponent: Int {
 
 type Digits = Text where it.size > 0 and it.bytes.all(byte => byte.is_digit())
 
-// "-1,250.50 million" has the digits 125050, of which two are decimals.
+// "-1,250.50 million" has the digits 125050, of which two are decimals. "1¾" has the digit 1.
 pub type Numeral {
   pub readonly is_negative: Bool = false,
   digits: Digits,
@@ -28,6 +29,8 @@ pub type Numeral {
   has_commas: Bool = false,
   hundreds: Int? = none,  // The number before the word "hundred", if it has that word.
   pub readonly multiplier: Multiplier? = none,
+  pub readonly fraction: Proper? = none,
+  pub readonly is_bare_fraction: Bool = false,  // As "¾" is. Its digits are then "0".
 }
 
 // How to take the zeros at the end of a whole number, such as 1,000.
@@ -66,6 +69,7 @@ pub fn Numeral.parse(text: Str) -> Numeral? {
       and numeral.decimals == decimals_in(text).size
       and not numeral.is_negative
       and numeral.multiplier is none
+      and numeral.fraction is none
   }
 
   (whole, after_point) = text.cut('.')
@@ -77,7 +81,12 @@ pub fn Numeral.parse(text: Str) -> Numeral? {
   Numeral { digits, decimals: fraction.size, has_commas }
 }
 
-pub fn Numeral.is_zero(self) -> Bool { @digits.bytes.all(digit => digit == '0') }
+pub fn Numeral.is_zero(self) -> Bool {
+  @fraction is none and @digits.bytes.all(digit => digit == '0')
+}
+
+// Whether it's written with no decimals and no fraction.
+pub fn Numeral.is_whole_number(self) -> Bool { @decimals == 0 and @fraction is none }
 
 pub fn Numeral.negated(self) -> Numeral {
   claim every figure: Figure, opposite: Figure, zeros: Zeros {
@@ -93,25 +102,45 @@ pub fn Numeral.negated(self) -> Numeral {
 // Whether the figure has this numeral's value, and just its significant digits.
 pub spec fn Numeral.means(self, figure: Figure, zeros: Zeros) -> Bool {
   size = figure.count.value().abs()
+  if figure.count.value() != (if @is_negative { -size } else { size }) { return false }
+  if @fraction is some(Proper { numerator, denominator, .. }) {
+    split = if @is_bare_fraction and numerator == 1 { 2 } else { 1 }
+    return figure.place == 0
+      and figure.parts == denominator * split
+      and size == (value_of(@digits) * denominator + numerator) * split
+  }
+
   placeholders = figure.place - (@exponent() - @decimals)
   figure.parts == 1
     and placeholders >= 0
     and size * big.power(10, placeholders) == value_of(@digits)
-    and figure.count.value() == (if @is_negative { -size } else { size })
     and zeros.allow(size, placeholders, @decimals)
 }
 
 pub fn Numeral.figure(self, zeros: Zeros) -> Figure {
   claim @means(result, zeros)
 
+  if @fraction is some(Proper { numerator, denominator, .. }) {
+    count = number_in(@digits).mul_int(denominator).add_int(numerator)
+
+    // In halves, "½ inch" would cover a quarter of an inch.
+    split = if @is_bare_fraction and numerator == 1 { 2 } else { 1 }
+    return Figure { count: @signed(count.mul_int(split)), place: 0, parts: denominator * split }
+  }
+
   placeholders = @placeholder_count(zeros)
   kept = @digits[..@digits.size - placeholders]
-  size = Nat.parse_decimal(kept, max_digits: kept.size) else panic("these are all digits")
   proof digit_strings.trailing_zeros_multiply(@digits, kept.size)
-  Figure {
-    count: Integer.from_sign_and_magnitude(@is_negative, size),
-    place: @exponent() + placeholders - @decimals,
-  }
+  Figure { count: @signed(number_in(kept)), place: @exponent() + placeholders - @decimals }
+}
+
+fn number_in(digits: Str) -> Integer {
+  (Nat.parse_decimal(digits, max_digits: digits.size)
+    else panic("these are all digits")).to_integer()
+}
+
+fn Numeral.signed(self, take size: Integer) -> Integer {
+  if @is_negative { size.neg() } else { size }
 }
 
 // Whether a range's first numeral may be in hundreds too, as it is in "two to three hundred".
@@ -155,12 +184,20 @@ fn Numeral.placeholder_count(self, zeros: Zeros) -> Int {
 pub fn Numeral.rewrite(self, figure: Figure) -> Text {
   claim result
     == (if figure.count.value() < 0 { "-" } else { "" })
-      + @unsigned_text(figure)
+      + (if figure.parts == 1 { @unsigned_text(figure) } else { @fraction_text(figure) })
       + (if @multiplier is some(multiplier) { " {multiplier.name}" } else { "" })
 
   sign = if figure.count.sign() < 0 { "-" } else { "" }
-  text = sign + @unsigned_text(figure)
+  text = sign + if figure.parts == 1 { @unsigned_text(figure) } else { @fraction_text(figure) }
   if @multiplier is some(multiplier) { "{text} {multiplier.name}" } else { text }
+}
+
+fn Numeral.fraction_text(self, figure: Figure) -> Text {
+  (whole, left) =
+    fractions.in_lowest_terms(figure.count.magnitude, figure.parts, @fraction?.is_character == true)
+  digits = @unsigned_text(Figure { count: whole.to_integer(), place: 0 })
+  fraction = left else return digits
+  fraction.written_after(if digits == "0" { "" } else { digits })
 }
 
 // The digits that are written for a figure whose last one is at `place`.
@@ -197,6 +234,34 @@ pub fn read(passage: Passage, start: Int) -> (Numeral, Int)? {
   (numeral, end) = try read_unsigned(passage, past_sign(passage, start))
   multiplier = Multiplier.from_name(passage.key(end))
   (Numeral { ..numeral, is_negative, multiplier }, if multiplier is none { end } else { end + 1 })
+}
+
+// The same, but this also reads "½", "1½", "1 ½", "1/2", "1 1/2" and "1-1/2".
+pub fn read_with_fraction(passage: Passage, start: Int) -> (Numeral, Int)? {
+  (numeral, end) =
+    read_fraction(passage, past_sign(passage, start)) else return read(passage, start)
+  (Numeral { ..numeral, is_negative: is_minus(passage, start) }, end)
+}
+
+fn read_fraction(passage: Passage, start: Int) -> (Numeral, Int)? {
+  if not passage.has(start, :number) { return none }
+  if fractions.read(passage, start) is some((fraction, end)) {
+    return (Numeral { digits: "0", fraction, is_bare_fraction: true }, end)
+  }
+
+  if fractions.split_character(passage.key(start)) is some((whole, fraction)) {
+    return (try with_fraction(whole, fraction), start + 1)
+  }
+
+  has_hyphen = passage.has_hyphen(start + 1)
+  if passage.is_attached(start + 1) and not has_hyphen { return none }
+  (fraction, end) = try fractions.read(passage, if has_hyphen { start + 2 } else { start + 1 })
+  (try with_fraction(passage.key(start), fraction), end)
+}
+
+fn with_fraction(whole: Str, fraction: Proper) -> Numeral? {
+  numeral = try Numeral.parse(whole)
+  if numeral.is_whole_number() { Numeral { ..numeral, fraction } } else { none }
 }
 
 // Skips any sign at token `at`, along with the hyphen in "minus-20".

@@ -265,7 +265,7 @@ fn is_put_below_zero(pair: Pair, passage: Passage) -> Bool {
 // Hyphens inside the brackets don't count.
 const near_miss_reach = 16
 
-// Finds a phrase that looks like a pair but couldn't be read as one, such as "2½ miles (4 km)", so
+// Finds a phrase that looks like a pair but couldn't be read as one, such as "2⅕ miles (4 km)", so
 // that the editor can check it by hand. Returns its start and its end.
 fn near_miss(passage: Passage, table: Table, opening: Int) -> (Int, Int)? {
   closing = try closing_bracket(passage, opening)

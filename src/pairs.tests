@@ -39,7 +39,7 @@ test "a pair that isn't a plain conversion is left unchecked" {
   expect found_in("12 miles (19 kg)") == `12 miles (19 kg): different_kinds("length", "mass")`
   expect found_in("12 miles (19 mi)") == "12 miles (19 mi): same_unit"
   expect found_in("10–12 miles (19 km)") == "10–12 miles (19 km): range_and_single"
-  expect found_in("1/2 inch (13 mm)") == "1/2 inch (13 mm): part_of_quantity"
+  expect found_in("3/5 inch (15 mm)") == "3/5 inch (15 mm): part_of_quantity"
   expect found_in("20 °C (4 °F) below zero") == "20 °C (4 °F): part_of_quantity"
 }
 
@@ -72,7 +72,7 @@ test "only temperatures pair across a slash" {
 
 test "a phrase that only looks like a pair is listed whole" {
   phrase = each(
-    "2½ miles (4 km)",
+    "2⅕ miles (4 km)",
     "half a mile (800 m)",
     "a mile (1.6 km)",
     "a ton (900 kg)",
@@ -85,7 +85,7 @@ test "a phrase that only looks like a pair is listed whole" {
     "12 miles (over 15 km)",
     "10 degrees (18 °F)",
     "3 × 4 m (10 × 13 ft)",
-    "13 mm (1/2 inch)",
+    "15 mm (3/5 inch)",
   )
   expect found_in("It was {phrase} or so.") == "{phrase}: unreadable"
 }

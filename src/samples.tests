@@ -1,4 +1,5 @@
 // What the other tests share.
+import ./findings
 import ./units { Table }
 
 pub const table_text: Str = embed "../units.txt"
@@ -6,3 +7,12 @@ pub const table_text: Str = embed "../units.txt"
 pub fn sample_table() -> Table {
   Table.parse(table_text) catch _ { panic("units.txt is valid") }
 }
+
+// The only finding's status, and its figures or else its phrase and its reason.
+pub fn brief(manuscript: Str, strict_zeros: Bool = false) -> Text {
+  [finding] = findings.check(manuscript, sample_table(), strict_zeros) else panic("one pair")
+  if finding.status == :unchecked { return unchecked(finding.phrase, finding.details[0]) }
+  "{finding.status}: {finding.details.join("; ").cut_text(": ").1 else ""}"
+}
+
+pub fn unchecked(phrase: Str, reason: Str) -> Text { "not checked: {phrase}: {reason}" }

@@ -93,6 +93,14 @@ pub fn Passage.is_attached(self, at: Int) -> Bool {
   @tokens.get(at) is some(token) and not token.follows_space
 }
 
+// Whether this token is a hyphen that's written up against the one before it.
+pub fn Passage.has_hyphen(self, at: Int) -> Bool {
+  @is_attached(at) and is_hyphen(@tokens[at].text)
+}
+
+// A key doesn't tell a hyphen from an en dash or a minus sign.
+pub fn is_hyphen(written: Str) -> Bool { written is "-" | "‐" | "‑" | "﹣" | "－" }
+
 // The token before `at`, or the one before that if it's a hyphen.
 pub fn Passage.before_hyphen(self, at: Int) -> Int {
   if @key(at - 1) == "-" { at - 2 } else { at - 1 }
