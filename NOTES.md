@@ -74,9 +74,8 @@
   before it.
 - A fraction of one unit, as in "a tenth of one mile", is "not checked". In "half of 12 miles", the
   12 miles is judged.
-- A fraction's slash has no spaces, and its whole number is in digits. "1-½" and "0-1/2" are one
-  number, and "1–1/2", with an en dash, is a range. "1 and 1/2" is "not checked", but "0 and 1/2" is a
-  range.
+- A fraction's slash has no spaces, and its whole number is in digits. "1-½" is one number, and
+  "1 and 1/2" is "not checked". "1–1/2" with an en dash, "0-1/2" and "0 and 1/2" are ranges.
 - The ½ in "5 ft ½ in" or "0½" isn't the entire figure, so its step isn't halved. Each end of a range
   is a figure of its own, and only its first end can start later.
 - A mixed measurement's parts are joined by a space, a comma or a hyphen. Its last part has no sign, and

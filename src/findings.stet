@@ -3,6 +3,7 @@ import printf
 import ./measurements { Measurement }
 import ./numerals { Zeros }
 import ./pairs { Found, Obstacle, Pair }
+import ./suggestions
 import ./tokens { Passage, Position }
 import ./units { Table }
 import ./verdict { Evidence, Figures, Outcome, Verdict, all_overlap }
@@ -161,7 +162,7 @@ fn figures_of(pair: Pair, strict_zeros: Bool) -> List<Figures> {
   claim every at, end in result {
     pair.first.numerals[at].means(end.first, rule)
       and pair.second.numerals[at].means(end.second, rule)
-      and end.rounding == pair.second.rounding(at, rule)
+      and end.rounding == suggestions.rounding_for(pair.second, at, rule)
   }
 
   (from, to) = (pair.first.unit.scale, pair.second.unit.scale)
@@ -169,7 +170,7 @@ fn figures_of(pair: Pair, strict_zeros: Bool) -> List<Figures> {
   List.filled_by(pair.first.numerals.size, at => Figures {
     first: pair.first.numerals[at].figure(zeros),
     second: pair.second.numerals[at].figure(zeros),
-    rounding: pair.second.rounding(at, zeros),
+    rounding: suggestions.rounding_for(pair.second, at, zeros),
   })
 }
 
@@ -207,18 +208,7 @@ fn describe_verdict(judged: Verdict, second: Measurement) -> List<Text> {
 }
 
 fn describe_outcome(outcome: Outcome, second: Measurement) -> Text {
-  figures =
-    List.filled_by(second.numerals.size, at => second.numerals[at].rewrite(outcome.suggestions[at]))
-
-  // "-10--5" couldn't be read as a range, and "-10–-5" is hardly better.
-  is_dash = not second.joiner.starts_with(" ")
-  joiner = if is_dash and outcome.suggestions is [_, last] and last.count.negative {
-    " to "
-  } else {
-    second.joiner
-  }
-
-  converted = "{figures.join(joiner)} {second.unit_name}"
+  converted = suggestions.write(second, outcome.suggestions)
   if outcome.agrees {
     "it agrees: converts to {converted}"
   } else {

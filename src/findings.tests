@@ -256,7 +256,7 @@ test "a fraction or a spoken decimal isn't judged on its last piece" {
 }
 
 test "a phrase that isn't checked is shown from its start, whatever the reason" {
-  expect report("It is 1/4-1/2 inch (6-13 mm).").starts_with("ms:1:7: not checked: 1/4-1/2 inch")
+  expect report("It is 1/5-2/5 inch (5-10 mm).").starts_with("ms:1:7: not checked: 1/5-2/5 inch")
   expect report("Day 5 was 20 °F (-29 °C) below zero.") == as_part("20 °F (-29 °C)", 11)
 }
 

@@ -1,5 +1,6 @@
 // Fractions, from the manuscript to the report.
-import ./samples { brief, unchecked }
+import ./findings
+import ./samples { brief, sample_table, unchecked }
 
 test "a fraction is read however it's spelled, on either side" {
   number = each("1½", "1 ½", "1-½", "1 1/2", "1-1/2", "1\u{2011}1\u{2044}2", "1\n1/2", "1 2/4")
@@ -81,4 +82,45 @@ test "other fractions aren't checked, and nor is one that's the tail of a quanti
   )
   expect brief("It is {unread}.")
     == unchecked(unread, "it has a number, a unit or a wording that isn't recognized")
+}
+
+test "either end of a range can have a fraction" {
+  expect brief(
+    "Slice it {each("¼–½", "1/4-1/2", "¼ inch to ½", "1/4- to 1/2-")} inch (6–13 mm) thick."
+  ) == "ok: converts to 6.4–13 mm"
+  expect brief("{each("1-1-1/2", "1-1 1/2", "1 and 1½")} inches (25–38 mm)")
+    == "ok: converts to 25–38 mm"
+  expect brief("{each("0-1/2", "0 and ½")} inch (0–13 mm)") == "ok: converts to 0–13 mm"
+  expect brief("1-1/2-2 inches (38–71 mm)") == "wrong: suggest 38–51 mm"
+  expect brief("¼–½ inch (13 mm)")
+    == unchecked("¼–½ inch (13 mm)", "one is a range and the other isn't")
+}
+
+test "a whole number and its fraction aren't taken for a range" {
+  phrase = "{each("2", "two")} and 1/2 inches ({each("64", "60–65")} mm)"
+  expect brief(phrase).starts_with(unchecked(phrase, ""))
+}
+
+test "a range's whole-number end is suggested like its fractional end" {
+  expect brief("Buy 1.6 to 1.8 kg (2½ to 4 lb).") == "wrong: suggest 3½ to 4 lb"
+  expect brief("1.6 to 4.9 kg (2 1/2 to 10 lb)") == "wrong: suggest 3 1/2 to 10 3/4 lb"
+  expect brief("0.8 to 1.6 kg (one to 2½ lb)") == "wrong: suggest 1¾ to 3½ lb"
+  expect brief("0.8 to 1.6 kg (1.0 to 2½ lb)") == "wrong: suggest 1.8 to 3½ lb"
+}
+
+test "a suggested range is never joined so that it reads as one number" {
+  joiner = each("-", " - ", " and ")
+  expect brief("25–19 mm (3{joiner}2 1/2 in)") == "wrong: suggest 1 to 3/4 in"
+  expect brief("25–19 mm (1 to 3/4 in)").starts_with("ok")
+  expect brief("25–19 mm (3–2½ in)") == "wrong: suggest 1–¾ in"
+  expect brief("0–19 mm (1-2½ in)") == "wrong: suggest 0-¾ in"
+  expect brief(each("25–19 mm (1–¾ in)", "0–19 mm (0-¾ in)")).starts_with("ok")
+}
+
+test "a comparison after a second pair with a fraction may be for the first too" {
+  [first, _] = findings.check(
+    "The temperature was 1½ °C (2.7 °F) to 2½ °C (4.5 °F) warmer.",
+    sample_table(),
+  ) else panic("two pairs")
+  expect first.status == :unclear
 }

@@ -1,6 +1,5 @@
 // Reads a measurement, such as "12 miles", from a passage.
-import ./numerals { Multiplier, Numeral, Zeros }
-import ./rounding { Rounding }
+import ./numerals { Multiplier, Numeral }
 import ./tokens { Passage, word_list }
 import ./units { Table, Unit }
 
@@ -24,6 +23,17 @@ pub fn starting_at(passage: Passage, table: Table, start: Int) -> Measurement? {
 
 fn single_at(passage: Passage, table: Table, start: Int) -> Measurement? {
   (numeral, after) = try numerals.read_with_fraction(passage, start)
+  with_its_unit(passage, table, numeral, start, after)
+}
+
+// The numeral takes up the tokens from `start` up to `after`.
+fn with_its_unit(
+  passage: Passage,
+  table: Table,
+  numeral: Numeral,
+  start: Int,
+  after: Int,
+) -> Measurement? {
   name_start = past_hyphen(passage, after)
   (unit, end) = try table.read(passage, name_start)
   unit_name = passage.excerpt(name_start, end)
@@ -32,12 +42,22 @@ fn single_at(passage: Passage, table: Table, start: Int) -> Measurement? {
 
 // Reads "10–12 miles", "10 °C to 12 °C", "10°–12°C" or "10- to 12-mile".
 fn range_at(passage: Passage, table: Table, start: Int) -> Measurement? {
-  (low, after) = try numerals.read(passage, start)
-  with_unit = single_at(passage, table, start)
+  // "0-1/2 inch" is a range, though "1-1/2 inch" isn't.
+  (low, after) = try if passage.key(start) == "0" and passage.has_hyphen(start + 1) {
+    numerals.read(passage, start)
+  } else {
+    numerals.read_with_fraction(passage, start)
+  }
+
+  with_unit = with_its_unit(passage, table, low, start, after)
   low_end = with_unit?.end else if passage.key(after) == "°" { after + 1 } else { after }
   (joiner, high_start) = try joiner_at(passage, low_end)
   high = try single_at(passage, table, high_start)
-  if is_year(passage, start) or not high.is_plain() { return none }
+  if is_year(passage, start) and low.fraction is none { return none }
+  if joiner == " and " and low_end == after and numerals.run_together(low, high.numerals[0]) {
+    return none
+  }
+
   if with_unit is some(first) and first.unit.line != high.unit.line { return none }
 
   // In "2 to 3 million" and "500 to 2 million", nothing says whether the first is in millions.
@@ -49,12 +69,6 @@ fn range_at(passage: Passage, table: Table, start: Int) -> Measurement? {
 
 // Whether it has no fraction.
 pub fn Measurement.is_plain(self) -> Bool { @numerals.all(numeral => numeral.fraction is none) }
-
-// How to round a suggestion for the numeral at `at`.
-pub fn Measurement.rounding(self, at: Int, zeros: Zeros) -> Rounding {
-  numeral = @numerals[at]
-  Rounding { place: numeral.figure(zeros).place, denominator: numeral.fraction?.denominator }
-}
 
 pub fn Measurement.may_share_hundred(self) -> Bool {
   @numerals is [first, last] and numerals.may_share_hundred(first, last)

@@ -149,6 +149,16 @@ pub fn may_share_hundred(first: Numeral, last: Numeral) -> Bool {
   first.hundreds is none and not Ratio.of(hundreds).is_at_most(first.figure(:significant).value())
 }
 
+// Whether a hyphen or an "and" between these would make one number of them, as in "1 and 1/2".
+pub fn run_together(first: Numeral, last: Numeral) -> Bool {
+  first.is_whole_number() and not first.is_zero() and last.is_bare_fraction and not last.is_negative
+}
+
+// A range's whole-number end is suggested like its fractional end.
+pub fn Numeral.styled_like(self, other_end: Numeral) -> Numeral {
+  if @is_whole_number() { Numeral { ..self, fraction: other_end.fraction } } else { self }
+}
+
 // Whether this could be the next group of a longer number, as "five hundred" is after "thousand".
 pub fn Numeral.can_follow(self, larger: Multiplier) -> Bool {
   larger.exponent == @exponent() + 3 and (@multiplier is not none or @hundreds is not none)

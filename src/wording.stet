@@ -284,7 +284,9 @@ fn may_be_difference(pair: Pair, passage: Passage) -> Bool {
   }
 
   // In "2 °C (3.6 °F) to 4 °C (7.2 °F) warmer", the comparison is for both pairs.
-  if is_joined and numerals.read(passage, at + 1) is not none {
+  is_number = numerals.read(passage, at + 1) is not none
+    or (not pair.is_plain() and numerals.read_with_fraction(passage, at + 1) is not none)
+  if is_joined and is_number {
     for later in at + 2..at + range_reach {
       if ends_sentence(passage, later) { break }
       if starts_comparison(passage, later) { return true }
