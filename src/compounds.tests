@@ -24,13 +24,16 @@ fn expect_unchecked(quantity: Str, other: Str, table: Table) {
   }
 }
 
-// The same for a quantity that can be read. It has to be judged, and on all of it.
+// The same for a quantity that can be read. It has to be judged on all of it, though a wrong one
+// may be excused by where it starts. The model says when.
 fn expect_judged(quantity: Str, other: Str, table: Table) {
   for (first, second) in [(quantity, other), (other, quantity)] {
     for phrase in ["{first} ({second})", "{first} [about {second}]", "{first}, or {second}"] {
       [finding] = findings.check("It was {phrase}, in all.", table) else panic("one pair: {phrase}")
       expect (finding.position.column, finding.phrase) == (8, with_plain_spaces(phrase))
       expect finding.status != :unchecked
+        or (first == quantity
+          and finding.details == ["it depends on where the first figure starts"])
     }
   }
 }

@@ -35,6 +35,12 @@ spec fn due_status(from: Scale, to: Scale, evidence: Evidence, ends: [Figures]) 
   }
 }
 
+spec fn is_due_wrong(pair: Pair, passage: Passage, strict_zeros: Bool) -> Bool {
+  (from, to) = (pair.first.unit.scale, pair.second.unit.scale)
+  due_status(from, to, wording.evidence_for(pair, passage), figures_of(pair, strict_zeros))
+    == :wrong
+}
+
 spec fn overlap_somehow(from: Scale, to: Scale, ends: [Figures]) -> Bool {
   all_overlap(from, to, :reading, ends) or all_overlap(from, to, :change, ends)
 }
@@ -67,7 +73,7 @@ pub fn check(manuscript: Str, table: Table, strict_zeros: Bool = false) -> List<
 fn finding_for(found: Found, passage: Passage, strict_zeros: Bool) -> Finding {
   claim if found is :unchecked(_, _, _) { result.status == :unchecked }
 
-  // A pair has the status that's due, unless it's only wrong by a sign that's in doubt.
+  // A pair has the status that's due, unless it's only wrong by a sign or a start that's in doubt.
   claim if found is :pair(pair) {
     (from, to) = (pair.first.unit.scale, pair.second.unit.scale)
     due = due_status(from, to, wording.evidence_for(pair, passage), figures_of(pair, strict_zeros))
@@ -81,15 +87,23 @@ fn finding_for(found: Found, passage: Passage, strict_zeros: Bool) -> Finding {
         ) != :wrong {
       result.status == :unchecked and result.position == passage.tokens[other.first.start].position
     } else {
-      result.status == due and result.position == passage.tokens[pair.first.start].position
+      is_excused = due == :wrong and any later in pair.with_later_starts(passage) {
+        not is_due_wrong(later, passage, strict_zeros)
+      }
+
+      result.status == (if is_excused { :unchecked } else { due })
+        and result.position == passage.tokens[pair.first.start].position
     }
   }
 
-  // Whatever stands around it, a pair that agrees under neither sign is wrong.
+  // Whatever stands around it, a pair that agrees under neither sign, and from no start, is wrong.
   claim if found is :pair(pair) {
     (from, to) = (pair.first.unit.scale, pair.second.unit.scale)
     if not overlap_somehow(from, to, figures_of(pair, strict_zeros))
-        and not overlap_somehow(from, to, figures_of(pair.with_first_negated(), strict_zeros)) {
+        and not overlap_somehow(from, to, figures_of(pair.with_first_negated(), strict_zeros))
+        and every later in pair.with_later_starts(passage) {
+          not overlap_somehow(from, to, figures_of(later, strict_zeros))
+        } {
       result.status == :wrong
     }
   }
@@ -110,6 +124,12 @@ fn finding_for(found: Found, passage: Passage, strict_zeros: Bool) -> Finding {
           and pair.with_other_sign(passage) is some(other)
           and not judge(other, passage, strict_zeros).is_wrong() {
         return not_checked(passage, other.first.start, pair.end, :doubtful_sign)
+      }
+
+      if judged.is_wrong()
+          and pair.with_later_starts(passage)
+            .any(later => not judge(later, passage, strict_zeros).is_wrong()) {
+        return not_checked(passage, pair.first.start, pair.end, :doubtful_start)
       }
 
       details = describe_verdict(judged, pair.second)
@@ -222,6 +242,7 @@ fn describe_obstacle(obstacle: Obstacle) -> Text {
     :different_kinds(first, second) => "{first} doesn't convert to {second}"
     :different_things => "the two seem to measure different things"
     :doubtful_sign => "it depends on whether the first figure has a minus sign"
+    :doubtful_start => "it depends on where the first figure starts"
     :same_unit => "both measurements are in the same unit"
     :range_and_single => "one is a range and the other isn't"
     :unreadable => "it has a number, a unit or a wording that isn't recognized"

@@ -124,3 +124,26 @@ test "a comparison after a second pair with a fraction may be for the first too"
   ) else panic("two pairs")
   expect first.status == :unclear
 }
+
+test "a pair isn't checked if it's only wrong by the number before its fraction" {
+  (before, phrase) = each(
+    ("Cut", "2 1/2-inch (13 mm)"),
+    ("Cut", "2 ½-inch (13 mm)"),
+    ("Cut", "2 1/2- to 3/4-inch (13–19 mm)"),
+    ("Add", "1 1/2 lb (225 g)"),
+    ("Add", "-2 1/2 lb (225 g)"),
+    ("It fell in", "1990 1/2 inch (13 mm)"),
+    ("It was", "5 1/2 °C (32.9 °F)"),
+  )
+  expect brief("{before} {phrase}.")
+    == unchecked(phrase, "it depends on where the first figure starts")
+}
+
+test "any other pair with a space before its fraction is judged on all of it" {
+  expect brief("Cut 2 1/2-inch (64 mm) slices.") == "ok: converts to 64 mm"
+  phrase = each("2 1/2-inch (35 mm)", "2 1/2-inch (7 mm)", "2½-inch (13 mm)", "2-1/2-inch (13 mm)")
+  expect brief("Cut {phrase} slices.") == "wrong: suggest 64 mm"
+  expect brief("13 mm (2 1/2 inches)") == "wrong: suggest 1/2 inches"
+  expect brief("1/4 to 2 1/2 inches (6–13 mm)") == "wrong: suggest 6.4–64 mm"
+  expect brief("It was minus 1/2 °C (32.9 °F) outside.") == "wrong: suggest 31.1 °F"
+}

@@ -1,4 +1,5 @@
 // Reads a measurement, such as "12 miles", from a passage.
+import ./fractions
 import ./numerals { Multiplier, Numeral }
 import ./tokens { Passage, word_list }
 import ./units { Table, Unit }
@@ -69,6 +70,22 @@ fn range_at(passage: Passage, table: Table, start: Int) -> Measurement? {
 
 // Whether it has no fraction.
 pub fn Measurement.is_plain(self) -> Bool { @numerals.all(numeral => numeral.fraction is none) }
+
+// What's left of it from each place where another quantity may start, as in "cut 2 1/2-inch
+// slices".
+pub fn Measurement.from_later_starts(self, passage: Passage) -> List<Measurement> {
+  if @is_plain() { return [] }
+  at = numerals.past_sign(passage, @start) + 1
+  if passage.is_attached(at) or fractions.read(passage, at) is none { return [] }
+  [@rest_from(passage, at)]
+}
+
+fn Measurement.rest_from(self, passage: Passage, start: Int) -> Measurement {
+  (numeral, _) = numerals.read_with_fraction(passage, start) else panic("a number starts here")
+  var rest = Measurement { ..self, start }
+  rest.numerals[0] = numeral
+  rest
+}
 
 pub fn Measurement.may_share_hundred(self) -> Bool {
   @numerals is [first, last] and numerals.may_share_hundred(first, last)

@@ -50,12 +50,18 @@ pub fn Pair.with_first_negated(self) -> Pair {
   pair
 }
 
+// The pair as it would be read from each other place where its first figure may start.
+pub fn Pair.with_later_starts(self, passage: Passage) -> List<Pair> {
+  @first.from_later_starts(passage).map(first => Pair { ..self, first })
+}
+
 // Why a phrase that looks like a pair can't be checked.
 pub type Obstacle =
   | part_of_quantity
   | different_kinds(Text, Text)
   | different_things
   | doubtful_sign
+  | doubtful_start
   | same_unit
   | range_and_single
   | unreadable
