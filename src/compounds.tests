@@ -8,15 +8,20 @@ import ./units { Table }
 // That's how the report shows a phrase.
 fn with_plain_spaces(text: Str) -> Text { text.replace("\u{a0}", " ").replace("\u{202f}", " ") }
 
-// Tries the quantity on each side of each kind of pair. The bracketed ones have to be listed whole.
-fn expect_unchecked(quantity: Str, other: Str, table: Table) {
+fn expect_listed_in_brackets(quantity: Str, other: Str, table: Table) {
   for (first, second) in [(quantity, other), (other, quantity)] {
     for phrase in ["{first} ({second})", "{first} [about {second}]"] {
       found = findings.check("It was {phrase} in all.", table)
       expect found.map(finding => (finding.status, finding.position.column, finding.phrase))
         == [(:unchecked, 8, with_plain_spaces(phrase))]
     }
+  }
+}
 
+// Tries the quantity on each side of each kind of pair. The bracketed ones have to be listed whole.
+fn expect_unchecked(quantity: Str, other: Str, table: Table) {
+  expect_listed_in_brackets(quantity, other, table)
+  for (first, second) in [(quantity, other), (other, quantity)] {
     for text in ["{first}, or {second}.", "{first}, or {second}, in all.", "{first}/{second}"] {
       judged = findings.check(text, table).filter(finding => finding.status != :unchecked)
       expect judged.map(finding => finding.phrase) == []
@@ -156,12 +161,27 @@ table Mixed     | larger: Str                   | smaller: Str          | other:
   tank          | "gallons, gal, gal."          | "pints"               | "liters"
 }
 
+// How many of the smaller unit make one of the larger, where units.txt has that.
+table size_of(larger: Str) -> Int? {
+  "feet" or "foot" or "ft" or "ft." => 12
+  "yards" or "yd" or "yd."          => 3
+  "miles" or "mi" or "mi."          => 1760
+  "m" or "meters"                   => 100
+  "pounds" or "lb" or "lb." or "lbs." or "pints" => 16
+  "stone"                           => 14
+  "long tons"                       => 2240
+  "cups" or "cup" or "gallons" or "gal" or "gal." => 8
+  else                              => none
+}
+
 const links = [" ", "-", ", ", " and ", ", and ", " plus ", " + ", " & ", " less "]
 
 // A user's table may not list "ft." beside "ft".
+const dropped_names = ["ft.", "yd.", "mi.", "lb.", "lbs.", "gal."]
+
 fn table_without_periods() -> Table {
   var text = "{table_text}"
-  for name in ["ft", "yd", "mi", "lb", "lbs", "gal"] { text = text.replace(", {name}.,", ",") }
+  for name in dropped_names { text = text.replace(", {name},", ",") }
   Table.parse(text) catch _ { panic("it's still valid") }
 }
 
@@ -176,11 +196,22 @@ test "mixed units aren't judged on one of them" (
   table = if has_periods { sample_table() } else { table_without_periods() }
   count = smaller.one_of([larger.number(a), larger.number(a), "a", "{a}½", "{a},5"])
   for mixed in Mixed.all {
-    head = "{count}{larger.gap()}{larger.one_of(mixed.larger.split_text(", ").list())}"
-    tail =
-      "{smaller.number(b)}{smaller.gap()}{smaller.one_of(mixed.smaller.split_text(", ").list())}"
+    larger_name = larger.one_of(mixed.larger.split_text(", ").list())
+    smaller_name = smaller.one_of(mixed.smaller.split_text(", ").list())
+    can_be_read = count == larger.number(a)
+      and b < (size_of(larger_name) else 0)
+      and (has_periods or not dropped_names.has(larger_name))
     for link in links {
-      expect_unchecked("{head}{link}{tail}", "{other} {mixed.other}", table)
+      quantity =
+        "{count}{larger.gap()}{larger_name}{link}{smaller.number(b)}{smaller.gap()}{smaller_name}"
+      if not can_be_read or link is not " " | "-" | ", " {
+        expect_unchecked(quantity, "{other} {mixed.other}", table)
+      } else if has_periods or not dropped_names.has(smaller_name) {
+        expect_judged(quantity, "{other} {mixed.other}", table)
+      } else {
+        // After "or", the period ends the sentence, and both parts are judged.
+        expect_listed_in_brackets(quantity, "{other} {mixed.other}", table)
+      }
     }
   }
 }

@@ -1,6 +1,5 @@
 // Checks a manuscript, and puts what it finds into words.
 import printf
-import ./measurements { Measurement }
 import ./numerals { Zeros }
 import ./pairs { Found, Obstacle, Pair }
 import ./suggestions
@@ -132,7 +131,7 @@ fn finding_for(found: Found, passage: Passage, strict_zeros: Bool) -> Finding {
         return not_checked(passage, pair.first.start, pair.end, :doubtful_start)
       }
 
-      details = describe_verdict(judged, pair.second)
+      details = describe_verdict(judged, pair)
       finding_at(passage, pair.first.start, pair.end, status_of(judged), details)
     }
   }
@@ -180,17 +179,17 @@ fn figures_of(pair: Pair, strict_zeros: Bool) -> List<Figures> {
 
   claim result.size == pair.first.numerals.size
   claim every at, end in result {
-    pair.first.numerals[at].means(end.first, rule)
-      and pair.second.numerals[at].means(end.second, rule)
-      and end.rounding == suggestions.rounding_for(pair.second, at, rule)
+    pair.first.means(at, end.first, rule)
+      and pair.second.means(at, end.second, rule)
+      and end.rounding == suggestions.rounding_for(pair, at, rule)
   }
 
   (from, to) = (pair.first.unit.scale, pair.second.unit.scale)
   zeros = zeros_rule(strict_zeros, is_temperature: not conversion.have_same_zero(from, to))
   List.filled_by(pair.first.numerals.size, at => Figures {
-    first: pair.first.numerals[at].figure(zeros),
-    second: pair.second.numerals[at].figure(zeros),
-    rounding: suggestions.rounding_for(pair.second, at, zeros),
+    first: pair.first.figure(at, zeros),
+    second: pair.second.figure(at, zeros),
+    rounding: suggestions.rounding_for(pair, at, zeros),
   })
 }
 
@@ -205,14 +204,14 @@ fn status_of(judged: Verdict) -> Status {
   if judged.is_wrong() { :wrong } else if judged is :unsettled(_, _) { :unclear } else { :ok }
 }
 
-fn describe_verdict(judged: Verdict, second: Measurement) -> List<Text> {
+fn describe_verdict(judged: Verdict, pair: Pair) -> List<Text> {
   claim points_to(result, :reading) == (judged is :settled(:change, _, true))
   claim points_to(result, :change) == (judged is :settled(:reading, _, true))
 
   match judged {
-    :plain(outcome) => [describe_outcome(outcome, second)]
+    :plain(outcome) => [describe_outcome(outcome, pair)]
     :settled(sense, outcome, only_opposite_agrees) => {
-      var details: List<Text> = ["as a {sense}, {describe_outcome(outcome, second)}"]
+      var details: List<Text> = ["as a {sense}, {describe_outcome(outcome, pair)}"]
       if only_opposite_agrees {
         details.push("it would agree as a {sense.opposite()}: check which is meant")
       }
@@ -221,14 +220,14 @@ fn describe_verdict(judged: Verdict, second: Measurement) -> List<Text> {
     }
     :unsettled(as_reading, as_change) => [
       "the words around it don't settle whether it's a reading or a change",
-      "as a reading, {describe_outcome(as_reading, second)}",
-      "as a change, {describe_outcome(as_change, second)}",
+      "as a reading, {describe_outcome(as_reading, pair)}",
+      "as a change, {describe_outcome(as_change, pair)}",
     ]
   }
 }
 
-fn describe_outcome(outcome: Outcome, second: Measurement) -> Text {
-  converted = suggestions.write(second, outcome.suggestions)
+fn describe_outcome(outcome: Outcome, pair: Pair) -> Text {
+  converted = suggestions.write(pair, outcome.suggestions)
   if outcome.agrees {
     "it agrees: converts to {converted}"
   } else {

@@ -268,7 +268,7 @@ test "mixed units aren't judged on one of them, however they're joined" {
     "11 st. 4 lb (72 kg)",
     "2 tons 500 lb (2,040 kg)",
     "1,5 m 20 cm (5.6 ft)",
-    "1 m 2 cm (40 in)",  // "m 2" is also a name for a square meter.
+    "1 m 2 in (41 cm)",  // "m 2" is also a name for a square meter.
   )
   expect report("It is {phrase} in all.") == as_part(phrase, 7)
   expect report("It is 178 cm, or 5 feet, and 10 inches.") == ""

@@ -1,6 +1,11 @@
 // Reads a measurement, such as "12 miles", from a passage.
+part mixed
+
+import big { Integer }
+import ./figure { Figure }
 import ./fractions
-import ./numerals { Multiplier, Numeral }
+import ./numerals { Multiplier, Numeral, Zeros }
+import ./ratio { Ratio, is_above_zero }
 import ./tokens { Passage, word_list }
 import ./units { Table, Unit }
 
@@ -10,7 +15,9 @@ pub data Measurement {
   joiner: Text,             // What's between a range's numerals, such as " to ".
   unit: Unit,
   unit_name: Text,
+  first_part: FirstPart? = none,  // Only a mixed measurement has one.
   start: Int,
+  name_start: Int,
   end: Int,
 }
 
@@ -19,7 +26,9 @@ pub data Measurement {
 const most_number_tokens = 8
 
 pub fn starting_at(passage: Passage, table: Table, start: Int) -> Measurement? {
-  range_at(passage, table, start) else single_at(passage, table, start)
+  if range_at(passage, table, start) is some(range) { return range }
+  single = try single_at(passage, table, start)
+  mixed_from(single, passage, table) else single
 }
 
 fn single_at(passage: Passage, table: Table, start: Int) -> Measurement? {
@@ -38,7 +47,7 @@ fn with_its_unit(
   name_start = past_hyphen(passage, after)
   (unit, end) = try table.read(passage, name_start)
   unit_name = passage.excerpt(name_start, end)
-  Measurement { numerals: [numeral], joiner: "", unit, unit_name, start, end }
+  Measurement { numerals: [numeral], joiner: "", unit, unit_name, start, name_start, end }
 }
 
 // Reads "10–12 miles", "10 °C to 12 °C", "10°–12°C" or "10- to 12-mile".
@@ -68,21 +77,50 @@ fn range_at(passage: Passage, table: Table, start: Int) -> Measurement? {
   range
 }
 
-// Whether it has no fraction.
-pub fn Measurement.is_plain(self) -> Bool { @numerals.all(numeral => numeral.fraction is none) }
+// Whether it has no fraction, and just one unit.
+pub fn Measurement.is_plain(self) -> Bool {
+  @first_part is none and @numerals.all(numeral => numeral.fraction is none)
+}
 
-// What's left of it from each place where another quantity may start, as in "cut 2 1/2-inch
-// slices".
+// Whether this is the figure for the numeral at `at`, counted in `unit`.
+pub spec fn Measurement.means(self, at: Int, figure: Figure, zeros: Zeros) -> Bool {
+  first = @first_part else return @numerals[at].means(figure, zeros)
+  @numerals[at].means_after(first.numeral.exact_whole_size() * first.size.value(), figure)
+}
+
+pub fn Measurement.figure(self, at: Int, zeros: Zeros) -> Figure {
+  claim @means(at, result, zeros)
+
+  first = @first_part else return @numerals[at].figure(zeros)
+  @numerals[at].figure_after(first.numeral.whole_size().mul(first.size))
+}
+
+// The numeral that it starts with.
+fn Measurement.first_numeral(self) -> read Numeral {
+  if @first_part is some(first) { first.numeral } else { @numerals[0] }
+}
+
+// What's left of it from each place where another quantity may start, as in "cut 2 1/2-inch slices"
+// and "for 2 miles, 300 feet of it steep".
 pub fn Measurement.from_later_starts(self, passage: Passage) -> List<Measurement> {
   if @is_plain() { return [] }
-  at = numerals.past_sign(passage, @start) + 1
-  if passage.is_attached(at) or fractions.read(passage, at) is none { return [] }
-  [@rest_from(passage, at)]
+  number = @first_part?.last_start else numerals.past_sign(passage, @start)
+  var starts = List<Int>()
+  if @first_part is some(first) and (first.has_comma or has_spaced_fraction(passage, number)) {
+    starts.push(number)
+  }
+
+  if has_spaced_fraction(passage, number + 1) { starts.push(number + 1) }
+  starts.map(start => @rest_from(passage, start))
+}
+
+fn has_spaced_fraction(passage: Passage, at: Int) -> Bool {
+  not passage.is_attached(at) and fractions.read(passage, at) is not none
 }
 
 fn Measurement.rest_from(self, passage: Passage, start: Int) -> Measurement {
   (numeral, _) = numerals.read_with_fraction(passage, start) else panic("a number starts here")
-  var rest = Measurement { ..self, start }
+  var rest = Measurement { ..self, first_part: none, start }
   rest.numerals[0] = numeral
   rest
 }
@@ -107,8 +145,8 @@ pub fn past_hyphen(passage: Passage, at: Int) -> Int {
   if passage.key(at) == "-" { at + 1 } else { at }
 }
 
-// Finds the longest measurement whose last token is the one before `end`. A fraction is only read
-// if it's the whole quantity, which it isn't in "8 × 11½ in".
+// Finds the longest measurement whose last token is the one before `end`. A fraction or a mixed
+// measurement is only read if it's the whole quantity, which it isn't in "8 × 11½ in".
 pub fn ending_at(passage: Passage, table: Table, end: Int) -> Measurement? {
   longest_range = 2 * (most_number_tokens + table.most_name_tokens) + 3
   var is_tail = false
@@ -128,7 +166,7 @@ const connectors = word_list("""
   foot feet ft stone st pound pounds lb
   """)
 
-// False if this is only the tail of a quantity, as in "3/5 inch", "1 000 m" or "5 ft 10 in".
+// False if this is only the tail of a quantity, as in "3/5 inch", "1 000 m" or "5 ft 14 in".
 pub fn Measurement.is_whole(self, passage: Passage, table: Table) -> Bool {
   if passage.is_attached(@start) and passage.has(@start - 1, :word) { return false }
 
@@ -149,10 +187,11 @@ pub fn Measurement.is_whole(self, passage: Passage, table: Table) -> Bool {
   // As in "two thousand, five hundred feet", but not "a town of two thousand, twelve miles away".
   if passage.key(previous) == ","
       and Multiplier.from_name(passage.key(previous - 1)) is some(multiplier)
-      and @numerals[0].can_follow(multiplier) {
+      and @first_numeral().can_follow(multiplier) {
     return false
   }
 
+  if @first_part is not none and @is_joined_to_earlier(passage, table) { return false }
   @start_of_earlier_part(passage, table) is none
 }
 
@@ -216,6 +255,12 @@ fn first_group(number: Str) -> Str { number.cut('.').0.cut(',').0 }
 // If this is the "10 in" of "5 ft 10 in", "a foot, and 10 in" or "5 in × 10 in", returns where the
 // "5" or "a" is.
 fn Measurement.earlier_count(self, passage: Passage, table: Table) -> Int? {
+  (own_unit, own_name) = if @first_part is some(first) {
+    (first.unit, first.unit_name)
+  } else {
+    (@unit, @unit_name)
+  }
+
   var end = passage.before_hyphen(@start) + 1
   is_side = passage.key(end - 1) is "×" | "✕" | "x" | "*"
   if is_side { end = passage.before_hyphen(end - 1) + 1 }
@@ -223,14 +268,14 @@ fn Measurement.earlier_count(self, passage: Passage, table: Table) -> Int? {
   if passage.key(end - 1) == "," { end -= 1 }
   if counted_unit_ending_at(passage, table, end) is some((count, unit))
       and unit.kind == @unit.kind
-      and (is_side or not unit.scale.factor.is_at_most(@unit.scale.factor)) {
+      and (is_side or not unit.scale.factor.is_at_most(own_unit.scale.factor)) {
     return count
   }
 
   has_period = passage.key(end - 1) == "." and passage.key(end - 2).size <= 3
   name = if has_period { end - 2 } else { end - 1 }
   is_usual =
-    usual_followers(passage.key(name)).words().any(word => word == Passage(@unit_name).key(0))
+    usual_followers(passage.key(name)).words().any(word => word == Passage(own_name).key(0))
   if is_usual { count_before(passage, name) } else { none }
 }
 
@@ -262,7 +307,7 @@ pub fn is_one_unit(passage: Passage, table: Table, at: Int) -> Bool {
 pub fn Measurement.start_of_count(self, passage: Passage, table: Table) -> Int? {
   direction = passage.before_hyphen(@start)
   is_counted_from = passage.key(direction) is "below" | "above" | "under" | "over"
-  if not is_counted_from or not @numerals[0].is_zero() { return none }
+  if not is_counted_from or not @first_numeral().is_zero() { return none }
 
   last = before_degrees(passage, direction)
   if is_quantity(passage, last) { return number_start(passage, last) }

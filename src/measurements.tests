@@ -19,6 +19,12 @@ test "a measurement is a numeral and a unit" {
     "2½ miles",
     "1/2 inch",
     "1 1/2 inches",
+    "5 ft 10 in",
+    "5 ft. 10 in.",
+    "5 feet, 10 inches",
+    "5-foot-10-inch",
+    "5 ft-10 in",
+    "1 m 78 cm",
   )
   expect last_in("it was {measurement}") == measurement
   expect last_in(each("12", "miles", "12 long miles", "1,5 km", "2⅕ miles", "10² m")) == "none"
@@ -35,13 +41,13 @@ test "the tail of a longer quantity isn't whole" {
       "1.5 × 10^8 km",
       "10^-3 m",
       "20 ± 2 °C",
-      "5 ft 10 in",
-      "5 ft. 10 in.",
-      "5 feet, 10 inches",
+      "5 ft 14 in",
+      "5 ft. 14 in.",
+      "5 feet, 14 inches",
       "5 feet and 10 inches",
-      "5-foot-10-inch",
+      "5-foot-14-inch",
       "5' 10 in",
-      "1 m 78 cm",
+      "1 m 178 cm",
       "one point five miles",
       "two hundred and five miles",
       "a hundred five miles",
@@ -85,5 +91,5 @@ test "a range is one measurement" {
 }
 
 test "numbers that may not be a range aren't read as one" {
-  expect last_in(each("2 to 3 million miles", "2 × 5 kg", "3 by 4 m", "5 ft-10 in")) == "a tail"
+  expect last_in(each("2 to 3 million miles", "2 × 5 kg", "3 by 4 m", "5 ft-14 in")) == "a tail"
 }

@@ -134,6 +134,36 @@ pub fn Numeral.figure(self, zeros: Zeros) -> Figure {
   Figure { count: @signed(number_in(kept)), place: @exponent() + placeholders - @decimals }
 }
 
+// Whether the figure is `earlier` and this numeral together, under its sign. Every digit counts.
+pub spec fn Numeral.means_after(self, earlier: Int, figure: Figure) -> Bool {
+  size = (earlier * big.power(10, @decimals) + value_of(@digits)) * figure.parts
+    + (@fraction?.numerator else 0)
+  figure.place == -@decimals
+    and figure.parts == (@fraction?.denominator else 1)
+    and figure.count.value() == if @is_negative { -size } else { size }
+}
+
+// The figure for a mixed measurement that ends with this. Its first part is `earlier` of this unit.
+pub fn Numeral.figure_after(self, earlier: Integer) -> Figure {
+  claim @means_after(earlier.value(), result)
+
+  var size = earlier.mul(Integer.from_int(10).pow(@decimals)).add(number_in(@digits))
+  if @fraction is some(fraction) {
+    size = size.mul_int(fraction.denominator).add_int(fraction.numerator)
+  }
+
+  Figure { count: @signed(size), place: -@decimals, parts: @fraction?.denominator else 1 }
+}
+
+pub spec fn Numeral.exact_whole_size(self) -> Int { value_of(@digits) * big.power(10, @exponent()) }
+
+// Its value without its sign, if it's a whole number.
+pub fn Numeral.whole_size(self) -> Integer {
+  claim result.value() == @exact_whole_size()
+
+  number_in(@digits).mul(Integer.from_int(10).pow(@exponent()))
+}
+
 fn number_in(digits: Str) -> Integer {
   (Nat.parse_decimal(digits, max_digits: digits.size)
     else panic("these are all digits")).to_integer()
@@ -202,10 +232,15 @@ pub fn Numeral.rewrite(self, figure: Figure) -> Text {
   if @multiplier is some(multiplier) { "{text} {multiplier.name}" } else { text }
 }
 
+// Writes a whole number in full, with no sign.
+pub fn Numeral.whole_text(self, number: Integer) -> Text {
+  Numeral { ..self, multiplier: none }.unsigned_text(Figure { count: number, place: 0 })
+}
+
 fn Numeral.fraction_text(self, figure: Figure) -> Text {
   (whole, left) =
     fractions.in_lowest_terms(figure.count.magnitude, figure.parts, @fraction?.is_character == true)
-  digits = @unsigned_text(Figure { count: whole.to_integer(), place: 0 })
+  digits = @whole_text(whole.to_integer())
   fraction = left else return digits
   fraction.written_after(if digits == "0" { "" } else { digits })
 }

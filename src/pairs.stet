@@ -3,7 +3,7 @@ import ./conversion
 import ./measurements { Measurement }
 import ./numerals
 import ./tokens { Passage, word_list }
-import ./units { Table, Unit }
+import ./units { Table }
 
 // The phrase runs from `first.start` up to the token `end`.
 pub data Pair {
@@ -118,6 +118,13 @@ fn in_brackets(passage: Passage, table: Table, opening: Int) -> List<Pair>? {
     if passage.key(at) == "," and passage.key(at + 1) == "or" { at += 1 }
     if at > opening and passage.key(at) is not ";" | "or" { return none }
     (second, after) = try second_at(passage, table, at + 1)
+    is_after_or = passage.key(at) == "or" and passage.key(at - 1) != ","
+    if is_after_or
+        and seconds.last() is some(last)
+        and measurements.may_be_mixed_range(last, second) {
+      return none
+    }
+
     seconds.push(second)
     at = after
   }
@@ -135,14 +142,14 @@ fn after_or(passage: Passage, table: Table, comma: Int) -> Pair? {
   first = try first_before(passage, table, comma)
   if ends_clause
       and not has_smaller_part(second, passage, table)
-      and are_convertible(first.unit, second.unit) {
+      and are_convertible(first, second) {
     Pair { first, second, end, has_closing_comma: passage.key(end) == "," }
   } else {
     none
   }
 }
 
-// True of the "5 feet" in "5 feet, and 10 inches" and the "5 ft" in "5 ft. 10 in".
+// True of the "5 feet" in "5 feet, and 10 inches" and the "5 ft" in "5 ft. 14 in".
 fn has_smaller_part(larger: Measurement, passage: Passage, table: Table) -> Bool {
   any at in larger.end + 1..=larger.end + 3 {
     measurements.starting_at(passage, table, at)?.start_of_earlier_part(passage, table)
@@ -156,10 +163,15 @@ fn after_slash(passage: Passage, table: Table, slash: Int) -> Pair? {
   second = try measurements.starting_at(passage, table, slash + 1)
   first = try measurements.ending_at(passage, table, slash)
   pair = Pair { first, second, end: second.end }
-  if are_convertible(first.unit, second.unit) and pair.is_temperature() { pair } else { none }
+  if are_convertible(first, second) and pair.is_temperature() { pair } else { none }
 }
 
-fn are_convertible(from: Unit, to: Unit) -> Bool { from.kind == to.kind and from.line != to.line }
+// A mixed measurement can be converted to one of its own units.
+fn are_convertible(first: Measurement, second: Measurement) -> Bool {
+  first.unit.kind == second.unit.kind
+    and (first.unit.line != second.unit.line
+      or first.first_part?.unit.line != second.first_part?.unit.line)
+}
 
 fn first_before(passage: Passage, table: Table, end: Int) -> Measurement? {
   if not descriptions.has(passage.key(end - 1)) {
@@ -186,7 +198,7 @@ fn past_hedges(passage: Passage, start: Int) -> Int {
 }
 
 fn vetted(pair: Pair, passage: Passage, table: Table) -> Found {
-  if are_convertible(pair.first.unit, pair.second.unit)
+  if are_convertible(pair.first, pair.second)
       and misread_start(pair, passage, table) is some(start) {
     return :unchecked(start, pair.end, :part_of_quantity)
   }
@@ -225,7 +237,7 @@ fn obstacle(pair: Pair, passage: Passage, table: Table) -> Obstacle? {
 
   (from, to) = (pair.first.unit, pair.second.unit)
   if from.kind != to.kind { return :different_kinds(from.kind, to.kind) }
-  if from.line == to.line { return :same_unit }
+  if not are_convertible(pair.first, pair.second) { return :same_unit }
   if pair.first.numerals.size != pair.second.numerals.size { return :range_and_single }
   if measures_two_things(pair, passage) { return :different_things }
   if is_put_below_zero(pair, passage) or not pair.first.is_whole(passage, table) {

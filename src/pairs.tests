@@ -60,7 +60,7 @@ test "a conversion can follow a comma and 'or'" {
       "5 km, or 10 miles if you're fit",
       "5 km, or 10 km.",
       "5 km or 10 miles.",
-      "178 cm, or 5 feet, 10 inches",
+      "178 cm, or 5 feet, 14 inches",
     )
   ) == ""
 }
@@ -80,8 +80,8 @@ test "a phrase that only looks like a pair is listed whole" {
     "1,5 km (1 mile)",
     "12 furlongs (2.4 km)",
     "12 miles (19 klicks)",
-    "178 cm (5 ft 10 in)",
-    "178 cm (5 feet, 10 inches)",
+    "178 cm (5 ft 14 in)",
+    "178 cm (5 feet, 14 inches)",
     "12 miles (over 15 km)",
     "10 degrees (18 °F)",
     "3 × 4 m (10 × 13 ft)",

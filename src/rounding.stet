@@ -1,14 +1,25 @@
 // How a suggestion is rounded, so that it looks like the figure that it replaces.
-import ./figure { Figure }
+import big { Integer }
+import ./figure { Figure, Parts, exact_step }
 import ./fractions { Denominator }
-import ./ratio { Fraction, Ratio }
+import ./ratio { Fraction, Ratio, at_most, product }
 
 // The author rounded at `place`, or wrote a fraction with this denominator.
-pub data Rounding { place: Int, denominator: Denominator? = none }
+pub data Rounding {
+  place: Int,
+  denominator: Denominator? = none,
+
+  // If the author mixed two units, a suggestion of this many steps or more is mixed too.
+  mixed_from: Integer? = none,
+}
+
+pub fn Rounding.parts(self) -> Parts { @denominator else 1 }
 
 // Whether this is the figure to suggest for `value`.
 pub spec fn Rounding.gives(self, figure: Figure, value: Fraction) -> Bool {
-  if @denominator is some(written) and has_three_parts(value, 64) {
+  if @is_mixed_for(value) {
+    figure.place == @place and figure.parts == @parts() and figure.is_nearest_to(value)
+  } else if @denominator is some(written) and has_three_parts(value, 64) {
     figure.place == 0
       and figure.is_nearest_to(value)
       and is_tried(figure.parts, written)
@@ -19,6 +30,12 @@ pub spec fn Rounding.gives(self, figure: Figure, value: Fraction) -> Bool {
   } else {
     figure.is_suggestion_for(value, @place)
   }
+}
+
+spec fn Rounding.is_mixed_for(self, value: Fraction) -> Bool {
+  steps = @mixed_from else return false
+  least = product(Fraction { top: 2 * steps.value() - 1, bottom: 2 }, exact_step(@place, @parts()))
+  at_most(least, Fraction { top: value.top.abs(), bottom: value.bottom })
 }
 
 // The author's denominator is tried unless it's 2, and so is each larger one.
@@ -33,6 +50,11 @@ spec fn has_three_parts(value: Fraction, parts: Int) -> Bool {
 
 pub fn Rounding.round(self, value: Ratio) -> Figure {
   claim @gives(result, value.exact())
+
+  if @mixed_from is some(steps) {
+    figure = Figure.nearest(value, @place, @parts())
+    if figure.count.abs().compare(steps) >= 0 { return figure }
+  }
 
   if @denominator is some(written) {
     var parts = if written == 2 { 4 } else { Int(written) }

@@ -1,7 +1,9 @@
 // Rounds and writes a suggestion in the style of the measurement that it replaces.
+import big { Integer }
 import ./figure { Figure }
 import ./measurements { Measurement }
 import ./numerals { Numeral, Zeros }
+import ./pairs { Pair }
 import ./rounding { Rounding }
 import ./tokens { Passage }
 
@@ -10,13 +12,51 @@ fn style_of(second: Measurement, at: Int) -> Numeral {
   second.numerals[at].styled_like(second.numerals[second.numerals.size - 1 - at])
 }
 
-pub fn rounding_for(second: Measurement, at: Int, zeros: Zeros) -> Rounding {
-  style = style_of(second, at)
-  Rounding { place: style.figure(zeros).place, denominator: style.fraction?.denominator }
+pub fn rounding_for(pair: Pair, at: Int, zeros: Zeros) -> Rounding {
+  style = style_of(pair.second, at)
+  denominator = style.fraction?.denominator
+  first = pair.second.first_part
+    else return Rounding { place: style.figure(zeros).place, denominator }
+  figure = pair.second.figure(at, zeros)
+  mixed_from = if needs_both_parts(pair) {
+    Integer.from_int(0)
+  } else {
+    steps_in(first.size, figure)
+  }
+
+  Rounding { place: figure.place, denominator, mixed_from }
 }
 
-// There's a figure for each of the measurement's numerals.
-pub fn write(second: Measurement, figures: [Figure]) -> Text {
+// "10 in (0 ft 10 in)" passes, but "10 in (10 in)" wouldn't be checked.
+fn needs_both_parts(pair: Pair) -> Bool {
+  pair.first.first_part is none and pair.first.unit.line == pair.second.unit.line
+}
+
+// How many of the figure's steps there are in so many of its unit.
+fn steps_in(units: Integer, figure: Figure) -> Integer {
+  units.mul(Integer.from_int(10).pow(-figure.place)).mul_int(figure.parts)
+}
+
+// Splits a figure, without its sign, into a number of a unit that's `size` times as large, and the
+// rest.
+fn carry(figure: Figure, size: Integer) -> (Integer, Figure) {
+  division = figure.count.abs().div_rem_floor(steps_in(size, figure)) else panic("no unit is empty")
+  (division.quotient, Figure { ..figure, count: division.remainder })
+}
+
+// There's a figure for each of the second measurement's numerals.
+pub fn write(pair: Pair, figures: [Figure]) -> Text {
+  second = pair.second
+  if second.first_part is some(first) {
+    (larger, rest) = carry(figures[0], first.size)
+    if not larger.is_zero() or needs_both_parts(pair) {
+      sign = if figures[0].count.negative { "-" } else { "" }
+      comma = if first.has_comma { "," } else { "" }
+      return "{sign}{first.numeral.whole_text(larger)} {first.unit_name}{comma} "
+        + "{second.numerals[0].rewrite(rest)} {second.unit_name}"
+    }
+  }
+
   numbers = List.filled_by(second.numerals.size, at => style_of(second, at).rewrite(figures[at]))
   joiner = if numbers is [first, last] and is_misread(first, second.joiner, last) {
     " to "

@@ -1,4 +1,5 @@
 // The user's table of units, and finding its names in a passage.
+import big { Integer }
 import unicode
 import ./conversion { Scale }
 import ./numerals { Numeral }
@@ -7,6 +8,16 @@ import ./tokens { Passage, Token }
 
 // Only units of the same kind convert to each other. `line` is the unit's line in the table.
 pub data Unit { line: Int, kind: Text, scale: Scale }
+
+// How many of `smaller` make one of this unit, if the two can be mixed as feet and inches can.
+pub fn Unit.size_in(self, smaller: Unit) -> Integer? {
+  (own, other) = (@scale, smaller.scale)
+  has_offset = not own.offset.top.is_zero() or not other.offset.top.is_zero()
+  if @kind != smaller.kind or has_offset or own.factor.is_at_most(other.factor) { return none }
+  times = own.factor.over(other.factor)
+  division = times.top.div_rem_floor(times.bottom) else panic("a denominator is never zero")
+  if division.remainder.is_zero() { division.quotient } else { none }
+}
 
 pub type Table { by_name: Map<Text, Unit>, pub readonly most_name_tokens: Size }
 
