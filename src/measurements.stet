@@ -198,17 +198,18 @@ pub fn Measurement.is_whole(self, passage: Passage, table: Table) -> Bool {
 // Units that are often written together, each with the smaller ones that follow it. A table may
 // lack the larger, or its abbreviation's period.
 table usual_followers(larger: Str) -> Str {
-  "foot" or "feet" or "ft" or "hands"          => "in inch inches"
-  "yard" or "yards" or "yd" or "yds"           => "ft foot feet in inch inches"
-  "mile" or "miles" or "mi"                    => "yd yds yard yards ft foot feet"
+  "foot" or "feet" or "ft" or "hands"         => "in inch inches"
+  "yard" or "yards" or "yd" or "yds"          => "ft foot feet in inch inches"
+  "mile" or "miles" or "mi"                   => "yd yds yard yards ft foot feet"
   "furlong" or "furlongs" or "chain" or "chains" => "yd yds yard yards"
-  "fathom" or "fathoms"                        => "ft foot feet"
-  "pound" or "pounds" or "lb" or "lbs"         => "oz ounce ounces"
-  "stone" or "st" or "ton" or "tons"           => "lb lbs pound pounds"
-  "cwt" or "hundredweight"                     => "lb lbs pound pounds"
-  "pint" or "pints" or "pt" or "cup" or "cups" => "fl fluid"
-  "quart" or "quarts" or "qt" or "gallon" or "gallons" or "gal" => "fl fluid pint pints pt"
-  else                                         => ""
+  "fathom" or "fathoms"                       => "ft foot feet"
+  "pound" or "pounds" or "lb" or "lbs"        => "oz ounce ounces"
+  "stone" or "st"                             => "lb lbs pound pounds"
+  "ton" or "tons" or "cwt" or "hundredweight" => "stone lb lbs pound pounds"
+  "cup" or "cups"                             => "fl fluid tbsp tablespoon tablespoons tsp teaspoon teaspoons"
+  "pint" or "pints" or "pt"                   => "cup cups fl fluid tbsp tablespoon tablespoons"
+  "quart" or "quarts" or "qt" or "gallon" or "gallons" or "gal" => "pint pints pt cup cups fl fluid tbsp tablespoon tablespoons"
+  else                                        => ""
 }
 
 // If this is the last part of a quantity, returns a token in the part before it.

@@ -135,3 +135,13 @@ test "units aren't mixed if either has an offset, or if they're the same size" {
   expect findings.check("5 wee, 0.5 tiny (0.25 two)", table).map(finding => finding.phrase)
     == ["0.5 tiny (0.25 two)"]
 }
+
+test "what follows a usual unit that the table lacks isn't judged alone" {
+  part = each(
+    "1 quart 2 cups (1.4 l)",
+    "1 qt. 1 cup 2 tbsp (1.2 l)",
+    "1 pt plus 1/2 cup (590 ml)",
+    "2 cwt 3 stone 4 lb (122 kg)",
+  )
+  expect brief("It is {part}.") == unchecked(part, "it seems to be part of a longer quantity")
+}
