@@ -275,17 +275,22 @@ fn Numeral.unsigned_text(self, figure: Figure) -> Text {
 
 // Reads the numeral that starts at token `start`, and returns it with the index of the next token.
 pub fn read(passage: Passage, start: Int) -> (Numeral, Int)? {
-  is_negative = is_minus(passage, start)
-  (numeral, end) = try read_unsigned(passage, past_sign(passage, start))
-  multiplier = Multiplier.from_name(passage.key(end))
-  (Numeral { ..numeral, is_negative, multiplier }, if multiplier is none { end } else { end + 1 })
+  read_plain(passage, start, past_sign(passage, start))
 }
 
 // The same, but this also reads "½", "1½", "1 ½", "1/2", "1 1/2" and "1-1/2".
 pub fn read_with_fraction(passage: Passage, start: Int) -> (Numeral, Int)? {
+  after_sign = past_sign(passage, start)
   (numeral, end) =
-    read_fraction(passage, past_sign(passage, start)) else return read(passage, start)
+    read_fraction(passage, after_sign) else return read_plain(passage, start, after_sign)
   (Numeral { ..numeral, is_negative: is_minus(passage, start) }, end)
+}
+
+fn read_plain(passage: Passage, start: Int, after_sign: Int) -> (Numeral, Int)? {
+  (numeral, end) = try read_unsigned(passage, after_sign)
+  is_negative = is_minus(passage, start)
+  multiplier = Multiplier.from_name(passage.key(end))
+  (Numeral { ..numeral, is_negative, multiplier }, if multiplier is none { end } else { end + 1 })
 }
 
 fn read_fraction(passage: Passage, start: Int) -> (Numeral, Int)? {

@@ -40,7 +40,7 @@ spec fn Rounding.is_mixed_for(self, value: Fraction) -> Bool {
 
 // The author's denominator is tried unless it's 2, and so is each larger one.
 spec fn is_tried(parts: Int, written: Denominator) -> Bool {
-  parts >= written and parts is 3 | 4 | 8 | 16 | 32 | 64
+  (parts == 3 and written == 3) or (parts >= written and parts is 4 | 8 | 16 | 32 | 64)
 }
 
 // Whether `value` is at least two and a half of these parts from zero.
