@@ -43,8 +43,7 @@ pub spec fn Figure.is_nearest_to(self, value: Fraction) -> Bool {
 
 // Whether `value` is less than 9.5 steps from zero, so that it rounds to one digit at this place.
 pub spec fn has_one_digit_at(value: Fraction, place: Int) -> Bool {
-  size = Fraction { top: value.top.abs(), bottom: value.bottom }
-  not at_most(product(Fraction { top: 19, bottom: 2 }, exact_step(place, 1)), size)
+  not reaches(value, 10, exact_step(place, 1))
 }
 
 // Whether this is the figure to suggest for `value`, where the author rounded at `place`. It's the
@@ -108,7 +107,29 @@ pub fn Figure.nearest(value: Ratio, place: Int, parts: Parts = 1) -> Figure {
   prove (2 * count.value() - 1) * steps.bottom.value()
     <= 2 * steps.top.value()
     <= (2 * count.value() + 1) * steps.bottom.value()
-  Figure { count, place, parts }
+  figure = Figure { count, place, parts }
+  proof nearest_count_reaches(figure, value.exact(), 10)
+  figure
+}
+
+// Whether `value` is within half a step of being so many steps from zero, or is further out.
+pub spec fn reaches(value: Fraction, steps: Int, step: Fraction) -> Bool {
+  at_most(product(Fraction { top: 2 * steps - 1, bottom: 2 }, step), Fraction {
+    top: value.top.abs(),
+    bottom: value.bottom,
+  })
+}
+
+pub proof fn nearest_count_reaches(figure: Figure, value: Fraction, steps: Int) {
+  require value.bottom > 0, figure.is_nearest_to(value)
+  claim (figure.count.value().abs() >= steps)
+    == reaches(value, steps, exact_step(figure.place, figure.parts))
+
+  step = exact_step(figure.place, figure.parts)
+  size = figure.count.value().abs()
+  (half_step, distance) = (step.top * value.bottom, 2 * step.bottom * value.top.abs())
+  prove (2 * size - 1) * half_step <= distance < (2 * size + 1) * half_step
+  prove ((2 * steps - 1) * half_step <= distance) == (size >= steps)
 }
 
 // Rounds to the given place, or to a finer one if that would leave less than two digits. Otherwise

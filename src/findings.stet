@@ -1,5 +1,6 @@
 // Checks a manuscript, and puts what it finds into words.
 import printf
+import ./measurements { Measurement }
 import ./numerals { Zeros }
 import ./pairs { Found, Obstacle, Pair }
 import ./suggestions
@@ -78,12 +79,7 @@ fn finding_for(found: Found, passage: Passage, strict_zeros: Bool) -> Finding {
     due = due_status(from, to, wording.evidence_for(pair, passage), figures_of(pair, strict_zeros))
     if due == :wrong
         and pair.with_other_sign(passage) is some(other)
-        and due_status(
-          from,
-          to,
-          wording.evidence_for(other, passage),
-          figures_of(other, strict_zeros),
-        ) != :wrong {
+        and not is_due_wrong(other, passage, strict_zeros) {
       result.status == :unchecked and result.position == passage.tokens[other.first.start].position
     } else {
       is_excused = due == :wrong and any later in pair.with_later_starts(passage) {
@@ -122,12 +118,11 @@ fn finding_for(found: Found, passage: Passage, strict_zeros: Bool) -> Finding {
       if judged.is_wrong()
           and pair.with_other_sign(passage) is some(other)
           and not judge(other, passage, strict_zeros).is_wrong() {
+        proof start_is_ignored(pair.with_first_negated(), other, strict_zeros)
         return not_checked(passage, other.first.start, pair.end, :doubtful_sign)
       }
 
-      if judged.is_wrong()
-          and pair.with_later_starts(passage)
-            .any(later => not judge(later, passage, strict_zeros).is_wrong()) {
+      if judged.is_wrong() and passes_from_later_start(pair, passage, strict_zeros) {
         return not_checked(passage, pair.first.start, pair.end, :doubtful_start)
       }
 
@@ -135,6 +130,32 @@ fn finding_for(found: Found, passage: Passage, strict_zeros: Bool) -> Finding {
       finding_at(passage, pair.first.start, pair.end, status_of(judged), details)
     }
   }
+}
+
+proof fn start_is_ignored(pair: Pair, moved: Pair, strict_zeros: Bool) {
+  require pair.first.numerals.size == pair.second.numerals.size
+  require moved == Pair { ..pair, first: Measurement { ..pair.first, start: moved.first.start } }
+  claim figures_of(moved, strict_zeros) == figures_of(pair, strict_zeros)
+}
+
+fn passes_from_later_start(pair: Pair, passage: Passage, strict_zeros: Bool) -> Bool {
+  require pair.first.numerals.size == pair.second.numerals.size
+  claim result == any later in pair.with_later_starts(passage) {
+    not is_due_wrong(later, passage, strict_zeros)
+  }
+
+  claim if result {
+    (from, to) = (pair.first.unit.scale, pair.second.unit.scale)
+    any later in pair.with_later_starts(passage) {
+      overlap_somehow(from, to, figures_of(later, strict_zeros))
+    }
+  }
+
+  for later in pair.with_later_starts(passage) {
+    if not judge(later, passage, strict_zeros).is_wrong() { return true }
+  }
+
+  false
 }
 
 fn not_checked(passage: Passage, start: Int, end: Int, obstacle: Obstacle) -> Finding {
@@ -157,6 +178,14 @@ fn finding_at(
 }
 
 fn judge(pair: Pair, passage: Passage, strict_zeros: Bool) -> Verdict {
+  claim result.is_wrong() == is_due_wrong(pair, passage, strict_zeros)
+  claim result.is_wrong()
+    or overlap_somehow(
+      pair.first.unit.scale,
+      pair.second.unit.scale,
+      figures_of(pair, strict_zeros),
+    )
+
   evidence = wording.evidence_for(pair, passage)
   verdict.judge(
     pair.first.unit.scale,

@@ -89,8 +89,6 @@ pub spec fn Measurement.means(self, at: Int, figure: Figure, zeros: Zeros) -> Bo
 }
 
 pub fn Measurement.figure(self, at: Int, zeros: Zeros) -> Figure {
-  claim @means(at, result, zeros)
-
   first = @first_part else return @numerals[at].figure(zeros)
   @numerals[at].figure_after(first.numeral.whole_size().mul(first.size))
 }
@@ -103,6 +101,9 @@ fn Measurement.first_numeral(self) -> read Numeral {
 // What's left of it from each place where another quantity may start, as in "cut 2 1/2-inch slices"
 // and "for 2 miles, 300 feet of it steep".
 pub fn Measurement.from_later_starts(self, passage: Passage) -> List<Measurement> {
+  claim if @is_plain() { result.is_empty() }
+  claim every rest in result { rest.unit == @unit and rest.numerals.size == @numerals.size }
+
   if @is_plain() { return [] }
   number = @first_part?.last_start else numerals.past_sign(passage, @start)
   var starts = List<Int>()

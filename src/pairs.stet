@@ -52,6 +52,14 @@ pub fn Pair.with_first_negated(self) -> Pair {
 
 // The pair as it would be read from each other place where its first figure may start.
 pub fn Pair.with_later_starts(self, passage: Passage) -> List<Pair> {
+  // Only the first figure's start is in doubt, and never that of a plain one.
+  claim if @first.is_plain() { result.is_empty() }
+  claim every later in result {
+    later.second == @second
+      and later.first.unit == @first.unit
+      and later.first.numerals.size == @first.numerals.size
+  }
+
   @first.from_later_starts(passage).map(first => Pair { ..self, first })
 }
 

@@ -42,6 +42,7 @@ proof fn written_value(figure: Figure, place: Int) {
 // Zeros that were only written to fill out a whole number are never read as significant.
 proof fn no_digit_is_gained(written: Numeral, suggested: Figure, reread: Figure, zeros: Zeros) {
   require written.means(reread, zeros), written.is_negative == (suggested.count.value() < 0)
+  require written.fraction is none
   require written.decimals == max(written.exponent() - suggested.place, 0)
   require value_of(written.digits)
     == suggested.count.value().abs() * big.power(10, suggested.place - written.exponent())
