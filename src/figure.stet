@@ -1,6 +1,6 @@
 // Rounded numbers, and the interval of values that each one stands for.
 import big { Integer }
-import ./ratio { Fraction, Ratio, at_most, product }
+import ./ratio { Fraction, Ratio, at_most, is_above_zero, product }
 
 // The number `count` × 10^`place`, where `place` is that of its last significant digit. So 2.5 is
 // 25 at place -1, 2.50 is 250 at place -2, and 1,600 to the nearest hundred is 16 at place 2.
@@ -152,6 +152,28 @@ pub fn Figure.with_two_digits(value: Ratio, place: Int) -> Figure {
   figure
 }
 
+// How many of its steps there are in so many of its unit.
+pub fn Figure.steps_in(self, units: Integer) -> Integer {
+  require @place <= 0
+  claim result.value() == units.value() * big.power(10, -@place) * @parts
+
+  units.mul(Integer.from_int(10).pow(-@place)).mul_int(@parts)
+}
+
+// Splits it, without its sign, into a number of a unit that's `size` times as large, and the rest.
+pub fn Figure.carry(self, size: Integer) -> (Integer, Figure) {
+  require @place <= 0, is_above_zero(size)
+  spec steps = size.value() * big.power(10, -@place) * @parts
+
+  // Nothing is lost, and nothing is left to carry.
+  claim result.1.place == @place and result.1.parts == @parts
+  claim result.0.value() * steps + result.1.count.value() == @count.value().abs()
+  claim result.0.value() >= 0 and 0 <= result.1.count.value() < steps
+
+  division = @count.abs().div_rem_floor(@steps_in(size)) else panic("no unit is empty")
+  (division.quotient, Figure { ..self, count: division.remainder })
+}
+
 fn digit_count(number: Integer) -> Int {
   claim result == decimal(number.value().abs()).size
   claim (result < 2) == (number.value().abs() < 10)
@@ -195,6 +217,22 @@ pub proof fn coarser_figure_covers(fine: Figure, coarse: Figure, value: Fraction
   prove large.top * small.bottom == times * (small.top * large.bottom)
   prove at_most(coarse.exact_low(), fine.exact_low())
   prove at_most(fine.exact_high(), coarse.exact_high())
+  ratio.order_is_transitive(coarse.exact_low(), fine.exact_low(), value)
+  ratio.order_is_transitive(value, fine.exact_high(), coarse.exact_high())
+}
+
+// 3/4 covers all that 6/8 does.
+pub proof fn fewer_parts_cover(fine: Figure, coarse: Figure, value: Fraction) {
+  require value.bottom > 0,
+    fine.covers(value),
+    coarse.place == fine.place,
+    coarse.parts <= fine.parts
+  require coarse.count.value() * fine.parts == fine.count.value() * coarse.parts
+  claim coarse.covers(value)
+
+  prove at_most(coarse.exact_low(), fine.exact_low())
+  prove at_most(fine.exact_high(), coarse.exact_high())
+
   ratio.order_is_transitive(coarse.exact_low(), fine.exact_low(), value)
   ratio.order_is_transitive(value, fine.exact_high(), coarse.exact_high())
 }

@@ -59,6 +59,7 @@ pub spec fn Proper.is_in_lowest_terms(self) -> Bool {
 pub fn in_lowest_terms(count: Nat, parts: Denominator, is_character: Bool) -> (Nat, Proper?) {
   claim if result.1 is some(left) {
     left.is_in_lowest_terms()
+      and left.denominator <= parts
       and (result.0.value() * left.denominator + left.numerator) * parts
         == count.value() * left.denominator
   } else {

@@ -6,9 +6,9 @@ import ./digit_strings {
   are_digits, are_zeros, has_group_commas, is_grouped_in_threes, value_of, without_commas,
 }
 import ./conversion { Conversion, honest_rounding_agrees }
-import ./figure { Figure, coarser_figure_covers }
+import ./figure { Figure, coarser_figure_covers, fewer_parts_cover, nearest_count_reaches }
 import ./fractions { Denominator, Proper }
-import ./ratio { Ratio }
+import ./ratio { Ratio, is_above_zero }
 import ./rounding { Rounding }
 import ./tokens { Passage, word_list }
 

@@ -68,3 +68,94 @@ proof fn no_digit_is_gained(written: Numeral, suggested: Figure, reread: Figure,
       == 10 * (suggested.count.value().abs() * big.power(10, filled - dropped - 1))
   }
 }
+
+// What's read from the whole number and the fraction that `fraction_text` writes for this figure.
+fn Numeral.reread_fraction(self, figure: Figure, is_negative: Bool) -> Numeral {
+  require figure.parts is 2 | 3 | 4 | 8 | 16 | 32 | 64
+  spec denominator = result.fraction?.denominator else 1
+  claim result.is_negative == is_negative and result.decimals == 0 and result.multiplier is none
+  claim (value_of(result.digits) * denominator + (result.fraction?.numerator else 0)) * figure.parts
+    == figure.count.value().abs() * denominator
+  claim denominator <= figure.parts
+  claim if result.is_bare_fraction { value_of(result.digits) == 0 }
+
+  (whole, fraction) = fractions.in_lowest_terms(figure.count.magnitude, figure.parts, false)
+  Numeral {
+    ..@reread_whole(whole.to_integer()),
+    is_negative,
+    fraction,
+    is_bare_fraction: whole.is_zero() and fraction is not none,
+  }
+}
+
+fn Numeral.reread_whole(self, number: Integer) -> Numeral {
+  claim value_of(result.digits) == number.value().abs()
+  claim result.decimals == 0 and result.multiplier is none
+
+  proof written_value(Figure { count: number, place: 0 }, 0)
+  Numeral.parse(@whole_text(number)) else panic("it's well formed")
+}
+
+// The same for a suggestion that's a fraction. It still passes in lowest terms, even though "½" has
+// half the step.
+pub fn fraction_passes(
+  conversion: Conversion,
+  first: Figure,
+  second: Numeral,
+  denominator: Denominator,
+  zeros: Zeros,
+) -> Bool {
+  claim result
+
+  suggested = conversion.suggest(first, Rounding { place: 0, denominator })
+  if suggested.parts == 1 { return true }  // It's in decimals, which `suggestion_passes` covers.
+  written = second.reread_fraction(suggested, suggested.count.negative)
+  reread = written.figure(zeros)
+  value = first.value()
+  spec converted = conversion.exact(first.exact())
+  prove suggested.place == 0 and suggested.covers(converted) and converted.bottom > 0
+  proof nearest_count_reaches(suggested, converted, 3)
+  prove suggested.count.value().abs() >= 3
+  if written.fraction is none {
+    whole = Figure { count: written.signed(number_in(written.digits)), place: 0 }
+    proof fewer_parts_cover(suggested, whole, converted)
+    proof coarser_figure_covers(whole, reread, converted)
+  } else {
+    proof fewer_parts_cover(suggested, reread, converted)
+  }
+
+  proof honest_rounding_agrees(conversion, value, first, reread)
+  conversion.agrees(first, reread)
+}
+
+// The same for a suggestion in two parts, where the first unit is `size` of the second.
+pub fn mixed_passes(
+  conversion: Conversion,
+  first: Figure,
+  last: Numeral,
+  size: Integer,
+  rounding: Rounding,
+) -> Bool {
+  require is_above_zero(size), last.multiplier is none
+  require rounding.place <= 0, rounding.place == 0 or rounding.denominator is none
+  claim result
+
+  suggested = conversion.suggest(first, rounding)
+  is_negative = suggested.count.negative
+  (larger, rest) = suggested.carry(size)
+  written = if rest.parts == 1 {
+    proof written_value(rest, rest.place)
+    Numeral { ..(Numeral.parse(last.unsigned_text(rest)) else return false), is_negative }
+  } else {
+    last.reread_fraction(rest, is_negative)
+  }
+
+  reread = written.figure_after(last.reread_whole(larger).whole_size().mul(size))
+  value = first.value()
+  spec converted = conversion.exact(first.exact())
+  prove reread.place == suggested.place and reread.parts <= suggested.parts
+  prove reread.count.value() * suggested.parts == suggested.count.value() * reread.parts
+  proof fewer_parts_cover(suggested, reread, converted)
+  proof honest_rounding_agrees(conversion, value, first, reread)
+  conversion.agrees(first, reread)
+}

@@ -13,6 +13,18 @@ fn style_of(second: Measurement, at: Int) -> Numeral {
 }
 
 pub fn rounding_for(pair: Pair, at: Int, zeros: Zeros) -> Rounding {
+  // Decimals are rounded where the author rounded, and two parts are rounded to their step.
+  spec figure_written = pair.second.figure(at, zeros)
+  claim if pair.second.is_plain() { result == Rounding { place: figure_written.place } }
+  claim if pair.second.numerals[at].fraction is some(fraction) {
+    result.denominator == fraction.denominator
+  }
+
+  claim (result.mixed_from is not none) == (pair.second.first_part is not none)
+  claim if pair.second.first_part is not none and pair.second.numerals.size == 1 {
+    result.place == figure_written.place and result.parts() == figure_written.parts
+  }
+
   style = style_of(pair.second, at)
   denominator = style.fraction?.denominator
   first = pair.second.first_part
@@ -21,7 +33,7 @@ pub fn rounding_for(pair: Pair, at: Int, zeros: Zeros) -> Rounding {
   mixed_from = if needs_both_parts(pair) {
     Integer.from_int(0)
   } else {
-    steps_in(first.size, figure)
+    figure.steps_in(first.size)
   }
 
   Rounding { place: figure.place, denominator, mixed_from }
@@ -32,23 +44,11 @@ fn needs_both_parts(pair: Pair) -> Bool {
   pair.first.first_part is none and pair.first.unit.line == pair.second.unit.line
 }
 
-// How many of the figure's steps there are in so many of its unit.
-fn steps_in(units: Integer, figure: Figure) -> Integer {
-  units.mul(Integer.from_int(10).pow(-figure.place)).mul_int(figure.parts)
-}
-
-// Splits a figure, without its sign, into a number of a unit that's `size` times as large, and the
-// rest.
-fn carry(figure: Figure, size: Integer) -> (Integer, Figure) {
-  division = figure.count.abs().div_rem_floor(steps_in(size, figure)) else panic("no unit is empty")
-  (division.quotient, Figure { ..figure, count: division.remainder })
-}
-
 // There's a figure for each of the second measurement's numerals.
 pub fn write(pair: Pair, figures: [Figure]) -> Text {
   second = pair.second
   if second.first_part is some(first) {
-    (larger, rest) = carry(figures[0], first.size)
+    (larger, rest) = figures[0].carry(first.size)
     if not larger.is_zero() or needs_both_parts(pair) {
       sign = if figures[0].count.negative { "-" } else { "" }
       comma = if first.has_comma { "," } else { "" }

@@ -3,7 +3,7 @@ import big { Integer }
 import unicode
 import ./conversion { Scale }
 import ./numerals { Numeral }
-import ./ratio { Ratio }
+import ./ratio { Fraction, Ratio, equal, product }
 import ./tokens { Passage, Token }
 
 // Only units of the same kind convert to each other. `line` is the unit's line in the table.
@@ -11,6 +11,17 @@ pub data Unit { line: Int, kind: Text, scale: Scale }
 
 // How many of `smaller` make one of this unit, if the two can be mixed as feet and inches can.
 pub fn Unit.size_in(self, smaller: Unit) -> Integer? {
+  claim if result is some(size) {
+    size.value() > 1
+      and @kind == smaller.kind
+      and @scale.offset.exact().top == 0
+      and smaller.scale.offset.exact().top == 0
+      and equal(
+        @scale.factor.exact(),
+        product(Fraction { top: size.value(), bottom: 1 }, smaller.scale.factor.exact()),
+      )
+  }
+
   (own, other) = (@scale, smaller.scale)
   has_offset = not own.offset.top.is_zero() or not other.offset.top.is_zero()
   if @kind != smaller.kind or has_offset or own.factor.is_at_most(other.factor) { return none }
