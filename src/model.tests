@@ -338,7 +338,7 @@ test "after a leading word alone, a pair is a reading unless it's only right as 
 
 const pieces = tokens.word_list("""
   12 0 1,000 .5 2½ 1990 twenty five hundred million minus - − + ± / ( ) [ ] , . ; ° °C °F miles km in
-  to and or by of at rise about as much warmer below zero a
+  to and or by of at rise about as much warmer below zero a 1/2 ½ 3 ft 2 lb oz
   """)
 
 test "no jumble of the words that matter makes it panic" (picks: List<(u8, Bool)>, at: u8) {

@@ -39,3 +39,16 @@ expect_summary '80,001 pairs: 0 ok, 20,000 wrong, 0 unclear, 60,001 not checked'
 zeros=$(repeat 100000 0)
 echo "1.000000${zeros}0 miles (1.609344${zeros}2 km), 1.000000${zeros}0 miles (1.609344${zeros}1 km)" > in
 expect_summary '2 pairs: 1 ok, 1 wrong, 0 unclear, 0 not checked'
+
+# Fractions and mixed units, with some that are judged again from each later start.
+printf 'length | 0.3048 | 0 | ft\nlength | 0.0254 | 0 | in\nlength | 0.001 | 0 | mm\n' >> units
+repeat 10000 'a 1½ in (38 mm); a 2 ft, 8 1/2 in (13 mm); a 1,820 mm (5 ft 6½ in); a ¼–½ in (6–13 mm); ' > in
+{ repeat 50000 '1 ft 1/2 '; echo 'in (13 mm)'; } >> in
+expect_summary '40,001 pairs: 20,000 ok, 10,000 wrong, 0 unclear, 10,001 not checked'
+
+# A carry that runs through 100,000 digits.
+nines=$(repeat 100000 9)
+echo "${nines} ft 11 63/64 in (1 miles 5 ft); 1${zeros}½ in (12${zeros} ft); ${nines}.99 ft (1 ft 1 in)" > in
+expect_summary '3 pairs: 0 ok, 3 wrong, 0 unclear, 0 not checked'
+printf "  it doesn't agree: suggest 1%s ft 0 in\n" "$zeros" > expected
+tail -n 1 out | tr -d , | cmp - expected
