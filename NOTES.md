@@ -9,6 +9,8 @@
   left.
 - **Is "11 stone, 4 lb (170 lb)" wrong?** From after its comma it would be "4 lb (170 lb)", which is
   "not checked" only for being in one unit. Here a later start has to agree, so it's wrong.
+- **What's suggested for "340 g (1 lb 2 oz or 18 oz)"?** Each conversion gets "12 oz". But two in one
+  unit with "or" between them are a range, so the editor has to drop one for the pair to pass.
 - **Should a later fraction change how a plain temperature is taken?** In "The temperature was 2 °C
   (3.6 °F) to 2½ °C (4.5 °F) warmer", the first pair is taken as a reading and called wrong, as it was
   before fractions were read. With "3 °C" or "2 1/2 °C" after it, it's unclear.
@@ -18,7 +20,8 @@
    that README.md's "Precision" gives them.
 2. A pair whose intervals don't overlap is always called wrong, however small the gap, unless
    it's only wrong by a first sign that's in doubt, or by where its first figure starts, as README.md's
-   "Dashes" and "Where the first figure starts" say. The program's own rounding never changes a verdict.
+   "Dashes" and "Where the first figure starts" say. The program's own rounding never changes a
+   verdict.
 3. A temperature change converts without the offset, and a reading converts with it.
 4. When the words don't settle whether it's a change or a reading, the report says so and shows
    both results.

@@ -21,7 +21,7 @@ with 2 for a bad option, table or file, and otherwise with 0.
 |-|-|
 | wrong | The two intervals don't overlap. If it's not settled whether a temperature is a reading or a change, they don't overlap either way. |
 | unclear | A temperature could be a reading or a change, and agrees as at least one of them. See also "Leading words" below. |
-| not checked | It looks like a pair, but can't be read as one, or its sign is in doubt. Check it by hand. |
+| not checked | It looks like a pair, but can't be read as one, or its sign or its start is in doubt. Check it by hand. |
 
 No list of words always tells a reading from a change. So if a temperature is wrong in one sense and
 agrees in the other, at both ends for a range, its finding ends with one more line. It's still wrong:
@@ -37,7 +37,8 @@ agrees in the other, at both ends for a range, its finding ends with one more li
     temperature | 5/9      | -32 | °F, degrees Fahrenheit
 
 A value of x is (x + offset) × factor in a base unit that you choose for each kind. The numbers are
-taken as exact, so write 5/9 and not 0.5556. List each spelling and plural.
+taken as exact, so write 5/9 and not 0.5556. List each spelling and plural. In units.txt, plain
+gallons, pints, cups, fluid ounces, tablespoons and teaspoons are American.
 
 ## Precision
 A number stands for every value within half a step of its last significant digit: 2.5 covers 2.45 to
@@ -47,6 +48,33 @@ Zeros at the end of a whole number are placeholders, so 1,600 covers 1,550 to 1,
 50 to 150. But a temperature's first two digits always count, so 10 °C covers 9.5 to 10.5. With
 `--strict-zeros`, every zero counts. That catches "100 miles (100 km)", and also objects to
 "1,000 miles (1,600 km)".
+
+A fraction's step is one over its denominator as it's written, so 1¾ covers 1⅝ to 1⅞. Where the entire
+figure is a fraction with numerator 1, the step is halved: ½ covers ⅜ to ⅝. A mixed measurement is as
+precise as its last part, where every zero counts, so 5 ft 10 in covers 69.5 to 70.5 inches.
+
+## Fractions
+`½`, `1½`, `1 ½`, `1/2`, `1 1/2` and `1-1/2` are read on either side of a pair, with "/" or "⁄", and in
+ranges and temperatures too. The denominator is 2, 3, 4, 8, 16, 32 or 64, and the numerator is positive
+and smaller. A sign covers the whole figure.
+
+Where the second figure has a fraction, the suggestion is rounded to its denominator, or to quarters if
+that's 2. While that gives fewer than three parts, the next larger of 4, 8, 16, 32 and 64 is tried, and
+after those it's rounded as for a whole number. It's in lowest terms, and is written "1¾" if the
+author's fraction was one character and the answer has one, and otherwise "1 3/4". A range's
+whole-number end is suggested like its fractional end.
+
+## Mixed units
+Two parts are read as one measurement, as in `6 ft 2 in`, `7 pounds, 8 ounces`, `six feet two inches`,
+`6-foot-2-inch` and `4 ft 8½ in`. By the table, the first unit has to be a whole number of the second,
+and neither may have an offset. The first number is whole, and the second part is less than one of the
+first unit. A sign covers both. It may be paired with one of its own units, as in
+`11 stone 4 lb (158 lb)`.
+
+Where the second figure is mixed, the suggestion is rounded to its step, keeps its unit names and comma,
+and carries: "6 ft 0 in", and never "5 ft 12 in". If the first part would be 0, it's in the smaller unit
+alone, as for any single figure. But "11 in (1 ft 8 in)" gets "0 ft 11 in", since a pair that's all in
+one unit isn't checked.
 
 ## Phrasings
 - **Pairs:** `12 miles (19 km)`, `12 miles [about 19 km]`, `a 12-mile-long (19 km) hike`,
@@ -70,10 +98,17 @@ Zeros at the end of a whole number are placeholders, so 1,600 covers 1,550 to 1,
   that dash as its sign, as in "- 20 °C (-4 °F)". "-20 °C (68 °F)" and "-2 oz (75 g)" are wrong. The
   limit is that a sign that was really lost, as in "-430 m (1,410 ft)", is listed but doesn't fail a
   run.
+- **Where the first figure starts:** in "cut 2 1/2-inch (13 mm) slices" and "for 2 miles, 300 feet
+  (91 m) of it steep", two quantities only look like one. So a pair that would be wrong is "not checked"
+  if it would agree with its first figure starting after the space before a fraction, or after the
+  comma between parts. All of it is shown, with the reason "it depends on where the first figure
+  starts". The limit is that a real slip of this kind, as in "1 1/2 lb (225 g)", is listed but doesn't
+  fail a run.
 - **Comparisons:** a measurement in brackets that's followed there by "warmer", "cooler", "colder",
   "hotter", "higher" or "lower", as in "3,000 m (500 ft higher)", is "not checked" even if it agrees.
   It's judged if the first measurement has the same word, as in "300 m higher (1,000 ft higher)".
-- **Not checked:** fractions, mixed units such as `5 ft 10 in`, dimensions such as `3 × 4 m`,
+- **Not checked:** other fractions (`11/2`, `3/5`, `half a mile`, `1½ million`), other mixed forms
+  (`5 ft 14 in`, `6'2"`, three parts, parts joined by "and", ranges), dimensions such as `3 × 4 m`,
   scientific notation, decimal commas, counts from zero such as `20 degrees below zero Fahrenheit`,
   ranges that may share a "hundred" such as `two to three hundred miles`, and units that aren't in
   the table. These are listed if they're in the bracketed form and one of the units is recognized,
@@ -81,7 +116,7 @@ Zeros at the end of a whole number are placeholders, so 1,600 covers 1,550 to 1,
 
 ## Limits
 The text can't settle these spellings, since real pairs look the same. Each is judged on a piece of
-its number, so a right conversion may be called wrong, and a wrong one may pass.
+what was written, so a right conversion may be called wrong, and a wrong one may pass.
 
 | Spelling | What's judged | It looks like |
 |-|-|-|
@@ -90,6 +125,7 @@ its number, so a right conversion may be called wrong, and a wrong one may pass.
 | `two thousand, fifty miles` | fifty miles | `a town of two thousand, fifty miles (80 km) away` |
 | `threescore and ten miles` | ten miles | `uphill and ten miles (16 km) long` |
 | `3 m by 4 m (10 ft)` | 4 m | `beat 8 m by 2 cm (0.8 in)` |
+| `3,000 m (500 ft or 170 yd higher)` | 500 ft, as a conversion of 3,000 m | `3,000 m (9,800 ft; 500 ft higher)` |
 
 ## What's proved, and what's tested
 The proofs start once a pair has been found, and cover all digits, factors and offsets. They're about
@@ -99,6 +135,10 @@ runs that finish, and don't rule out a panic or a hang.
 - Digits such as "1,250.50" are accepted exactly when they're well formed, and get their true value.
   Their significant digits are as "Precision" says. Reading a sign, a word such as "million" or a
   number in words is only tested.
+- A fraction, and the two parts of a mixed measurement, get their true value and the step that
+  "Precision" gives them. Reading a numerator and a denominator from the text is only tested.
+- The number of one unit in another is only used if it's whole and neither has an offset. Which words
+  make a mixed measurement is only tested.
 
 **The verdict**
 - Two figures agree exactly when their intervals overlap, in arithmetic that never rounds.
@@ -112,19 +152,25 @@ runs that finish, and don't rule out a panic or a hang.
   as a change.
 - Any other pair is "ok" if it agrees, in its own sense for a temperature, and otherwise "wrong".
   Which sense the words give is only tested.
-- The one exception to these statuses is a wrong pair whose first sign is in doubt. It's "not
-  checked" exactly when it wouldn't be wrong with the other sign, so a pair that agrees under neither
-  is always "wrong". Which dashes and words put a sign in doubt is only tested.
+- The only exceptions to these statuses are wrong pairs whose first sign or start is in doubt. One is
+  "not checked" exactly when it wouldn't be wrong with the other sign, or from a later start. So a pair
+  that agrees under neither sign, and from no start, is always "wrong". A first figure with no fraction
+  and one unit has no later start. Which dashes and words put a sign in doubt is only tested, and so
+  is finding the later starts and what's left from each.
 - A wrong temperature's finding ends with "it would agree as a reading", or "as a change", exactly
   when it agrees in that sense.
 
 **The suggestion**
-- It's the nearest figure to the exact conversion, and a tie goes away from zero. It's rounded where
-  the author rounded, or just enough finer to have two digits. For an exact zero, it's rounded to a
-  whole number or finer.
+- It's the nearest figure to the exact conversion, and a tie goes away from zero. In decimals, it's
+  rounded where the author rounded, or just enough finer to have two digits. For an exact zero, it's
+  rounded to a whole number or finer.
+- For a fraction, it's in the first denominator that gives three parts, as "Fractions" says, and is put
+  in lowest terms. In two parts, it's rounded to their step, and nothing is lost or left to carry. Which
+  end of a range is followed, and when the smaller unit stands alone, is only tested.
 - Its digits, as they're written out with their commas, point and zeros, can be read again. With the
   same sign and multiplier, they then agree with the first figure, in a run with the same options. A
-  suggestion made without `--strict-zeros` may not pass with it. Putting the digits in the report's
+  suggestion made without `--strict-zeros` may not pass with it. A fraction in lowest terms still
+  agrees, and so do two parts after the carry. Spelling a fraction, putting the numbers in the report's
   line, and finding them again in a sentence, is only tested.
 
 **The report and the exit code**
@@ -142,6 +188,8 @@ whole, and telling a reading from a change by the words.
   suggestion put in. It draws every two units of a kind in units.txt under each of their names, with
   factors worked out from their definitions. It also draws ranges, multipliers, and temperatures
   whose sense is settled, suggested or open.
+- A second model does the same for fractions and mixed units, between some lengths, masses, volumes and
+  temperature readings. It draws each denominator and spelling, ranges, signs and later starts.
 - Drawn spellings check that a number is judged whole or not at all: signs, words, counts from zero,
   fractions, decimal commas, symbols between digits, mixed units and dimensions. A spelling that
   they don't draw could still be judged on a piece, and "Limits" names some that are.
