@@ -129,7 +129,6 @@ pub proof fn nearest_count_reaches(figure: Figure, value: Fraction, steps: Int) 
   size = figure.count.value().abs()
   (half_step, distance) = (step.top * value.bottom, 2 * step.bottom * value.top.abs())
   prove (2 * size - 1) * half_step <= distance < (2 * size + 1) * half_step
-  prove ((2 * steps - 1) * half_step <= distance) == (size >= steps)
 }
 
 // Rounds to the given place, or to a finer one if that would leave less than two digits. Otherwise
@@ -217,6 +216,8 @@ pub proof fn coarser_figure_covers(fine: Figure, coarse: Figure, value: Fraction
   prove large.top * small.bottom == times * (small.top * large.bottom)
   prove at_most(coarse.exact_low(), fine.exact_low())
   prove at_most(fine.exact_high(), coarse.exact_high())
+
+  // The coarse interval reaches as far as the fine one at each end.
   ratio.order_is_transitive(coarse.exact_low(), fine.exact_low(), value)
   ratio.order_is_transitive(value, fine.exact_high(), coarse.exact_high())
 }
@@ -233,6 +234,7 @@ pub proof fn fewer_parts_cover(fine: Figure, coarse: Figure, value: Fraction) {
   prove at_most(coarse.exact_low(), fine.exact_low())
   prove at_most(fine.exact_high(), coarse.exact_high())
 
+  // The coarse interval reaches as far as the fine one at each end.
   ratio.order_is_transitive(coarse.exact_low(), fine.exact_low(), value)
   ratio.order_is_transitive(value, fine.exact_high(), coarse.exact_high())
 }

@@ -264,7 +264,6 @@ fn Numeral.unsigned_text(self, figure: Figure) -> Text {
   unpadded = figure.count.magnitude.decimal() + "0".repeat(zeros)
   digits = "0".repeat(decimals + 1 - unpadded.size) + unpadded
   prove digits.bytes == written_digits(figure, place)
-  prove are_digits(digits)
   whole = digits[..digits.size - decimals]
   is_grouped = whole.size > if @has_commas { 3 } else { 4 }
   grouped = if is_grouped { digit_strings.group_in_threes(whole) } else { "{whole}" }

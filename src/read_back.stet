@@ -19,6 +19,8 @@ pub fn suggestion_passes(
     multiplier: second.multiplier,
   }
 
+  // It keeps its sign.
+  prove written.is_negative == (suggested.count.value() < 0)
   reread = written.figure(zeros)
   value = first.value()
 
@@ -60,6 +62,8 @@ proof fn no_digit_is_gained(written: Numeral, suggested: Figure, reread: Figure,
       == suggested.count.value().abs()
   } else {
     big.exponents_add(10, filled - dropped, dropped)
+
+    // It would keep some of the zeros that fill it out.
     prove reread.count.value().abs()
       == suggested.count.value().abs() * big.power(10, filled - dropped)
 
@@ -92,7 +96,6 @@ fn Numeral.reread_whole(self, number: Integer) -> Numeral {
   claim value_of(result.digits) == number.value().abs()
   claim result.decimals == 0 and result.multiplier is none
 
-  proof written_value(Figure { count: number, place: 0 }, 0)
   Numeral.parse(@whole_text(number)) else panic("it's well formed")
 }
 
@@ -154,8 +157,21 @@ pub fn mixed_passes(
   value = first.value()
   spec converted = conversion.exact(first.exact())
   prove reread.place == suggested.place and reread.parts <= suggested.parts
+
+  // The last part has the same value as before, and so the two parts together do.
+  spec earlier = larger.value() * size.value() * big.power(10, -suggested.place)
+  spec last_count = value_of(written.digits) * reread.parts + (written.fraction?.numerator else 0)
+  spec total = earlier * reread.parts + last_count
+  prove last_count * suggested.parts == rest.count.value() * reread.parts
+  prove reread.count.value() == if is_negative { -total } else { total }
+  proof parts_add_up(earlier, last_count, reread.parts, rest.count.value(), suggested.parts)
   prove reread.count.value() * suggested.parts == suggested.count.value() * reread.parts
   proof fewer_parts_cover(suggested, reread, converted)
   proof honest_rounding_agrees(conversion, value, first, reread)
   conversion.agrees(first, reread)
+}
+
+proof fn parts_add_up(whole: Int, count: Int, parts: Int, other_count: Int, other_parts: Int) {
+  require count * other_parts == other_count * parts
+  claim (whole * parts + count) * other_parts == (whole * other_parts + other_count) * parts
 }
