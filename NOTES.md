@@ -1,19 +1,12 @@
 # Notes
 
 ## Open questions about the spec
-- **What's suggested for "10 in (1 ft 2 in)"?** The smaller unit alone would give "10 in (10 in)",
-  which is "not checked", and rule 5 says that it has to pass. So where the first figure is in that
-  same unit, the suggestion keeps both parts: "0 ft 10 in".
-- **Is a suggestion for "(4 ft 6½ in)" rounded to halves or to quarters?** A mixed figure goes to its
-  step, and a fraction in halves goes to quarters. Here it's halves, unless only the smaller unit is
-  left.
-- **Is "11 stone, 4 lb (170 lb)" wrong?** From after its comma it would be "4 lb (170 lb)", which is
-  "not checked" only for being in one unit. Here a later start has to agree, so it's wrong.
-- **What's suggested for "340 g (1 lb 2 oz or 18 oz)"?** Each conversion gets "12 oz". But two in one
-  unit with "or" between them are a range, so the editor has to drop one for the pair to pass.
-- **Should a later fraction change how a plain temperature is taken?** In "The temperature was 2 °C
-  (3.6 °F) to 2½ °C (4.5 °F) warmer", the first pair is taken as a reading and called wrong, as it was
-  before fractions were read. With "3 °C" or "2 1/2 °C" after it, it's unclear.
+- **What does `--fives g` suggest for "8.00 oz (325 g)"?** The nearest multiple of 5 is 225, but
+  "8.00 oz (225 g)" is wrong, and rule 5 says that a suggestion has to pass. So a figure whose multiple
+  of 5 wouldn't agree is suggested as it is without the option: "227 g". That's decided for each end of
+  a range, so very close ends can come out in reverse, as "7.99–8 oz" gets "227–225 g".
+- **Is "minus 25 °C" written all in digits, for `--fives`?** Here it is, since its number is, however
+  the sign is spelled. "25 thousand" isn't.
 
 ## Rules that must always hold
 1. A pair is never called wrong if some real measurement rounds to both of its figures, at the steps
@@ -26,7 +19,8 @@
 4. When the words don't settle whether it's a change or a reading, the report says so and shows
    both results.
 5. If I put the suggested figure in the manuscript, the pair passes. It's fit to print: its fraction
-   is in lowest terms, and nothing is left to carry.
+   is in lowest terms, and nothing is left to carry. The exception is two conversions that then read as
+   a range, which README.md gives under "Limits".
 6. A pair is never passed or called wrong on a piece of what the author wrote as its number, such as
    the "2 inch" in "1/2 inch", the "2 in" in "6 ft 2 in" or the "20 °C" in "minus-20 °C". The
    exceptions are the spellings that the text can't settle, which README.md names under "Limits".
@@ -38,13 +32,18 @@
     that it does excuse is still listed.
 11. A doubt about where the first figure starts never excuses a pair that's wrong from each start, or
     one with no fraction or mixed units. A pair that it does excuse is still listed, in full.
+12. With valid names, `--fives` never changes which pairs are listed, their statuses or the exit code.
 
 ## Other rules that a user would notice
 - Intervals that only touch do overlap, so "2.5 cm (26 mm)" passes.
 - The first figure is taken as the source, and the suggestion replaces the second.
 - A phrase can wrap across lines, but not across a blank line. Columns count characters from 1.
-- A suggestion in decimals is rounded where the author rounded the second figure, but has at least two
-  significant digits unless it's zero or mixed. A tie rounds away from zero, in any suggestion.
+- Unless it's in fives, a suggestion in decimals is rounded where the author rounded the second figure,
+  but has at least two significant digits unless it's zero or mixed. A tie rounds away from zero, in any
+  suggestion.
+- A suggestion in fives may be finer than the author's figure, so "3 lb (2,000 g)" gets "1,360 g".
+- A name after `--fives` is matched as it is in a manuscript, so "Grams" and "fl-oz" will do.
+- A suggestion for "(4 ft 6½ in)" is in halves, its step, unless only the smaller unit is left.
 - A suggestion keeps the author's multiplier, even in "0.000000 million km".
 - A suggested range is joined as the author's was, except that a dash before a minus sign becomes
   "to", as in "-10 to -5". So does a hyphen or an "and" that would make one number of the two ends, as
@@ -53,6 +52,8 @@
   kelvins and degrees Rankine convert like lengths.
 - A sign of a reading counts only next to the pair, apart from words such as "about". So "the
   temperature was above 2 °C (3.6 °F)" has only its leading word, and is unclear.
+- In "the temperature was 2 °C (3.6 °F) to 2½ °C (4.5 °F) warmer", the comparison may be for both pairs,
+  so the first is unclear. The later number may be any that can be read, with or without a fraction.
 - A range agrees only if both of its ends do, in the same sense.
 - Two measurements in brackets are "not checked", and not wrong, if they're in the same unit or of
   different kinds, or if only one is a range. So are two that are described differently, as in
@@ -81,6 +82,7 @@
   "1 and 1/2" is "not checked". "1–1/2" with an en dash, "0-1/2" and "0 and 1/2" are ranges.
 - The ½ in "5 ft ½ in" or "0½" isn't the entire figure, so its step isn't halved. Each end of a range
   is a figure of its own, and only its first end can start later.
+- A later start has to agree to excuse a pair, so "11 stone, 4 lb (170 lb)" is wrong.
 - A mixed measurement's parts are joined by a space, a comma or a hyphen. Its last part has no sign, and
   no word such as "thousand". A suggestion is written with spaces, even for "6-foot-2-inch".
 - Unless the two are read as one, a measurement is "not checked" if it follows a larger unit of its
