@@ -1,5 +1,5 @@
 // Fractions, from the manuscript to the report.
-import ./findings
+import ./findings { Status }
 import ./samples { brief, sample_table, unchecked }
 
 test "a fraction is read however it's spelled, on either side" {
@@ -123,6 +123,14 @@ test "a comparison after a second pair with a fraction may be for the first too"
     sample_table(),
   ) else panic("two pairs")
   expect first.status == :unclear
+}
+
+test "after a plain temperature, a later fraction counts just as a later whole number does" {
+  later = each("3", "2½", "2 ½", "2 1/2", "2-1/2", "½", "-½", "minus 2½")
+  joiner = each(" to ", " and ", " or ", " – ")
+  (ending, status) = each(("warmer", Status.unclear), ("all day", Status.wrong))
+  text = "The temperature was 2 °C (3.6 °F){joiner}{later} °C (4.5 °F) {ending}."
+  expect findings.check(text, sample_table())[0].status == status
 }
 
 test "a pair isn't checked if it's only wrong by the number before its fraction" {

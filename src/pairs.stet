@@ -19,8 +19,6 @@ pub fn Pair.next(self) -> Int {
   if @has_closing_comma { @end + 1 } else { @end }
 }
 
-pub fn Pair.is_plain(self) -> Bool { @first.is_plain() and @second.is_plain() }
-
 pub fn Pair.is_temperature(self) -> Bool {
   not conversion.have_same_zero(@first.unit.scale, @second.unit.scale)
 }

@@ -284,7 +284,7 @@ fn may_be_difference(pair: Pair, passage: Passage) -> Bool {
   }
 
   // In "2 °C (3.6 °F) to 4 °C (7.2 °F) warmer", the comparison is for both pairs.
-  if is_joined and starts_other_end(pair, passage, at + 1) {
+  if is_joined and numerals.read_with_fraction(passage, at + 1) is not none {
     for later in at + 2..at + range_reach {
       if ends_sentence(passage, later) { break }
       if starts_comparison(passage, later) { return true }
@@ -292,12 +292,6 @@ fn may_be_difference(pair: Pair, passage: Passage) -> Bool {
   }
 
   starts_comparison(passage, at) or starts_change_noun(passage, at)
-}
-
-// A pair with no fraction is judged as it was before fractions were read, so "2½" can't follow it.
-fn starts_other_end(pair: Pair, passage: Passage, at: Int) -> Bool {
-  numerals.read(passage, at) is not none
-    or (not pair.is_plain() and numerals.read_with_fraction(passage, at) is not none)
 }
 
 // This is wider than what settles a change, since it only leaves the sense open.
