@@ -5,7 +5,7 @@ import ./numerals { Zeros }
 import ./pairs { Found, Obstacle, Pair }
 import ./suggestions
 import ./tokens { Passage, Position }
-import ./units { Table }
+import ./units { Table, Unit }
 import ./verdict { Evidence, Figures, Outcome, Verdict, all_overlap }
 import ./wording
 import ./conversion { Scale, Sense }
@@ -53,24 +53,30 @@ spec fn points_to(details: [Text], sense: Sense) -> Bool {
   }
 }
 
-// With `strict_zeros`, the zeros at the end of a whole number are significant.
-pub fn check(manuscript: Str, table: Table, strict_zeros: Bool = false) -> List<Finding> {
-  // Each phrase that's found is judged with the given option, and no finding is lost or changed.
+// With `strict_zeros`, the zeros at the end of a whole number are significant. `fives` has the
+// units whose suggestions are in multiples of 5.
+pub fn check(
+  manuscript: Str,
+  table: Table,
+  strict_zeros: Bool = false,
+  fives: [Unit] = [],
+) -> List<Finding> {
+  // Each phrase that's found is judged with the given options, and no finding is lost or changed.
   claim finding_for.calls.size == pairs.find.calls.sum(call => call.result?.size else 0)
-  claim before finding_for(_, _, is_strict) { is_strict == strict_zeros }
+  claim before finding_for(_, _, is_strict, units) { is_strict == strict_zeros and units == fives }
   claim result.map(finding => some(finding)) == finding_for.calls.map(call => call.result)
 
   var findings = List<Finding>()
   tokens.each_paragraph(manuscript, passage => {
     for found in pairs.find(passage, table) {
-      findings.push(finding_for(found, passage, strict_zeros))
+      findings.push(finding_for(found, passage, strict_zeros, fives))
     }
   })
 
   findings
 }
 
-fn finding_for(found: Found, passage: Passage, strict_zeros: Bool) -> Finding {
+fn finding_for(found: Found, passage: Passage, strict_zeros: Bool, fives: [Unit]) -> Finding {
   claim if found is :unchecked(_, _, _) { result.status == :unchecked }
 
   // A pair has the status that's due, unless it's only wrong by a sign or a start that's in doubt.
@@ -114,7 +120,7 @@ fn finding_for(found: Found, passage: Passage, strict_zeros: Bool) -> Finding {
   match found {
     :unchecked(start, end, obstacle) => not_checked(passage, start, end, obstacle)
     :pair(pair) => {
-      judged = judge(pair, passage, strict_zeros)
+      judged = judge(pair, passage, strict_zeros, fives)
       if judged.is_wrong()
           and pair.with_other_sign(passage) is some(other)
           and not judge(other, passage, strict_zeros).is_wrong() {
@@ -177,7 +183,7 @@ fn finding_at(
   }
 }
 
-fn judge(pair: Pair, passage: Passage, strict_zeros: Bool) -> Verdict {
+fn judge(pair: Pair, passage: Passage, strict_zeros: Bool, fives: [Unit] = []) -> Verdict {
   claim result.is_wrong() == is_due_wrong(pair, passage, strict_zeros)
   claim result.is_wrong()
     or overlap_somehow(
@@ -187,11 +193,18 @@ fn judge(pair: Pair, passage: Passage, strict_zeros: Bool) -> Verdict {
     )
 
   evidence = wording.evidence_for(pair, passage)
+  in_fives: Zeros? = if suggestions.takes_fives(pair.second, fives) {
+    zeros_rule(strict_zeros, pair.is_temperature())
+  } else {
+    none
+  }
+
   verdict.judge(
     pair.first.unit.scale,
     pair.second.unit.scale,
     evidence,
     figures_of(pair, strict_zeros),
+    in_fives,
   )
 }
 

@@ -27,6 +27,7 @@ pub type Numeral {
   digits: Digits,
   decimals: Size = 0,
   has_commas: Bool = false,
+  is_in_words: Bool = false,
   hundreds: Int? = none,  // The number before the word "hundred", if it has that word.
   pub readonly multiplier: Multiplier? = none,
   pub readonly fraction: Proper? = none,
@@ -81,12 +82,20 @@ pub fn Numeral.parse(text: Str) -> Numeral? {
   Numeral { digits, decimals: fraction.size, has_commas }
 }
 
+// What's read where this number is written in digits.
+pub fn Numeral.from_whole(number: Integer) -> Numeral {
+  Numeral { is_negative: number.sign() < 0, digits: number.magnitude.decimal() }
+}
+
 pub fn Numeral.is_zero(self) -> Bool {
   @fraction is none and @digits.bytes.all(digit => digit == '0')
 }
 
 // Whether it's written with no decimals and no fraction.
 pub fn Numeral.is_whole_number(self) -> Bool { @decimals == 0 and @fraction is none }
+
+// False of "fifty" and of "50 thousand". Its sign may be a word.
+pub fn Numeral.is_all_digits(self) -> Bool { not @is_in_words and @multiplier is none }
 
 pub fn Numeral.negated(self) -> Numeral {
   claim every figure: Figure, opposite: Figure, zeros: Zeros {
@@ -399,10 +408,10 @@ fn read_unsigned(passage: Passage, start: Int) -> (Numeral, Int)? {
   }
 
   if passage.key(end) == "hundred" {
-    return (Numeral { digits: "{value * 100}", hundreds: value }, end + 1)
+    return (Numeral { digits: "{value * 100}", is_in_words: true, hundreds: value }, end + 1)
   }
 
-  (Numeral { digits: "{value}" }, end)
+  (Numeral { digits: "{value}", is_in_words: true }, end)
 }
 
 fn word_value(word: Str) -> Int? {

@@ -9,8 +9,10 @@ pub fn sample_table() -> Table {
 }
 
 // The only finding's status, and its figures or else its phrase and its reason.
-pub fn brief(manuscript: Str, strict_zeros: Bool = false) -> Text {
-  [finding] = findings.check(manuscript, sample_table(), strict_zeros) else panic("one pair")
+pub fn brief(manuscript: Str, strict_zeros: Bool = false, fives: [Str] = []) -> Text {
+  table = sample_table()
+  units = fives.map(name => table.get(name) else panic("units.txt has {name}"))
+  [finding] = findings.check(manuscript, table, strict_zeros, units) else panic("one pair")
   if finding.status == :unchecked { return unchecked(finding.phrase, finding.details[0]) }
   "{finding.status}: {finding.details.join("; ").cut_text(": ").1 else ""}"
 }

@@ -6,6 +6,7 @@ import ./numerals { Numeral, Zeros }
 import ./pairs { Pair }
 import ./rounding { Rounding }
 import ./tokens { Passage }
+import ./units { Unit }
 
 // The numeral that the suggestion for this end is modeled on.
 fn style_of(second: Measurement, at: Int) -> Numeral {
@@ -37,6 +38,13 @@ pub fn rounding_for(pair: Pair, at: Int, zeros: Zeros) -> Rounding {
   }
 
   Rounding { place: figure.place, denominator, mixed_from }
+}
+
+// Whether its suggestion may be in fives, where the user asked for that in these units.
+pub fn takes_fives(second: Measurement, units: [Unit]) -> Bool {
+  units.any(unit => unit.line == second.unit.line)
+    and second.first_part is none
+    and second.numerals.all(numeral => numeral.is_whole_number() and numeral.is_all_digits())
 }
 
 // "10 in (0 ft 10 in)" passes, but "10 in (10 in)" wouldn't be checked.

@@ -130,3 +130,9 @@ pub fn Table.named(self, passage: Passage, start: Int, end: Int) -> Unit? {
   if passage.key(start) == "-" or passage.key(end - 1) == "-" { return none }
   try @by_name.get(name_key(passage.tokens[start..end]))
 }
+
+// The unit with this name, spelled in any way that a manuscript may spell it.
+pub fn Table.get(self, name: Str) -> Unit? {
+  passage = Passage(name)
+  if passage.tokens.is_empty() { none } else { @named(passage, 0, passage.tokens.size) }
+}

@@ -1,6 +1,8 @@
 // Judges a pair's figures, as a reading, as a change or as both.
 import ./conversion { Conversion, Scale, Sense }
 import ./figure { Figure }
+import ./fives
+import ./numerals { Zeros }
 import ./ratio { equal, product }
 import ./rounding { Rounding }
 
@@ -39,7 +41,14 @@ spec fn Outcome.is_for(self, from: Scale, to: Scale, sense: Sense, ends: [Figure
     }
 }
 
-pub fn judge(from: Scale, to: Scale, evidence: Evidence, ends: [Figures]) -> Verdict {
+// To have suggestions in fives, pass the rule that their zeros would be read by.
+pub fn judge(
+  from: Scale,
+  to: Scale,
+  evidence: Evidence,
+  ends: [Figures],
+  in_fives: Zeros? = none,
+) -> Verdict {
   claim (result is :plain(_)) == conversion.have_same_zero(from, to)
   claim match result {
     :plain(outcome) => outcome.is_for(from, to, :reading, ends)
@@ -64,19 +73,22 @@ pub fn judge(from: Scale, to: Scale, evidence: Evidence, ends: [Figures]) -> Ver
       == not (all_overlap(from, to, :reading, ends) or all_overlap(from, to, :change, ends))
   }
 
-  if conversion.have_same_zero(from, to) { return :plain(outcome_as(from, to, :reading, ends)) }
+  if conversion.have_same_zero(from, to) {
+    return :plain(outcome_as(from, to, :reading, ends, in_fives))
+  }
+
   if evidence is :settles(sense) {
-    outcome = outcome_as(from, to, sense, ends)
+    outcome = outcome_as(from, to, sense, ends, in_fives)
     only_opposite_agrees = not outcome.agrees and all_agree(from, to, sense.opposite(), ends)
     return :settled(sense, outcome, only_opposite_agrees)
   }
 
-  as_reading = outcome_as(from, to, :reading, ends)
+  as_reading = outcome_as(from, to, :reading, ends, in_fives)
   if evidence == :suggests_reading and as_reading.agrees {
     return :settled(:reading, as_reading, only_opposite_agrees: false)
   }
 
-  as_change = outcome_as(from, to, :change, ends)
+  as_change = outcome_as(from, to, :change, ends, in_fives)
   if evidence == :suggests_reading and not as_change.agrees {
     return :settled(:reading, as_reading, only_opposite_agrees: false)
   }
@@ -84,14 +96,23 @@ pub fn judge(from: Scale, to: Scale, evidence: Evidence, ends: [Figures]) -> Ver
   :unsettled(as_reading, as_change)
 }
 
-fn outcome_as(from: Scale, to: Scale, sense: Sense, ends: [Figures]) -> Outcome {
+fn outcome_as(from: Scale, to: Scale, sense: Sense, ends: [Figures], in_fives: Zeros?) -> Outcome {
   claim result.is_for(from, to, sense, ends)
 
   conversion = Conversion { from, to, sense }
-  Outcome {
-    agrees: all_agree(from, to, sense, ends),
-    suggestions: ends.map(end => conversion.suggest(end.first, end.rounding)),
+  agrees = all_agree(from, to, sense, ends)
+
+  // Where the figures agree, the report only says what the first converts to.
+  zeros = if agrees { none } else { in_fives }
+  Outcome { agrees, suggestions: ends.map(end => end.suggestion(conversion, zeros)) }
+}
+
+fn Figures.suggestion(self, conversion: Conversion, in_fives: Zeros?) -> Figure {
+  if in_fives is some(zeros) and fives.suggest(conversion, @first, zeros) is some(figure) {
+    return figure
   }
+
+  conversion.suggest(@first, @rounding)
 }
 
 fn all_agree(from: Scale, to: Scale, sense: Sense, ends: [Figures]) -> Bool {
