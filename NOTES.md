@@ -42,7 +42,8 @@
   but has at least two significant digits unless it's zero or mixed. A tie rounds away from zero, in any
   suggestion.
 - A suggestion in fives may be finer than the author's figure, so "3 lb (2,000 g)" gets "1,360 g".
-- A name after `--fives` is matched as it is in a manuscript, so "Grams" and "fl-oz" will do.
+- A name after `--fives` is matched as it is in a manuscript, so "Grams" and "fl-oz" will do. If the
+  option is repeated, its names add up.
 - A suggestion for "(4 ft 6½ in)" is in halves, its step, unless only the smaller unit is left.
 - A suggestion keeps the author's multiplier, even in "0.000000 million km".
 - A suggested range is joined as the author's was, except that a dash before a minus sign becomes

@@ -5,7 +5,7 @@ import cli
 import io
 import system
 import ./findings { Finding, Status }
-import ./units { Table }
+import ./units { Table, Unit }
 
 // Checks the unit conversions in plain-text manuscripts, such as "12 miles (19 km)".
 // With no FILE, it reads standard input.
@@ -13,14 +13,15 @@ data Options {
   files: List<cli.File>,
   units: cli.File,     // the table of units, in lines of: kind | factor | offset | names
   strict_zeros: Bool,  // count the zeros at the end of a whole number as significant
+  fives: List<Text>,   // suggest multiples of 5 in these units, as in: g,ml
   all: Bool,           // also list the pairs that agree
 }
 
 Options is cli.Cli {
-  files as "FILE", units as "-u --units TABLE", all as "-a --all"
+  files as "FILE", units as "-u --units TABLE", fives as "--fives UNITS", all as "-a --all"
 }
 
-// A file that can't be used, with the message for the user.
+// A file or a name that can't be used, with the message for the user.
 type BadInput { message: Text }
 
 fn name_of(file: cli.File?) -> Str {
@@ -58,6 +59,21 @@ fn read_table(file: cli.File) -> Table {
   table
 }
 
+// Finds the units that are named in each use of --fives.
+fn read_fives(lists: [Text], table: Table) -> List<Unit> {
+  var units = List<Unit>()
+  for names in lists {
+    for name in names.split(',') {
+      if name.is_blank() { fail BadInput { message: "--fives: a unit's name is empty" } }
+      unit = table.get(name)
+        else fail BadInput { message: "--fives: the table has no unit named \"{name}\"" }
+      units.push(unit)
+    }
+  }
+
+  units
+}
+
 fn print_findings(found: [Finding], file_name: Str, all: Bool) {
   // Each is printed once and in order. Only the pairs that agree may be left out.
   claim if succeeds {
@@ -76,15 +92,24 @@ fn print_findings(found: [Finding], file_name: Str, all: Bool) {
 }
 
 // Prints one manuscript's findings, and adds their statuses to `statuses`.
-fn check_file(file: cli.File?, table: Table, options: Options, edit statuses: List<Status>) {
-  claim before findings.check(_, _, is_strict) { is_strict == options.strict_zeros }
+fn check_file(
+  file: cli.File?,
+  table: Table,
+  fives: [Unit],
+  options: Options,
+  edit statuses: List<Status>,
+) {
+  claim before findings.check(_, _, is_strict, units) {
+    is_strict == options.strict_zeros and units == fives
+  }
+
   claim before print_findings(shown, _, all) {
     all == options.all and findings.check returned shown
   }
 
   claim if succeeds { print_findings returned _ }
 
-  found = findings.check(read_text(file), table, options.strict_zeros)
+  found = findings.check(read_text(file), table, options.strict_zeros, fives)
   statuses.append(found.map(finding => finding.status))
   print_findings(found, name_of(file), options.all)
 }
@@ -105,11 +130,15 @@ spec fn has_found_wrong_pair() -> Bool {
 }
 
 fn main() -> u8 {
-  // It exits with 2 if a file couldn't be used, else with 1 if a pair is wrong, and else with 0.
-  claim if read_table failed _ or check_file failed _ { result == 2 }
-  claim if read_table returned _ and check_file never failed {
+  // It exits with 2 if a file or a name couldn't be used, else with 1 if a pair is wrong, and else
+  // with 0.
+  claim if read_table failed _ or read_fives failed _ or check_file failed _ { result == 2 }
+  claim if read_table returned _ and read_fives never failed and check_file never failed {
     result == if has_found_wrong_pair() { 1 } else { 0 }
   }
+
+  // A bad name stops it before anything is checked.
+  claim if read_fives failed _ { check_file never called }
 
   // A script that sees 0 can trust that each manuscript was checked, and that nothing was wrong.
   claim if result == 0 { not has_found_wrong_pair() }
@@ -121,6 +150,7 @@ fn main() -> u8 {
 
   options = cli.read<Options>("convcheck") catch e { return cli.report(e) }
   table = read_table(options.units) catch e { return complain(e) }
+  fives = read_fives(options.fives, table) catch e { return complain(e) }
 
   // A manuscript that can't be read doesn't stop the others from being checked.
   var statuses = List<Status>(), error_code: u8 = 0
@@ -135,7 +165,7 @@ fn main() -> u8 {
     invariant error_code == if check_file never failed { 0 } else { 2 }
     invariant error_code != 0 or findings.check.calls.size == at
 
-    check_file(file, table, options, edit statuses) catch e {
+    check_file(file, table, fives, options, edit statuses) catch e {
       match e {
         BadInput(problem) => error_code = complain(problem)
         io.Error(reason) => return io.report(2, "convcheck: the report is incomplete: {reason}")

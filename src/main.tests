@@ -40,6 +40,63 @@ test "the options" with scenarios {
   })
 }
 
+test "--fives covers each unit that it names, under all of its names" with scenarios {
+  with_tool(() => {
+    recipe = "8 oz (227 g)\n\n4 oz (225 grams)\n\n¾ cup (125 mL)\n\n12½ inches (215 mm)\n"
+    for names in ["g,ml", "g --fives ml", "millilitres,Gram,g,fl-oz"] {
+      expect run_command("-u units --all --fives {names}", input: recipe) == CommandResult {
+        exit_code: 1,
+        stdout: """
+          stdin:1:1: ok: 8 oz (227 g)
+            it agrees: converts to 227 g
+          stdin:3:1: wrong: 4 oz (225 grams)
+            it doesn't agree: suggest 115 grams
+          stdin:5:1: wrong: ¾ cup (125 mL)
+            it doesn't agree: suggest 175 mL
+          stdin:7:1: wrong: 12½ inches (215 mm)
+            it doesn't agree: suggest 318 mm
+
+          """,
+        stderr: "4 pairs: 1 ok, 3 wrong, 0 unclear, 0 not checked\n",
+      }
+    }
+  })
+}
+
+test "an unknown or empty name after --fives stops the run" with scenarios {
+  with_tool(() => {
+    for (names, unknown) in [("g,mugs", "mugs"), ("G", "G"), ("g;ml", "g;ml"), ("5", "5")] {
+      expect run_command("-u units --fives {names} bad") == CommandResult {
+        exit_code: 2,
+        stderr: "convcheck: --fives: the table has no unit named \"{unknown}\"\n",
+      }
+    }
+
+    for names in ["g,", ",g", "g,,ml", ""] {
+      expect run_command("-u units --fives={names} bad")
+        == CommandResult { exit_code: 2, stderr: "convcheck: --fives: a unit's name is empty\n" }
+    }
+  })
+}
+
+test "a later fraction leaves a temperature unclear, with or without --fives" with scenarios {
+  with_tool(() => {
+    input = "The temperature was 2 °C (3.6 °F) to 2½ °C (4.5 °F) warmer.\n"
+    for command in ["-u units", "-u units --fives °F"] {
+      expect run_command(command, input: input) == CommandResult {
+        stdout: """
+          stdin:1:21: unclear: 2 °C (3.6 °F)
+            the words around it don't settle whether it's a reading or a change
+            as a reading, it doesn't agree: suggest 35.6 °F
+            as a change, it agrees: converts to 3.6 °F
+
+          """,
+        stderr: "2 pairs: 1 ok, 0 wrong, 1 unclear, 0 not checked\n",
+      }
+    }
+  })
+}
+
 test "the user's table decides" with scenarios {
   with_tool(() => {
     write_file("irish", "length | 2.048 | 0 | miles\nlength | 1 | 0 | km\n")
