@@ -2,7 +2,7 @@
 import big { Integer }
 import ./definitions { Kind, Unit }
 import ./findings { Finding, Status }
-import ./samples { sample_table }
+import ./samples { sample_table, units_named }
 import ./tokens
 import ./units { Table }
 
@@ -46,7 +46,7 @@ fn Number.text(self) -> Text {
   if @count.negative { "-{digits}" } else { digits }
 }
 
-data Case { from: Unit, to: Unit, is_change: Bool, strict_zeros: Bool }
+data Case { from: Unit, to: Unit, is_change: Bool, strict_zeros: Bool, in_fives: Bool = false }
 
 // The place of a number's last significant digit.
 fn Case.place_of(self, number: Number) -> Int {
@@ -126,8 +126,26 @@ data End { first: Number, second: Number }
 
 fn Case.all_agree(self, ends: [End]) -> Bool { ends.all(end => @agrees(end.first, end.second)) }
 
+// The nearest multiple of 5, if the exact conversion is 25 or more from zero and that passes.
+fn Case.multiple_of_five(self, end: End) -> Number? {
+  exact = @absolute(end.first.value(), @from).sub(@absolute(Integer.from_int(0), @to))
+  five = ten_to(0).mul_int(5 * @to.size)
+  below = quotient(exact.abs(), five)
+  if below.sub_int(5).sign() < 0 { return none }
+  is_past_half = exact.abs().sub(below.mul(five)).mul_int(2).compare(five) >= 0
+  count = below.add_int(if is_past_half { 1 } else { 0 }).mul_int(5 * exact.sign())
+  number = Number { count, decimals: 0, has_commas: end.second.text().contains(",") }
+  if @agrees(end.first, number) { number } else { none }
+}
+
 fn Case.mended(self, ends: [End]) -> List<End> {
-  ends.map(end => End { ..end, second: @suggestion(end.first, end.second) })
+  takes_fives = @in_fives
+    and not @all_agree(ends)
+    and ends.all(end => end.second.decimals == 0 and end.second.multiplier == :one)
+  ends.map(end => {
+    multiple = if takes_fives { @multiple_of_five(end) } else { none }
+    End { ..end, second: multiple else @suggestion(end.first, end.second) }
+  })
 }
 
 table Joiner | text: Str {
@@ -189,7 +207,8 @@ fn Case.is_only_wrong_by_sign(self, ends: [End]) -> Bool {
 fn compare(case: Case, wording: Wording, ends: [End], layout: Layout, table: Table) {
   (firsts, seconds) = (ends.map(end => end.first), ends.map(end => end.second))
   phrase = "{layout.write(firsts, case.from)} ({layout.write(seconds, case.to)})"
-  [finding] = findings.check("{wording.lead} {phrase}", table, case.strict_zeros)
+  fives = units_named(if case.in_fives { [case.to.title] } else { [] }, table)
+  [finding] = findings.check("{wording.lead} {phrase}", table, case.strict_zeros, fives)
     else panic("one pair: {phrase}")
   expect finding.phrase == phrase
 
@@ -237,12 +256,13 @@ test "a pair is wrong exactly when its intervals don't overlap, and its suggesti
   layout: Layout,
   is_change: Bool,
   strict_zeros: Bool,
+  in_fives: Bool,
 ) {
   set_time_limit(120s)
   table = sample_table()
   draws: List<Draw> = if high is some(draw) { [low, draw] } else { [low] }
   for (from, to) in unit_pairs {
-    case = Case { from, to, is_change, strict_zeros }
+    case = Case { from, to, is_change, strict_zeros, in_fives }
     ends = draws.map(draw => {
       first = first_style.number(Integer.from_int(draw.count))
       End { first, second: case.near_truth(first, second_style, draw.miss) }
@@ -307,6 +327,36 @@ test "a pair whose first number has gained a minus sign is reported as the model
   compare(case, :reading, ends, layout, sample_table())
 }
 
+// The first test seldom draws a second figure that takes fives, or a conversion that's near 25.
+test "a whole number is suggested in fives as the model says, and that passes" (
+  low: (i8, Miss),
+  high: (i8, Miss)?,
+  decimals: Decimals,
+  layout: Layout,
+  strict_zeros: Bool,
+) {
+  set_time_limit(120s)
+  table = sample_table()
+  draws: List<(i8, Miss)> = if high is some(draw) { [low, draw] } else { [low] }
+  for (from, to) in unit_pairs {
+    case = Case { from, to, is_change: false, strict_zeros, in_fives: true }
+    ends = draws.map(((count, miss)) => {
+      first = Number { count: Integer.from_int(count), decimals }
+      mistaken = Number { ..first, count: first.count.add_int(miss) }
+      End { first, second: case.near_truth(mistaken, Style { decimals: 0 }, miss) }
+    })
+
+    for wording in Wording.all {
+      if from.kind != :temperature and wording != :change { continue }
+      compare(case, wording, ends, layout, table)
+      for sense in wording.senses(case, ends) {
+        expect sense.all_agree(sense.mended(ends))
+        compare(case, wording, sense.mended(ends), layout, table)
+      }
+    }
+  }
+}
+
 const leads =
   tokens.word_list("at to from above below hit hits hitting reach reaches reached reaching")
 
@@ -351,4 +401,20 @@ test "no jumble of the words that matter makes it panic" (picks: List<(u8, Bool)
     from_column = text.char_list()[finding.position.column - 1..].map(letter => "{letter}").join("")
     expect from_column.replace("  ", " ").starts_with(finding.phrase)
   }
+}
+
+test "--fives changes nothing in a jumble but what's suggested" (picks: List<u8>, at: u8) {
+  var words = picks.map(pick => pieces[Int(pick) % pieces.size])
+  words.insert(
+    Int(at) % (words.size + 1),
+    each("82 °F (62 °C)", "82 °F (45 °C)", "23 miles (35 km)"),
+  )
+  table = sample_table()
+  reports = [units_named([], table), units_named(["°C", "°F", "km", "in", "oz"], table)].map(
+    fives => findings.check(words.join(" "), table, fives: fives).map(finding => Finding {
+      ..finding,
+      details: finding.details.map(line => "{line.cut_text("suggest").0}"),
+    })
+  )
+  expect reports[0] == reports[1]
 }

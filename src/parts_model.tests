@@ -1,7 +1,7 @@
 // The model for fractions and mixed units, written from the ticket. model.tests has the decimals.
 import ./definitions { Unit }
 import ./findings { Status }
-import ./samples { sample_table }
+import ./samples { sample_table, units_named }
 import ./units { Table }
 
 // It's `count` / `per` of its last unit. `per` is a denominator, or else a power of ten.
@@ -93,7 +93,7 @@ fn Side.text(self) -> Text {
 }
 
 // Temperatures are all readings here, and every zero counts unless the pair has `has_placeholders`.
-data Pair { first: Side, second: Side, has_placeholders: Bool }
+data Pair { first: Side, second: Side, has_placeholders: Bool, in_fives: Bool }
 
 // A number's step, as so many units over so many.
 fn Pair.step(self, side: Side, number: Number) -> (i128, i128) {
@@ -159,7 +159,24 @@ fn Side.example(self, at: Int) -> Number {
   }
 }
 
+// The nearest multiple of 5, where that's asked for and passes.
+fn Pair.multiple_of_five(self, at: Int) -> Number? {
+  is_whole = @second.larger is none and @second.numbers.all(number => number.per == 1)
+  if not @in_fives or not is_whole or @agrees() { return none }
+  exact = absolute(@first.numbers[at], @first.unit) - fineness * @second.unit.zero
+  if size(exact) < 25 * fineness * @second.unit.size { return none }
+  multiple = Number { count: 5 * @steps(at, 1, 5), per: 1 }
+  end = Pair {
+    ..self,
+    first: Side { ..@first, numbers: [@first.numbers[at]] },
+    second: Side { ..@second, numbers: [multiple] },
+  }
+
+  if end.agrees() { multiple } else { none }
+}
+
 fn Pair.single_suggestion(self, at: Int) -> Number {
+  if @multiple_of_five(at) is some(multiple) { return multiple }
   example = @second.example(at)
   if not example.has_fraction() { return @in_decimals(at, @step(@second, example)) }
   least = if example.per == 2 { 4 } else { example.per }
@@ -234,8 +251,9 @@ fn compare(pair: Pair, table: Table) {
   phrase = "{pair.first.text()} ({pair.second.text()})"
   mended = "{pair.first.text()} ({pair.suggested_text()})"
   text = "It was {phrase} outside.\n\nIt was {mended} outside."
+  fives = units_named(if pair.in_fives { [pair.second.unit.title] } else { [] }, table)
   [finding, again] =
-    findings.check(text, table, not pair.has_placeholders) else panic("two pairs: {text}")
+    findings.check(text, table, not pair.has_placeholders, fives) else panic("two pairs: {text}")
   expect (again.phrase, again.status) == (mended, Status.ok)
 
   label = if pair.first.unit.kind == :temperature { "as a reading, " } else { "" }
@@ -322,6 +340,7 @@ test "a pair with fractions or mixed units is reported as the model says, and it
   first_style: Style,
   second_style: Style,
   has_placeholders: Bool,
+  in_fives: Bool,
 ) {
   set_time_limit(120s)
   table = sample_table()
@@ -331,6 +350,7 @@ test "a pair with fractions or mixed units is reported as the model says, and it
         first: first_style.side(from),
         second: second_style.side(to),
         has_placeholders,
+        in_fives,
       }
 
       pair.add_end(low)
