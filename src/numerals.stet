@@ -7,6 +7,7 @@ import ./digit_strings {
 }
 import ./conversion { Conversion, honest_rounding_agrees }
 import ./figure { Figure, coarser_figure_covers, fewer_parts_cover, nearest_count_reaches }
+import ./fives
 import ./fractions { Denominator, Proper }
 import ./ratio { Ratio, is_above_zero }
 import ./rounding { Rounding }
@@ -84,6 +85,8 @@ pub fn Numeral.parse(text: Str) -> Numeral? {
 
 // What's read where this number is written in digits.
 pub fn Numeral.from_whole(number: Integer) -> Numeral {
+  claim value_of(result.digits) == number.value().abs()
+
   Numeral { is_negative: number.sign() < 0, digits: number.magnitude.decimal() }
 }
 

@@ -73,6 +73,43 @@ proof fn no_digit_is_gained(written: Numeral, suggested: Figure, reread: Figure,
   }
 }
 
+// The same for a suggestion in fives.
+pub fn fives_pass(conversion: Conversion, first: Figure, second: Numeral, zeros: Zeros) -> Bool {
+  require second.is_all_digits()
+  claim result
+
+  // If there's none, it's in decimals, which `suggestion_passes` covers.
+  suggested = fives.suggest(conversion, first, zeros) else return true
+  unsigned = Numeral.parse(second.unsigned_text(suggested)) else return false
+  written = Numeral { ..unsigned, is_negative: suggested.count.sign() < 0 }
+  reread = written.figure(zeros)
+  proof written_value(suggested, suggested.place)
+  proof digits_are_read_one_way(suggested, reread, zeros)
+  proof digits_are_read_one_way(reread, suggested, zeros)
+  prove reread.place == suggested.place and reread.count.value() == suggested.count.value()
+  conversion.agrees(first, reread)
+}
+
+// Of two readings of a whole number by the same rule, neither has more placeholders.
+proof fn digits_are_read_one_way(a: Figure, b: Figure, zeros: Zeros) {
+  spec a_size = a.count.value().abs()
+  spec b_size = b.count.value().abs()
+
+  require a.place >= 0, b.place >= 0
+  require zeros.allow(a_size, a.place, 0), zeros.allow(b_size, b.place, 0)
+  require a_size * big.power(10, a.place) == b_size * big.power(10, b.place)
+
+  claim a.place <= b.place
+
+  if a.place > b.place {
+    big.exponents_add(10, a.place - b.place, b.place)
+    prove b_size == a_size * big.power(10, a.place - b.place)
+
+    // So `b` would have kept a zero that the rule drops.
+    prove b_size == 10 * (a_size * big.power(10, a.place - b.place - 1))
+  }
+}
+
 // What's read from the whole number and the fraction that `fraction_text` writes for this figure.
 fn Numeral.reread_fraction(self, figure: Figure, is_negative: Bool) -> Numeral {
   require figure.parts is 2 | 3 | 4 | 8 | 16 | 32 | 64

@@ -30,14 +30,30 @@ pub spec fn all_overlap(from: Scale, to: Scale, sense: Sense, ends: [Figures]) -
   }
 }
 
+// Whether this is the figure to suggest. It's only rounded as the author's was if it can't be in
+// fives.
+spec fn Figures.call_for(self, figure: Figure, conversion: Conversion, in_fives: Zeros?) -> Bool {
+  is_usual = @rounding.gives(figure, conversion.exact(@first.exact()))
+  zeros = in_fives else return is_usual
+  fives.is_due(figure, conversion, @first, zeros)
+    or (is_usual and fives.are_ruled_out(conversion, @first, zeros))
+}
+
 // Whether this is the right outcome for the figures, when they're taken in this sense.
-spec fn Outcome.is_for(self, from: Scale, to: Scale, sense: Sense, ends: [Figures]) -> Bool {
+spec fn Outcome.is_for(
+  self,
+  from: Scale,
+  to: Scale,
+  sense: Sense,
+  ends: [Figures],
+  in_fives: Zeros?,
+) -> Bool {
   conversion = Conversion { from, to, sense }
   @agrees == all_overlap(from, to, sense, ends)
     and @suggestions.size == ends.size
     and every at, end in ends {
       conversion.overlaps(end.first, @suggestions[at])
-        and end.rounding.gives(@suggestions[at], conversion.exact(end.first.exact()))
+        and end.call_for(@suggestions[at], conversion, if @agrees { none } else { in_fives })
     }
 }
 
@@ -51,14 +67,16 @@ pub fn judge(
 ) -> Verdict {
   claim (result is :plain(_)) == conversion.have_same_zero(from, to)
   claim match result {
-    :plain(outcome) => outcome.is_for(from, to, :reading, ends)
-    :settled(chosen, outcome, only_opposite_agrees) => outcome.is_for(from, to, chosen, ends)
+    :plain(outcome) => outcome.is_for(from, to, :reading, ends, in_fives)
+    :settled(chosen, outcome, only_opposite_agrees) => outcome.is_for(
+      from, to, chosen, ends, in_fives,
+    )
       and only_opposite_agrees
         == (not outcome.agrees and all_overlap(from, to, chosen.opposite(), ends))
       and (evidence == :settles(chosen) or (evidence == :suggests_reading and chosen == :reading))
     :unsettled(as_reading, as_change) => evidence is not :settles(_)
-      and as_reading.is_for(from, to, :reading, ends)
-      and as_change.is_for(from, to, :change, ends)
+      and as_reading.is_for(from, to, :reading, ends, in_fives)
+      and as_change.is_for(from, to, :change, ends, in_fives)
   }
 
   claim if evidence == :suggests_reading and not conversion.have_same_zero(from, to) {
@@ -97,7 +115,7 @@ pub fn judge(
 }
 
 fn outcome_as(from: Scale, to: Scale, sense: Sense, ends: [Figures], in_fives: Zeros?) -> Outcome {
-  claim result.is_for(from, to, sense, ends)
+  claim result.is_for(from, to, sense, ends, in_fives)
 
   conversion = Conversion { from, to, sense }
   agrees = all_agree(from, to, sense, ends)
@@ -108,6 +126,9 @@ fn outcome_as(from: Scale, to: Scale, sense: Sense, ends: [Figures], in_fives: Z
 }
 
 fn Figures.suggestion(self, conversion: Conversion, in_fives: Zeros?) -> Figure {
+  claim @call_for(result, conversion, in_fives)
+  claim conversion.overlaps(@first, result)
+
   if in_fives is some(zeros) and fives.suggest(conversion, @first, zeros) is some(figure) {
     return figure
   }
