@@ -103,7 +103,6 @@ proof fn digits_are_read_one_way(a: Figure, b: Figure, zeros: Zeros) {
 
   if a.place > b.place {
     big.exponents_add(10, a.place - b.place, b.place)
-    prove b_size == a_size * big.power(10, a.place - b.place)
 
     // So `b` would have kept a zero that the rule drops.
     prove b_size == 10 * (a_size * big.power(10, a.place - b.place - 1))
@@ -201,6 +200,8 @@ pub fn mixed_passes(
   spec total = earlier * reread.parts + last_count
   prove last_count * suggested.parts == rest.count.value() * reread.parts
   prove reread.count.value() == if is_negative { -total } else { total }
+
+  // Adding the same whole number to equal fractions keeps them equal.
   proof parts_add_up(earlier, last_count, reread.parts, rest.count.value(), suggested.parts)
   prove reread.count.value() * suggested.parts == suggested.count.value() * reread.parts
   proof fewer_parts_cover(suggested, reread, converted)
