@@ -8,11 +8,14 @@ printf 'temperature | 1 | 0 | °C\ntemperature | 5/9 | -32 | °F\n' >> units
 repeat() { awk -v count="$1" -v text="$2" 'BEGIN { for (i = 0; i < count; i++) printf "%s", text }'; }
 
 # Checks the manuscript in the file "in", which has a wrong pair, and compares the summary.
+# Any options come after the summary.
 expect_summary() {
+  summary=$1
+  shift
   code=0
-  "$PROGRAM" --units units in > out 2> err || code=$?
+  "$PROGRAM" --units units "$@" in > out 2> err || code=$?
   [ "$code" = 1 ] || { echo "expected exit code 1, but got $code: $(cat err)"; exit 1; }
-  echo "$1" | diff - err
+  echo "$summary" | diff - err
 }
 
 # About a million words, in paragraphs.
@@ -51,4 +54,13 @@ nines=$(repeat 100000 9)
 echo "${nines} ft 11 63/64 in (1 miles 5 ft); 1${zeros}½ in (12${zeros} ft); ${nines}.99 ft (1 ft 1 in)" > in
 expect_summary '3 pairs: 0 ok, 3 wrong, 0 unclear, 0 not checked'
 printf "  it doesn't agree: suggest 1%s ft 0 in\n" "$zeros" > expected
+tail -n 1 out | tr -d , | cmp - expected
+
+# Suggestions in fives, with some that wouldn't pass, and one of 100,000 digits.
+repeat 10000 'a 12½ in (215 mm); a 8.00 in (325 mm); ' > in
+echo "1${zeros}8 in (1 mm)" >> in
+expect_summary '20,001 pairs: 0 ok, 20,001 wrong, 0 unclear, 0 not checked' --fives mm
+[ "$(grep -c 'suggest 320 mm' out)" = 10000 ]
+[ "$(grep -c 'suggest 203 mm' out)" = 10000 ]
+printf "  it doesn't agree: suggest 254%s205 mm\n" "${zeros#000}" > expected
 tail -n 1 out | tr -d , | cmp - expected
