@@ -7,6 +7,9 @@
   a range, so very close ends can come out in reverse, as "7.99–8 oz" gets "227–225 g".
 - **Is "minus 25 °C" written all in digits, for `--fives`?** Here it is, since its number is, however
   the sign is spelled. "25 thousand" isn't.
+- **Does the limit for "340 g (1 lb 2 oz or 18 oz)" cover "(1 yd 0 in or 35 in)"?** That reads as a
+  range too. A suggestion can leave it after "90 cm", and with `--fives in` after "3 ft". Here it's taken
+  as the same limit.
 
 ## Rules that must always hold
 1. A pair is never called wrong if some real measurement rounds to both of its figures, at the steps

@@ -14,8 +14,9 @@ Build it with `stet build -o out/convcheck`, and then:
     2 pairs: 0 ok, 1 wrong, 1 unclear, 0 not checked
 
 Name any number of UTF-8 files after the options, or none to read standard input. `--all` also lists
-the pairs that agree. The last line goes to standard error. It exits with 1 if any pair is wrong,
-with 2 for a bad option, table or file, and otherwise with 0.
+the pairs that agree, and `--fives g,ml` suggests [multiples of 5](#fives) in those units. The last
+line goes to standard error. It exits with 1 if any pair is wrong, with 2 for a bad option, table or
+file, and otherwise with 0.
 
 | Finding | Meaning |
 |-|-|
@@ -76,6 +77,19 @@ and carries: "6 ft 0 in", and never "5 ft 12 in". If the first part would be 0, 
 alone, as for any single figure. But "11 in (1 ft 8 in)" gets "0 ft 11 in", since a pair that's all in
 one unit isn't checked.
 
+## Fives
+With `--fives g,ml`, "8 oz (325 g)" gets "225 g" and not "227 g". The option takes names from the table,
+with commas between them, and each stands for its unit under all of its names. An unknown or empty name
+exits with 2 before anything is checked.
+
+It applies where the second measurement is in one of those units, isn't mixed, and has only whole
+numbers, written all in digits. If the exact conversion is 25 or more, ignoring its sign, the suggestion
+is the nearest multiple of 5, and a tie goes away from zero. Each end of a range is taken by itself, and
+so is each sense of a temperature. It never changes a status, or the figure after "converts to".
+
+A multiple of 5 is only suggested if it would pass. "8.00 oz (225 g)" and "at 325 °F (165 °C)" are wrong,
+so those conversions are still suggested as "227 g" and "163 °C".
+
 ## Phrasings
 - **Pairs:** `12 miles (19 km)`, `12 miles [about 19 km]`, `a 12-mile-long (19 km) hike`,
   `12 miles (19 km; 10 nmi)`, `12 miles, or 19 km.` and, for temperatures, `180°C/350°F`.
@@ -127,6 +141,10 @@ what was written, so a right conversion may be called wrong, and a wrong one may
 | `3 m by 4 m (10 ft)` | 4 m | `beat 8 m by 2 cm (0.8 in)` |
 | `3,000 m (500 ft or 170 yd higher)` | 500 ft, as a conversion of 3,000 m | `3,000 m (9,800 ft; 500 ft higher)` |
 
+A suggestion doesn't pass if it makes a range of two conversions that are joined by "or". In
+"340 g (1 lb 2 oz or 18 oz)", each gets "12 oz". But "340 g (12 oz or 12 oz)" reads as a range and is
+"not checked", so drop one of the two. The same goes for a suggestion that leaves "(1 yd 0 in or 35 in)".
+
 ## What's proved, and what's tested
 The proofs start once a pair has been found, and cover all digits, factors and offsets. They're about
 runs that finish, and don't rule out a panic or a hang.
@@ -159,11 +177,12 @@ runs that finish, and don't rule out a panic or a hang.
   is finding the later starts and what's left from each.
 - A wrong temperature's finding ends with "it would agree as a reading", or "as a change", exactly
   when it agrees in that sense.
+- These statuses are the same whichever units `--fives` names.
 
 **The suggestion**
-- It's the nearest figure to the exact conversion, and a tie goes away from zero. In decimals, it's
-  rounded where the author rounded, or just enough finer to have two digits. For an exact zero, it's
-  rounded to a whole number or finer.
+- Unless it's in fives, it's the nearest figure to the exact conversion, and a tie goes away from zero.
+  In decimals, it's rounded where the author rounded, or just enough finer to have two digits. For an
+  exact zero, it's rounded to a whole number or finer.
 - For a fraction, it's in the first denominator that gives three parts, as "Fractions" says, and is put
   in lowest terms. In two parts, it's rounded to their step, and nothing is lost or left to carry. Which
   end of a range is followed, and when the smaller unit stands alone, is only tested.
@@ -172,14 +191,20 @@ runs that finish, and don't rule out a panic or a hang.
   suggestion made without `--strict-zeros` may not pass with it. A fraction in lowest terms still
   agrees, and so do two parts after the carry. Spelling a fraction, putting the numbers in the report's
   line, and finding them again in a sentence, is only tested.
+- Where fives apply, it's the nearest multiple of 5, with a tie away from zero, unless the conversion is
+  less than 25 from zero or that multiple wouldn't agree. Then it's rounded as usual, and so is the figure
+  after "converts to". A multiple still agrees when its digits are read again by the same rule for zeros.
+  Looking up the names, which measurements take fives, and that the rule for zeros is the run's own, are
+  only tested.
 
 **The report and the exit code**
 - There's one finding for each phrase that's found. Unless writing fails, each is printed once and in
   order, and only those that are "ok" are left out without `--all`. A finding's other words, and the
   counts in the last line, are only tested.
-- It exits with 2 if the table or a manuscript can't be used, or the report can't be written.
+- It exits with 2 if the table, a name after `--fives` or a manuscript can't be used, or the report can't
+  be written. Once a name is refused, no manuscript is checked.
   Otherwise it exits with 1 if a finding is "wrong", and with 0 if none is. It exits with 0 only after
-  checking as many manuscripts as were named. The exit code for a bad option is only tested, and so
+  checking as many manuscripts as were named. The exit code for any other bad option is only tested, and so
   is the 141 for a closed pipe.
 
 **Only tested:** reading the files and the table, finding pairs and their positions, reading a number
@@ -190,6 +215,8 @@ whole, and telling a reading from a change by the words.
   whose sense is settled, suggested or open.
 - A second model does the same for fractions and mixed units, between some lengths, masses, volumes and
   temperature readings. It draws each denominator and spelling, ranges, signs and later starts.
+- Both models run with and without `--fives`. Jumbles of words check that it changes nothing in a
+  finding but what's suggested.
 - Drawn spellings check that a number is judged whole or not at all: signs, words, counts from zero,
   fractions, decimal commas, symbols between digits, mixed units and dimensions. A spelling that
   they don't draw could still be judged on a piece, and "Limits" names some that are.
