@@ -146,8 +146,12 @@ A suggestion doesn't pass if it makes a range of two conversions that are joined
 "not checked", so drop one of the two. The same goes for a suggestion that leaves "(1 yd 0 in or 35 in)".
 
 ## What's proved, and what's tested
-The proofs start once a pair has been found, and cover all digits, factors and offsets. They're about
-runs that finish, and don't rule out a panic or a hang.
+The proofs start once a pair has been found and accepted for checking. Finding pairs is only tested, and
+so is setting a phrase aside as "not checked" for its wording. So exit code 0 doesn't prove that a
+manuscript has no wrong conversion.
+
+The proofs cover all digits, factors and offsets. They're about runs that finish, and don't rule out a
+panic or a hang.
 
 **Reading a figure**
 - Digits such as "1,250.50" are accepted exactly when they're well formed, and get their true value.
@@ -155,19 +159,19 @@ runs that finish, and don't rule out a panic or a hang.
   number in words is only tested.
 - A fraction, and the two parts of a mixed measurement, get their true value and the step that
   "Precision" gives them. Reading a numerator and a denominator from the text is only tested.
-- The number of one unit in another is only used if it's whole and neither has an offset. Which words
-  make a mixed measurement is only tested.
+- The size of a mixed measurement's larger unit, such as 12 inches for a foot, is exactly the table's.
+  It's only worked out if it's whole and neither unit has an offset. Which words make a mixed
+  measurement is only tested.
 
 **The verdict**
 - Two figures agree exactly when their intervals overlap, in arithmetic that never rounds.
 - If some value rounds to the first figure, and its conversion rounds to the second, they agree.
 - A reading converts with the offsets, and a change converts without them.
 - Only units of one kind are compared, and a range only with a range. Both of its ends have to agree.
-- If no sense is given for a temperature, the verdict holds both results. Its status is "wrong" if
-  both disagree, and otherwise "unclear".
-- If the words only suggest a reading, the verdict holds both results, and the status is "unclear",
-  exactly when the pair agrees as a change and not as a reading. So it's never "wrong" if it agrees
-  as a change.
+- If the words don't say whether a temperature is a reading or a change, it's judged as both. It's
+  "wrong" if both disagree, and otherwise "unclear".
+- If the only sign of a reading is a leading word such as "at", the pair is "unclear" exactly when it
+  agrees as a change and not as a reading. So it's never "wrong" if it agrees as a change.
 - Any other pair is "ok" if it agrees, in its own sense for a temperature, and otherwise "wrong".
   Which sense the words give is only tested.
 - The only exceptions to these statuses are wrong pairs whose first sign or start is in doubt. One is
@@ -180,32 +184,37 @@ runs that finish, and don't rule out a panic or a hang.
 - These statuses are the same whichever units `--fives` names.
 
 **The suggestion**
+
+These are proved of the figure that's worked out. That the report shows that figure, with its sign,
+fraction and units spelled rightly, is only tested.
 - Unless it's in fives, it's the nearest figure to the exact conversion, and a tie goes away from zero.
   In decimals, it's rounded where the author rounded, or just enough finer to have two digits. For an
   exact zero, it's rounded to a whole number or finer.
-- For a fraction, it's in the first denominator that gives three parts, as "Fractions" says, and is put
-  in lowest terms. In two parts, it's rounded to their step, and nothing is lost or left to carry. Which
-  end of a range is followed, and when the smaller unit stands alone, is only tested.
-- Its digits, as they're written out with their commas, point and zeros, can be read again. With the
-  same sign and multiplier, they then agree with the first figure, in a run with the same options. A
-  suggestion made without `--strict-zeros` may not pass with it. A fraction in lowest terms still
-  agrees, and so do two parts after the carry. Spelling a fraction, putting the numbers in the report's
-  line, and finding them again in a sentence, is only tested.
-- Where fives apply, it's the nearest multiple of 5, with a tie away from zero, unless the conversion is
-  less than 25 from zero or that multiple wouldn't agree. Then it's rounded as usual, and so is the figure
-  after "converts to". A multiple still agrees when its digits are read again by the same rule for zeros.
-  Looking up the names, which measurements take fives, and that the rule for zeros is the run's own, are
-  only tested.
+- A fraction has the denominator that "Fractions" gives it, and is put in lowest terms. That a range's
+  whole-number end is suggested like its fractional end is only tested.
+- A mixed measurement is rounded to its step, and nothing is lost or left to carry. When the smaller
+  unit stands alone is only tested.
+- In fives, it's the nearest multiple of 5, and a tie goes away from zero. But it's rounded as usual if
+  the conversion is less than 25 from zero, or if that multiple wouldn't agree. The figure after
+  "converts to" is always rounded as usual. Which measurements `--fives` applies to is only tested, and
+  so is that it follows the run's rule for zeros.
+- A suggestion still agrees with the first figure once its digits are written out and read again, with
+  the same sign and any word such as "million". That holds for a fraction in lowest terms, a mixed
+  measurement after the carry, and a multiple of 5. It needs the same rule for zeros, so a suggestion
+  made without `--strict-zeros` may not pass with it. That the pair is found again in the corrected
+  sentence is only tested, and "Limits" gives an exception.
 
 **The report and the exit code**
 - There's one finding for each phrase that's found. Unless writing fails, each is printed once and in
-  order, and only those that are "ok" are left out without `--all`. A finding's other words, and the
-  counts in the last line, are only tested.
-- It exits with 2 if the table, a name after `--fives` or a manuscript can't be used, or the report can't
-  be written. Once a name is refused, no manuscript is checked.
-  Otherwise it exits with 1 if a finding is "wrong", and with 0 if none is. It exits with 0 only after
-  checking as many manuscripts as were named. The exit code for any other bad option is only tested, and so
-  is the 141 for a closed pipe.
+  order, and only those that are "ok" are left out without `--all`. What its printed lines say is only
+  tested, including the word for its status and that an unclear temperature shows both results. So are
+  the counts in the last line.
+- It exits with 2 if the table, a name after `--fives` or a manuscript is refused, or the report can't
+  be written. Once a name is refused, no manuscript is checked. Which files and names are refused is
+  only tested.
+- Otherwise it exits with 1 if a finding is "wrong", and with 0 if none is. It exits with 0 only after
+  checking as many manuscripts as were named. The exit code for any other bad option is only tested,
+  and so is the 141 for a closed pipe.
 
 **Only tested:** reading the files and the table, finding pairs and their positions, reading a number
 whole, and telling a reading from a change by the words.
@@ -219,7 +228,7 @@ whole, and telling a reading from a change by the words.
   finding but what's suggested.
 - Drawn spellings check that a number is judged whole or not at all: signs, words, counts from zero,
   fractions, decimal commas, symbols between digits, mixed units and dimensions. A spelling that
-  they don't draw could still be judged on a piece, and "Limits" names some that are.
+  they don't draw could still be judged on a piece. "Limits" and [REVIEWS.md](REVIEWS.md) name some.
 - Sentences that are built from parts check that a plain reading or change is never taken for the
   other. The word rules are still a heuristic, so a wrong temperature's finding says which sense it
   was taken in. Check that before you take its suggestion.
