@@ -1,8 +1,4 @@
-import ./samples { sample_table }
-
-fn report(manuscript: Str) -> Text {
-  check(manuscript, sample_table()).map(finding => finding.lines("ms")).join("")
-}
+import ./samples { report, sample_table }
 
 // Each finding's status and last line.
 fn brief(manuscript: Str, strict_zeros: Bool = false) -> Text {

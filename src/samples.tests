@@ -12,6 +12,11 @@ pub fn units_named(names: [Str], table: Table) -> List<Unit> {
   names.map(name => table.get(name) else panic("the table has {name}"))
 }
 
+// What's printed with --all, for a file named "ms".
+pub fn report(manuscript: Str) -> Text {
+  findings.check(manuscript, sample_table()).map(finding => finding.lines("ms")).join("")
+}
+
 // The only finding's status, and its figures or else its phrase and its reason.
 pub fn brief(manuscript: Str, strict_zeros: Bool = false, fives: [Str] = []) -> Text {
   table = sample_table()
