@@ -1,5 +1,8 @@
 // "A, or B" is a conversion wherever its clause ends after B, and nowhere else.
-import ./samples { report }
+import ./findings
+import ./samples { report, table_text }
+import ./styles { Small, words }
+import ./units { Table }
 
 fn wrong(place: Str, phrase: Str, suggestion: Str) -> Text {
   "ms:{place}: wrong: {phrase}\n  it doesn't agree: suggest {suggestion}\n"
@@ -41,4 +44,103 @@ test "a clause that goes on has no pair" {
     "It is 12 miles, or 25 km if you go by road.",
   )
   expect report(text) == ""
+}
+
+// Older books write "50° F." with a period.
+fn table_with_periods() -> Table {
+  Table.parse(table_text.replace("°F, ", "°F, °F., ")) catch _ { panic("it's still valid") }
+}
+
+// Each starts a sentence, and has its first number at # and its second at $.
+const plain_pairs = [
+  "It is # miles, or $ km",
+  "It is # km, or about $ miles",
+  "It is # m long, or $ ft long",
+  "It is #–100 g, or $–100 ounces",
+  "It is # cm, or $ ft 2½ in",
+  "It hit # °C, or $ °F",
+]
+
+const abbreviated_pairs = [
+  "Use # g, or $ oz.",
+  "Use # ml, or $ fl. oz.",
+  "It is # m wide, or $ ft.",
+  "It is # kg, or $ lb. 2 oz.",
+  "It hit # °C, or $ °F.",
+  "It fell # °C, or $ °F.",
+]
+
+fn filled(form: Str, a: Small, b: Small) -> Text { form.replace("#", "{a}").replace("$", "{b}") }
+
+// Returns the endings that make the pair's finding differ from what it is with nothing after it.
+fn changing(pair: Str, endings: [Text], table: Table) -> List<Text> {
+  alone = findings.check(pair, table)
+  expect alone.size == 1
+  endings.filter(ending => findings.check(pair + ending, table) != alone)
+}
+
+const dashes = ["-", "‐", "‒", "–", "--", "---", "―"]
+const bullets = ["-", "–", "*", "+", "•", "◦", "‣", "⁃", "▪", "●", "·"]
+
+test "however its clause ends, a pair is reported as it is with nothing after it" (
+  a: Small,
+  b: Small,
+  count: Small,
+  form: u8,
+) {
+  table = table_with_periods()
+  forms = plain_pairs[..] + abbreviated_pairs[..]
+  pair = filled(forms[Int(form) % forms.size], a, b)
+  marks = [".", ";", ":", "!", "?", ")", "]", "…", "...", "”", "\"", "’", "'", "—", ","]
+  shares = [words(count), "half", "{words(count)} hundred", "two thirds", "three-quarters"]
+  endings = marks[..].flat_map(mark => ["{mark}", "{mark}. So it goes."])
+    + marks[..].filter(mark => mark is not "’" | "'").map(mark => "{mark} so it goes.")
+    + dashes[..].map(dash => " {dash} so it goes.")
+    + ["–so it goes.", "--so it goes."]
+    + bullets[..].flat_map(bullet => ["\n{bullet} River", "\n  {bullet} the river"])
+    + shares[..].map(share => ", {share} of it uphill.")
+  expect changing(pair, endings, table) == []
+}
+
+test "the next sentence has no say in a pair that ends with its abbreviation's period" (
+  a: Small,
+  b: Small,
+  form: u8,
+) {
+  pair = filled(abbreviated_pairs[Int(form) % abbreviated_pairs.size], a, b)
+  sentences = """
+    Mix well|I left|Été came|Two more follow|High winds blew|Long ago|Higher, it thins|
+    Warmer than ever|Above normal tides|Below zero, it froze|Outside it rained|NASA agreed
+    """
+  endings = sentences.split('|').list().flat_map(next => [" {next.trim()}.", "\n{next.trim()}."])
+  expect changing(pair, endings, table_with_periods()) == []
+}
+
+test "a clause that goes on after B has no pair, whatever the pair" (
+  a: Small,
+  b: Small,
+  count: Small,
+  form: u8,
+) {
+  table = table_with_periods()
+  forms = plain_pairs[..] + abbreviated_pairs[..]
+  pair = filled(forms[Int(form) % forms.size], a, b)
+  numbers = ["{count}", words(count), "½", "minus {count}"]
+  links = dashes[..].map(dash => " {dash} ") + bullets[..].map(bullet => "\n{bullet} ")
+  endings = links.flat_map(link => numbers[..].map(number => "{link}{number} days"))
+    + [" if you like", " of it", "-odd", "’s worth", "'s worth", " 'as the crow flies'"]
+    + [" + a bit", " *at most*", "\n*at most*", ", {count} of them", ", {words(count)} days of it"]
+  expect endings.filter(ending => not findings.check(pair + ending, table).is_empty()) == []
+}
+
+test "an apostrophe after a plural only ends the clause if it closes a quotation" {
+  (opening, closing) = each(("‘", "’"), ("'", "'"))
+  text = "It{closing}s 5 km, or 10 miles{closing} he said."
+  expect report(text) == ""
+  expect report("{opening}No,{closing} I said. {text}") == ""
+  expect report(opening + text) == wrong("1:7", "5 km, or 10 miles", "3.1 miles")
+}
+
+test "a fraction of a smaller unit isn't a clause of its own" {
+  expect report("It is 154 cm, or 5 feet, three quarters of {each("an", "one")} inch.") == ""
 }
