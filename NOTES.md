@@ -100,7 +100,11 @@
 - "3 m × 4 m (13 ft)" is "not checked". In "3 m by 4 m (13 ft)" the 4 m is judged, since "by" may
   give a margin, as in "beat 8 m by 2 cm (0.8 in)".
 - A comma before just three digits marks thousands, so "1,500 km" is never 1.5 km.
-- "A, or B" is taken as a conversion only if the clause ends after B.
+- "A, or B" is taken as a conversion only if the clause ends after B. An apostrophe, as in "10 miles’
+  walk", doesn't end it, and nor does a hyphen inside a word or the comma in "5 feet, half of an inch".
+  "—" ends it even before a number. "*", "+" and "·" are bullets only at the start of a line.
+- If B's period ends the sentence, the next one says nothing about the pair, unless it starts with a
+  smaller unit. "3 ft. Six inches" is one measurement.
 - Spaces and hyphens in a unit's name don't matter. Nor does case in a word of four or more letters
   that's capitalized or all in capitals, but it does in a symbol such as mW.
 - A table is refused if it's empty, gives one name to two units, has a factor that isn't above 0, or

@@ -95,6 +95,11 @@ so those conversions are still suggested as "227 g" and "163 °C".
   `12 miles (19 km; 10 nmi)`, `12 miles, or 19 km.` and, for temperatures, `180°C/350°F`.
   "A, or B." is always taken as a conversion, so a real choice, such as "5 km, or 10 miles.", is
   called wrong.
+- **The end of "A, or B":** its clause has to end after B. That's at the end of a paragraph, or at one
+  of `. ; : ! ? … ) ]` or a closing quote. It's also at B's own period if a capitalized word follows,
+  as in "or 12 oz. Mix well.", and at a dash, a list's bullet or a comma with no number next. After a
+  comma, a number in words and "of" will do too, as in "or 25 km, half of it uphill". The limit is
+  that "225 g, or 12 oz. Parmesan" is taken as a conversion.
 - **Numbers:** `1,250.5`, `.5`, `-40`, `minus 40`, `negative-40`, `twenty-five`, `two hundred`,
   `93 million`, and ranges such as `10–12 miles (16 to 19 km)`.
 - **Changes:** "a rise of", "fell by", "a … drop", "… warmer", "… above normal" and the like.

@@ -57,8 +57,8 @@ const plain_pairs = [
   "It is # km, or about $ miles",
   "It is # m long, or $ ft long",
   "It is #–100 g, or $–100 ounces",
-  "It is # cm, or $ ft 2½ in",
-  "It hit # °C, or $ °F",
+  "It is # cm, or $ ft 2½ inches",
+  "It hit # °C, or $ Fahrenheit",
 ]
 
 const abbreviated_pairs = [

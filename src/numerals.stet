@@ -377,7 +377,7 @@ fn before_dashes(passage: Passage, at: Int) -> Int {
   start
 }
 
-fn is_dash(passage: Passage, at: Int) -> Bool { passage.key(at) is "-" | "—" | "―" }
+pub fn is_dash(passage: Passage, at: Int) -> Bool { passage.key(at) is "-" | "—" | "―" }
 
 // True of "±", "+/-" and "plus or minus", with or without hyphens.
 pub fn ends_plus_or_minus(passage: Passage, last: Int) -> Bool {

@@ -1,22 +1,25 @@
 // Finds paired measurements, such as "12 miles (19 km)".
+part clauses
+
 import ./conversion
 import ./measurements { Measurement }
 import ./numerals
 import ./tokens { Passage, word_list }
-import ./units { Table }
+import ./units { Table, Unit }
 
 // The phrase runs from `first.start` up to the token `end`.
 pub data Pair {
   first: Measurement,
   second: Measurement,
   end: Int,
+  after: Int,  // Where what follows it starts. That's its own period in "or 12 oz. Mix well."
   is_bracketed: Bool = false,
   has_closing_comma: Bool = false,  // As in "12 miles, or 19 km, from here".
 }
 
 // The token where the sentence goes on.
 pub fn Pair.next(self) -> Int {
-  if @has_closing_comma { @end + 1 } else { @end }
+  if @has_closing_comma { @after + 1 } else { @after }
 }
 
 pub fn Pair.is_temperature(self) -> Bool {
@@ -136,20 +139,24 @@ fn in_brackets(passage: Passage, table: Table, opening: Int) -> List<Pair>? {
   }
 
   first = try first_before(passage, table, opening)
-  seconds.map(second => Pair { first, second, end: at + 1, is_bracketed: true })
+  seconds.map(second => Pair { first, second, end: at + 1, after: at + 1, is_bracketed: true })
 }
 
 // Reads "12 miles, or 19 km." If the clause goes on, it's more likely to be offering a choice.
 fn after_or(passage: Passage, table: Table, comma: Int) -> Pair? {
   if passage.key(comma + 1) != "or" { return none }
-  (second, end) = try second_at(passage, table, comma + 2)
-  ends_clause = passage.key(end) is "" | "." | ";" | ")" | "—" | "!" | "?" | "”" | "\""
-    or (passage.key(end) == "," and not measurements.is_quantity(passage, end + 1))
+  (second, described_end) = try second_at(passage, table, comma + 2)
+  (end, after) = if has_full_stop(second, passage) {
+    (second.end, second.end - 1)
+  } else {
+    (described_end, described_end)
+  }
+
   first = try first_before(passage, table, comma)
-  if ends_clause
+  if ends_clause(passage, table, after, second.unit)
       and not has_smaller_part(second, passage, table)
       and are_convertible(first, second) {
-    Pair { first, second, end, has_closing_comma: passage.key(end) == "," }
+    Pair { first, second, end, after, has_closing_comma: passage.key(after) == "," }
   } else {
     none
   }
@@ -168,7 +175,7 @@ fn has_smaller_part(larger: Measurement, passage: Passage, table: Table) -> Bool
 fn after_slash(passage: Passage, table: Table, slash: Int) -> Pair? {
   second = try measurements.starting_at(passage, table, slash + 1)
   first = try measurements.ending_at(passage, table, slash)
-  pair = Pair { first, second, end: second.end }
+  pair = Pair { first, second, end: second.end, after: second.end }
   if are_convertible(first, second) and pair.is_temperature() { pair } else { none }
 }
 
@@ -262,7 +269,7 @@ fn adds_comparison(first: Measurement, second: Measurement, passage: Passage) ->
 // True of "12 miles long (30 m deep)" and "12 miles (±100 m)".
 fn measures_two_things(pair: Pair, passage: Passage) -> Bool {
   first = passage.key(measurements.past_hyphen(passage, pair.first.end))
-  second = passage.key(pair.second.end)
+  second = passage.key(min(pair.second.end, pair.after))
   if first != second and descriptions.has(first) and descriptions.has(second) { return true }
 
   lead = pair.first.start - 1

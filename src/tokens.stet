@@ -93,6 +93,14 @@ pub fn Passage.is_attached(self, at: Int) -> Bool {
   @tokens.get(at) is some(token) and not token.follows_space
 }
 
+pub fn Passage.starts_line(self, at: Int) -> Bool {
+  @tokens.get(at) is some(token) and @tokens.get(at - 1)?.position.line != token.position.line
+}
+
+pub fn Passage.is_capitalized(self, at: Int) -> Bool {
+  @tokens.get(at)?.text.decode_char(0) is some((first, _)) and unicode.is_upper(first)
+}
+
 // Whether this token is a hyphen that's written up against the one before it.
 pub fn Passage.has_hyphen(self, at: Int) -> Bool {
   @is_attached(at) and is_hyphen(@tokens[at].text)

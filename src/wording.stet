@@ -31,7 +31,7 @@ fn cue_before(pair: Pair, passage: Passage) -> Cue {
   word = passage.key(at)
   if numerals.ends_plus_or_minus(passage, at) { return :change }
   if word == "within" {
-    return if passage.key(at - 1) == "to" or passage.key(pair.end) == "of" {
+    return if passage.key(at - 1) == "to" or passage.key(pair.after) == "of" {
       :change
     } else {
       :doubt
@@ -46,7 +46,7 @@ fn cue_before(pair: Pair, passage: Passage) -> Cue {
   }
 
   if is_moved {
-    return if ends_phrase(passage, pair.end) { change_unless_peak(word) } else { :doubt }
+    return if ends_phrase(passage, pair.after) { change_unless_peak(word) } else { :doubt }
   }
 
   is_link = word is "of" | "is" | "are" | "was" | "were"
@@ -212,19 +212,19 @@ fn cue_after(pair: Pair, passage: Passage) -> Cue {
   inner_words = [pair.first.end, pair.second.end].filter(at => at < pair.end)
   if inner_words.any(at => vocabulary.comparatives.has(passage.key(at))) { return :certain_change }
 
-  word = passage.key(pair.end)
-  next = passage.key(pair.end + 1)
+  word = passage.key(pair.after)
+  next = passage.key(pair.after + 1)
   match word {
-    "above" | "below" | "over" | "under" => certain_if(measures_from_baseline(passage, pair.end))
+    "above" | "below" | "over" | "under" => certain_if(measures_from_baseline(passage, pair.after))
     "per" => certain_if(is_rate(pair, passage))
-    "more" | "less" => certain_if(next == "than" and not is_count(passage, pair.end + 2))
+    "more" | "less" => certain_if(next == "than" and not is_count(passage, pair.after + 2))
     "apart" if next == "from" => :doubt
     "too" => certain_if(next is "high" | "low" | "hot" | "cold" | "warm" | "cool")
     "of" if next is "warming" | "cooling" => :certain_change
     "off" | "up" | "down" | "short" => :doubt
 
     // "At 30 °C warmer air rises" compares nothing with the figure.
-    _ if vocabulary.comparatives.has(word) => certain_if(ends_phrase(passage, pair.end + 1))
+    _ if vocabulary.comparatives.has(word) => certain_if(ends_phrase(passage, pair.after + 1))
     _ if vocabulary.settings.has(word) => :reading
     _ if change_noun_after(pair, passage) is some(noun) => change_unless_peak(passage.key(noun))
     else => :nothing
@@ -248,7 +248,7 @@ fn is_rate(pair: Pair, passage: Passage) -> Bool {
   follows_span =
     passage.key(lead) == "at" and vocabulary.spans.has(passage.key(lead - 1).trim_suffix("s"))
   not follows_span
-    and (vocabulary.spans.has(passage.key(pair.end + 1)) or passage.has(pair.end + 1, :number))
+    and (vocabulary.spans.has(passage.key(pair.after + 1)) or passage.has(pair.after + 1, :number))
 }
 
 // As in "more than once" and "less than an hour later".
@@ -263,7 +263,7 @@ fn certain_if(is_change: Bool) -> Cue {
 // Finds the noun in "a 2 °C rise". There's none in "temperatures near 30 °C increase thirst" or in
 // "a 10 °C fall day".
 fn change_noun_after(pair: Pair, passage: Passage) -> Int? {
-  noun = if passage.key(pair.end) == "temperature" { pair.end + 1 } else { pair.end }
+  noun = if passage.key(pair.after) == "temperature" { pair.after + 1 } else { pair.after }
   may_describe_more =
     passage.key(noun) is "fall" | "warming" | "cooling" and not ends_phrase(passage, noun + 1)
   is_described =
