@@ -513,3 +513,28 @@ test "the starter table has the American cup and spoons" {
   expect brief("1 Tbsp. (15 ml)") == "ok, it agrees: converts to 15 ml"
   expect brief("2 teaspoons (15 ml)") == "wrong, it doesn't agree: suggest 10 ml"
 }
+
+test "a leading word doesn't make a reading of \"A, or B,\" before words of change" {
+  (before, after) = each(
+    ("The world may hit ", "above preindustrial levels"),
+    ("The sea reached ", "warmer than usual"),
+    ("Cool it at ", "per hour"),
+  )
+  expect report("{before}2 °C, or 35.6 °F, {after}.") == """
+    ms:1:{before.size + 1}: unclear: 2 °C, or 35.6 °F
+      the words around it don't settle whether it's a reading or a change
+      as a reading, it agrees: converts to 35.6 °F
+      as a change, it doesn't agree: suggest 3.6 °F
+
+    """
+  expect in_full("{before}2 °C, or 8 °F, {after}.")
+    == "wrong, the words around it don't settle whether it's a reading or a change; "
+      + "as a reading, it doesn't agree: suggest 36 °F; as a change, it doesn't agree: suggest 3.6 °F"
+}
+
+test "other words around \"A, or B,\" still give its sense" {
+  expect in_full("It hit 40 °C, or 104 °F, on Monday.")
+    == "ok, as a reading, it agrees: converts to 104 °F"
+  expect in_full("It showed a rise of 2 °C, or 3.6 °F, above normal.")
+    == "ok, as a change, it agrees: converts to 3.6 °F"
+}
