@@ -4,6 +4,7 @@ import ./findings { Status }
 import ./samples { sample_table }
 import ./styles { Small }
 import ./units { Table }
+import ./vocabulary
 import ./conversion { Sense }
 
 // The ways to write a pair, where # is the first measurement and $ is the second.
@@ -136,4 +137,23 @@ test "a plain reading is still settled" (fives: Small) {
     )
   )
   expect unsettled == []
+}
+
+test "after a leading word, \"A, or B,\" is unclear just where brackets would make a change" (
+  fives: Small,
+  lead: u8,
+) {
+  table = sample_table()
+  start = "We saw it {vocabulary.leading_words[Int(lead) % vocabulary.leading_words.size]}"
+  endings = """
+    above normal | below the average | over pre-industrial levels | under baseline values | warmer |
+    lower than in May | apart | more than in May | less than usual | too high | of warming |
+    per hour | per 100 m | on Monday | at noon | more than once | per the manual | apart from May |
+    under normal pressure | above the clouds | outside | and rising | half of it by noon
+    """
+  for sentence in sentences([start, "@ | about @", endings]) {
+    is_change = status_of(sentence, forms[0], fives, :change, table) == :ok
+    expect (sentence, Sense.all.map(sense => status_of(sentence, forms[2], fives, sense, table)))
+      == (sentence, [if is_change { Status.unclear } else { :ok }, :unclear])
+  }
 }
