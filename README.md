@@ -110,7 +110,9 @@ so those conversions are still suggested as "227 g" and "163 °C".
 - **Leading words:** where the only sign of a reading is that the pair is led by "at", "to", "from",
   "above", "below" or a form of "hit" or "reach", it's unclear if it agrees as a change and not as a
   reading, as "stay below 2 °C (3.6 °F)" does. Otherwise it's judged as a reading. So a change that
-  was converted as a reading isn't caught: "stay below 2 °C (35.6 °F)" passes as a reading.
+  was converted as a reading isn't caught: "stay below 2 °C (35.6 °F)" passes as a reading. In
+  "hit 2 °C, or 35.6 °F, above normal", the words after the closing comma would make a bracketed pair
+  a change, so the sense is open and both results are shown.
 - **Dashes:** a pair that would be wrong is "not checked" if that depends on the first figure's sign,
   in one of two ways. It isn't a temperature, and would agree without its minus sign or word, as in
   "-2 oz (57 g) butter". Or a dash and a space stand just before it, and it wouldn't be wrong with

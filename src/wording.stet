@@ -12,7 +12,15 @@ type Cue = nothing | leading_word | reading | change | certain_change | doubt
 
 pub fn evidence_for(pair: Pair, passage: Passage) -> Evidence {
   evidence = settle(cue_before(pair, passage), cue_after(pair, passage))
-  is_doubted = evidence == :settles(:reading) and may_be_difference(pair, passage)
+  is_doubted = match evidence {
+    :settles(:reading) => may_be_difference(pair, passage)
+
+    // As in "hit 2 °C, or 35.6 °F, above normal". The comma keeps those words from settling it.
+    :suggests_reading => pair.has_closing_comma
+      and cue_after(Pair { ..pair, after: pair.next() }, passage) == :certain_change
+    else => false
+  }
+
   if is_doubted { :inconclusive } else { evidence }
 }
 
