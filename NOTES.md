@@ -1,6 +1,9 @@
 # Notes
 
 ## Open questions about the spec
+- **Is "160°C fan/350°F" a pair?** Its fan figure follows nothing in its own unit, so it isn't passed
+  over, and it's called wrong, though a cookbook means it. In "180°C (160°C fan/350°F)" and
+  "180°C, 160°C fan/350°F" it does follow one, if not across a slash, and it isn't paired.
 - **What does `--fives g` suggest for "8.00 oz (325 g)"?** The nearest multiple of 5 is 225, but
   "8.00 oz (225 g)" is wrong, and rule 5 says that a suggestion has to pass. So a figure whose multiple
   of 5 wouldn't agree is suggested as it is without the option: "227 g". That's decided for each end of
@@ -36,6 +39,7 @@
 11. A doubt about where the first figure starts never excuses a pair that's wrong from each start, or
     one with no fraction or mixed units. A pair that it does excuse is still listed, in full.
 12. With valid names, `--fives` never changes which pairs are listed, their statuses or the exit code.
+13. A fan figure that's passed over never changes a verdict in its row.
 
 ## Other rules that a user would notice
 - Intervals that only touch do overlap, so "2.5 cm (26 mm)" passes.
@@ -105,6 +109,8 @@
   "—" ends it even before a number. "*", "+" and "·" are bullets only at the start of a line.
 - If B's period ends the sentence, the next one says nothing about the pair, unless it starts with a
   smaller unit. "3 ft. Six inches" is one measurement.
+- The words after a fan figure that's passed over count for the pair before it, so "a 180°C/350°F/325°F
+  fan oven" is a reading.
 - Spaces and hyphens in a unit's name don't matter. Nor does case in a word of four or more letters
   that's capitalized or all in capitals, but it does in a symbol such as mW.
 - A table is refused if it's empty, gives one name to two units, has a factor that isn't above 0, or

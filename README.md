@@ -100,6 +100,12 @@ so those conversions are still suggested as "227 g" and "163 °C".
   as in "or 12 oz. Mix well.", and at a dash, a list's bullet or a comma with no number next. After a
   comma, a number in words and "of" will do too, as in "or 25 km, half of it uphill". The limit is
   that "225 g, or 12 oz. Parmesan" is taken as a conversion.
+- **Rows of temperatures:** where slashes join them, one is passed over if it has "fan" just before or
+  after it and directly follows one in its own unit. The rest are read from the left, and a new group
+  starts wherever a unit would repeat. Neighbors in a group are a pair, which is shown with whatever
+  lies between them. So "180°C/160°C fan/350°F" and "180°C/350°F/160°C fan" each have one pair, and
+  "25°C/77°F / 18°C/64°F" has two. The limit is that any other fan figure is taken as a conversion, so
+  "160°C fan/350°F" and "180°C/fan 160°C (350°F)" are called wrong.
 - **Numbers:** `1,250.5`, `.5`, `-40`, `minus 40`, `negative-40`, `twenty-five`, `two hundred`,
   `93 million`, and ranges such as `10–12 miles (16 to 19 km)`.
 - **Changes:** "a rise of", "fell by", "a … drop", "… warmer", "… above normal" and the like.

@@ -1,5 +1,5 @@
 // Finds paired measurements, such as "12 miles (19 km)".
-part clauses
+part clauses, rows
 
 import ./conversion
 import ./measurements { Measurement }
@@ -7,12 +7,13 @@ import ./numerals
 import ./tokens { Passage, word_list }
 import ./units { Table, Unit }
 
-// The phrase runs from `first.start` up to the token `end`.
+// The phrase runs from `first.start` up to the token `end`. What follows it starts at `after`,
+// which is its own period in "or 12 oz. Mix well.", and is past any fan figure that's passed over.
 pub data Pair {
   first: Measurement,
   second: Measurement,
   end: Int,
-  after: Int,  // Where what follows it starts. That's its own period in "or 12 oz. Mix well."
+  after: Int,
   is_bracketed: Bool = false,
   has_closing_comma: Bool = false,  // As in "12 miles, or 19 km, from here".
 }
@@ -101,7 +102,11 @@ pub fn find(passage: Passage, table: Table) -> List<Found> {
     candidates: List<Pair> = match token.text {
       "(" | "[" => in_brackets(passage, table, at) else []
       "," => if after_or(passage, table, at) is some(pair) { [pair] } else { [] }
-      "/" => if after_slash(passage, table, at) is some(pair) { [pair] } else { [] }
+      "/" => {
+        (in_groups, end) = in_row(passage, table, at) else continue
+        read_up_to = end
+        in_groups
+      }
       else => continue
     }
 
@@ -113,7 +118,7 @@ pub fn find(passage: Passage, table: Table) -> List<Found> {
 
     for pair in candidates {
       found.push(vetted(pair, passage, table))
-      read_up_to = pair.end
+      read_up_to = max(read_up_to, pair.end)
     }
   }
 
@@ -169,14 +174,6 @@ fn has_smaller_part(larger: Measurement, passage: Passage, table: Table) -> Bool
         is some(count)
       and count < larger.end
   }
-}
-
-// Reads "180 °C/350 °F". Between other units a slash may mean "per", as in "50 g/1 kg".
-fn after_slash(passage: Passage, table: Table, slash: Int) -> Pair? {
-  second = try measurements.starting_at(passage, table, slash + 1)
-  first = try measurements.ending_at(passage, table, slash)
-  pair = Pair { first, second, end: second.end, after: second.end }
-  if are_convertible(first, second) and pair.is_temperature() { pair } else { none }
 }
 
 // A mixed measurement can be converted to one of its own units.
