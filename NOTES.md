@@ -96,6 +96,8 @@
 - Unless the two are read as one, a measurement is "not checked" if it follows a larger unit of its
   kind with only a comma, "and", "&", "plus" or "less" between them. Usual ones, such as the "st." in
   "11 st. 4 lb", count even if the table lacks them.
+- A sum's earlier term needs no number, as in "the cup plus 2 tbsp", unless its unit is "in". Its unit
+  has to be in the table. "Another", "just" and "only" count as words such as "about".
 - A mixed measurement is "not checked" if a dash or a word such as "to" or "by" joins it to an earlier
   one of its kind. In brackets, "(5 ft 10 in or 6 ft)" and "(5 ft 10 in or 11 in)" are ranges, and
   "(5 ft 10 in or 70 in)" is two conversions.

@@ -134,6 +134,9 @@ so those conversions are still suggested as "227 g" and "163 °C".
 - **Comparisons:** a measurement in brackets that's followed there by "warmer", "cooler", "colder",
   "hotter", "higher" or "lower", as in "3,000 m (500 ft higher)", is "not checked" even if it agrees.
   It's judged if the first measurement has the same word, as in "300 m higher (1,000 ft higher)".
+- **Sums:** a pair is "not checked", even if it agrees, where its first measurement comes after "plus",
+  "+", "minus" or "less", and that directly follows a unit of the same kind. It's shown from its first
+  number, as "½ cup plus ⅓ cup (197 ml)" and "1 level cup plus about 2 tablespoons (266 ml)" are.
 - **Not checked:** other fractions (`11/2`, `3/5`, `half a mile`, `1½ million`), other mixed forms
   (`5 ft 14 in`, `6'2"`, three parts, parts joined by "and", ranges), dimensions such as `3 × 4 m`,
   scientific notation, decimal commas, counts from zero such as `20 degrees below zero Fahrenheit`,
@@ -152,6 +155,8 @@ what was written, so a right conversion may be called wrong, and a wrong one may
 | `two thousand, fifty miles` | fifty miles | `a town of two thousand, fifty miles (80 km) away` |
 | `threescore and ten miles` | ten miles | `uphill and ten miles (16 km) long` |
 | `3 m by 4 m (10 ft)` | 4 m | `beat 8 m by 2 cm (0.8 in)` |
+| `1 cup flour plus 2 tablespoons (266 ml)` | 2 tablespoons | `1 cup milk plus 2 tablespoons (30 ml) cream` |
+| `1 cup, plus ¼ cup (296 ml)` | ¼ cup | `1 cup, plus ¼ cup (59 ml) for the pan` |
 | `3,000 m (500 ft or 170 yd higher)` | 500 ft, as a conversion of 3,000 m | `3,000 m (9,800 ft; 500 ft higher)` |
 
 A suggestion doesn't pass if it makes a range of two conversions that are joined by "or". In

@@ -1,5 +1,5 @@
 // Reads a measurement, such as "12 miles", from a passage.
-part mixed
+part mixed, sums
 
 import big { Integer }
 import ./figure { Figure }
@@ -8,6 +8,7 @@ import ./numerals { Multiplier, Numeral, Zeros }
 import ./ratio { Ratio, is_above_zero }
 import ./tokens { Passage, word_list }
 import ./units { Table, Unit }
+import ./vocabulary
 
 // It takes up the tokens from `start` up to `end`.
 pub data Measurement {
@@ -147,13 +148,15 @@ pub fn past_hyphen(passage: Passage, at: Int) -> Int {
 }
 
 // Finds the longest measurement whose last token is the one before `end`. A fraction or a mixed
-// measurement is only read if it's the whole quantity, which it isn't in "8 × 11½ in".
+// measurement is only read if it's the whole quantity, which it isn't in "8 × 11½ in", or else a
+// term of a sum.
 pub fn ending_at(passage: Passage, table: Table, end: Int) -> Measurement? {
   longest_range = 2 * (most_number_tokens + table.most_name_tokens) + 3
   var is_tail = false
   for start in max(end - longest_range, 0)..end {
     if starting_at(passage, table, start) is some(found) and found.end == end {
-      if found.is_plain() or (not is_tail and found.is_whole(passage, table)) { return found }
+      if found.is_plain() or found.earlier_term(passage, table) is not none { return found }
+      if not is_tail and found.is_whole(passage, table) { return found }
       is_tail = true
     }
   }
@@ -215,7 +218,9 @@ table usual_followers(larger: Str) -> Str {
 
 // If this is the last part of a quantity, returns a token in the part before it.
 pub fn Measurement.start_of_earlier_part(self, passage: Passage, table: Table) -> Int? {
-  @earlier_digits(passage, table) else @earlier_count(passage, table)
+  @earlier_digits(passage, table)
+    else @earlier_count(passage, table)
+    else @earlier_term(passage, table)
 }
 
 const months = word_list("""

@@ -220,6 +220,13 @@ fn vetted(pair: Pair, passage: Passage, table: Table) -> Found {
 // Where the quantity that ends with this measurement starts.
 fn phrase_start(first: Measurement, passage: Passage, table: Table) -> Int {
   if first.is_whole(passage, table) { return first.start }
+  if first.start_of_sum(passage, table) is some(start) {
+    // There may be more to the first number, as in "a half cup" and "half of one cup".
+    is_all_read =
+      numerals.read_with_fraction(passage, start) is not none and passage.key(start - 1) != "of"
+    return if is_all_read { start } else { quantity_start(passage, table, start) }
+  }
+
   quantity_start(passage, table, first.start_of_earlier_part(passage, table) else first.start)
 }
 

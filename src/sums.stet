@@ -1,0 +1,76 @@
+// Sums, such as "½ cup plus ⅓ cup". They're only found so that no term is judged alone.
+part of measurements
+
+const operators = word_list("plus + minus less")
+const term_hedges = vocabulary.approximations + word_list("approx around c ca circa ≈")
+
+// The most words between a number and its unit, as in "1 very firmly packed cup".
+const most_adjectives = 3
+
+// If this is the last term of a sum, returns where the first number of that starts.
+pub fn Measurement.start_of_sum(self, passage: Passage, table: Table) -> Int? {
+  var count = try @earlier_term(passage, table)
+  loop {
+    start = number_start(passage, count)
+    count = starting_at(passage, table, start)?.start_of_earlier_part(passage, table)
+      else term_before(passage, table, start, @unit.kind)
+      else return start
+  }
+}
+
+fn Measurement.earlier_term(self, passage: Passage, table: Table) -> Int? {
+  term_before(passage, table, @start, @unit.kind)
+}
+
+// If the number at token `start` is added to a term of this kind, or taken from one, returns that
+// term's count. A "minus" or a "+" may have been read as the number's sign.
+fn term_before(passage: Passage, table: Table, start: Int, kind: Str) -> Int? {
+  for operator in [start, before_hedges(passage, start)] {
+    if operators.has(passage.key(operator))
+        and unit_before(passage, table, operator) is some((name, unit))
+        and unit.kind == kind {
+      return count_of_term(passage, name)
+    }
+  }
+
+  none
+}
+
+// Finds the last token before `end`, past any such as "about" and "approx."
+fn before_hedges(passage: Passage, end: Int) -> Int {
+  var at = end - 1
+  while term_hedges.has(passage.key(at))
+      or (passage.key(at) == "." and passage.key(at - 1) is "approx" | "c" | "ca") {
+    at -= 1
+  }
+
+  at
+}
+
+// Finds the longest name of a unit that ends before the operator. A table may lack its period.
+fn unit_before(passage: Passage, table: Table, operator: Int) -> (Int, Unit)? {
+  has_period = passage.key(operator - 1) == "."
+    and passage.has(operator, :word)
+    and not passage.is_capitalized(operator)
+  for name in operator - 1 - table.most_name_tokens..operator {
+    if table.named(passage, name, operator) is some(unit) { return (name, unit) }
+    if has_period and table.named(passage, name, operator - 1) is some(unit) { return (name, unit) }
+  }
+
+  none
+}
+
+// Finds the "1" in "1 level cup". A term with no count, as in "the cup plus", starts at its name.
+fn count_of_term(passage: Passage, name: Int) -> Int? {
+  // Anywhere else, "in" is a preposition.
+  if passage.key(name) == "in" { return count_before(passage, name) }
+
+  var word = name
+  for _ in 0..=most_adjectives {
+    if count_before(passage, word) is some(count) { return count }
+    word = passage.before_hyphen(word)
+    if not passage.has(word, :word) { break }
+  }
+
+  name
+}
