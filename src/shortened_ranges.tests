@@ -1,5 +1,7 @@
 // A range that may be shortened is listed if it disagrees, but isn't called wrong.
-import ./samples { brief, report, unchecked }
+import ./findings { Status }
+import ./samples { brief, report, sample_table, unchecked }
+import ./styles { Small, words }
 
 const reason = "a range may be shortened"
 
@@ -37,4 +39,91 @@ test "a doubt about the first sign is still the reason that's given" {
   phrase = "minus 2 to 3 oz (57 to 85 g)"
   expect brief(phrase)
     == unchecked(phrase, "it depends on whether the first figure has a minus sign")
+}
+
+// Each is a way to write a range short. It returns what's written, and the values that are meant.
+type Habit = last_digits | last_word | thousands | hundreds | one_minus
+
+fn Habit.shorten(self, a: Small, b: Small, joiner: u8) -> (Text, Int, Int) {
+  (low, high) = (min(a, b), max(a, b) + 1)
+  any_joiner = ["–", "-", " or ", " - ", " to ", " and "][Int(joiner) % 6]
+  close_joiner = ["–", "-", " or ", " - "][Int(joiner) % 4]
+  match self {
+    :last_digits => ("{100 * a + b - 1}{close_joiner}{b.zero_pad(2)}", 100 * a + b - 1, 100 * a + b)
+    :last_word => {
+      first = 20 + 10 * (a % 8) + 1 + b % 8
+      ("{words(first)} or {words(first % 10 + 1)}", first, first + 1)
+    }
+    :thousands => ("{low}{any_joiner}{high},000", 1000 * low, 1000 * high)
+    :hundreds => {
+      last = if high % 10 == 0 { high + 1 } else { high }  // Or else it would be in thousands.
+      ("{low}{any_joiner}{(100 * last).with_commas()}", 100 * low, 100 * last)
+    }
+    :one_minus => ("minus {words(low)} or {high}", -low, -high)
+  }
+}
+
+test "a right conversion of a shortened range is never called wrong, on either side" (
+  habit: Habit,
+  a: Small,
+  b: Small,
+  joiner: u8,
+) {
+  (short, low, high) = habit.shorten(a, b, joiner)
+  for (own, other) in [
+    ("{short} m", "{100 * low} to {100 * high} cm"),
+    ("{short} °C", "{low * 9 / 5 + 32} to {high * 9 / 5 + 32} °F"),
+  ] {
+    for phrase in ["{own} ({other})", "{other} ({own})", "{own}, or {other}"] {
+      [finding] = findings.check("It was at {phrase}.", sample_table(), strict_zeros: true)
+        else panic("one pair: {phrase}")
+      expect finding.phrase == phrase and finding.status != :wrong
+    }
+  }
+}
+
+table Sign | text: Str {
+  unsigned | ""
+  plus     | "+"
+  dash     | "-"
+  minus    | "minus "
+  negative | "negative "
+}
+
+type Zeros = Int where 0 <= it <= 4
+
+data End { sign: Sign, count: u8, zeros: Zeros, tail: u8 }
+
+fn End.size(self) -> Int { Int(@count) % 32 * 10.pow(@zeros) }
+fn End.tail_text(self) -> Str { ["", "", "", "", "", "", ".0", "½"][Int(@tail) % 8] }
+fn End.text(self) -> Text { "{@sign.text}{@size().with_commas()}{@tail_text()}" }
+fn End.is_positive(self) -> Bool { @sign is :unsigned | :plus }
+
+// The ticket's three shapes.
+fn may_be_short(first: End, joiner: Str, last: End) -> Bool {
+  if [first, last].any(end => end.size() == 0 or end.tail_text() != "") { return false }
+  if first.sign == :minus { return last.sign == :unsigned and last.size() > first.size() }
+  if not first.is_positive() or not last.is_positive() { return false }
+  (low, high) = ("{first.size()}", "{last.size()}")
+  count = high.strip_suffix("000") else high.strip_suffix("00") else "0"
+  (joiner is "–" | " or " and high.size < low.size) or first.size() < (count.to_int() else 0)
+}
+
+test "a range that disagrees is always listed, and is wrong unless it has one of the shapes" (
+  ends: List<(End, End)>,
+) {
+  table = sample_table()
+  for (first, last) in ends {
+    for joiner in ["–", " or ", " to "] {
+      range = "{first.text()}{joiner}{last.text()} miles"
+      expected: Status = if may_be_short(first, joiner, last) { :unchecked } else { :wrong }
+
+      // No drawn number converts to anything near this, under either sign.
+      other = "7,777,777.7 to 7,777,777.7 km"
+      for phrase in ["{range} ({other})", "{other} ({range})"] {
+        expect findings.check(phrase, table).map(finding => (finding.phrase, finding.status))
+          == [(phrase, expected)]
+      }
+    }
+  }
 }
