@@ -1,6 +1,11 @@
 # Notes
 
 ## Open questions about the spec
+- **Is "10–3,000 m (33–5,800 ft)" wrong?** The owner's example says so, but by the owner's rule its
+  second range may be shortened, since 33 is less than the 58 hundreds of 5,800. Here the example holds:
+  a second range isn't short of thousands or hundreds if the two first ends agree as they're written.
+- **May "negative thirty or forty" be shortened too?** The rule names only the word "minus", so here
+  it's judged as -30 or 40, and a right conversion of it is called wrong.
 - **Is "160°C fan/350°F" a pair?** Its fan figure follows nothing in its own unit, so it isn't passed
   over, and it's called wrong, though a cookbook means it. In "180°C (160°C fan/350°F)" and
   "180°C, 160°C fan/350°F" it does follow one, if not across a slash, and it isn't paired.
@@ -19,8 +24,8 @@
    that README.md's "Precision" gives them.
 2. A pair whose intervals don't overlap is always called wrong, however small the gap, unless
    it's only wrong by a first sign that's in doubt, or by where its first figure starts, as README.md's
-   "Dashes" and "Where the first figure starts" say. The program's own rounding never changes a
-   verdict.
+   "Dashes" and "Where the first figure starts" say, or it has one of README.md's "Shortened ranges".
+   The program's own rounding never changes a verdict.
 3. A temperature change converts without the offset, and a reading converts with it.
 4. When the words don't settle whether it's a change or a reading, the report says so and shows
    both results.
@@ -40,6 +45,8 @@
     one with no fraction or mixed units. A pair that it does excuse is still listed, in full.
 12. With valid names, `--fives` never changes which pairs are listed, their statuses or the exit code.
 13. A fan figure that's passed over never changes a verdict in its row.
+14. A range that may be shortened is still listed if it disagrees, and is judged as any other if it
+    agrees.
 
 ## Other rules that a user would notice
 - Intervals that only touch do overlap, so "2.5 cm (26 mm)" passes.
@@ -78,6 +85,7 @@
   the words before it give the sense, so "a high of - 20 °C (-36 °F)" is wrong under both signs.
 - A pair is "not checked" if either measurement is a range where only the last number has "hundred",
   and the first is smaller than the number before "hundred". Zero and negative numbers are smaller.
+- If a range may be shortened and its first sign or start would excuse it too, that's the reason given.
 - A comma is taken to be inside a number if the next smaller group follows it, as in "two thousand,
   five hundred feet", which is "not checked". Otherwise it ends the number.
 - Digits that are joined by symbols with no space, as in "2⋅5" and "10—12", are one number. It's

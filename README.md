@@ -22,7 +22,7 @@ file, and otherwise with 0.
 |-|-|
 | wrong | The two intervals don't overlap. If it's not settled whether a temperature is a reading or a change, they don't overlap either way. |
 | unclear | A temperature could be a reading or a change, and agrees as at least one of them. See also "Leading words" below. |
-| not checked | It looks like a pair, but can't be read as one, or its sign or its start is in doubt. Check it by hand. |
+| not checked | It looks like a pair, but can't be read as one, or its sign or its start is in doubt, or a range may be shortened. Check it by hand. |
 
 No list of words always tells a reading from a change. So if a temperature is wrong in one sense and
 agrees in the other, at both ends for a range, its finding ends with one more line. It's still wrong:
@@ -131,6 +131,16 @@ so those conversions are still suggested as "227 g" and "163 °C".
   comma between parts. All of it is shown, with the reason "it depends on where the first figure
   starts". The limit is that a real slip of this kind, as in "1 1/2 lb (225 g)", is listed but doesn't
   fail a run.
+- **Shortened ranges:** a pair that would be wrong is "not checked", with the reason "a range may be
+  shortened", if either range has whole, nonzero ends and one of these shapes. The limit is that a real
+  slip in such a range, as in "1–200 m (3.3–330 ft)", is listed but doesn't fail a run.
+  - Both are positive, a dash or "or" joins them, and the second has fewer digits: "120–25",
+    "twenty-five or six".
+  - The first is positive, and less than the second's exact count of thousands, or failing that of
+    hundreds: "2–3,000", "5 to 600", "12–1,500". In the second measurement, that doesn't count if the
+    two first ends agree, so "10–3,000 m (33–5,800 ft)" is wrong.
+  - The first has the word "minus", and the second has no sign and is larger in size: "minus thirty or
+    forty".
 - **Comparisons:** a measurement in brackets that's followed there by "warmer", "cooler", "colder",
   "hotter", "higher" or "lower", as in "3,000 m (500 ft higher)", is "not checked" even if it agrees.
   It's judged if the first measurement has the same word, as in "300 m higher (1,000 ft higher)".
@@ -192,11 +202,13 @@ panic or a hang.
   agrees as a change and not as a reading. So it's never "wrong" if it agrees as a change.
 - Any other pair is "ok" if it agrees, in its own sense for a temperature, and otherwise "wrong".
   Which sense the words give is only tested.
-- The only exceptions to these statuses are wrong pairs whose first sign or start is in doubt. One is
-  "not checked" exactly when it wouldn't be wrong with the other sign, or from a later start. So a pair
-  that agrees under neither sign, and from no start, is always "wrong". A first figure with no fraction
-  and one unit has no later start. Which dashes and words put a sign in doubt is only tested, and so
-  is finding the later starts and what's left from each.
+- The only exceptions to these statuses are wrong pairs whose first sign or start is in doubt, or that
+  have a range that may be shortened. One is "not checked" exactly when it wouldn't be wrong with the
+  other sign, or from a later start, or when it has such a range. So any other pair that agrees under
+  neither sign, and from no start, is always "wrong". A first figure with no fraction and one unit has
+  no later start, and only a range of two whole, nonzero numbers may be shortened. Which of those
+  ranges may be is only tested. So is which dashes and words put a sign in doubt, and finding the later
+  starts and what's left from each.
 - A wrong temperature's finding ends with "it would agree as a reading", or "as a change", exactly
   when it agrees in that sense.
 - These statuses are the same whichever units `--fives` names.

@@ -79,7 +79,8 @@ pub fn check(
 fn finding_for(found: Found, passage: Passage, strict_zeros: Bool, fives: [Unit]) -> Finding {
   claim if found is :unchecked(_, _, _) { result.status == :unchecked }
 
-  // A pair has the status that's due, unless it's only wrong by a sign or a start that's in doubt.
+  // A pair has the status that's due, unless it's only wrong by a sign or a start that's in doubt,
+  // or it's wrong and has a range that may be shortened.
   claim if found is :pair(pair) {
     (from, to) = (pair.first.unit.scale, pair.second.unit.scale)
     due = due_status(from, to, wording.evidence_for(pair, passage), figures_of(pair, strict_zeros))
@@ -88,16 +89,19 @@ fn finding_for(found: Found, passage: Passage, strict_zeros: Bool, fives: [Unit]
         and not is_due_wrong(other, passage, strict_zeros) {
       result.status == :unchecked and result.position == passage.tokens[other.first.start].position
     } else {
-      is_excused = due == :wrong and any later in pair.with_later_starts(passage) {
+      has_right_start = any later in pair.with_later_starts(passage) {
         not is_due_wrong(later, passage, strict_zeros)
       }
 
+      is_excused =
+        due == :wrong and (has_right_start or may_be_shortened(pair, passage, strict_zeros))
       result.status == (if is_excused { :unchecked } else { due })
         and result.position == passage.tokens[pair.first.start].position
     }
   }
 
   // Whatever stands around it, a pair that agrees under neither sign, and from no start, is wrong.
+  // If it has a range that may be shortened, it's still listed.
   claim if found is :pair(pair) {
     (from, to) = (pair.first.unit.scale, pair.second.unit.scale)
     if not overlap_somehow(from, to, figures_of(pair, strict_zeros))
@@ -105,7 +109,8 @@ fn finding_for(found: Found, passage: Passage, strict_zeros: Bool, fives: [Unit]
         and every later in pair.with_later_starts(passage) {
           not overlap_somehow(from, to, figures_of(later, strict_zeros))
         } {
-      result.status == :wrong
+      result.status
+        == if may_be_shortened(pair, passage, strict_zeros) { :unchecked } else { :wrong }
     }
   }
 
@@ -130,6 +135,10 @@ fn finding_for(found: Found, passage: Passage, strict_zeros: Bool, fives: [Unit]
 
       if judged.is_wrong() and passes_from_later_start(pair, passage, strict_zeros) {
         return not_checked(passage, pair.first.start, pair.end, :doubtful_start)
+      }
+
+      if judged.is_wrong() and may_be_shortened(pair, passage, strict_zeros) {
+        return not_checked(passage, pair.first.start, pair.end, :shortened_range)
       }
 
       details = describe_verdict(judged, pair)
@@ -162,6 +171,22 @@ fn passes_from_later_start(pair: Pair, passage: Passage, strict_zeros: Bool) -> 
   }
 
   false
+}
+
+fn may_be_shortened(pair: Pair, passage: Passage, strict_zeros: Bool) -> Bool {
+  require pair.first.numerals.size == pair.second.numerals.size
+
+  // It's never true of single figures, or for the sake of a range with a decimal, a fraction or 0.
+  claim if result { pair.first.is_whole_range() or pair.second.is_whole_range() }
+
+  if pair.first.shortening(passage) is not none { return true }
+  shortening = pair.second.shortening(passage) else return false
+  if shortening != :last_zeros { return true }
+
+  // The 33 in "10–3,000 m (33–5,800 ft)" isn't short for 3,300, since it converts the 10.
+  (from, to) = (pair.first.unit.scale, pair.second.unit.scale)
+  first_ends = figures_of(pair, strict_zeros)[..1]
+  verdict.judge(from, to, wording.evidence_for(pair, passage), first_ends).is_wrong()
 }
 
 fn not_checked(passage: Passage, start: Int, end: Int, obstacle: Obstacle) -> Finding {
@@ -284,6 +309,7 @@ fn describe_obstacle(obstacle: Obstacle) -> Text {
     :different_things => "the two seem to measure different things"
     :doubtful_sign => "it depends on whether the first figure has a minus sign"
     :doubtful_start => "it depends on where the first figure starts"
+    :shortened_range => "a range may be shortened"
     :same_unit => "both measurements are in the same unit"
     :range_and_single => "one is a range and the other isn't"
     :unreadable => "it has a number, a unit or a wording that isn't recognized"

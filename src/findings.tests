@@ -211,8 +211,9 @@ test "a range that can't share its 'hundred' is still judged" {
     == "ok, it agrees: converts to 320 to 480 km"
   expect brief("two to two hundred miles (32 to 320 km)")
     == "wrong, it doesn't agree: suggest 3.2 to 320 km"
-  expect brief("two to 300 miles (320 to 480 km)")
-    == "wrong, it doesn't agree: suggest 3.2 to 480 km"
+  expect brief("two to 300 miles (320 to 480 km)") == "unchecked, a range may be shortened"
+  expect brief("two to 350 miles (320 to 560 km)")
+    == "wrong, it doesn't agree: suggest 3.2 to 560 km"
   expect brief("two thousand to three hundred thousand miles (3 thousand to 480 thousand km)")
     .starts_with("ok")
   expect brief("at minus two hundred to three hundred °C (-330 to 570 °F)").starts_with("ok")

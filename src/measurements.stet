@@ -131,6 +131,33 @@ pub fn Measurement.may_share_hundred(self) -> Bool {
   @numerals is [first, last] and numerals.may_share_hundred(first, last)
 }
 
+// What one end of a range may have left to the other.
+pub type Shortening =
+  | first_digits  // "120–25"
+  | last_zeros    // "2–3,000"
+  | minus         // "minus thirty or forty"
+
+pub fn Measurement.shortening(self, passage: Passage) -> Shortening? {
+  claim if result is not none { @is_whole_range() }
+
+  if not @is_whole_range() { return none }
+  (first, last) = (@numerals[0], @numerals[1])
+  if last.is_negative { return none }
+  if first.is_negative {
+    has_plus = any at in @start..@name_start { passage.key(at) == "+" }
+    is_larger = last.whole_size().compare(first.whole_size()) > 0
+    return if passage.key(@start) == "minus" and not has_plus and is_larger { :minus } else { none }
+  }
+
+  if @joiner is not " to " | " and " and last.has_fewer_digits(first) { return :first_digits }
+  if numerals.may_share_zeros(first, last) { :last_zeros } else { none }
+}
+
+// Whether it's a range of two whole numbers that aren't zero.
+pub fn Measurement.is_whole_range(self) -> Bool {
+  @numerals.size == 2 and @numerals.all(end => end.is_whole_number() and not end.is_zero())
+}
+
 // Returns the joiner, and the index of the token after it.
 fn joiner_at(passage: Passage, at: Int) -> (Text, Int)? {
   word_at = past_hyphen(passage, at)

@@ -203,6 +203,24 @@ fn Case.is_only_wrong_by_sign(self, ends: [End]) -> Bool {
   @from.kind != :temperature and not @all_agree(ends) and @all_agree(unsigned)
 }
 
+// A range's two values, if both are whole and positive. No sign here is the word "minus".
+fn whole_ends(numbers: [Number]) -> (Integer, Integer)? {
+  [low, high] = numbers else return none
+  if numbers.any(number => number.decimals > 0 or number.count.sign() <= 0) { return none }
+  (quotient(low.value(), ten_to(0)), quotient(high.value(), ten_to(0)))
+}
+
+fn may_lack_digits(numbers: [Number], joiner: Joiner) -> Bool {
+  (low, high) = whole_ends(numbers) else return false
+  joiner is :en_dash | :hyphen | :word_or and "{high}".size < "{low}".size
+}
+
+fn may_lack_zeros(numbers: [Number]) -> Bool {
+  (low, high) = whole_ends(numbers) else return false
+  group = if "{high}".ends_with("000") { 1000 } else { 100 }
+  "{high}".ends_with("00") and low.mul_int(group).compare(high) < 0
+}
+
 // Compares the checker's finding with the model's.
 fn compare(case: Case, wording: Wording, ends: [End], layout: Layout, table: Table) {
   (firsts, seconds) = (ends.map(end => end.first), ends.map(end => end.second))
@@ -219,6 +237,17 @@ fn compare(case: Case, wording: Wording, ends: [End], layout: Layout, table: Tab
   }
 
   senses = wording.senses(case, ends)
+  first_ends_agree = wording.senses(case, ends[..1]).any(sense => sense.all_agree(ends[..1]))
+  may_be_short = may_lack_digits(firsts, layout.joiner)
+    or may_lack_digits(seconds, layout.joiner)
+    or may_lack_zeros(firsts)
+    or (may_lack_zeros(seconds) and not first_ends_agree)
+  if may_be_short and not senses.any(sense => sense.all_agree(ends)) {
+    expect finding.status == :unchecked
+    expect finding.details == ["a range may be shortened"]
+    return
+  }
+
   passing: Status = if senses.size == 2 { :unclear } else { :ok }
   expect finding.status == if senses.any(sense => sense.all_agree(ends)) { passing } else { :wrong }
 

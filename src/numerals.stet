@@ -191,6 +191,19 @@ pub fn may_share_hundred(first: Numeral, last: Numeral) -> Bool {
   first.hundreds is none and not Ratio.of(hundreds).is_at_most(first.figure(:significant).value())
 }
 
+// Whether a range's first whole number may be in thousands or hundreds too, as in "2–3,000".
+pub fn may_share_zeros(first: Numeral, last: Numeral) -> Bool {
+  for group in [1000, 100] {
+    division = last.whole_size().div_rem_floor(Integer.from_int(group)) else panic("it isn't zero")
+    if division.remainder.is_zero() { return first.whole_size().compare(division.quotient) < 0 }
+  }
+
+  false
+}
+
+// A number in words has the digits that it stands for.
+pub fn Numeral.has_fewer_digits(self, other: Numeral) -> Bool { @digits.size < other.digits.size }
+
 // Whether a hyphen or an "and" between these would make one number of them, as in "1 and 1/2".
 pub fn run_together(first: Numeral, last: Numeral) -> Bool {
   first.is_whole_number() and not first.is_zero() and last.is_bare_fraction and not last.is_negative

@@ -72,6 +72,7 @@ pub type Obstacle =
   | different_things
   | doubtful_sign
   | doubtful_start
+  | shortened_range
   | same_unit
   | range_and_single
   | unreadable

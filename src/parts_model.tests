@@ -221,6 +221,22 @@ fn Pair.with_first(self, number: Number, larger: Unit?) -> Pair {
   pair
 }
 
+// Ranges here are joined by "to", and have no "minus", so that's the only way to shorten one.
+fn Side.may_lack_zeros(self) -> Bool {
+  [Number { count: low, per: 1 }, Number { count: high, per: 1 }] = @numbers else return false
+  high % 100 == 0 and 0 < low < high / (if high % 1000 == 0 { 1000 } else { 100 })
+}
+
+fn Pair.may_be_shortened(self) -> Bool {
+  first_ends = Pair {
+    ..self,
+    first: Side { ..@first, numbers: [@first.numbers[0]] },
+    second: Side { ..@second, numbers: [@second.numbers[0]] },
+  }
+
+  @first.may_lack_zeros() or (@second.may_lack_zeros() and not first_ends.agrees())
+}
+
 fn Pair.doubt(self) -> Str? {
   number = @first.numbers[0]
   if @agrees() { return none }
@@ -241,6 +257,8 @@ fn Pair.doubt(self) -> Str? {
 
   if starts.any(start => @with_first(start, none).agrees()) {
     "it depends on where the first figure starts"
+  } else if @may_be_shortened() {
+    "a range may be shortened"
   } else {
     none
   }

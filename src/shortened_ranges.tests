@@ -35,6 +35,17 @@ test "so is a range of any other shape" {
   expect brief(text) == "wrong: suggest {suggestion}"
 }
 
+test "a second range isn't short of zeros if its first end converts the other's" {
+  expect brief("It was 10–3,000 m (33–5,800 ft) deep.") == "wrong: suggest 33–9,800 ft"
+  phrase = each(
+    "1,000–1,770 m (33–5,800 ft)",
+    "12–3,000 m (33–5,800 ft)",
+    "33–5,800 ft (10–3,000 m)",
+    "1–200 m (3–400 ft)",
+  )
+  expect brief("It was {phrase} deep.") == unchecked(phrase, reason)
+}
+
 test "a doubt about the first sign is still the reason that's given" {
   phrase = "minus 2 to 3 oz (57 to 85 g)"
   expect brief(phrase)
