@@ -64,3 +64,17 @@ expect_summary '20,001 pairs: 0 ok, 20,001 wrong, 0 unclear, 0 not checked' --fi
 [ "$(grep -c 'suggest 203 mm' out)" = 10000 ]
 printf "  it doesn't agree: suggest 254%s205 mm\n" "${zeros#000}" > expected
 tail -n 1 out | tr -d , | cmp - expected
+
+# Long rows of temperatures: one of many pairs, and one whose fan figures are all passed over.
+{ repeat 30000 '180°C/fan 160°C/350°F/'; printf 'gas 4, or at 180°C'; repeat 100000 '/160°C fan'; echo '/450°F'; } > in
+expect_summary '30,001 pairs: 0 ok, 1 wrong, 30,000 unclear, 0 not checked'
+
+# Many ends of clauses, with apostrophes that close no quotation, and a long run of dashes.
+repeat 20000 'a 12 miles, or 25 km, half of it; a 5 km, or 10 miles’ walk; a 12 miles, or 19 km: ' > in
+{ printf 'a 12 miles, or 25 km '; repeat 100000 '-'; echo; } >> in
+expect_summary '40,001 pairs: 20,000 ok, 20,001 wrong, 0 unclear, 0 not checked'
+
+# Many sums and shortened ranges, a sum of 100,000 terms, and a range of 100,000 digits.
+repeat 20000 'add ½ miles plus ⅓ miles (1.3 km); run 120–25 miles (193–201 km); ' > in
+{ repeat 100000 '1 long km plus about '; echo "1 km (5 miles); 2–1${zeros} km (5–9 miles); 12 miles (25 km)"; } >> in
+expect_summary '40,003 pairs: 0 ok, 1 wrong, 0 unclear, 40,002 not checked'
