@@ -9,15 +9,8 @@
 - **Is "160°C fan/350°F" a pair?** Its fan figure follows nothing in its own unit, so it isn't passed
   over, and it's called wrong, though a cookbook means it. In "180°C (160°C fan/350°F)" and
   "180°C, 160°C fan/350°F" it does follow one, if not across a slash, and it isn't paired.
-- **What does `--fives g` suggest for "8.00 oz (325 g)"?** The nearest multiple of 5 is 225, but
-  "8.00 oz (225 g)" is wrong, and rule 5 says that a suggestion has to pass. So a figure whose multiple
-  of 5 wouldn't agree is suggested as it is without the option: "227 g". That's decided for each end of
-  a range, so very close ends can come out in reverse, as "7.99–8 oz" gets "227–225 g".
-- **Is "minus 25 °C" written all in digits, for `--fives`?** Here it is, since its number is, however
-  the sign is spelled. "25 thousand" isn't.
-- **Does the limit for "340 g (1 lb 2 oz or 18 oz)" cover "(1 yd 0 in or 35 in)"?** That reads as a
-  range too. A suggestion can leave it after "90 cm", and with `--fives in` after "3 ft". Here it's taken
-  as the same limit.
+- **Is the fan figure passed over in "180°C/fan 160°C (350°F)"?** Here that's only done within a row of
+  slashes. The brackets are taken to convert the figure just before them, so it's called wrong.
 
 ## Rules that must always hold
 1. A pair is never called wrong if some real measurement rounds to both of its figures, at the steps
@@ -55,7 +48,8 @@
 - Unless it's in fives, a suggestion in decimals is rounded where the author rounded the second figure,
   but has at least two significant digits unless it's zero or mixed. A tie rounds away from zero, in any
   suggestion.
-- A suggestion in fives may be finer than the author's figure, so "3 lb (2,000 g)" gets "1,360 g".
+- A suggestion in fives may be finer than the author's figure, so "3 lb (3,000 g)" gets "1,360 g".
+- For `--fives`, "minus 25 °C" is written all in digits, however its sign is spelled. "25 thousand" isn't.
 - A name after `--fives` is matched as it is in a manuscript, so "Grams" and "fl-oz" will do. If the
   option is repeated, its names add up.
 - A suggestion for "(4 ft 6½ in)" is in halves, its step, unless only the smaller unit is left.

@@ -88,7 +88,9 @@ is the nearest multiple of 5, and a tie goes away from zero. Each end of a range
 so is each sense of a temperature. It never changes a status, or the figure after "converts to".
 
 A multiple of 5 is only suggested if it would pass. "8.00 oz (225 g)" and "at 325 °F (165 °C)" are wrong,
-so those conversions are still suggested as "227 g" and "163 °C".
+so those conversions are still suggested as "227 g" and "163 °C". The limit is that a range's ends
+can come out in reverse if they're very close: "7.99–8 oz (100–200 g)" gets
+"230–225 g". That passes, but isn't fit to print.
 
 ## Phrasings
 - **Pairs:** `12 miles (19 km)`, `12 miles [about 19 km]`, `a 12-mile-long (19 km) hike`,
@@ -167,6 +169,8 @@ what was written, so a right conversion may be called wrong, and a wrong one may
 | `3 m by 4 m (10 ft)` | 4 m | `beat 8 m by 2 cm (0.8 in)` |
 | `1 cup flour plus 2 tablespoons (266 ml)` | 2 tablespoons | `1 cup milk plus 2 tablespoons (30 ml) cream` |
 | `1 cup, plus ¼ cup (296 ml)` | ¼ cup | `1 cup, plus ¼ cup (59 ml) for the pan` |
+| `1 cup plus a scant ¼ cup (290 ml)` | ¼ cup | `5 miles plus a steep 2 miles (3 km)` |
+| `negative thirty or forty °C` | -30 or 40 °C | `negative 10 to 20 °C (14 to 68 °F)` |
 | `3,000 m (500 ft or 170 yd higher)` | 500 ft, as a conversion of 3,000 m | `3,000 m (9,800 ft; 500 ft higher)` |
 
 A suggestion doesn't pass if it makes a range of two conversions that are joined by "or". In
@@ -259,6 +263,10 @@ whole, and telling a reading from a change by the words.
 - Drawn spellings check that a number is judged whole or not at all: signs, words, counts from zero,
   fractions, decimal commas, symbols between digits, mixed units and dimensions. A spelling that
   they don't draw could still be judged on a piece. "Limits" and [REVIEWS.md](REVIEWS.md) name some.
+- Drawn pairs check that the way a clause ends doesn't change the finding for "A, or B". Drawn rows of
+  temperatures are compared with a model of their groups, and with the same row without the fan figures
+  that are passed over. Drawn sums and shortened ranges check that neither is called wrong, and that
+  other ranges still are.
 - Sentences that are built from parts check that a plain reading or change is never taken for the
   other. The word rules are still a heuristic, so a wrong temperature's finding says which sense it
   was taken in. Check that before you take its suggestion.

@@ -1,4 +1,5 @@
 # Reviews
+Bugs 1, 3, 4, 6, 7, 8 and 11 have since been fixed. Bugs 2, 5, 9, 10, 12 and 13 are open.
 
 ## 2027-01-06, at 5f06346
 Five bugs, all in finding a pair or reading it whole. None was found in the arithmetic or in `--fives`.
