@@ -89,8 +89,7 @@ so is each sense of a temperature. It never changes a status, or the figure afte
 
 A multiple of 5 is only suggested if it would pass. "8.00 oz (225 g)" and "at 325 °F (165 °C)" are wrong,
 so those conversions are still suggested as "227 g" and "163 °C". The limit is that a range's ends
-can come out in reverse if they're very close: "7.99–8 oz (100–200 g)" gets
-"230–225 g". That passes, but isn't fit to print.
+can come out in reverse if they're very close: "7.99–8 oz (100–200 g)" gets "230–225 g", which passes.
 
 ## Phrasings
 - **Pairs:** `12 miles (19 km)`, `12 miles [about 19 km]`, `a 12-mile-long (19 km) hike`,
