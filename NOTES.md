@@ -1,58 +1,35 @@
 # Notes
 
-## Open questions about the spec
-- **Is "10–3,000 m (33–5,800 ft)" wrong?** The owner's example says so, but by the owner's rule its
-  second range may be shortened, since 33 is less than the 58 hundreds of 5,800. Here the example holds:
-  a second range isn't short of thousands or hundreds if the two first ends agree as they're written.
-- **May "negative thirty or forty" be shortened too?** The rule names only the word "minus", so here
-  it's judged as -30 or 40, and a right conversion of it is called wrong.
-- **Is "160°C fan/350°F" a pair?** Its fan figure follows nothing in its own unit, so it isn't passed
-  over, and it's called wrong, though a cookbook means it. In "180°C (160°C fan/350°F)" and
-  "180°C, 160°C fan/350°F" it does follow one, if not across a slash, and it isn't paired.
-- **Is the fan figure passed over in "180°C/fan 160°C (350°F)"?** Here that's only done within a row of
-  slashes. The brackets are taken to convert the figure just before them, so it's called wrong.
-
 ## Rules that must always hold
+README.md's "Limits" names the wordings that the program is known to miss or misread. Those are the only
+exceptions to these rules.
+
 1. A pair is never called wrong if some real measurement rounds to both of its figures, at the steps
-   that README.md's "Precision" gives them.
-2. A pair whose intervals don't overlap is always called wrong, however small the gap, unless
-   it's only wrong by a first sign that's in doubt, or by where its first figure starts, as README.md's
-   "Dashes" and "Where the first figure starts" say, or it has one of README.md's "Shortened ranges".
-   The program's own rounding never changes a verdict.
+   that README.md's "Precision" gives them. The program's own rounding never changes a verdict.
+2. A pair whose intervals don't overlap is always listed in full, however small the gap. It's called
+   wrong unless it would agree with a doubtful first sign taken the other way, or from a later start of
+   a first figure that has a fraction or mixed units, or it has a range that may be shortened. README.md
+   says when each applies. None of them changes the finding for a pair that agrees.
 3. A temperature change converts without the offset, and a reading converts with it.
-4. When the words don't settle whether it's a change or a reading, the report says so and shows
-   both results.
+4. When the words don't settle whether it's a change or a reading, the report says so and shows both
+   results. A leading word alone, such as "at", never makes a pair wrong that's right as a change. A
+   temperature that's called wrong always says so if it would agree in the other sense.
 5. If I put the suggested figure in the manuscript, the pair passes. It's fit to print: its fraction
-   is in lowest terms, and nothing is left to carry. The exception is two conversions that then read as
-   a range, which README.md gives under "Limits".
+   is in lowest terms, and nothing is left to carry.
 6. A pair is never passed or called wrong on a piece of what the author wrote as its number, such as
-   the "2 inch" in "1/2 inch", the "2 in" in "6 ft 2 in" or the "20 °C" in "minus-20 °C". The
-   exceptions are the spellings that the text can't settle, which README.md names under "Limits".
+   the "2 inch" in "1/2 inch", the "2 in" in "6 ft 2 in" or the "20 °C" in "minus-20 °C".
 7. Each finding points to the line and column where its pair starts.
-8. A temperature that's right as a change is never called wrong on the strength of a leading word
-   alone: "at", "to", "from", "above", "below", or a form of "hit" or "reach".
-9. A temperature that's called wrong always says so if it would agree in the other sense.
-10. A doubt about the first figure's sign never excuses a pair that's wrong under both signs. A pair
-    that it does excuse is still listed.
-11. A doubt about where the first figure starts never excuses a pair that's wrong from each start, or
-    one with no fraction or mixed units. A pair that it does excuse is still listed, in full.
-12. With valid names, `--fives` never changes which pairs are listed, their statuses or the exit code.
-13. A fan figure that's passed over never changes a verdict in its row.
-14. A range that may be shortened is still listed if it disagrees, and is judged as any other if it
-    agrees.
+8. With valid names, `--fives` never changes which pairs are listed, their statuses or the exit code.
+9. A fan figure that's passed over never changes a verdict in its row.
 
 ## Other rules that a user would notice
 - Intervals that only touch do overlap, so "2.5 cm (26 mm)" passes.
 - The first figure is taken as the source, and the suggestion replaces the second.
 - A phrase can wrap across lines, but not across a blank line. Columns count characters from 1.
-- Unless it's in fives, a suggestion in decimals is rounded where the author rounded the second figure,
-  but has at least two significant digits unless it's zero or mixed. A tie rounds away from zero, in any
-  suggestion.
 - A suggestion in fives may be finer than the author's figure, so "3 lb (3,000 g)" gets "1,360 g".
 - For `--fives`, "minus 25 °C" is written all in digits, however its sign is spelled. "25 thousand" isn't.
 - A name after `--fives` is matched as it is in a manuscript, so "Grams" and "fl-oz" will do. If the
   option is repeated, its names add up.
-- A suggestion for "(4 ft 6½ in)" is in halves, its step, unless only the smaller unit is left.
 - A suggestion keeps the author's multiplier, even in "0.000000 million km".
 - A suggested range is joined as the author's was, except that a dash before a minus sign becomes
   "to", as in "-10 to -5". So does a hyphen or an "and" that would make one number of the two ends, as
@@ -79,7 +56,7 @@
   the words before it give the sense, so "a high of - 20 °C (-36 °F)" is wrong under both signs.
 - A pair is "not checked" if either measurement is a range where only the last number has "hundred",
   and the first is smaller than the number before "hundred". Zero and negative numbers are smaller.
-- If a range may be shortened and its first sign or start would excuse it too, that's the reason given.
+- If a wrong pair has several excuses, the reason given is its sign, or else its start, or else its range.
 - A comma is taken to be inside a number if the next smaller group follows it, as in "two thousand,
   five hundred feet", which is "not checked". Otherwise it ends the number.
 - Digits that are joined by symbols with no space, as in "2⋅5" and "10—12", are one number. It's
@@ -92,7 +69,6 @@
   "1 and 1/2" is "not checked". "1–1/2" with an en dash, "0-1/2" and "0 and 1/2" are ranges.
 - The ½ in "5 ft ½ in" or "0½" isn't the entire figure, so its step isn't halved. Each end of a range
   is a figure of its own, and only its first end can start later.
-- A later start has to agree to excuse a pair, so "11 stone, 4 lb (170 lb)" is wrong.
 - A mixed measurement's parts are joined by a space, a comma or a hyphen. Its last part has no sign, and
   no word such as "thousand". A suggestion is written with spaces, even for "6-foot-2-inch".
 - Unless the two are read as one, a measurement is "not checked" if it follows a larger unit of its
@@ -105,12 +81,10 @@
   "(5 ft 10 in or 70 in)" is two conversions.
 - A comparison in brackets counts only for the measurement just before it, so the 9,800 ft in
   "3,000 m (9,800 ft; 500 ft higher)" is judged.
-- "3 m × 4 m (13 ft)" is "not checked". In "3 m by 4 m (13 ft)" the 4 m is judged, since "by" may
-  give a margin, as in "beat 8 m by 2 cm (0.8 in)".
 - A comma before just three digits marks thousands, so "1,500 km" is never 1.5 km.
-- "A, or B" is taken as a conversion only if the clause ends after B. An apostrophe, as in "10 miles’
-  walk", doesn't end it, and nor does a hyphen inside a word or the comma in "5 feet, half of an inch".
-  "—" ends it even before a number. "*", "+" and "·" are bullets only at the start of a line.
+- An apostrophe, as in "10 miles’ walk", doesn't end the clause of "A, or B", and nor does a hyphen
+  inside a word or the comma in "5 feet, half of an inch". "—" ends it even before a number. "*", "+"
+  and "·" are bullets only at the start of a line.
 - If B's period ends the sentence, the next one says nothing about the pair, unless it starts with a
   smaller unit. "3 ft. Six inches" is one measurement.
 - The words after a fan figure that's passed over count for the pair before it, so "a 180°C/350°F/325°F

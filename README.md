@@ -105,8 +105,10 @@ can come out in reverse if they're very close: "7.99–8 oz (100–200 g)" gets 
   after it and directly follows one in its own unit. The rest are read from the left, and a new group
   starts wherever a unit would repeat. Neighbors in a group are a pair, which is shown with whatever
   lies between them. So "180°C/160°C fan/350°F" and "180°C/350°F/160°C fan" each have one pair, and
-  "25°C/77°F / 18°C/64°F" has two. The limit is that any other fan figure is taken as a conversion, so
-  "160°C fan/350°F" and "180°C/fan 160°C (350°F)" are called wrong.
+  "25°C/77°F / 18°C/64°F" has two. A fan figure doesn't start a row if it follows one in its own unit
+  across an opening bracket or a comma, as in "180°C (160°C fan/350°F)" and "180°C, 160°C fan/350°F".
+  The limit is that any other fan figure is taken as a conversion, so "160°C fan/350°F" and
+  "180°C/fan 160°C (350°F)" are called wrong.
 - **Numbers:** `1,250.5`, `.5`, `-40`, `minus 40`, `negative-40`, `twenty-five`, `two hundred`,
   `93 million`, and ranges such as `10–12 miles (16 to 19 km)`.
 - **Changes:** "a rise of", "fell by", "a … drop", "… warmer", "… above normal" and the like.
@@ -149,8 +151,8 @@ can come out in reverse if they're very close: "7.99–8 oz (100–200 g)" gets 
   "+", "minus" or "less", and that directly follows a unit of the same kind. It's shown from its first
   number, as "½ cup plus ⅓ cup (197 ml)" and "1 level cup plus about 2 tablespoons (266 ml)" are.
 - **Not checked:** other fractions (`11/2`, `3/5`, `half a mile`, `1½ million`), other mixed forms
-  (`5 ft 14 in`, `6'2"`, three parts, parts joined by "and", ranges), dimensions such as `3 × 4 m`,
-  scientific notation, decimal commas, counts from zero such as `20 degrees below zero Fahrenheit`,
+  (`5 ft 14 in`, `6'2"`, three parts, parts joined by "and", ranges), dimensions such as `3 × 4 m`
+  and `3 m × 4 m`, scientific notation, decimal commas, counts from zero such as `20 below 0 °F`,
   ranges that may share a "hundred" such as `two to three hundred miles`, and units that aren't in
   the table. These are listed if they're in the bracketed form and one of the units is recognized,
   unless the brackets are long, are nested or stand several words from the first number.
