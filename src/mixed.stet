@@ -45,20 +45,6 @@ fn Measurement.is_below(self, size: Integer) -> Bool {
   )
 }
 
-// True of the "6 ft 2 in" in "5 ft 10 in to 6 ft 2 in" and in "3 ft by 6 ft 2 in".
-fn Measurement.is_joined_to_earlier(self, passage: Passage, table: Table) -> Bool {
-  previous = passage.before_hyphen(@start)
-  end = if passage.key(previous) is "to" | "or" | "and" | "through" | "by" {
-    passage.before_hyphen(previous) + 1
-  } else {
-    previous + 1
-  }
-
-  end < @start
-    and counted_unit_ending_at(passage, table, end) is some((_, unit))
-    and unit.kind == @unit.kind
-}
-
 // Whether "or" makes a range of these, as in "5 ft 10 in or 6 ft" and "5 ft 10 in or 11 in". It
 // doesn't in "5 ft 10 in or 70 in".
 pub fn may_be_mixed_range(a: Measurement, b: Measurement) -> Bool {

@@ -451,3 +451,14 @@ const denominators =
 pub fn is_denominator(passage: Passage, at: Int) -> Bool {
   denominators.has(passage.key(at).trim_suffix("s"))
 }
+
+pub fn ends_number(passage: Passage, at: Int) -> Bool {
+  is_number_part(passage, at) or is_odd_digit(passage, at)
+}
+
+// True of the "⁸" in "10⁸", but not of the "²" in "km²" or of a footnote's mark.
+pub fn is_odd_digit(passage: Passage, at: Int) -> Bool {
+  follows_text =
+    passage.is_attached(at) and (passage.has(at - 1, :word) or passage.key(at - 1) is "." | ",")
+  passage.has(at, :symbol) and passage.has_digits(at) and not follows_text
+}

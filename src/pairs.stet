@@ -4,6 +4,7 @@ part clauses, rows
 import ./conversion
 import ./measurements { Measurement }
 import ./numerals
+import ./tails
 import ./tokens { Passage, word_list }
 import ./units { Table, Unit }
 
@@ -171,9 +172,7 @@ fn after_or(passage: Passage, table: Table, comma: Int) -> Pair? {
 // True of the "5 feet" in "5 feet, and 10 inches" and the "5 ft" in "5 ft. 14 in".
 fn has_smaller_part(larger: Measurement, passage: Passage, table: Table) -> Bool {
   any at in larger.end + 1..=larger.end + 3 {
-    measurements.starting_at(passage, table, at)?.start_of_earlier_part(passage, table)
-        is some(count)
-      and count < larger.end
+    tails.earlier_part_at(passage, table, at) is some(count) and count < larger.end
   }
 }
 
@@ -209,46 +208,21 @@ fn past_hedges(passage: Passage, start: Int) -> Int {
 }
 
 fn vetted(pair: Pair, passage: Passage, table: Table) -> Found {
+  // Between units with the same zero, the second figure shows whether the first can be negative.
+  may_be_negative = pair.is_temperature() or pair.second.numerals[0].is_negative
   if are_convertible(pair.first, pair.second)
-      and misread_start(pair, passage, table) is some(start) {
+      and tails.start_of_lost_sign(pair.first, passage, table, may_be_negative) is some(start) {
     return :unchecked(start, pair.end, :part_of_quantity)
   }
 
   reason = obstacle(pair, passage, table) else return :pair(pair)
-  :unchecked(phrase_start(pair.first, passage, table), pair.end, reason)
-}
-
-// Where the quantity that ends with this measurement starts.
-fn phrase_start(first: Measurement, passage: Passage, table: Table) -> Int {
-  if first.is_whole(passage, table) { return first.start }
-  if first.start_of_sum(passage, table) is some(start) {
-    // There may be more to the first number, as in "a half cup" and "half of one cup".
-    is_all_read =
-      numerals.read_with_fraction(passage, start) is not none and passage.key(start - 1) != "of"
-    return if is_all_read { start } else { quantity_start(passage, table, start) }
-  }
-
-  quantity_start(passage, table, first.start_of_earlier_part(passage, table) else first.start)
-}
-
-// If a number may have been read without its sign, its "below zero" or its "hundred", returns where
-// the phrase starts.
-fn misread_start(pair: Pair, passage: Passage, table: Table) -> Int? {
-  first = pair.first
-  if first.start_of_count(passage, table) is some(start) { return start }
-
-  // Between units with the same zero, the second figure shows whether the first can be negative.
-  if (pair.is_temperature() or pair.second.numerals[0].is_negative)
-      and first.is_whole(passage, table)
-      and numerals.doubtful_sign_before(passage, first.start) is some(dash) {
-    return dash
-  }
-
-  if not first.may_share_hundred() and not pair.second.may_share_hundred() { return none }
-  phrase_start(first, passage, table)
+  :unchecked(tails.phrase_start(pair.first, passage, table), pair.end, reason)
 }
 
 fn obstacle(pair: Pair, passage: Passage, table: Table) -> Obstacle? {
+  may_share_hundred = pair.first.may_share_hundred() or pair.second.may_share_hundred()
+  if may_share_hundred and are_convertible(pair.first, pair.second) { return :part_of_quantity }
+
   if pair.is_bracketed and adds_comparison(pair.first, pair.second, passage) {
     return :different_things
   }
@@ -258,7 +232,7 @@ fn obstacle(pair: Pair, passage: Passage, table: Table) -> Obstacle? {
   if not are_convertible(pair.first, pair.second) { return :same_unit }
   if pair.first.numerals.size != pair.second.numerals.size { return :range_and_single }
   if measures_two_things(pair, passage) { return :different_things }
-  if is_put_below_zero(pair, passage) or not pair.first.is_whole(passage, table) {
+  if is_put_below_zero(pair, passage) or not tails.is_whole(pair.first, passage, table) {
     return :part_of_quantity
   }
 
@@ -299,8 +273,7 @@ fn is_put_below_zero(pair: Pair, passage: Passage) -> Bool {
   }
 }
 
-// The most tokens that an unreadable phrase is searched for, on each side of its opening bracket.
-// Hyphens inside the brackets don't count.
+// How many tokens are searched for an unreadable phrase's closing bracket. Hyphens don't count.
 const near_miss_reach = 16
 
 // Finds a phrase that looks like a pair but couldn't be read as one, such as "2⅕ miles (4 km)", so
@@ -308,36 +281,16 @@ const near_miss_reach = 16
 fn near_miss(passage: Passage, table: Table, opening: Int) -> (Int, Int)? {
   closing = try closing_bracket(passage, opening)
   holds_measurement = any at in opening + 1..closing {
-    ends_number(passage, passage.before_hyphen(at)) and table.read(passage, at) is not none
+    numerals.ends_number(passage, passage.before_hyphen(at)) and table.read(passage, at) is not none
   }
 
   if not holds_measurement and not starts_quantity(passage, opening + 1) { return none }
   if first_before(passage, table, opening) is some(first) {
-    return (
-      quantity_start(passage, table, first.start_of_earlier_part(passage, table) else first.start),
-      closing + 1,
-    )
+    return (tails.guess_start(first, passage, table), closing + 1)
   }
 
   if not holds_measurement { return none }
-
-  // A unit's name may be too long for the number before it to count as close to the bracket.
-  var end = opening
-  for name in opening - table.most_name_tokens..opening {
-    if ends_number(passage, name - 1) and table.named(passage, name, opening) is not none {
-      end = min(end, name)
-    }
-  }
-
-  start = quantity_start(passage, table, end)
-  if start < opening { return (start, closing + 1) }
-
-  // As in "a mile (1.6 km)".
-  if measurements.is_one_unit(passage, table, opening - 2) {
-    (opening - 2, closing + 1)
-  } else {
-    none
-  }
+  (try tails.start_of_unread_quantity(passage, table, opening), closing + 1)
 }
 
 // "3,000 m (500 ft higher than the hut)" can't be read as a pair, but it's plain why.
@@ -346,17 +299,6 @@ fn near_miss_obstacle(passage: Passage, table: Table, opening: Int) -> Obstacle 
     and first_before(passage, table, opening) is some(first)
     and adds_comparison(first, second, passage)
   if is_comparison { :different_things } else { :unreadable }
-}
-
-fn ends_number(passage: Passage, at: Int) -> Bool {
-  numerals.is_number_part(passage, at) or is_odd_digit(passage, at)
-}
-
-// True of the "⁸" in "10⁸", but not of the "²" in "km²" or of a footnote's mark.
-fn is_odd_digit(passage: Passage, at: Int) -> Bool {
-  follows_text =
-    passage.is_attached(at) and (passage.has(at - 1, :word) or passage.key(at - 1) is "." | ",")
-  passage.has(at, :symbol) and passage.has_digits(at) and not follows_text
 }
 
 // Whether a number and some unit start here, as in "about 19 klicks" and "5'10", but not "1994".
@@ -377,31 +319,4 @@ fn closing_bracket(passage: Passage, opening: Int) -> Int? {
   }
 
   none
-}
-
-// Goes back from `end` over the numbers that stand close together there, to show all of a quantity.
-// The hyphens in "two-and-a-half" don't set them further apart, and nor does the period in "ft.,".
-fn quantity_start(passage: Passage, table: Table, end: Int) -> Int {
-  var start = end, gap = 0
-  for at in reverse max(end - near_miss_reach, 0)..end {
-    if gap > 3 or passage.key(at) is "(" | "[" | ")" | "]" | ";" | "—" { break }
-
-    // As in "a tenth of one mile" and "a mile and a half".
-    is_part = (numerals.is_denominator(passage, at) and passage.key(at + 1) == "of")
-      or (start < end and measurements.is_one_unit(passage, table, at))
-    if is_part or measurements.is_quantity(passage, at) or is_odd_digit(passage, at) {
-      start = at
-      gap = 0
-    } else if passage.key(at) is not "-" | "." or not passage.is_attached(at + 1) {
-      gap += 1
-    }
-  }
-
-  if not numerals.is_number_part(passage, start) { return start }
-
-  // As in "a hundred miles", but not "a five-mile walk".
-  is_one_of = passage.key(start - 1) == "a"
-    and passage.has(start, :word)
-    and numerals.read(passage, start) is none
-  if is_one_of { start - 1 } else { numerals.sign_start(passage, start) }
 }

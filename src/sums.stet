@@ -1,5 +1,5 @@
 // Sums, such as "½ cup plus ⅓ cup". They're only found so that no term is judged alone.
-part of measurements
+part of tails
 
 const operators = word_list("plus + minus less")
 const term_hedges = vocabulary.approximations + word_list("approx around c ca circa ≈")
@@ -7,19 +7,8 @@ const term_hedges = vocabulary.approximations + word_list("approx around c ca ci
 // The most words between a number and its unit, as in "1 very firmly packed cup".
 const most_adjectives = 3
 
-// If this is the last term of a sum, returns where the first number of that starts.
-pub fn Measurement.start_of_sum(self, passage: Passage, table: Table) -> Int? {
-  var count = try @earlier_term(passage, table)
-  loop {
-    start = number_start(passage, count)
-    count = starting_at(passage, table, start)?.start_of_earlier_part(passage, table)
-      else term_before(passage, table, start, @unit.kind)
-      else return start
-  }
-}
-
-fn Measurement.earlier_term(self, passage: Passage, table: Table) -> Int? {
-  term_before(passage, table, @start, @unit.kind)
+pub fn earlier_term(measurement: Measurement, passage: Passage, table: Table) -> Int? {
+  term_before(passage, table, measurement.start, measurement.unit.kind)
 }
 
 // If the number at token `start` is added to a term of this kind, or taken from one, returns that
