@@ -182,9 +182,11 @@ pub fn ending_at(passage: Passage, table: Table, end: Int) -> Measurement? {
   var is_tail = false
   for start in max(end - longest_range, 0)..end {
     if starting_at(passage, table, start) is some(found) and found.end == end {
-      if found.is_plain() or tails.earlier_term(found, passage, table) is not none { return found }
-      if not is_tail and tails.is_whole(found, passage, table) { return found }
-      is_tail = true
+      if found.is_plain() or tails.ends_sum(found, passage, table) { return found }
+
+      // One that starts inside a tail isn't the whole quantity either.
+      is_tail = is_tail or tails.is_tail(found, passage, table)
+      if not is_tail { return found }
     }
   }
 

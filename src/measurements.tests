@@ -5,11 +5,8 @@ fn last_in(text: Str) -> Text {
   passage = Passage(text)
   table = sample_table()
   found = ending_at(passage, table, passage.tokens.size) else return "none"
-  if tails.is_whole(found, passage, table) {
-    passage.excerpt(found.start, found.end)
-  } else {
-    "a tail"
-  }
+  if tails.is_tail(found, passage, table) { return "a tail" }
+  passage.excerpt(found.start, found.end)
 }
 
 test "a measurement is a numeral and a unit" {

@@ -172,7 +172,7 @@ fn after_or(passage: Passage, table: Table, comma: Int) -> Pair? {
 // True of the "5 feet" in "5 feet, and 10 inches" and the "5 ft" in "5 ft. 14 in".
 fn has_smaller_part(larger: Measurement, passage: Passage, table: Table) -> Bool {
   any at in larger.end + 1..=larger.end + 3 {
-    tails.earlier_part_at(passage, table, at) is some(count) and count < larger.end
+    tails.token_in_part_before(passage, table, at) is some(token) and token < larger.end
   }
 }
 
@@ -216,7 +216,7 @@ fn vetted(pair: Pair, passage: Passage, table: Table) -> Found {
   }
 
   reason = obstacle(pair, passage, table) else return :pair(pair)
-  :unchecked(tails.phrase_start(pair.first, passage, table), pair.end, reason)
+  :unchecked(tails.start_of_quantity(pair.first, passage, table), pair.end, reason)
 }
 
 fn obstacle(pair: Pair, passage: Passage, table: Table) -> Obstacle? {
@@ -232,7 +232,7 @@ fn obstacle(pair: Pair, passage: Passage, table: Table) -> Obstacle? {
   if not are_convertible(pair.first, pair.second) { return :same_unit }
   if pair.first.numerals.size != pair.second.numerals.size { return :range_and_single }
   if measures_two_things(pair, passage) { return :different_things }
-  if is_put_below_zero(pair, passage) or not tails.is_whole(pair.first, passage, table) {
+  if is_put_below_zero(pair, passage) or tails.is_tail(pair.first, passage, table) {
     return :part_of_quantity
   }
 

@@ -2,22 +2,22 @@
 part of tails
 
 // Where the quantity that ends with this measurement starts.
-pub fn phrase_start(first: Measurement, passage: Passage, table: Table) -> Int {
-  if is_whole(first, passage, table) { return first.start }
-  if start_of_sum(first, passage, table) is some(start) {
+pub fn start_of_quantity(measurement: Measurement, passage: Passage, table: Table) -> Int {
+  if not is_tail(measurement, passage, table) { return measurement.start }
+  if start_of_sum(measurement, passage, table) is some(start) {
     // There may be more to the first number, as in "a half cup" and "half of one cup".
     is_all_read =
       numerals.read_with_fraction(passage, start) is not none and passage.key(start - 1) != "of"
-    return if is_all_read { start } else { quantity_start(passage, table, start) }
+    return if is_all_read { start } else { start_of_nearby_numbers(passage, table, start) }
   }
 
-  guess_start(first, passage, table)
+  guess_start(measurement, passage, table)
 }
 
 // Takes in any numbers that stand close before the measurement, even if it isn't their tail.
 pub fn guess_start(measurement: Measurement, passage: Passage, table: Table) -> Int {
-  known = start_of_earlier_part(measurement, passage, table) else measurement.start
-  quantity_start(passage, table, known)
+  known = token_in_earlier_part(measurement, passage, table) else measurement.start
+  start_of_nearby_numbers(passage, table, known)
 }
 
 // If a quantity seems to end before token `end`, though not even its tail could be read, returns
@@ -31,7 +31,7 @@ pub fn start_of_unread_quantity(passage: Passage, table: Table, end: Int) -> Int
     }
   }
 
-  start = quantity_start(passage, table, number_end)
+  start = start_of_nearby_numbers(passage, table, number_end)
   if start < end { return start }
 
   // As in "a mile (1.6 km)".
@@ -39,11 +39,11 @@ pub fn start_of_unread_quantity(passage: Passage, table: Table, end: Int) -> Int
 }
 
 // If this is the last term of a sum, returns where the first number of that starts.
-pub fn start_of_sum(measurement: Measurement, passage: Passage, table: Table) -> Int? {
-  var count = try earlier_term(measurement, passage, table)
+fn start_of_sum(measurement: Measurement, passage: Passage, table: Table) -> Int? {
+  var count = try term_before(passage, table, measurement.start, measurement.unit.kind)
   loop {
-    start = number_start(passage, count)
-    count = earlier_part_at(passage, table, start)
+    start = start_of_number(passage, count)
+    count = token_in_part_before(passage, table, start)
       else term_before(passage, table, start, measurement.unit.kind)
       else return start
   }
@@ -54,7 +54,7 @@ const quantity_reach = 16
 
 // Goes back from `end` over the numbers that stand close together there, to show all of a quantity.
 // The hyphens in "two-and-a-half" don't set them further apart, and nor does the period in "ft.,".
-fn quantity_start(passage: Passage, table: Table, end: Int) -> Int {
+fn start_of_nearby_numbers(passage: Passage, table: Table, end: Int) -> Int {
   var start = end, gap = 0
   for at in reverse max(end - quantity_reach, 0)..end {
     if gap > 3 or passage.key(at) is "(" | "[" | ")" | "]" | ";" | "—" { break }
@@ -94,23 +94,27 @@ pub fn start_of_lost_sign(
   table: Table,
   may_be_negative: Bool,
 ) -> Int? {
-  if start_of_count(measurement, passage, table) is some(start) { return start }
-  if not may_be_negative or not is_whole(measurement, passage, table) { return none }
+  if start_of_count_from_zero(measurement, passage, table) is some(start) { return start }
+  if not may_be_negative or is_tail(measurement, passage, table) { return none }
   numerals.doubtful_sign_before(passage, measurement.start)
 }
 
 // If this is only the zero in "20 degrees below zero Fahrenheit", returns where all of that starts.
-fn start_of_count(measurement: Measurement, passage: Passage, table: Table) -> Int? {
+fn start_of_count_from_zero(measurement: Measurement, passage: Passage, table: Table) -> Int? {
   direction = passage.before_hyphen(measurement.start)
   is_counted_from = passage.key(direction) is "below" | "above" | "under" | "over"
   if not is_counted_from or not measurement.first_numeral().is_zero() { return none }
 
   last = before_degrees(passage, direction)
-  if is_quantity(passage, last) { return number_start(passage, last) }
+  if is_quantity(passage, last) { return start_of_number(passage, last) }
 
   // As in "20 °F below zero", but not "20 miles below zero".
   count = try measurements.ending_at(passage, table, last + 1)
-  if count.unit.kind == measurement.unit.kind { number_start(passage, count.start) } else { none }
+  if count.unit.kind == measurement.unit.kind {
+    start_of_number(passage, count.start)
+  } else {
+    none
+  }
 }
 
 // "C" and "F" are here for tables that lack "degrees F".
@@ -132,7 +136,7 @@ fn before_degrees(passage: Passage, end: Int) -> Int {
 }
 
 // Goes back from token `last` to the start of a number such as "-20 to -30" or "two and a half".
-fn number_start(passage: Passage, last: Int) -> Int {
+fn start_of_number(passage: Passage, last: Int) -> Int {
   var first = last
   for at in reverse 0..last {
     if is_quantity(passage, at) {

@@ -7,12 +7,14 @@ const term_hedges = vocabulary.approximations + word_list("approx around c ca ci
 // The most words between a number and its unit, as in "1 very firmly packed cup".
 const most_adjectives = 3
 
-pub fn earlier_term(measurement: Measurement, passage: Passage, table: Table) -> Int? {
-  term_before(passage, table, measurement.start, measurement.unit.kind)
+pub fn ends_sum(measurement: Measurement, passage: Passage, table: Table) -> Bool {
+  term_before(passage, table, measurement.start, measurement.unit.kind) is not none
 }
 
 // If the number at token `start` is added to a term of this kind, or taken from one, returns that
-// term's count. A "minus" or a "+" may have been read as the number's sign.
+// term's count. A "minus" or a "+" may have been read as the number's sign. The term's unit can be
+// of any size, so it has to end right at the operator. `earlier_count` allows more for a larger
+// one.
 fn term_before(passage: Passage, table: Table, start: Int, kind: Str) -> Int? {
   for operator in [start, before_hedges(passage, start)] {
     if operators.has(passage.key(operator))

@@ -14,38 +14,38 @@ const connectors = word_list("""
   foot feet ft stone st pound pounds lb
   """)
 
-// False if this is only the tail of a quantity, as in "3/5 inch", "1 000 m" or "5 ft 14 in".
-pub fn is_whole(measurement: Measurement, passage: Passage, table: Table) -> Bool {
+// True of the last number and its unit in "3/5 inch", "1 000 m" and "5 ft 14 in".
+pub fn is_tail(measurement: Measurement, passage: Passage, table: Table) -> Bool {
   if passage.is_attached(measurement.start) and passage.has(measurement.start - 1, :word) {
-    return false
+    return true
   }
 
   previous = passage.before_hyphen(measurement.start)
   is_connected = connectors.has(passage.key(previous))
     or (passage.key(previous) == ":" and passage.is_attached(measurement.start))
-  if is_quantity(passage, previous) { return false }
-  if is_connected and is_quantity(passage, passage.before_hyphen(previous)) { return false }
+  if is_quantity(passage, previous) { return true }
+  if is_connected and is_quantity(passage, passage.before_hyphen(previous)) { return true }
 
   // As in "a tenth of one mile", but not "half of 12 miles".
   if passage.key(previous) == "of"
       and passage.key(measurement.start) is "one" | "1"
       and measurement.is_plain()
       and (numerals.is_denominator(passage, previous - 1) or is_quantity(passage, previous - 1)) {
-    return false
+    return true
   }
 
   // As in "two thousand, five hundred feet", but not "a town of two thousand, twelve miles away".
   if passage.key(previous) == ","
       and Multiplier.from_name(passage.key(previous - 1)) is some(multiplier)
       and measurement.first_numeral().can_follow(multiplier) {
-    return false
+    return true
   }
 
   if measurement.first_part is not none and is_joined_to_earlier(measurement, passage, table) {
-    return false
+    return true
   }
 
-  start_of_earlier_part(measurement, passage, table) is none
+  token_in_earlier_part(measurement, passage, table) is not none
 }
 
 // True of the "6 ft 2 in" in "5 ft 10 in to 6 ft 2 in" and in "3 ft by 6 ft 2 in".
@@ -79,16 +79,17 @@ table usual_followers(larger: Str) -> Str {
   else                                        => ""
 }
 
-// If this is the last part of a quantity, returns a token in the part before it.
-pub fn start_of_earlier_part(measurement: Measurement, passage: Passage, table: Table) -> Int? {
+// If this is the last part of a quantity, returns some token of the part before it. That part may
+// start further back, as it does before the "a" in "half a cup plus ½ cup".
+fn token_in_earlier_part(measurement: Measurement, passage: Passage, table: Table) -> Int? {
   earlier_digits(measurement, passage, table)
     else earlier_count(measurement, passage, table)
-    else earlier_term(measurement, passage, table)
+    else term_before(passage, table, measurement.start, measurement.unit.kind)
 }
 
 // The same, for any measurement that starts at token `start`.
-pub fn earlier_part_at(passage: Passage, table: Table, start: Int) -> Int? {
-  start_of_earlier_part(try measurements.starting_at(passage, table, start), passage, table)
+pub fn token_in_part_before(passage: Passage, table: Table, start: Int) -> Int? {
+  token_in_earlier_part(try measurements.starting_at(passage, table, start), passage, table)
 }
 
 const months = word_list("""
@@ -139,6 +140,10 @@ fn earlier_count(measurement: Measurement, passage: Passage, table: Table) -> In
   var end = passage.before_hyphen(measurement.start) + 1
   is_side = passage.key(end - 1) is "×" | "✕" | "x" | "*"
   if is_side { end = passage.before_hyphen(end - 1) + 1 }
+
+  // "Plus" is here as well as in sums.stet, which only knows a term that ends right at the operator
+  // with a unit from the table. Here a comma may follow the unit, as in "1 cup, plus 2 tbsp", or
+  // the table may lack it. That's weaker evidence, so the unit has to be a larger one.
   if passage.key(end - 1) is "and" | "&" | "plus" | "+" | "less" { end -= 1 }
   if passage.key(end - 1) == "," { end -= 1 }
   if counted_unit_ending_at(passage, table, end) is some((count, unit))
