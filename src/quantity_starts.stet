@@ -24,14 +24,11 @@ pub fn guess_start(measurement: Measurement, passage: Passage, table: Table) -> 
 // where it starts.
 pub fn start_of_unread_quantity(passage: Passage, table: Table, end: Int) -> Int? {
   // A unit's name may be too long for the number before it to count as close to the end.
-  var number_end = end
-  for name in end - table.most_name_tokens..end {
-    if numerals.ends_number(passage, name - 1) and table.named(passage, name, end) is not none {
-      number_end = min(number_end, name)
-    }
-  }
+  found = longest_name(end, table.most_name_tokens, name => {
+    if numerals.ends_number(passage, name - 1) { table.named(passage, name, end) } else { none }
+  })
 
-  start = start_of_nearby_numbers(passage, table, number_end)
+  start = start_of_nearby_numbers(passage, table, found?.0 else end)
   if start < end { return start }
 
   // As in "a mile (1.6 km)".

@@ -17,11 +17,18 @@ pub fn ends_sum(measurement: Measurement, passage: Passage, table: Table) -> Boo
 // one.
 fn term_before(passage: Passage, table: Table, start: Int, kind: Str) -> Int? {
   for operator in [start, before_hedges(passage, start)] {
-    if operators.has(passage.key(operator))
-        and unit_before(passage, table, operator) is some((name, unit))
-        and unit.kind == kind {
-      return count_of_term(passage, name)
-    }
+    if not operators.has(passage.key(operator)) { continue }
+
+    // A table may lack the period in "100 ml. plus", so there's room for one more token.
+    has_period = passage.key(operator - 1) == "."
+      and passage.has(operator, :word)
+      and not passage.is_capitalized(operator)
+    found = longest_name(operator, table.most_name_tokens + 1, name => {
+      table.named(passage, name, operator)
+        else if has_period { table.named(passage, name, operator - 1) } else { none }
+    })
+
+    if found is some((name, unit)) and unit.kind == kind { return count_of_term(passage, name) }
   }
 
   none
@@ -36,19 +43,6 @@ fn before_hedges(passage: Passage, end: Int) -> Int {
   }
 
   at
-}
-
-// Finds the longest name of a unit that ends before the operator. A table may lack its period.
-fn unit_before(passage: Passage, table: Table, operator: Int) -> (Int, Unit)? {
-  has_period = passage.key(operator - 1) == "."
-    and passage.has(operator, :word)
-    and not passage.is_capitalized(operator)
-  for name in operator - 1 - table.most_name_tokens..operator {
-    if table.named(passage, name, operator) is some(unit) { return (name, unit) }
-    if has_period and table.named(passage, name, operator - 1) is some(unit) { return (name, unit) }
-  }
-
-  none
 }
 
 // Finds the "1" in "1 level cup". A term with no count, as in "the cup plus", starts at its name.

@@ -161,11 +161,18 @@ fn earlier_count(measurement: Measurement, passage: Passage, table: Table) -> In
 
 // Finds a unit whose name ends before `end`, and its count. That may be one that can't be read.
 fn counted_unit_ending_at(passage: Passage, table: Table, end: Int) -> (Int, Unit)? {
-  for name in max(end - table.most_name_tokens, 0)..end {
-    if count_before(passage, name) is some(count)
-        and table.named(passage, name, end) is some(unit) {
-      return (count, unit)
-    }
+  (name, unit) = try longest_name(end, table.most_name_tokens, start => {
+    if count_before(passage, start) is none { none } else { table.named(passage, start, end) }
+  })
+
+  (try count_before(passage, name), unit)
+}
+
+// Reads a unit's name backward from token `end`, and returns its start and its unit. `unit_from`
+// gives the unit for a start, if the caller accepts a name there.
+fn longest_name(end: Int, most_tokens: Int, unit_from: fn(Int) -> Unit?) -> (Int, Unit)? {
+  for start in max(end - most_tokens, 0)..end {
+    if unit_from(start) is some(unit) { return (start, unit) }
   }
 
   none
