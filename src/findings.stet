@@ -1,57 +1,15 @@
-// Checks a manuscript, and puts what it finds into words.
+// Checks a manuscript, and makes a finding of each phrase that looks like a pair.
 import printf
+import ./explanations { describe_obstacle, describe_verdict, points_to }
+import ./judging { Status, due_status, figures_of, is_due_wrong, judge, overlap_somehow, status_of }
 import ./measurements { Measurement }
-import ./numerals { Zeros }
 import ./pairs { Found, Obstacle, Pair }
-import ./suggestions
 import ./tokens { Passage, Position }
 import ./units { Table, Unit }
-import ./verdict { Evidence, Figures, Outcome, Verdict, all_overlap }
+import ./verdict { all_overlap }
 import ./wording
-import ./conversion { Scale, Sense }
-
-pub table Status | label: Str {
-  ok             | "ok"
-  wrong          | "wrong"
-  unclear        | "unclear"
-  unchecked      | "not checked"
-}
 
 pub data Finding { position: Position, status: Status, phrase: Text, details: List<Text> }
-
-// The status that a pair's figures call for, given what the words around it say.
-spec fn due_status(from: Scale, to: Scale, evidence: Evidence, ends: [Figures]) -> Status {
-  as_reading = all_overlap(from, to, :reading, ends)
-  as_change = all_overlap(from, to, :change, ends)
-  if conversion.have_same_zero(from, to) {
-    return if as_reading { :ok } else { :wrong }
-  }
-
-  match evidence {
-    :settles(:reading) => if as_reading { :ok } else { :wrong }
-    :settles(:change) => if as_change { :ok } else { :wrong }
-    :suggests_reading => if as_reading { :ok } else if as_change { :unclear } else { :wrong }
-    :inconclusive => if as_reading or as_change { :unclear } else { :wrong }
-  }
-}
-
-spec fn is_due_wrong(pair: Pair, passage: Passage, strict_zeros: Bool) -> Bool {
-  (from, to) = (pair.first.unit.scale, pair.second.unit.scale)
-  due_status(from, to, wording.evidence_for(pair, passage), figures_of(pair, strict_zeros))
-    == :wrong
-}
-
-spec fn overlap_somehow(from: Scale, to: Scale, ends: [Figures]) -> Bool {
-  all_overlap(from, to, :reading, ends) or all_overlap(from, to, :change, ends)
-}
-
-// Whether the last line says that the pair would agree in this sense.
-spec fn points_to(details: [Text], sense: Sense) -> Bool {
-  details.last() is some(line) and match sense {
-    :reading => line == "it would agree as a reading: check which is meant"
-    :change => line == "it would agree as a change: check which is meant"
-  }
-}
 
 // With `strict_zeros`, the zeros at the end of a whole number are significant. `fives` has the
 // units whose suggestions are in multiples of 5.
@@ -205,114 +163,6 @@ fn finding_at(
     status,
     phrase: passage.excerpt(start, end),
     details,
-  }
-}
-
-fn judge(pair: Pair, passage: Passage, strict_zeros: Bool, fives: [Unit] = []) -> Verdict {
-  claim result.is_wrong() == is_due_wrong(pair, passage, strict_zeros)
-  claim result.is_wrong()
-    or overlap_somehow(
-      pair.first.unit.scale,
-      pair.second.unit.scale,
-      figures_of(pair, strict_zeros),
-    )
-
-  evidence = wording.evidence_for(pair, passage)
-  in_fives: Zeros? = if suggestions.takes_fives(pair.second, fives) {
-    zeros_rule(strict_zeros, pair.is_temperature())
-  } else {
-    none
-  }
-
-  verdict.judge(
-    pair.first.unit.scale,
-    pair.second.unit.scale,
-    evidence,
-    figures_of(pair, strict_zeros),
-    in_fives,
-  )
-}
-
-fn figures_of(pair: Pair, strict_zeros: Bool) -> List<Figures> {
-  require pair.first.numerals.size == pair.second.numerals.size
-  spec is_temperature = not conversion.have_same_zero(pair.first.unit.scale, pair.second.unit.scale)
-  spec rule = if strict_zeros {
-    Zeros.significant
-  } else if is_temperature {
-    Zeros.two_digits
-  } else {
-    Zeros.placeholders
-  }
-
-  claim result.size == pair.first.numerals.size
-  claim every at, end in result {
-    pair.first.means(at, end.first, rule)
-      and pair.second.means(at, end.second, rule)
-      and end.rounding == suggestions.rounding_for(pair, at, rule)
-  }
-
-  (from, to) = (pair.first.unit.scale, pair.second.unit.scale)
-  zeros = zeros_rule(strict_zeros, is_temperature: not conversion.have_same_zero(from, to))
-  List.filled_by(pair.first.numerals.size, at => Figures {
-    first: pair.first.figure(at, zeros),
-    second: pair.second.figure(at, zeros),
-    rounding: suggestions.rounding_for(pair, at, zeros),
-  })
-}
-
-// Nobody who writes "10 °C" means anything from 5 to 15.
-table zeros_rule(strict_zeros: Bool, is_temperature: Bool) -> Zeros {
-  true  | _     => :significant
-  false | true  => :two_digits
-  false | false => :placeholders
-}
-
-fn status_of(judged: Verdict) -> Status {
-  if judged.is_wrong() { :wrong } else if judged is :unsettled(_, _) { :unclear } else { :ok }
-}
-
-fn describe_verdict(judged: Verdict, pair: Pair) -> List<Text> {
-  claim points_to(result, :reading) == (judged is :settled(:change, _, true))
-  claim points_to(result, :change) == (judged is :settled(:reading, _, true))
-
-  match judged {
-    :plain(outcome) => [describe_outcome(outcome, pair)]
-    :settled(sense, outcome, only_opposite_agrees) => {
-      var details: List<Text> = ["as a {sense}, {describe_outcome(outcome, pair)}"]
-      if only_opposite_agrees {
-        details.push("it would agree as a {sense.opposite()}: check which is meant")
-      }
-
-      details
-    }
-    :unsettled(as_reading, as_change) => [
-      "the words around it don't settle whether it's a reading or a change",
-      "as a reading, {describe_outcome(as_reading, pair)}",
-      "as a change, {describe_outcome(as_change, pair)}",
-    ]
-  }
-}
-
-fn describe_outcome(outcome: Outcome, pair: Pair) -> Text {
-  converted = suggestions.write(pair, outcome.suggestions)
-  if outcome.agrees {
-    "it agrees: converts to {converted}"
-  } else {
-    "it doesn't agree: suggest {converted}"
-  }
-}
-
-fn describe_obstacle(obstacle: Obstacle) -> Text {
-  match obstacle {
-    :part_of_quantity => "it seems to be part of a longer quantity"
-    :different_kinds(first, second) => "{first} doesn't convert to {second}"
-    :different_things => "the two seem to measure different things"
-    :doubtful_sign => "it depends on whether the first figure has a minus sign"
-    :doubtful_start => "it depends on where the first figure starts"
-    :shortened_range => "a range may be shortened"
-    :same_unit => "both measurements are in the same unit"
-    :range_and_single => "one is a range and the other isn't"
-    :unreadable => "it has a number, a unit or a wording that isn't recognized"
   }
 }
 

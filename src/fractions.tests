@@ -1,5 +1,6 @@
 // Fractions, from the manuscript to the report.
-import ./findings { Status }
+import ./findings
+import ./judging { Status }
 import ./samples { brief, sample_table, unchecked }
 
 test "a fraction is read however it's spelled, on either side" {

@@ -4,7 +4,8 @@
 import cli
 import io
 import system
-import ./findings { Finding, Status }
+import ./findings { Finding }
+import ./judging { Status }
 import ./units { Table, Unit }
 
 // Checks the unit conversions in plain-text manuscripts, such as "12 miles (19 km)".

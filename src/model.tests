@@ -1,7 +1,8 @@
 // Compares the whole checker, from text to finding, with a model that's written from the spec.
 import big { Integer }
 import ./definitions { Kind, Unit }
-import ./findings { Finding, Status }
+import ./findings { Finding }
+import ./judging { Status }
 import ./samples { sample_table, units_named }
 import ./tokens
 import ./units { Table }

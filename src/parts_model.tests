@@ -1,6 +1,7 @@
 // The model for fractions and mixed units, written from the ticket. model.tests has the decimals.
 import ./definitions { Unit }
-import ./findings { Status }
+import ./findings
+import ./judging { Status }
 import ./samples { sample_table, units_named }
 import ./units { Table }
 

@@ -1,6 +1,7 @@
 // Builds sentences whose sense a reader would know. The checker may leave the sense open, but it
 // must never call the right conversion wrong, or pass the one for the other sense.
-import ./findings { Status }
+import ./findings
+import ./judging { Status }
 import ./samples { sample_table }
 import ./styles { Small }
 import ./units { Table }

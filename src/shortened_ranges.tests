@@ -1,5 +1,6 @@
 // A range that may be shortened is listed if it disagrees, but isn't called wrong.
-import ./findings { Status }
+import ./findings
+import ./judging { Status }
 import ./samples { brief, report, sample_table, unchecked }
 import ./styles { Small, words }
 

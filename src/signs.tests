@@ -1,6 +1,7 @@
 // A negative number is never judged as a positive one, however its sign is written, and a dash that
 // may not be a sign never makes a right pair wrong.
-import ./findings { Status }
+import ./findings
+import ./judging { Status }
 import ./samples { sample_table }
 import ./styles { Small }
 import ./tokens { word_list }
