@@ -1,13 +1,13 @@
 // Checks a manuscript, and makes a finding of each phrase that looks like a pair.
 import printf
 import ./explanations { describe_obstacle, describe_verdict, points_to }
-import ./judging { Status, due_status, figures_of, is_due_wrong, judge, overlap_somehow, status_of }
+import ./judging {
+  Status, due_status, figures_of, is_due_wrong, judge, overlap_as, overlap_somehow, status_of,
+}
 import ./measurements { Measurement }
 import ./pairs { Found, Obstacle, Pair }
 import ./tokens { Passage, Position }
 import ./units { Table, Unit }
-import ./verdict { all_overlap }
-import ./wording
 
 pub data Finding { position: Position, status: Status, phrase: Text, details: List<Text> }
 
@@ -40,8 +40,7 @@ fn finding_for(found: Found, passage: Passage, strict_zeros: Bool, fives: [Unit]
   // A pair has the status that's due, unless it's only wrong by a sign or a start that's in doubt,
   // or it's wrong and has a range that may be shortened.
   claim if found is :pair(pair) {
-    (from, to) = (pair.first.unit.scale, pair.second.unit.scale)
-    due = due_status(from, to, wording.evidence_for(pair, passage), figures_of(pair, strict_zeros))
+    due = due_status(pair, passage, strict_zeros)
     if due == :wrong
         and pair.with_other_sign(passage) is some(other)
         and not is_due_wrong(other, passage, strict_zeros) {
@@ -61,11 +60,10 @@ fn finding_for(found: Found, passage: Passage, strict_zeros: Bool, fives: [Unit]
   // Whatever stands around it, a pair that agrees under neither sign, and from no start, is wrong.
   // If it has a range that may be shortened, it's still listed.
   claim if found is :pair(pair) {
-    (from, to) = (pair.first.unit.scale, pair.second.unit.scale)
-    if not overlap_somehow(from, to, figures_of(pair, strict_zeros))
-        and not overlap_somehow(from, to, figures_of(pair.with_first_negated(), strict_zeros))
+    if not overlap_somehow(pair, figures_of(pair, strict_zeros))
+        and not overlap_somehow(pair, figures_of(pair.with_first_negated(), strict_zeros))
         and every later in pair.with_later_starts(passage) {
-          not overlap_somehow(from, to, figures_of(later, strict_zeros))
+          not overlap_somehow(pair, figures_of(later, strict_zeros))
         } {
       result.status
         == if may_be_shortened(pair, passage, strict_zeros) { :unchecked } else { :wrong }
@@ -74,10 +72,9 @@ fn finding_for(found: Found, passage: Passage, strict_zeros: Bool, fives: [Unit]
 
   // Nobody is told to replace a temperature that's right in some sense, without being told which.
   claim if found is :pair(pair) and pair.is_temperature() and result.status == :wrong {
-    (from, to) = (pair.first.unit.scale, pair.second.unit.scale)
     ends = figures_of(pair, strict_zeros)
-    points_to(result.details, :reading) == all_overlap(from, to, :reading, ends)
-      and points_to(result.details, :change) == all_overlap(from, to, :change, ends)
+    points_to(result.details, :reading) == overlap_as(:reading, pair, ends)
+      and points_to(result.details, :change) == overlap_as(:change, pair, ends)
   }
 
   match found {
@@ -118,9 +115,8 @@ fn passes_from_later_start(pair: Pair, passage: Passage, strict_zeros: Bool) -> 
   }
 
   claim if result {
-    (from, to) = (pair.first.unit.scale, pair.second.unit.scale)
     any later in pair.with_later_starts(passage) {
-      overlap_somehow(from, to, figures_of(later, strict_zeros))
+      overlap_somehow(pair, figures_of(later, strict_zeros))
     }
   }
 
@@ -142,9 +138,8 @@ fn may_be_shortened(pair: Pair, passage: Passage, strict_zeros: Bool) -> Bool {
   if shortening != :last_zeros { return true }
 
   // The 33 in "10–3,000 m (33–5,800 ft)" isn't short for 3,300, since it converts the 10.
-  (from, to) = (pair.first.unit.scale, pair.second.unit.scale)
   first_ends = figures_of(pair, strict_zeros)[..1]
-  verdict.judge(from, to, wording.evidence_for(pair, passage), first_ends).is_wrong()
+  judging.judge_ends(pair, passage, first_ends).is_wrong()
 }
 
 fn not_checked(passage: Passage, start: Int, end: Int, obstacle: Obstacle) -> Finding {

@@ -1,11 +1,11 @@
 // Judges a pair as it's written, from its figures and the words around it.
-import ./conversion { Scale }
+import ./conversion { Sense }
 import ./numerals { Zeros }
 import ./pairs { Pair }
 import ./suggestions
 import ./tokens { Passage }
 import ./units { Unit }
-import ./verdict { Evidence, Figures, Verdict, all_overlap }
+import ./verdict { Figures, Verdict, all_overlap }
 import ./wording
 
 pub table Status | label: Str {
@@ -15,15 +15,24 @@ pub table Status | label: Str {
   unchecked      | "not checked"
 }
 
+// Whether these figures overlap, if they're in the pair's units.
+pub spec fn overlap_as(sense: Sense, pair: Pair, ends: [Figures]) -> Bool {
+  all_overlap(pair.first.unit.scale, pair.second.unit.scale, sense, ends)
+}
+
+pub spec fn overlap_somehow(pair: Pair, ends: [Figures]) -> Bool {
+  overlap_as(:reading, pair, ends) or overlap_as(:change, pair, ends)
+}
+
 // The status that a pair's figures call for, given what the words around it say.
-pub spec fn due_status(from: Scale, to: Scale, evidence: Evidence, ends: [Figures]) -> Status {
-  as_reading = all_overlap(from, to, :reading, ends)
-  as_change = all_overlap(from, to, :change, ends)
-  if conversion.have_same_zero(from, to) {
+pub spec fn due_status(pair: Pair, passage: Passage, strict_zeros: Bool) -> Status {
+  as_reading = overlap_as(:reading, pair, figures_of(pair, strict_zeros))
+  as_change = overlap_as(:change, pair, figures_of(pair, strict_zeros))
+  if conversion.have_same_zero(pair.first.unit.scale, pair.second.unit.scale) {
     return if as_reading { :ok } else { :wrong }
   }
 
-  match evidence {
+  match wording.evidence_for(pair, passage) {
     :settles(:reading) => if as_reading { :ok } else { :wrong }
     :settles(:change) => if as_change { :ok } else { :wrong }
     :suggests_reading => if as_reading { :ok } else if as_change { :unclear } else { :wrong }
@@ -32,38 +41,31 @@ pub spec fn due_status(from: Scale, to: Scale, evidence: Evidence, ends: [Figure
 }
 
 pub spec fn is_due_wrong(pair: Pair, passage: Passage, strict_zeros: Bool) -> Bool {
-  (from, to) = (pair.first.unit.scale, pair.second.unit.scale)
-  due_status(from, to, wording.evidence_for(pair, passage), figures_of(pair, strict_zeros))
-    == :wrong
-}
-
-pub spec fn overlap_somehow(from: Scale, to: Scale, ends: [Figures]) -> Bool {
-  all_overlap(from, to, :reading, ends) or all_overlap(from, to, :change, ends)
+  due_status(pair, passage, strict_zeros) == :wrong
 }
 
 pub fn judge(pair: Pair, passage: Passage, strict_zeros: Bool, fives: [Unit] = []) -> Verdict {
   claim result.is_wrong() == is_due_wrong(pair, passage, strict_zeros)
-  claim result.is_wrong()
-    or overlap_somehow(
-      pair.first.unit.scale,
-      pair.second.unit.scale,
-      figures_of(pair, strict_zeros),
-    )
+  claim result.is_wrong() or overlap_somehow(pair, figures_of(pair, strict_zeros))
 
-  evidence = wording.evidence_for(pair, passage)
-  in_fives: Zeros? = if suggestions.takes_fives(pair.second, fives) {
+  zeros_for_fives: Zeros? = if suggestions.takes_fives(pair.second, fives) {
     zeros_rule(strict_zeros, pair.is_temperature())
   } else {
     none
   }
 
-  verdict.judge(
-    pair.first.unit.scale,
-    pair.second.unit.scale,
-    evidence,
-    figures_of(pair, strict_zeros),
-    in_fives,
-  )
+  judge_ends(pair, passage, figures_of(pair, strict_zeros), zeros_for_fives)
+}
+
+// Judges just these figures, in the pair's units and by the words around it.
+pub fn judge_ends(
+  pair: Pair,
+  passage: Passage,
+  ends: [Figures],
+  zeros_for_fives: Zeros? = none,
+) -> Verdict {
+  evidence = wording.evidence_for(pair, passage)
+  verdict.judge(pair.first.unit.scale, pair.second.unit.scale, evidence, ends, zeros_for_fives)
 }
 
 pub fn figures_of(pair: Pair, strict_zeros: Bool) -> List<Figures> {
@@ -84,8 +86,7 @@ pub fn figures_of(pair: Pair, strict_zeros: Bool) -> List<Figures> {
       and end.rounding == suggestions.rounding_for(pair, at, rule)
   }
 
-  (from, to) = (pair.first.unit.scale, pair.second.unit.scale)
-  zeros = zeros_rule(strict_zeros, is_temperature: not conversion.have_same_zero(from, to))
+  zeros = zeros_rule(strict_zeros, pair.is_temperature())
   List.filled_by(pair.first.numerals.size, at => Figures {
     first: pair.first.figure(at, zeros),
     second: pair.second.figure(at, zeros),

@@ -32,9 +32,14 @@ pub spec fn all_overlap(from: Scale, to: Scale, sense: Sense, ends: [Figures]) -
 
 // Whether this is the figure to suggest. It's only rounded as the author's was if it can't be in
 // fives.
-spec fn Figures.call_for(self, figure: Figure, conversion: Conversion, in_fives: Zeros?) -> Bool {
+spec fn Figures.call_for(
+  self,
+  figure: Figure,
+  conversion: Conversion,
+  zeros_for_fives: Zeros?,
+) -> Bool {
   is_usual = @rounding.gives(figure, conversion.exact(@first.exact()))
-  zeros = in_fives else return is_usual
+  zeros = zeros_for_fives else return is_usual
   fives.is_due(figure, conversion, @first, zeros)
     or (is_usual and fives.are_ruled_out(conversion, @first, zeros))
 }
@@ -46,14 +51,14 @@ spec fn Outcome.is_for(
   to: Scale,
   sense: Sense,
   ends: [Figures],
-  in_fives: Zeros?,
+  zeros_for_fives: Zeros?,
 ) -> Bool {
   conversion = Conversion { from, to, sense }
   @agrees == all_overlap(from, to, sense, ends)
     and @suggestions.size == ends.size
     and every at, end in ends {
       conversion.overlaps(end.first, @suggestions[at])
-        and end.call_for(@suggestions[at], conversion, if @agrees { none } else { in_fives })
+        and end.call_for(@suggestions[at], conversion, if @agrees { none } else { zeros_for_fives })
     }
 }
 
@@ -63,20 +68,20 @@ pub fn judge(
   to: Scale,
   evidence: Evidence,
   ends: [Figures],
-  in_fives: Zeros? = none,
+  zeros_for_fives: Zeros? = none,
 ) -> Verdict {
   claim (result is :plain(_)) == conversion.have_same_zero(from, to)
   claim match result {
-    :plain(outcome) => outcome.is_for(from, to, :reading, ends, in_fives)
+    :plain(outcome) => outcome.is_for(from, to, :reading, ends, zeros_for_fives)
     :settled(chosen, outcome, only_opposite_agrees) => outcome.is_for(
-      from, to, chosen, ends, in_fives,
+      from, to, chosen, ends, zeros_for_fives,
     )
       and only_opposite_agrees
         == (not outcome.agrees and all_overlap(from, to, chosen.opposite(), ends))
       and (evidence == :settles(chosen) or (evidence == :suggests_reading and chosen == :reading))
     :unsettled(as_reading, as_change) => evidence is not :settles(_)
-      and as_reading.is_for(from, to, :reading, ends, in_fives)
-      and as_change.is_for(from, to, :change, ends, in_fives)
+      and as_reading.is_for(from, to, :reading, ends, zeros_for_fives)
+      and as_change.is_for(from, to, :change, ends, zeros_for_fives)
   }
 
   claim if evidence == :suggests_reading and not conversion.have_same_zero(from, to) {
@@ -92,21 +97,21 @@ pub fn judge(
   }
 
   if conversion.have_same_zero(from, to) {
-    return :plain(outcome_as(from, to, :reading, ends, in_fives))
+    return :plain(outcome_as(from, to, :reading, ends, zeros_for_fives))
   }
 
   if evidence is :settles(sense) {
-    outcome = outcome_as(from, to, sense, ends, in_fives)
+    outcome = outcome_as(from, to, sense, ends, zeros_for_fives)
     only_opposite_agrees = not outcome.agrees and all_agree(from, to, sense.opposite(), ends)
     return :settled(sense, outcome, only_opposite_agrees)
   }
 
-  as_reading = outcome_as(from, to, :reading, ends, in_fives)
+  as_reading = outcome_as(from, to, :reading, ends, zeros_for_fives)
   if evidence == :suggests_reading and as_reading.agrees {
     return :settled(:reading, as_reading, only_opposite_agrees: false)
   }
 
-  as_change = outcome_as(from, to, :change, ends, in_fives)
+  as_change = outcome_as(from, to, :change, ends, zeros_for_fives)
   if evidence == :suggests_reading and not as_change.agrees {
     return :settled(:reading, as_reading, only_opposite_agrees: false)
   }
@@ -114,22 +119,28 @@ pub fn judge(
   :unsettled(as_reading, as_change)
 }
 
-fn outcome_as(from: Scale, to: Scale, sense: Sense, ends: [Figures], in_fives: Zeros?) -> Outcome {
-  claim result.is_for(from, to, sense, ends, in_fives)
+fn outcome_as(
+  from: Scale,
+  to: Scale,
+  sense: Sense,
+  ends: [Figures],
+  zeros_for_fives: Zeros?,
+) -> Outcome {
+  claim result.is_for(from, to, sense, ends, zeros_for_fives)
 
   conversion = Conversion { from, to, sense }
   agrees = all_agree(from, to, sense, ends)
 
   // Where the figures agree, the report only says what the first converts to.
-  zeros = if agrees { none } else { in_fives }
+  zeros = if agrees { none } else { zeros_for_fives }
   Outcome { agrees, suggestions: ends.map(end => end.suggestion(conversion, zeros)) }
 }
 
-fn Figures.suggestion(self, conversion: Conversion, in_fives: Zeros?) -> Figure {
-  claim @call_for(result, conversion, in_fives)
+fn Figures.suggestion(self, conversion: Conversion, zeros_for_fives: Zeros?) -> Figure {
+  claim @call_for(result, conversion, zeros_for_fives)
   claim conversion.overlaps(@first, result)
 
-  if in_fives is some(zeros) and fives.suggest(conversion, @first, zeros) is some(figure) {
+  if zeros_for_fives is some(zeros) and fives.suggest(conversion, @first, zeros) is some(figure) {
     return figure
   }
 
