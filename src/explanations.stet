@@ -1,5 +1,6 @@
 // Words the lines of detail that follow a finding's heading.
 import ./conversion { Sense }
+import ./excuses { Excuse }
 import ./pairs { Obstacle, Pair }
 import ./suggestions
 import ./verdict { Outcome, Verdict }
@@ -48,11 +49,16 @@ pub fn describe_obstacle(obstacle: Obstacle) -> Text {
     :part_of_quantity => "it seems to be part of a longer quantity"
     :different_kinds(first, second) => "{first} doesn't convert to {second}"
     :different_things => "the two seem to measure different things"
-    :doubtful_sign => "it depends on whether the first figure has a minus sign"
-    :doubtful_start => "it depends on where the first figure starts"
-    :shortened_range => "a range may be shortened"
     :same_unit => "both measurements are in the same unit"
     :range_and_single => "one is a range and the other isn't"
     :unreadable => "it has a number, a unit or a wording that isn't recognized"
+  }
+}
+
+pub fn describe_excuse(excuse: Excuse) -> Text {
+  match excuse {
+    :doubtful_sign(_) => "it depends on whether the first figure has a minus sign"
+    :doubtful_start => "it depends on where the first figure starts"
+    :shortened_range => "a range may be shortened"
   }
 }

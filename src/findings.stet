@@ -1,11 +1,11 @@
 // Checks a manuscript, and makes a finding of each phrase that looks like a pair.
 import printf
-import ./explanations { describe_obstacle, describe_verdict, points_to }
+import ./excuses { excuse_for, may_be_shortened }
+import ./explanations { describe_excuse, describe_obstacle, describe_verdict, points_to }
 import ./judging {
   Status, due_status, figures_of, is_due_wrong, judge, overlap_as, overlap_somehow, status_of,
 }
-import ./measurements { Measurement }
-import ./pairs { Found, Obstacle, Pair }
+import ./pairs { Found }
 import ./tokens { Passage, Position }
 import ./units { Table, Unit }
 
@@ -78,72 +78,19 @@ fn finding_for(found: Found, passage: Passage, strict_zeros: Bool, fives: [Unit]
   }
 
   match found {
-    :unchecked(start, end, obstacle) => not_checked(passage, start, end, obstacle)
+    :unchecked(start, end, obstacle) =>
+      finding_at(passage, start, end, :unchecked, [describe_obstacle(obstacle)])
     :pair(pair) => {
       judged = judge(pair, passage, strict_zeros, fives)
-      if judged.is_wrong()
-          and pair.with_other_sign(passage) is some(other)
-          and not judge(other, passage, strict_zeros).is_wrong() {
-        proof start_is_ignored(pair.with_first_negated(), other, strict_zeros)
-        return not_checked(passage, other.first.start, pair.end, :doubtful_sign)
-      }
-
-      if judged.is_wrong() and passes_from_later_start(pair, passage, strict_zeros) {
-        return not_checked(passage, pair.first.start, pair.end, :doubtful_start)
-      }
-
-      if judged.is_wrong() and may_be_shortened(pair, passage, strict_zeros) {
-        return not_checked(passage, pair.first.start, pair.end, :shortened_range)
+      if judged.is_wrong() and excuse_for(pair, passage, strict_zeros) is some(excuse) {
+        start = if excuse is :doubtful_sign(sign) { sign } else { pair.first.start }
+        return finding_at(passage, start, pair.end, :unchecked, [describe_excuse(excuse)])
       }
 
       details = describe_verdict(judged, pair)
       finding_at(passage, pair.first.start, pair.end, status_of(judged), details)
     }
   }
-}
-
-proof fn start_is_ignored(pair: Pair, moved: Pair, strict_zeros: Bool) {
-  require pair.first.numerals.size == pair.second.numerals.size
-  require moved == Pair { ..pair, first: Measurement { ..pair.first, start: moved.first.start } }
-  claim figures_of(moved, strict_zeros) == figures_of(pair, strict_zeros)
-}
-
-fn passes_from_later_start(pair: Pair, passage: Passage, strict_zeros: Bool) -> Bool {
-  require pair.first.numerals.size == pair.second.numerals.size
-  claim result == any later in pair.with_later_starts(passage) {
-    not is_due_wrong(later, passage, strict_zeros)
-  }
-
-  claim if result {
-    any later in pair.with_later_starts(passage) {
-      overlap_somehow(pair, figures_of(later, strict_zeros))
-    }
-  }
-
-  for later in pair.with_later_starts(passage) {
-    if not judge(later, passage, strict_zeros).is_wrong() { return true }
-  }
-
-  false
-}
-
-fn may_be_shortened(pair: Pair, passage: Passage, strict_zeros: Bool) -> Bool {
-  require pair.first.numerals.size == pair.second.numerals.size
-
-  // It's never true of single figures, or for the sake of a range with a decimal, a fraction or 0.
-  claim if result { pair.first.is_whole_range() or pair.second.is_whole_range() }
-
-  if pair.first.shortening(passage) is not none { return true }
-  shortening = pair.second.shortening(passage) else return false
-  if shortening != :last_zeros { return true }
-
-  // The 33 in "10–3,000 m (33–5,800 ft)" isn't short for 3,300, since it converts the 10.
-  first_ends = figures_of(pair, strict_zeros)[..1]
-  judging.judge_ends(pair, passage, first_ends).is_wrong()
-}
-
-fn not_checked(passage: Passage, start: Int, end: Int, obstacle: Obstacle) -> Finding {
-  finding_at(passage, start, end, :unchecked, [describe_obstacle(obstacle)])
 }
 
 fn finding_at(

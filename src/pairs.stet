@@ -66,14 +66,11 @@ pub fn Pair.with_later_starts(self, passage: Passage) -> List<Pair> {
   @first.from_later_starts(passage).map(first => Pair { ..self, first })
 }
 
-// Why a phrase that looks like a pair can't be checked.
+// Why a phrase that looks like a pair can't be judged.
 pub type Obstacle =
   | part_of_quantity
   | different_kinds(Text, Text)
   | different_things
-  | doubtful_sign
-  | doubtful_start
-  | shortened_range
   | same_unit
   | range_and_single
   | unreadable
