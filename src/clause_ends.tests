@@ -1,17 +1,14 @@
 // "A, or B" is a conversion wherever its clause ends after B, and nowhere else.
 import ./findings
-import ./samples { report, table_text }
+import ./samples { entry, report, table_text }
 import ./styles { Small, words }
 import ./units { Table }
 
-fn wrong(place: Str, phrase: Str, suggestion: Str) -> Text {
-  "ms:{place}: wrong: {phrase}\n  it doesn't agree: suggest {suggestion}\n"
-}
-
 test "an abbreviation's period can end the sentence" {
-  expect report("Use 225 g, or 12 oz. Mix well.") == wrong("1:5", "225 g, or 12 oz.", "7.9 oz.")
+  expect report("Use 225 g, or 12 oz. Mix well.")
+    == entry("1:5", "wrong", "225 g, or 12 oz.", ["it doesn't agree: suggest 7.9 oz."])
   expect report("It is 30 m, or 150 ft. The next is longer.")
-    == wrong("1:7", "30 m, or 150 ft.", "100 ft.")
+    == entry("1:7", "wrong", "30 m, or 150 ft.", ["it doesn't agree: suggest 100 ft."])
   expect report("Use 225 g, or 8 oz. Mix well.")
     == "ms:1:5: ok: 225 g, or 8 oz.\n  it agrees: converts to 7.9 oz.\n"
 }
@@ -28,12 +25,15 @@ test "other punctuation can end the clause" {
     ("It is ", "…"),
   )
   expect report("{before}12 miles, or 25 km{after}")
-    == wrong("1:{before.char_count() + 1}", "12 miles, or 25 km", "19 km")
+    == entry("1:{before.char_count() + 1}", "wrong", "12 miles, or 25 km", [
+      "it doesn't agree: suggest 19 km",
+    ])
 }
 
 test "so can the next item of a list" {
   expect report("- Trail: 12 miles, or 25 km\n- River: 5 miles, or 27 km\n")
-    == wrong("1:10", "12 miles, or 25 km", "19 km") + wrong("2:10", "5 miles, or 27 km", "8.0 km")
+    == entry("1:10", "wrong", "12 miles, or 25 km", ["it doesn't agree: suggest 19 km"])
+      + entry("2:10", "wrong", "5 miles, or 27 km", ["it doesn't agree: suggest 8.0 km"])
 }
 
 test "a clause that goes on has no pair" {
@@ -138,7 +138,8 @@ test "an apostrophe after a plural only ends the clause if it closes a quotation
   text = "It{closing}s 5 km, or 10 miles{closing} he said."
   expect report(text) == ""
   expect report("{opening}No,{closing} I said. {text}") == ""
-  expect report(opening + text) == wrong("1:7", "5 km, or 10 miles", "3.1 miles")
+  expect report(opening + text)
+    == entry("1:7", "wrong", "5 km, or 10 miles", ["it doesn't agree: suggest 3.1 miles"])
 }
 
 test "a fraction of a smaller unit isn't a clause of its own" {

@@ -1,38 +1,24 @@
-import ./samples { report, sample_table }
-
-// Each finding's status and last line.
-fn brief(manuscript: Str, strict_zeros: Bool = false) -> Text {
-  findings = check(manuscript, sample_table(), strict_zeros)
-  findings
-    .map(finding => "{finding.status}, {finding.details[finding.details.size - 1]}")
-    .join("; ")
-}
-
-// The status and all the lines of the only finding.
-fn in_full(manuscript: Str) -> Text {
-  [finding] = check(manuscript, sample_table()) else panic("one pair")
-  "{finding.status}, {finding.details.join("; ")}"
-}
+import ./samples { entry, longer_quantity, only_finding, open_sense, report, verdicts }
 
 test "a mismatch has its place and a suggestion" {
   expect report("Title\n\n“We ran 12\nmiles (25 km).”")
     == "ms:3:9: wrong: 12 miles (25 km)\n  it doesn't agree: suggest 19 km\n"
-  expect brief("12 miles (19 km)") == "ok, it agrees: converts to 19 km"
+  expect verdicts("12 miles (19 km)") == "ok, it agrees: converts to 19 km"
 }
 
 test "2.50 is held to more than 2.5 is" {
-  expect brief("2.5 inches (64.5 mm)") == "ok, it agrees: converts to 63.5 mm"
-  expect brief("2.50 inches (64.5 mm)") == "wrong, it doesn't agree: suggest 63.5 mm"
+  expect verdicts("2.5 inches (64.5 mm)") == "ok, it agrees: converts to 63.5 mm"
+  expect verdicts("2.50 inches (64.5 mm)") == "wrong, it doesn't agree: suggest 63.5 mm"
 }
 
 test "a rise of 10 Celsius is 18 Fahrenheit, while a reading of 10 is 50" {
-  expect brief("a rise of 10 degrees Celsius (18 Fahrenheit)")
+  expect verdicts("a rise of 10 degrees Celsius (18 Fahrenheit)")
     == "ok, as a change, it agrees: converts to 18 Fahrenheit"
-  expect in_full("a rise of 10 °C (50 °F)")
+  expect verdicts("a rise of 10 °C (50 °F)")
     == "wrong, as a change, it doesn't agree: suggest 18 °F; "
       + "it would agree as a reading: check which is meant"
-  expect brief("a reading of 10 °C (50 °F)") == "ok, as a reading, it agrees: converts to 50 °F"
-  expect in_full("a reading of 10 °C (18 °F)")
+  expect verdicts("a reading of 10 °C (50 °F)") == "ok, as a reading, it agrees: converts to 50 °F"
+  expect verdicts("a reading of 10 °C (18 °F)")
     == "wrong, as a reading, it doesn't agree: suggest 50 °F; "
       + "it would agree as a change: check which is meant"
 }
@@ -52,44 +38,50 @@ test "an unsettled temperature says so, and shows both results" {
       as a change, it doesn't agree: suggest 18 °F
 
     """
-  expect brief("5,500 °C (9,900 °F)").starts_with("unclear")  // It agrees both ways.
+  expect verdicts("5,500 °C (9,900 °F)").starts_with("unclear")  // It agrees both ways.
 }
 
 test "zeros at the end are placeholders, unless they're asked to count" {
-  expect brief("1,000 miles (1,600 km)") == "ok, it agrees: converts to 1,600 km"
-  expect brief("1,000 miles (1,600 km)", strict_zeros: true)
+  expect verdicts("1,000 miles (1,600 km)") == "ok, it agrees: converts to 1,600 km"
+  expect verdicts("1,000 miles (1,600 km)", strict_zeros: true)
     == "wrong, it doesn't agree: suggest 1,609 km"
 }
 
 test "a temperature's first two digits always count" {
-  expect brief("at 10 °C (55 °F)") == "wrong, as a reading, it doesn't agree: suggest 50 °F"
-  expect brief("at 350 °F (180 °C)") == "ok, as a reading, it agrees: converts to 180 °C"
+  expect verdicts("at 10 °C (55 °F)") == "wrong, as a reading, it doesn't agree: suggest 50 °F"
+  expect verdicts("at 350 °F (180 °C)") == "ok, as a reading, it agrees: converts to 180 °C"
 }
 
 test "a suggestion is written as the author wrote the figure" {
-  expect brief("10–12 miles (16 to 25 km)") == "wrong, it doesn't agree: suggest 16 to 19 km"
-  expect brief("93 million miles (170 million km)")
+  expect verdicts("10–12 miles (16 to 25 km)") == "wrong, it doesn't agree: suggest 16 to 19 km"
+  expect verdicts("93 million miles (170 million km)")
     == "wrong, it doesn't agree: suggest 150 million km"
 }
 
 test "a figure can have any number of digits" {
   zeros = "0".repeat(40)
-  expect brief("1.{zeros}0 in (2.54{zeros} cm)").starts_with("ok")
-  expect brief("1.{zeros}0 in (2.54{zeros[3..]}1 cm)").starts_with("wrong")
+  expect verdicts("1.{zeros}0 in (2.54{zeros} cm)").starts_with("ok")
+  expect verdicts("1.{zeros}0 in (2.54{zeros[3..]}1 cm)").starts_with("wrong")
 }
 
 test "a phrase that isn't checked says why" {
-  expect brief("1 pint (470 g)") == "unchecked, volume doesn't convert to mass"
+  expect verdicts("1 pint (470 g)") == "unchecked, volume doesn't convert to mass"
 }
 
 test "control characters aren't passed on" {
-  [finding] = check("12 miles (25 km)", sample_table()) else panic("one pair")
+  finding = only_finding("12 miles (25 km)")
   expect finding.lines("\u{1b}[2J").starts_with("\u{fffd}[2J:1:1: wrong")
 }
 
 test "an ordinal isn't a weight, and a negative isn't positive" {
-  expect brief("He finished 1st (70 kg).").starts_with("unchecked")
-  expect brief("at negative 5 °C (23 °F)").starts_with("ok")
+  expect verdicts("He finished 1st (70 kg).").starts_with("unchecked")
+  expect verdicts("at negative 5 °C (23 °F)").starts_with("ok")
+}
+
+// The verdict on a pair whose sense is open, and that only agrees as a change.
+fn unclear_change(as_reading: Str, as_change: Str) -> Text {
+  "unclear, {open_sense}; as a reading, it doesn't agree: suggest {as_reading}; "
+    + "as a change, it agrees: converts to {as_change}"
 }
 
 test "a change that's led by 'below', 'hit', 'at' or 'to' is unclear, and not wrong" {
@@ -100,24 +92,21 @@ test "a change that's led by 'below', 'hit', 'at' or 'to' is unclear, and not wr
       as a change, it agrees: converts to 3.6 °F
 
     """
-  expect brief("We could hit 3 °C (5.4 °F) by 2100.")
-    == "unclear, as a change, it agrees: converts to 5.4 °F"
-  expect brief("Cool the kiln at 50 °C (90 °F) an hour.")
-    == "unclear, as a change, it agrees: converts to 90 °F"
-  expect brief("Current policies lead to 2.5–3.0 °C (4.5–5.4 °F).")
-    == "unclear, as a change, it agrees: converts to 4.5–5.4 °F"
-  expect brief("Summers will be from 2 °C (3.6 °F) to 4 °C (7.2 °F) warmer.")
-    == "unclear, as a change, it agrees: converts to 3.6 °F; "
-      + "ok, as a change, it agrees: converts to 7.2 °F"
+  expect verdicts("We could hit 3 °C (5.4 °F) by 2100.") == unclear_change("37.4 °F", "5.4 °F")
+  expect verdicts("Cool the kiln at 50 °C (90 °F) an hour.") == unclear_change("122 °F", "90 °F")
+  expect verdicts("Current policies lead to 2.5–3.0 °C (4.5–5.4 °F).")
+    == unclear_change("36.5–37.4 °F", "4.5–5.4 °F")
+  expect verdicts("Summers will be from 2 °C (3.6 °F) to 4 °C (7.2 °F) warmer.")
+    == unclear_change("35.6 °F", "3.6 °F") + "; ok, as a change, it agrees: converts to 7.2 °F"
 }
 
 test "any other pair that's led by such a word is a reading" {
-  expect brief("Bake at 350 °F (180 °C).") == "ok, as a reading, it agrees: converts to 180 °C"
-  expect brief("Bake at 350 °F (250 °C).")
+  expect verdicts("Bake at 350 °F (180 °C).") == "ok, as a reading, it agrees: converts to 180 °C"
+  expect verdicts("Bake at 350 °F (250 °C).")
     == "wrong, as a reading, it doesn't agree: suggest 180 °C"
-  expect brief("The surface glows at 5,500 °C (9,900 °F).")
+  expect verdicts("The surface glows at 5,500 °C (9,900 °F).")
     == "ok, as a reading, it agrees: converts to 9,900 °F"
-  expect brief("stay below 2 °C (35.6 °F)") == "ok, as a reading, it agrees: converts to 35.6 °F"
+  expect verdicts("stay below 2 °C (35.6 °F)") == "ok, as a reading, it agrees: converts to 35.6 °F"
 }
 
 test "another sign of a reading settles it" {
@@ -126,7 +115,7 @@ test "another sign of a reading settles it" {
     "It stood at 10 °C (18 °F) outside.",
     "The gauge read 10 °C (18 °F).",
   )
-  expect in_full(text)
+  expect verdicts(text)
     == "wrong, as a reading, it doesn't agree: suggest 50 °F; "
       + "it would agree as a change: check which is meant"
 }
@@ -142,11 +131,7 @@ test "a sign can be joined to its number by a hyphen" {
 
 test "the 'minus' in 'plus or minus' isn't a sign, with or without hyphens" {
   lead = each("plus or minus ", "plus or minus-", "plus-or-minus ", "plus-or-minus-")
-  expect brief("{lead}2 °C (3.6 °F)") == "ok, as a change, it agrees: converts to 3.6 °F"
-}
-
-fn as_part(phrase: Str, column: Int) -> Text {
-  "ms:1:{column}: not checked: {phrase}\n  it seems to be part of a longer quantity\n"
+  expect verdicts("{lead}2 °C (3.6 °F)") == "ok, as a change, it agrees: converts to 3.6 °F"
 }
 
 test "a temperature that's counted from zero isn't judged on its zero" {
@@ -165,9 +150,11 @@ test "a temperature that's counted from zero isn't judged on its zero" {
     "20 deg. F below 0 °F (-29 °C)",
     "20 kelvins under zero Celsius (-4 °F)",
   )
-  expect report("It was {phrase}.") == as_part(phrase, 8)
-  expect report("On May 5 it was {phrase}.") == as_part(phrase, 17)
-  expect report("It was 20 °F (-29 °C) below 0.") == as_part("20 °F (-29 °C)", 8)
+  expect report("It was {phrase}.") == entry("1:8", "not checked", phrase, [longer_quantity])
+  expect report("On May 5 it was {phrase}.")
+    == entry("1:17", "not checked", phrase, [longer_quantity])
+  expect report("It was 20 °F (-29 °C) below 0.")
+    == entry("1:8", "not checked", "20 °F (-29 °C)", [longer_quantity])
 }
 
 test "a zero that nothing is counted from is still judged" {
@@ -183,9 +170,9 @@ test "a zero that nothing is counted from is still judged" {
     "It stayed for 20 miles",
     "It was a few degrees",
   )
-  expect brief("{before} below zero Fahrenheit (-29 °C).")
+  expect verdicts("{before} below zero Fahrenheit (-29 °C).")
     == "wrong, as a reading, it doesn't agree: suggest -18 °C"
-  expect brief("It was 5 degrees below {each("20", "0.5")} °C (90 °F).").starts_with("wrong")
+  expect verdicts("It was 5 degrees below {each("20", "0.5")} °C (90 °F).").starts_with("wrong")
 }
 
 test "a range that may share its 'hundred' isn't checked" {
@@ -198,25 +185,28 @@ test "a range that may share its 'hundred' isn't checked" {
     "320 to 480 km (two to three hundred miles)",
     "two to three hundred thousand miles (320,000 to 480,000 km)",
   )
-  expect report("It is {phrase} away.") == as_part(phrase, 7)
-  expect report("Route 66 is {phrase} away.") == as_part(phrase, 13)
+  expect report("It is {phrase} away.") == entry("1:7", "not checked", phrase, [longer_quantity])
+  expect report("Route 66 is {phrase} away.")
+    == entry("1:13", "not checked", phrase, [longer_quantity])
   expect report("It is between fifteen and sixteen hundred miles (2,400 and 2,600 km) away.")
-    == as_part("fifteen and sixteen hundred miles (2,400 and 2,600 km)", 15)
+    == entry("1:15", "not checked", "fifteen and sixteen hundred miles (2,400 and 2,600 km)", [
+      longer_quantity,
+    ])
 }
 
 test "a range that can't share its 'hundred' is still judged" {
   expect report("It is fifty to two hundred miles (80 to 320 km) away.")
     == "ms:1:7: ok: fifty to two hundred miles (80 to 320 km)\n  it agrees: converts to 80 to 320 km\n"
-  expect brief("It is two hundred to three hundred miles (320 to 480 km) away.")
+  expect verdicts("It is two hundred to three hundred miles (320 to 480 km) away.")
     == "ok, it agrees: converts to 320 to 480 km"
-  expect brief("two to two hundred miles (32 to 320 km)")
+  expect verdicts("two to two hundred miles (32 to 320 km)")
     == "wrong, it doesn't agree: suggest 3.2 to 320 km"
-  expect brief("two to 300 miles (320 to 480 km)") == "unchecked, a range may be shortened"
-  expect brief("two to 350 miles (320 to 560 km)")
+  expect verdicts("two to 300 miles (320 to 480 km)") == "unchecked, a range may be shortened"
+  expect verdicts("two to 350 miles (320 to 560 km)")
     == "wrong, it doesn't agree: suggest 3.2 to 560 km"
-  expect brief("two thousand to three hundred thousand miles (3 thousand to 480 thousand km)")
+  expect verdicts("two thousand to three hundred thousand miles (3 thousand to 480 thousand km)")
     .starts_with("ok")
-  expect brief("at minus two hundred to three hundred °C (-330 to 570 °F)").starts_with("ok")
+  expect verdicts("at minus two hundred to three hundred °C (-330 to 570 °F)").starts_with("ok")
 }
 
 test "a number in words isn't judged on what follows its comma" {
@@ -224,18 +214,18 @@ test "a number in words isn't judged on what follows its comma" {
     "two thousand, five hundred feet (760 m)",
     "one million, two hundred thousand miles (1.9 million km)",
   )
-  expect report("It is {phrase} away.") == as_part(phrase, 7)
+  expect report("It is {phrase} away.") == entry("1:7", "not checked", phrase, [longer_quantity])
 
   // These commas aren't inside a number.
   before = each("a city of two million, three hundred", "a town of two thousand, twelve")
-  expect brief("{before} miles (900 km) away").starts_with("wrong")
+  expect verdicts("{before} miles (900 km) away").starts_with("wrong")
 }
 
 test "a suggested range has no dash before a minus sign, so that it can be read again" {
-  expect brief("at 14–23 °F (10{each("–", "-", " - ")}15 °C)")
+  expect verdicts("at 14–23 °F (10{each("–", "-", " - ")}15 °C)")
     == "wrong, as a reading, it doesn't agree: suggest -10 to -5.0 °C"
-  expect brief("at 14–23 °F (-10 to -5.0 °C)").starts_with("ok")
-  expect brief("at 14–41 °F (10–15 °C)")
+  expect verdicts("at 14–23 °F (-10 to -5.0 °C)").starts_with("ok")
+  expect verdicts("at 14–41 °F (10–15 °C)")
     == "wrong, as a reading, it doesn't agree: suggest -10–5.0 °C"
 }
 
@@ -246,15 +236,16 @@ test "a fraction or a spoken decimal isn't judged on its last piece" {
     "one point oh five miles (1.7 km)",
     "nought point five miles (800 m)",
   )
-  expect report("It is {phrase} away.") == as_part(phrase, 7)
-  expect brief(
+  expect report("It is {phrase} away.") == entry("1:7", "not checked", phrase, [longer_quantity])
+  expect verdicts(
     each("half of 12 miles (25 km)", "his fifth 12-mile (25 km) race", "a gap of one mile (9 km)")
   ).starts_with("wrong")
 }
 
 test "a phrase that isn't checked is shown from its start, whatever the reason" {
   expect report("It is 1/5-2/5 inch (5-10 mm).").starts_with("ms:1:7: not checked: 1/5-2/5 inch")
-  expect report("Day 5 was 20 °F (-29 °C) below zero.") == as_part("20 °F (-29 °C)", 11)
+  expect report("Day 5 was 20 °F (-29 °C) below zero.")
+    == entry("1:11", "not checked", "20 °F (-29 °C)", [longer_quantity])
 }
 
 test "mixed units aren't judged on one of them, however they're joined" {
@@ -267,7 +258,7 @@ test "mixed units aren't judged on one of them, however they're joined" {
     "1,5 m 20 cm (5.6 ft)",
     "1 m 2 in (41 cm)",  // "m 2" is also a name for a square meter.
   )
-  expect report("It is {phrase} in all.") == as_part(phrase, 7)
+  expect report("It is {phrase} in all.") == entry("1:7", "not checked", phrase, [longer_quantity])
   expect report("It is 178 cm, or 5 feet, and 10 inches.") == ""
 }
 
@@ -281,45 +272,52 @@ test "a pair is still judged next to a measurement that isn't part of it" {
     "We ran 12 miles, or 25 km, and 3 hours passed.",
     "We ran 12 miles, or 25 km. 100 m were left.",
   )
-  expect brief(text) == "wrong, it doesn't agree: suggest 19 km"
+  expect verdicts(text) == "wrong, it doesn't agree: suggest 19 km"
 }
 
 test "dimensions aren't judged on their last side, unless each has its own conversion" {
   phrase = each("3 m × 4 m (10 ft)", "1 in. x 2 in. (25 mm)", "3 ✕ 4 m (10 ft)")
-  expect report("It is {phrase} in all.") == as_part(phrase, 7)
-  expect brief("1 ft (30 cm) × 2 ft (91 cm)")
+  expect report("It is {phrase} in all.") == entry("1:7", "not checked", phrase, [longer_quantity])
+  expect verdicts("1 ft (30 cm) × 2 ft (91 cm)")
     == "ok, it agrees: converts to 30 cm; wrong, it doesn't agree: suggest 61 cm"
-  expect brief("She beat 8 m by 2 cm (1.8 in).").starts_with("wrong")
+  expect verdicts("She beat 8 m by 2 cm (1.8 in).").starts_with("wrong")
 }
 
 test "a temperature isn't judged without its sign" {
   after = each("under zero", "under 0", "below-zero")
-  expect report("It was 20 °F (-29 °C) {after}.") == as_part("20 °F (-29 °C)", 8)
-  expect brief("at -10–-5 °C (23 °F)") == "unchecked, one is a range and the other isn't"
-  expect brief("at -10–-5 °C (14–23 °F)") == "ok, as a reading, it agrees: converts to 14–23 °F"
+  expect report("It was 20 °F (-29 °C) {after}.")
+    == entry("1:8", "not checked", "20 °F (-29 °C)", [longer_quantity])
+  expect verdicts("at -10–-5 °C (23 °F)") == "unchecked, one is a range and the other isn't"
+  expect verdicts("at -10–-5 °C (14–23 °F)") == "ok, as a reading, it agrees: converts to 14–23 °F"
 }
 
 test "a minus sign is read whichever dash it is, and whatever punctuation leads up to it" {
   first = each("\u{2012}20", "\u{ff0d}20", "-\u{2060}20", "…-20", "«-20", "|-20", "≤-20")
-  expect brief("It was {first} °C (-4 °F) outside.")
+  expect verdicts("It was {first} °C (-4 °F) outside.")
     == "ok, as a reading, it agrees: converts to -4.0 °F"
 }
 
 test "a pair isn't checked if the dash before it may be a minus sign" {
-  expect report("It was —20 °C (-4 °F).") == as_part("—20 °C (-4 °F)", 8)
-  expect report("It was --430 m (-1,410 ft).") == as_part("--430 m (-1,410 ft)", 8)
-  expect report("It was c.-20 °C (68 °F).") == as_part("-20 °C (68 °F)", 10)
+  expect report("It was —20 °C (-4 °F).")
+    == entry("1:8", "not checked", "—20 °C (-4 °F)", [longer_quantity])
+  expect report("It was --430 m (-1,410 ft).")
+    == entry("1:8", "not checked", "--430 m (-1,410 ft)", [longer_quantity])
+  expect report("It was c.-20 °C (68 °F).")
+    == entry("1:10", "not checked", "-20 °C (68 °F)", [longer_quantity])
 
   // These dashes are only punctuation.
-  expect brief("It was warm{each("—", "--", " – ", "”—")}20 °C (68 °F) outside.").starts_with("ok")
-  expect brief("We ran —12 miles (25 km).").starts_with("wrong")
+  expect verdicts("It was warm{each("—", "--", " – ", "”—")}20 °C (68 °F) outside.")
+    .starts_with("ok")
+  expect verdicts("We ran —12 miles (25 km).").starts_with("wrong")
 }
 
 test "a temperature isn't judged without the words after it that give its sign" {
-  expect report("It was 20 °F, or -29 °C, below zero.") == as_part("20 °F, or -29 °C", 8)
+  expect report("It was 20 °F, or -29 °C, below zero.")
+    == entry("1:8", "not checked", "20 °F, or -29 °C", [longer_quantity])
   after = each("below", "beneath zero", "below the zero mark", "sub-zero", "of frost")
-  expect report("It was 20 °F (-29 °C) {after}.") == as_part("20 °F (-29 °C)", 8)
-  expect brief(each("The lake lay 12 miles (25 km) below.", "a 12-mile (25 km) sub-zero trek"))
+  expect report("It was 20 °F (-29 °C) {after}.")
+    == entry("1:8", "not checked", "20 °F (-29 °C)", [longer_quantity])
+  expect verdicts(each("The lake lay 12 miles (25 km) below.", "a 12-mile (25 km) sub-zero trek"))
     .starts_with("wrong")
 }
 
@@ -334,19 +332,19 @@ test "a number isn't judged on what follows a symbol or a stray space inside it"
     "1, 500 km (930 miles)",
     "·5 m (1.6 ft)",
   )
-  expect report("It is {phrase} in all.") == as_part(phrase, 7)
+  expect report("It is {phrase} in all.") == entry("1:7", "not checked", phrase, [longer_quantity])
 }
 
 test "a range isn't cut short because its first number could be a year" {
   expect report("It lies in 1500–2000 m (4,900–6,600 ft) of water.")
     == "ms:1:12: ok: 1500–2000 m (4,900–6,600 ft)\n  it agrees: converts to 4,900–6,600 ft\n"
-  expect brief("It lies in 1500–2000 m (4,900 ft) of water.").starts_with("unchecked")
+  expect verdicts("It lies in 1500–2000 m (4,900 ft) of water.").starts_with("unchecked")
 }
 
 test "a number that's only next to another is still judged" {
   before =
     each("On May 1, ", "On Jan. 12, ", "In 1990, ", "It grew in 1990—", "|3|", "Leg 3(", "So,")
-  expect brief("{before}500 km (930 miles)") == "wrong, it doesn't agree: suggest 310 miles"
+  expect verdicts("{before}500 km (930 miles)") == "wrong, it doesn't agree: suggest 310 miles"
 }
 
 test "a recipe's or a race's mixed units aren't judged on the smaller one" {
@@ -357,7 +355,7 @@ test "a recipe's or a race's mixed units aren't judged on the smaller one" {
     "5 ft & 10 in (178 cm)",
     "6 feet less 2 inches (178 cm)",
   )
-  expect report("It is {phrase} in all.") == as_part(phrase, 7)
+  expect report("It is {phrase} in all.") == entry("1:7", "not checked", phrase, [longer_quantity])
 }
 
 test "a correct change isn't called wrong because its sentence starts like a reading" {
@@ -370,10 +368,9 @@ test "a correct change isn't called wrong because its sentence starts like a rea
     "The daily range in temperature is 2 °C (3.6 °F).",
     "It's warmer by 2 °C (3.6 °F) outside.",
   )
-  expect brief(text) == "unclear, as a change, it agrees: converts to 3.6 °F"
-  expect brief("The temperature was 2 °C (3.6 °F) to 4 °C (7.2 °F) warmer.")
-    == "unclear, as a change, it agrees: converts to 3.6 °F; "
-      + "ok, as a change, it agrees: converts to 7.2 °F"
+  expect verdicts(text) == unclear_change("35.6 °F", "3.6 °F")
+  expect verdicts("The temperature was 2 °C (3.6 °F) to 4 °C (7.2 °F) warmer.")
+    == unclear_change("35.6 °F", "3.6 °F") + "; ok, as a change, it agrees: converts to 7.2 °F"
 }
 
 test "a correct reading isn't called wrong because a word near it can mean a change" {
@@ -385,7 +382,9 @@ test "a correct reading isn't called wrong because a word near it can mean a cha
     "Heat the wax, which melts by 100 °C (212 °F).",
     "They had one hour at 100 °C (212 °F) per day.",
   )
-  expect brief(text) == "unclear, as a change, it doesn't agree: suggest 180 °F"
+  expect verdicts(text)
+    == "unclear, {open_sense}; as a reading, it agrees: converts to 212 °F; "
+      + "as a change, it doesn't agree: suggest 180 °F"
 }
 
 test "a tolerance or another dimension in brackets isn't taken for a conversion" {
@@ -482,7 +481,7 @@ test "any other pair with a dash is judged" {
     "- +20 °C (-4 °F)",
     "+/- 2 °C (28.4 °F)",
   )
-  expect brief(text).starts_with("wrong")
+  expect verdicts(text).starts_with("wrong")
 }
 
 test "a comparison in brackets isn't taken for a conversion" {
@@ -510,9 +509,9 @@ test "a comparison that's for both measurements is judged" {
 }
 
 test "the starter table has the American cup and spoons" {
-  expect brief("2.000 cups (16.00 fl oz)") == "ok, it agrees: converts to 16.00 fl oz"
-  expect brief("1 Tbsp. (15 ml)") == "ok, it agrees: converts to 15 ml"
-  expect brief("2 teaspoons (15 ml)") == "wrong, it doesn't agree: suggest 10 ml"
+  expect verdicts("2.000 cups (16.00 fl oz)") == "ok, it agrees: converts to 16.00 fl oz"
+  expect verdicts("1 Tbsp. (15 ml)") == "ok, it agrees: converts to 15 ml"
+  expect verdicts("2 teaspoons (15 ml)") == "wrong, it doesn't agree: suggest 10 ml"
 }
 
 test "a leading word doesn't make a reading of \"A, or B,\" before words of change" {
@@ -528,14 +527,14 @@ test "a leading word doesn't make a reading of \"A, or B,\" before words of chan
       as a change, it doesn't agree: suggest 3.6 °F
 
     """
-  expect in_full("{before}2 °C, or 8 °F, {after}.")
-    == "wrong, the words around it don't settle whether it's a reading or a change; "
+  expect verdicts("{before}2 °C, or 8 °F, {after}.")
+    == "wrong, {open_sense}; "
       + "as a reading, it doesn't agree: suggest 36 °F; as a change, it doesn't agree: suggest 3.6 °F"
 }
 
 test "other words around \"A, or B,\" still give its sense" {
-  expect in_full("It hit 40 °C, or 104 °F, on Monday.")
+  expect verdicts("It hit 40 °C, or 104 °F, on Monday.")
     == "ok, as a reading, it agrees: converts to 104 °F"
-  expect in_full("It showed a rise of 2 °C, or 3.6 °F, above normal.")
+  expect verdicts("It showed a rise of 2 °C, or 3.6 °F, above normal.")
     == "ok, as a change, it agrees: converts to 3.6 °F"
 }

@@ -1,7 +1,7 @@
 // Fractions, from the manuscript to the report.
 import ./findings
 import ./judging { Status }
-import ./samples { brief, sample_table, unchecked }
+import ./samples { brief, longer_quantity, sample_table, unchecked }
 
 test "a fraction is read however it's spelled, on either side" {
   number = each("1½", "1 ½", "1-½", "1 1/2", "1-1/2", "1\u{2011}1\u{2044}2", "1\n1/2", "1 2/4")
@@ -72,7 +72,7 @@ test "other fractions aren't checked, and nor is one that's the tail of a quanti
     "1 1/2 million miles (2.4 million km)",
     "8 × 11 1/2 in (29 cm)",
   )
-  expect brief("It is {part}.") == unchecked(part, "it seems to be part of a longer quantity")
+  expect brief("It is {part}.") == unchecked(part, longer_quantity)
 
   unread = each(
     "half a mile (800 m)",

@@ -1,6 +1,6 @@
 // Measurements in two units, from the manuscript to the report.
 import ./findings
-import ./samples { brief, sample_table, unchecked }
+import ./samples { brief, longer_quantity, sample_table, unchecked }
 import ./units { Table }
 
 test "two parts are read as one measurement, on either side" {
@@ -103,7 +103,7 @@ test "other mixed forms aren't checked" {
     "3 ft × 6 ft 3 in (190 cm)",
     "3 ft by 6 ft 3 in (190 cm)",
   )
-  expect brief("It is {part}.") == unchecked(part, "it seems to be part of a longer quantity")
+  expect brief("It is {part}.") == unchecked(part, longer_quantity)
 
   unread = each(
     `6'2" (188 cm)`,
@@ -143,5 +143,5 @@ test "what follows a usual unit that the table lacks isn't judged alone" {
     "1 pt plus 1/2 cup (590 ml)",
     "2 cwt 3 stone 4 lb (122 kg)",
   )
-  expect brief("It is {part}.") == unchecked(part, "it seems to be part of a longer quantity")
+  expect brief("It is {part}.") == unchecked(part, longer_quantity)
 }

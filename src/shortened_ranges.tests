@@ -1,7 +1,7 @@
 // A range that may be shortened is listed if it disagrees, but isn't called wrong.
 import ./findings
 import ./judging { Status }
-import ./samples { brief, report, sample_table, unchecked }
+import ./samples { brief, entry, only_finding, report, sample_table, unchecked }
 import ./styles { Small, words }
 
 const reason = "a range may be shortened"
@@ -17,7 +17,7 @@ test "a range that may be shortened isn't called wrong" {
     "5–600 yards (460–550 m)",
     "minus thirty or forty degrees Celsius (-22 or -40 °F)",
   )
-  expect report("It was {phrase} outside.") == "ms:1:8: not checked: {phrase}\n  {reason}\n"
+  expect report("It was {phrase} outside.") == entry("1:8", "not checked", phrase, [reason])
 }
 
 test "one that agrees as it's written is judged" {
@@ -87,8 +87,7 @@ test "a right conversion of a shortened range is never called wrong, on either s
     ("{short} °C", "{low * 9 / 5 + 32} to {high * 9 / 5 + 32} °F"),
   ] {
     for phrase in ["{own} ({other})", "{other} ({own})", "{own}, or {other}"] {
-      [finding] = findings.check("It was at {phrase}.", sample_table(), strict_zeros: true)
-        else panic("one pair: {phrase}")
+      finding = only_finding("It was at {phrase}.", strict_zeros: true)
       expect finding.phrase == phrase and finding.status != :wrong
     }
   }

@@ -1,6 +1,5 @@
 // However a number is spelled, its pair is judged on all of it or not at all.
-import ./findings { Finding }
-import ./samples { sample_table }
+import ./samples { only_finding }
 import ./styles { Small, Style, words }
 
 table Spelling    | is_judged: Bool {
@@ -49,12 +48,6 @@ fn spell(spelling: Spelling, style: Style, a: Small, b: Small) -> (Text, List<In
 
 fn digits(values: [Int]) -> Text { values.map(value => "{value}").join(" to ") }
 
-fn only_finding(phrase: Str) -> Finding {
-  text = "It was {phrase} outside."
-  [finding] = findings.check(text, sample_table()) else panic("one pair: {text}")
-  finding
-}
-
 test "a pair is shown whole, and is judged as it would be in digits or else not checked" (
   spelling: Spelling,
   style: Style,
@@ -70,13 +63,13 @@ test "a pair is shown whole, and is judged as it would be in digits or else not 
   is_judged = spelling.is_judged and not is_ambiguous
   for form in ["@ °C ({other})", "{other} (@ °C)"] {
     phrase = form.replace("@", written)
-    finding = only_finding(phrase)
-    in_digits = only_finding(form.replace("@", digits(values)))
+    finding = only_finding("It was {phrase} outside.")
+    in_digits = only_finding("It was {form.replace("@", digits(values))} outside.")
     expect finding.phrase == phrase
     expect finding.status == if is_judged { in_digits.status } else { :unchecked }
   }
 }
 
 test "a range that also spells one number isn't checked" {
-  expect only_finding("twenty–one hundred °C (68 to 212 °F)").status == :unchecked
+  expect only_finding("It was twenty–one hundred °C (68 to 212 °F) outside.").status == :unchecked
 }

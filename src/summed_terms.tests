@@ -1,9 +1,7 @@
 // A sum is never judged on its last term.
 import ./findings
-import ./samples { brief, report, sample_table, unchecked }
+import ./samples { brief, entry, longer_quantity, report, sample_table, unchecked }
 import ./styles { Small, words }
-
-const reason = "it seems to be part of a longer quantity"
 
 test "a sum isn't checked, and is shown from its first number" {
   sum = each(
@@ -15,7 +13,7 @@ test "a sum isn't checked, and is shown from its first number" {
     "1 cup minus ¼ cup (177 ml)",
     "1 cup less ¼ cup (177 ml)",
   )
-  expect report("Add {sum} milk.") == "ms:1:5: not checked: {sum}\n  {reason}\n"
+  expect report("Add {sum} milk.") == entry("1:5", "not checked", sum, [longer_quantity])
 }
 
 test "a term that has a conversion of its own is judged" {
@@ -31,7 +29,8 @@ test "a term that has a conversion of its own is judged" {
 test "a comma or an ingredient keeps the terms apart, unless the comma follows a larger unit" {
   expect brief("Add 1 cup milk plus 2 tablespoons (50 ml) cream.") == "wrong: suggest 30 ml"
   expect brief("Add 1 cup, plus ¼ cup (99 ml) for the pan.") == "wrong: suggest 59 ml"
-  expect brief("Add 1 cup, plus 2 tbsp (99 ml).") == unchecked("1 cup, plus 2 tbsp (99 ml)", reason)
+  expect brief("Add 1 cup, plus 2 tbsp (99 ml).")
+    == unchecked("1 cup, plus 2 tbsp (99 ml)", longer_quantity)
 }
 
 // `other` is the unit that the sum is converted to.
@@ -77,7 +76,7 @@ test "a sum of any terms of one kind isn't checked, and is shown whole" (
     for before in ["", "Add ", "Step 2: add ", "Take 3 eggs and "] {
       expect findings.check("{before}{phrase}.", sample_table())
           .map(found => (found.position.column, found.status, found.phrase, found.details[0]))
-        == [(before.size + 1, :unchecked, phrase.replace("\n", " "), "{reason}")]
+        == [(before.size + 1, :unchecked, phrase.replace("\n", " "), "{longer_quantity}")]
     }
   }
 }
@@ -98,7 +97,7 @@ test "a sum's first term needn't be one that can be read" {
     "cup",
   )
   phrase = "{first} plus ½ cup (99 ml)"
-  expect brief("Add {phrase}.") == unchecked(phrase, reason)
+  expect brief("Add {phrase}.") == unchecked(phrase, longer_quantity)
 }
 
 test "a measurement is still judged where no unit of its kind is added to it" {
