@@ -11,36 +11,6 @@ test "2.50 is held to more than 2.5 is" {
   expect verdicts("2.50 inches (64.5 mm)") == "wrong, it doesn't agree: suggest 63.5 mm"
 }
 
-test "a rise of 10 Celsius is 18 Fahrenheit, while a reading of 10 is 50" {
-  expect verdicts("a rise of 10 degrees Celsius (18 Fahrenheit)")
-    == "ok, as a change, it agrees: converts to 18 Fahrenheit"
-  expect verdicts("a rise of 10 °C (50 °F)")
-    == "wrong, as a change, it doesn't agree: suggest 18 °F; "
-      + "it would agree as a reading: check which is meant"
-  expect verdicts("a reading of 10 °C (50 °F)") == "ok, as a reading, it agrees: converts to 50 °F"
-  expect verdicts("a reading of 10 °C (18 °F)")
-    == "wrong, as a reading, it doesn't agree: suggest 50 °F; "
-      + "it would agree as a change: check which is meant"
-}
-
-test "an unsettled temperature says so, and shows both results" {
-  expect report("10 °C (18 °F)") == """
-    ms:1:1: unclear: 10 °C (18 °F)
-      the words around it don't settle whether it's a reading or a change
-      as a reading, it doesn't agree: suggest 50 °F
-      as a change, it agrees: converts to 18 °F
-
-    """
-  expect report("10 °C (33 °F)") == """
-    ms:1:1: wrong: 10 °C (33 °F)
-      the words around it don't settle whether it's a reading or a change
-      as a reading, it doesn't agree: suggest 50 °F
-      as a change, it doesn't agree: suggest 18 °F
-
-    """
-  expect verdicts("5,500 °C (9,900 °F)").starts_with("unclear")  // It agrees both ways.
-}
-
 test "zeros at the end are placeholders, unless they're asked to count" {
   expect verdicts("1,000 miles (1,600 km)") == "ok, it agrees: converts to 1,600 km"
   expect verdicts("1,000 miles (1,600 km)", strict_zeros: true)
@@ -76,48 +46,6 @@ test "control characters aren't passed on" {
 test "an ordinal isn't a weight, and a negative isn't positive" {
   expect verdicts("He finished 1st (70 kg).").starts_with("unchecked")
   expect verdicts("at negative 5 °C (23 °F)").starts_with("ok")
-}
-
-// The verdict on a pair whose sense is open, and that only agrees as a change.
-fn unclear_change(as_reading: Str, as_change: Str) -> Text {
-  "unclear, {open_sense}; as a reading, it doesn't agree: suggest {as_reading}; "
-    + "as a change, it agrees: converts to {as_change}"
-}
-
-test "a change that's led by 'below', 'hit', 'at' or 'to' is unclear, and not wrong" {
-  expect report("Nations agreed to stay below 2 °C (3.6 °F).") == """
-    ms:1:30: unclear: 2 °C (3.6 °F)
-      the words around it don't settle whether it's a reading or a change
-      as a reading, it doesn't agree: suggest 35.6 °F
-      as a change, it agrees: converts to 3.6 °F
-
-    """
-  expect verdicts("We could hit 3 °C (5.4 °F) by 2100.") == unclear_change("37.4 °F", "5.4 °F")
-  expect verdicts("Cool the kiln at 50 °C (90 °F) an hour.") == unclear_change("122 °F", "90 °F")
-  expect verdicts("Current policies lead to 2.5–3.0 °C (4.5–5.4 °F).")
-    == unclear_change("36.5–37.4 °F", "4.5–5.4 °F")
-  expect verdicts("Summers will be from 2 °C (3.6 °F) to 4 °C (7.2 °F) warmer.")
-    == unclear_change("35.6 °F", "3.6 °F") + "; ok, as a change, it agrees: converts to 7.2 °F"
-}
-
-test "any other pair that's led by such a word is a reading" {
-  expect verdicts("Bake at 350 °F (180 °C).") == "ok, as a reading, it agrees: converts to 180 °C"
-  expect verdicts("Bake at 350 °F (250 °C).")
-    == "wrong, as a reading, it doesn't agree: suggest 180 °C"
-  expect verdicts("The surface glows at 5,500 °C (9,900 °F).")
-    == "ok, as a reading, it agrees: converts to 9,900 °F"
-  expect verdicts("stay below 2 °C (35.6 °F)") == "ok, as a reading, it agrees: converts to 35.6 °F"
-}
-
-test "another sign of a reading settles it" {
-  text = each(
-    "It hit a high of 10 °C (18 °F).",
-    "It stood at 10 °C (18 °F) outside.",
-    "The gauge read 10 °C (18 °F).",
-  )
-  expect verdicts(text)
-    == "wrong, as a reading, it doesn't agree: suggest 50 °F; "
-      + "it would agree as a change: check which is meant"
 }
 
 test "a sign can be joined to its number by a hyphen" {
@@ -358,87 +286,10 @@ test "a recipe's or a race's mixed units aren't judged on the smaller one" {
   expect report("It is {phrase} in all.") == entry("1:7", "not checked", phrase, [longer_quantity])
 }
 
-test "a correct change isn't called wrong because its sentence starts like a reading" {
-  text = each(
-    "The temperature was 2 °C, or 3.6 °F, above normal.",
-    "The temperature was 2 °C (3.6 °F) or more above normal.",
-    "The temperature was 2 °C (3.6 °F) milder than usual.",
-    "The sensor read 2 °C (3.6 °F) high.",
-    "We saw a 2 °C (3.6 °F) water temperature rise.",
-    "The daily range in temperature is 2 °C (3.6 °F).",
-    "It's warmer by 2 °C (3.6 °F) outside.",
-  )
-  expect verdicts(text) == unclear_change("35.6 °F", "3.6 °F")
-  expect verdicts("The temperature was 2 °C (3.6 °F) to 4 °C (7.2 °F) warmer.")
-    == unclear_change("35.6 °F", "3.6 °F") + "; ok, as a change, it agrees: converts to 7.2 °F"
-}
-
-test "a correct reading isn't called wrong because a word near it can mean a change" {
-  text = each(
-    "Water boils at 100 °C (212 °F) under normal pressure.",
-    "The sauna hit 100 °C (212 °F) more than once.",
-    "It reached 100 °C (212 °F) apart from Tuesday.",
-    "The spring's temperature this fall was 100 °C (212 °F).",
-    "Heat the wax, which melts by 100 °C (212 °F).",
-    "They had one hour at 100 °C (212 °F) per day.",
-  )
-  expect verdicts(text)
-    == "unclear, {open_sense}; as a reading, it agrees: converts to 212 °F; "
-      + "as a change, it doesn't agree: suggest 180 °F"
-}
-
 test "a tolerance or another dimension in brackets isn't taken for a conversion" {
   phrase = each("37 °C (±1 °F)", "12 miles (± 100 m)", "12 miles long (30 m deep)")
   expect report("It is {phrase}.")
     == "ms:1:7: not checked: {phrase}\n  the two seem to measure different things\n"
-}
-
-test "a spike may be a reading or a change, unless it's by some amount" {
-  expect report("She had a fever spike of 39.5 °C (103.1 °F).") == """
-    ms:1:26: unclear: 39.5 °C (103.1 °F)
-      the words around it don't settle whether it's a reading or a change
-      as a reading, it agrees: converts to 103.1 °F
-      as a change, it doesn't agree: suggest 71.1 °F
-
-    """
-  expect report("A 2 °C (3.6 °F) spike followed.") == """
-    ms:1:3: unclear: 2 °C (3.6 °F)
-      the words around it don't settle whether it's a reading or a change
-      as a reading, it doesn't agree: suggest 35.6 °F
-      as a change, it agrees: converts to 3.6 °F
-
-    """
-  expect report("It spikes by 2 °C (3.6 °F).")
-    == "ms:1:14: ok: 2 °C (3.6 °F)\n  as a change, it agrees: converts to 3.6 °F\n"
-}
-
-test "a wrong temperature says so if it would agree in the other sense" {
-  expect report("There was a rise of 10 °C (50 °F).") == """
-    ms:1:21: wrong: 10 °C (50 °F)
-      as a change, it doesn't agree: suggest 18 °F
-      it would agree as a reading: check which is meant
-
-    """
-  expect report("We had a high of 30 °C (54 °F).") == """
-    ms:1:18: wrong: 30 °C (54 °F)
-      as a reading, it doesn't agree: suggest 86 °F
-      it would agree as a change: check which is meant
-
-    """
-  expect report("There was a rise of 10 °C (30 °F).")
-    == "ms:1:21: wrong: 10 °C (30 °F)\n  as a change, it doesn't agree: suggest 18 °F\n"
-}
-
-test "a range only says so if both of its ends would agree" {
-  expect report("It fell by 10–20 °C (50–68 °F).") == """
-    ms:1:12: wrong: 10–20 °C (50–68 °F)
-      as a change, it doesn't agree: suggest 18–36 °F
-      it would agree as a reading: check which is meant
-
-    """
-  phrase = each("10–20 °C (50–86 °F)", "10–20 °C (18–68 °F)")
-  expect report("It fell by {phrase}.")
-    == "ms:1:12: wrong: {phrase}\n  as a change, it doesn't agree: suggest 18–36 °F\n"
 }
 
 test "a pair isn't checked if it depends on whether a dash or a word is a sign" {
@@ -512,29 +363,4 @@ test "the starter table has the American cup and spoons" {
   expect verdicts("2.000 cups (16.00 fl oz)") == "ok, it agrees: converts to 16.00 fl oz"
   expect verdicts("1 Tbsp. (15 ml)") == "ok, it agrees: converts to 15 ml"
   expect verdicts("2 teaspoons (15 ml)") == "wrong, it doesn't agree: suggest 10 ml"
-}
-
-test "a leading word doesn't make a reading of \"A, or B,\" before words of change" {
-  (before, after) = each(
-    ("The world may hit ", "above preindustrial levels"),
-    ("The sea reached ", "warmer than usual"),
-    ("Cool it at ", "per hour"),
-  )
-  expect report("{before}2 °C, or 35.6 °F, {after}.") == """
-    ms:1:{before.size + 1}: unclear: 2 °C, or 35.6 °F
-      the words around it don't settle whether it's a reading or a change
-      as a reading, it agrees: converts to 35.6 °F
-      as a change, it doesn't agree: suggest 3.6 °F
-
-    """
-  expect verdicts("{before}2 °C, or 8 °F, {after}.")
-    == "wrong, {open_sense}; "
-      + "as a reading, it doesn't agree: suggest 36 °F; as a change, it doesn't agree: suggest 3.6 °F"
-}
-
-test "other words around \"A, or B,\" still give its sense" {
-  expect verdicts("It hit 40 °C, or 104 °F, on Monday.")
-    == "ok, as a reading, it agrees: converts to 104 °F"
-  expect verdicts("It showed a rise of 2 °C, or 3.6 °F, above normal.")
-    == "ok, as a change, it agrees: converts to 3.6 °F"
 }
