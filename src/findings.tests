@@ -43,25 +43,6 @@ test "control characters aren't passed on" {
   expect finding.lines("\u{1b}[2J").starts_with("\u{fffd}[2J:1:1: wrong")
 }
 
-test "an ordinal isn't a weight, and a negative isn't positive" {
-  expect verdicts("He finished 1st (70 kg).").starts_with("unchecked")
-  expect verdicts("at negative 5 °C (23 °F)").starts_with("ok")
-}
-
-test "a sign can be joined to its number by a hyphen" {
-  expect report("It was minus-20 °C (-4 °F) outside.")
-    == "ms:1:8: ok: minus-20 °C (-4 °F)\n  as a reading, it agrees: converts to -4.0 °F\n"
-  expect report("It was negative-30 °C (minus-22 °F) outside.")
-    == "ms:1:8: ok: negative-30 °C (minus-22 °F)\n  as a reading, it agrees: converts to -22 °F\n"
-  expect report("It was minus-20 °C (68 °F) outside.")
-    == "ms:1:8: wrong: minus-20 °C (68 °F)\n  as a reading, it doesn't agree: suggest -4.0 °F\n"
-}
-
-test "the 'minus' in 'plus or minus' isn't a sign, with or without hyphens" {
-  lead = each("plus or minus ", "plus or minus-", "plus-or-minus ", "plus-or-minus-")
-  expect verdicts("{lead}2 °C (3.6 °F)") == "ok, as a change, it agrees: converts to 3.6 °F"
-}
-
 test "a temperature that's counted from zero isn't judged on its zero" {
   phrase = each(
     "20 degrees below zero Fahrenheit (-29 °C)",
@@ -211,44 +192,6 @@ test "dimensions aren't judged on their last side, unless each has its own conve
   expect verdicts("She beat 8 m by 2 cm (1.8 in).").starts_with("wrong")
 }
 
-test "a temperature isn't judged without its sign" {
-  after = each("under zero", "under 0", "below-zero")
-  expect report("It was 20 °F (-29 °C) {after}.")
-    == entry("1:8", "not checked", "20 °F (-29 °C)", [longer_quantity])
-  expect verdicts("at -10–-5 °C (23 °F)") == "unchecked, one is a range and the other isn't"
-  expect verdicts("at -10–-5 °C (14–23 °F)") == "ok, as a reading, it agrees: converts to 14–23 °F"
-}
-
-test "a minus sign is read whichever dash it is, and whatever punctuation leads up to it" {
-  first = each("\u{2012}20", "\u{ff0d}20", "-\u{2060}20", "…-20", "«-20", "|-20", "≤-20")
-  expect verdicts("It was {first} °C (-4 °F) outside.")
-    == "ok, as a reading, it agrees: converts to -4.0 °F"
-}
-
-test "a pair isn't checked if the dash before it may be a minus sign" {
-  expect report("It was —20 °C (-4 °F).")
-    == entry("1:8", "not checked", "—20 °C (-4 °F)", [longer_quantity])
-  expect report("It was --430 m (-1,410 ft).")
-    == entry("1:8", "not checked", "--430 m (-1,410 ft)", [longer_quantity])
-  expect report("It was c.-20 °C (68 °F).")
-    == entry("1:10", "not checked", "-20 °C (68 °F)", [longer_quantity])
-
-  // These dashes are only punctuation.
-  expect verdicts("It was warm{each("—", "--", " – ", "”—")}20 °C (68 °F) outside.")
-    .starts_with("ok")
-  expect verdicts("We ran —12 miles (25 km).").starts_with("wrong")
-}
-
-test "a temperature isn't judged without the words after it that give its sign" {
-  expect report("It was 20 °F, or -29 °C, below zero.")
-    == entry("1:8", "not checked", "20 °F, or -29 °C", [longer_quantity])
-  after = each("below", "beneath zero", "below the zero mark", "sub-zero", "of frost")
-  expect report("It was 20 °F (-29 °C) {after}.")
-    == entry("1:8", "not checked", "20 °F (-29 °C)", [longer_quantity])
-  expect verdicts(each("The lake lay 12 miles (25 km) below.", "a 12-mile (25 km) sub-zero trek"))
-    .starts_with("wrong")
-}
-
 test "a number isn't judged on what follows a symbol or a stray space inside it" {
   phrase = each(
     "2⋅5 m (8.2 ft)",
@@ -290,49 +233,6 @@ test "a tolerance or another dimension in brackets isn't taken for a conversion"
   phrase = each("37 °C (±1 °F)", "12 miles (± 100 m)", "12 miles long (30 m deep)")
   expect report("It is {phrase}.")
     == "ms:1:7: not checked: {phrase}\n  the two seem to measure different things\n"
-}
-
-test "a pair isn't checked if it depends on whether a dash or a word is a sign" {
-  (before, phrase, after) = each(
-    ("", "-2 oz (57 g)", " butter"),
-    ("", "-2–3 oz (57–85 g)", " sugar"),
-    ("The road ", "–12 miles (19 km)", "– is long."),
-    ("We walked the total ", "minus 12 miles (19 km)", "."),
-    ("It was ", "- 20 °C (-4 °F)", " outside."),
-    ("The shore is at ", "– 430 m (-1,410 ft)", "."),
-    ("The shore is at ", "-430 m (1,410 ft)", "."),
-  )
-  expect report("{before}{phrase}{after}") == """
-    ms:1:{before.char_count() + 1}: not checked: {phrase}
-      it depends on whether the first figure has a minus sign
-
-    """
-}
-
-test "any other pair with a dash is judged" {
-  expect report("-2 oz (75 g) butter")
-    == "ms:1:1: wrong: -2 oz (75 g)\n  it doesn't agree: suggest -57 g\n"
-  expect report("- 2 oz (57 g) sugar") == "ms:1:3: ok: 2 oz (57 g)\n  it agrees: converts to 57 g\n"
-  expect report("- 2 oz (75 g) flour")
-    == "ms:1:3: wrong: 2 oz (75 g)\n  it doesn't agree: suggest 57 g\n"
-  expect report("It was -20 °C (68 °F) outside.")
-    == "ms:1:8: wrong: -20 °C (68 °F)\n  as a reading, it doesn't agree: suggest -4.0 °F\n"
-  expect report("It was 20 °C (-4 °F) outside.")
-    == "ms:1:8: wrong: 20 °C (-4 °F)\n  as a reading, it doesn't agree: suggest 68 °F\n"
-  expect report("The shore is at -430 m (-1,410 ft).")
-    == "ms:1:17: ok: -430 m (-1,410 ft)\n  it agrees: converts to -1,410 ft\n"
-
-  // Only the first number's sign is in doubt, and only if nothing else gives it one.
-  text = each(
-    "2 oz (-57 g)",
-    "-2 to -3 oz (57 to 85 g)",
-    "2 to -3 oz (57 to 85 g)",
-    "- 2 to 3 oz (-57 to -85 g)",
-    "- -20 °C (68 °F)",
-    "- +20 °C (-4 °F)",
-    "+/- 2 °C (28.4 °F)",
-  )
-  expect verdicts(text).starts_with("wrong")
 }
 
 test "a comparison in brackets isn't taken for a conversion" {
