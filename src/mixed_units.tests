@@ -1,6 +1,6 @@
 // Measurements in two units, from the manuscript to the report.
 import ./findings
-import ./samples { brief, longer_quantity, sample_table, unchecked }
+import ./samples { brief, entry, longer_quantity, report, sample_table, unchecked, verdicts }
 import ./units { Table }
 
 test "two parts are read as one measurement, on either side" {
@@ -144,4 +144,42 @@ test "what follows a usual unit that the table lacks isn't judged alone" {
     "2 cwt 3 stone 4 lb (122 kg)",
   )
   expect brief("It is {part}.") == unchecked(part, longer_quantity)
+}
+
+test "mixed units aren't judged on one of them, however they're joined" {
+  phrase = each(
+    "5 feet, and 10 inches (178 cm)",
+    "5 feet plus 10 inches (178 cm)",
+    "a foot and 2 inches (36 cm)",
+    "11 st. 4 lb (72 kg)",
+    "2 tons 500 lb (2,040 kg)",
+    "1,5 m 20 cm (5.6 ft)",
+    "1 m 2 in (41 cm)",  // "m 2" is also a name for a square meter.
+  )
+  expect report("It is {phrase} in all.") == entry("1:7", "not checked", phrase, [longer_quantity])
+  expect report("It is 178 cm, or 5 feet, and 10 inches.") == ""
+}
+
+test "a recipe's or a race's mixed units aren't judged on the smaller one" {
+  phrase = each(
+    "1 cup plus 2 fl oz (296 ml)",
+    "7 furlongs 10 yards (1,417 m)",
+    "2 cwt 10 lb (106 kg)",
+    "5 ft & 10 in (178 cm)",
+    "6 feet less 2 inches (178 cm)",
+  )
+  expect report("It is {phrase} in all.") == entry("1:7", "not checked", phrase, [longer_quantity])
+}
+
+test "a pair is still judged next to a measurement that isn't part of it" {
+  text = each(
+    "It weighed 5 tons, and 12 miles (25 km) were left.",
+    "We ran 5 km, and 12 miles (25 km) were left.",
+    "We ran 5 km, 12 miles (25 km) and more.",
+    "We ran 5 nautical miles. 12 miles (25 km) were left.",
+    "It cost 5 pounds, 12 miles (25 km) from here.",
+    "We ran 12 miles, or 25 km, and 3 hours passed.",
+    "We ran 12 miles, or 25 km. 100 m were left.",
+  )
+  expect verdicts(text) == "wrong, it doesn't agree: suggest 19 km"
 }

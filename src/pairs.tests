@@ -1,4 +1,4 @@
-import ./samples { sample_table }
+import ./samples { report, sample_table }
 
 fn found_in(text: Str) -> Text {
   passage = Passage(text)
@@ -90,6 +90,12 @@ test "a phrase that only looks like a pair is listed whole" {
   expect found_in("It was {phrase} or so.") == "{phrase}: unreadable"
 }
 
+test "a tolerance or another dimension in brackets isn't taken for a conversion" {
+  phrase = each("37 °C (±1 °F)", "12 miles (± 100 m)", "12 miles long (30 m deep)")
+  expect report("It is {phrase}.")
+    == "ms:1:7: not checked: {phrase}\n  the two seem to measure different things\n"
+}
+
 const aspects = word_list("long wide high deep thick away warmer colder")
 
 test "two measurements are only a pair if nothing says that they measure different things" {
@@ -103,6 +109,30 @@ test "two measurements are only a pair if nothing says that they measure differe
   expect found_in("12 miles{tolerance}") != "12 miles = 19 km"
   expect found_in("{each("±", "± ", "+/-", "plus or minus ", "within ")}12 miles{tolerance}")
     == "12 miles = 19 km"
+}
+
+test "a comparison in brackets isn't taken for a conversion" {
+  (before, phrase) = each(
+    ("The camp is at ", "3,000 m (500 ft higher)"),
+    ("Tuesday was ", "10 °C (5 °F warmer)"),
+    ("The hut is at ", "300 m [about 980 ft lower]"),
+  )
+  expect report("{before}{phrase}.") == """
+    ms:1:{before.size + 1}: not checked: {phrase}
+      the two seem to measure different things
+
+    """
+}
+
+test "a comparison that's for both measurements is judged" {
+  expect report("The camp is 300 m higher (1,000 ft higher).")
+    == "ms:1:13: ok: 300 m higher (1,000 ft higher)\n  it agrees: converts to 1,000 ft\n"
+  expect report("The camp is 250 m (520 ft) higher.")
+    == "ms:1:13: wrong: 250 m (520 ft)\n  it doesn't agree: suggest 820 ft\n"
+  expect report("It was 2 °C, or 3.6 °F warmer.")
+    == "ms:1:8: ok: 2 °C, or 3.6 °F warmer\n  as a change, it agrees: converts to 3.6 °F\n"
+  expect report("The trail is 12 miles (25 km long).")
+    == "ms:1:14: wrong: 12 miles (25 km long)\n  it doesn't agree: suggest 19 km\n"
 }
 
 const comparatives = word_list("warmer cooler colder hotter higher lower")

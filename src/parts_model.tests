@@ -1,4 +1,4 @@
-// The model for fractions and mixed units, written from the ticket. model.tests has the decimals.
+// The model for README.md's "Fractions" and "Mixed units". model.tests has the decimals.
 import ./definitions { Unit }
 import ./findings
 import ./judging { Status }

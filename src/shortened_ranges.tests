@@ -110,7 +110,7 @@ fn End.tail_text(self) -> Str { ["", "", "", "", "", "", ".0", "½"][Int(@tail) 
 fn End.text(self) -> Text { "{@sign.text}{@size().with_commas()}{@tail_text()}" }
 fn End.is_positive(self) -> Bool { @sign is :unsigned | :plus }
 
-// The ticket's three shapes.
+// The three shapes in README.md's "Shortened ranges".
 fn may_be_short(first: End, joiner: Str, last: End) -> Bool {
   if [first, last].any(end => end.size() == 0 or end.tail_text() != "") { return false }
   if first.sign == :minus { return last.sign == :unsigned and last.size() > first.size() }
