@@ -8,20 +8,20 @@ import ./tails
 import ./tokens { Passage, word_list }
 import ./units { Table, Unit }
 
-// The phrase runs from `first.start` up to the token `end`. What follows it starts at `after`,
-// which is its own period in "or 12 oz. Mix well.", and is past any fan figure that's passed over.
+// The phrase runs from `first.start` up to the token `end`.
 pub data Pair {
   first: Measurement,
   second: Measurement,
   end: Int,
-  after: Int,
+  sequel: Sequel,
   is_bracketed: Bool = false,
-  has_closing_comma: Bool = false,  // As in "12 miles, or 19 km, from here".
 }
 
-// The token where the sentence goes on.
-pub fn Pair.next(self) -> Int {
-  if @has_closing_comma { @after + 1 } else { @after }
+// The rest of a pair's sentence, which may say more about the pair. It starts past a closing comma,
+// and past any fan figures that are passed over. In "or 12 oz. Mix well.", it's just the period.
+pub data Sequel {
+  start: Int,
+  follows_comma: Bool = false,  // As "from here" does in "12 miles, or 19 km, from here".
 }
 
 pub fn Pair.is_temperature(self) -> Bool {
@@ -143,27 +143,33 @@ fn in_brackets(passage: Passage, table: Table, opening: Int) -> List<Pair>? {
   }
 
   first = try first_before(passage, table, opening)
-  seconds.map(second => Pair { first, second, end: at + 1, after: at + 1, is_bracketed: true })
+  end = at + 1
+  seconds.map(second => Pair {
+    first,
+    second,
+    end,
+    sequel: Sequel { start: end },
+    is_bracketed: true,
+  })
 }
 
 // Reads "12 miles, or 19 km." If the clause goes on, it's more likely to be offering a choice.
 fn after_or(passage: Passage, table: Table, comma: Int) -> Pair? {
   if passage.key(comma + 1) != "or" { return none }
   (second, described_end) = try second_at(passage, table, comma + 2)
-  (end, after) = if has_full_stop(second, passage) {
-    (second.end, second.end - 1)
-  } else {
-    (described_end, described_end)
-  }
+  is_full_stop = has_full_stop(second, passage)
+  end = if is_full_stop { second.end } else { described_end }
+  punctuation = if is_full_stop { end - 1 } else { end }
 
   first = try first_before(passage, table, comma)
-  if ends_clause(passage, table, after, second.unit)
-      and not has_smaller_part(second, passage, table)
-      and are_convertible(first, second) {
-    Pair { first, second, end, after, has_closing_comma: passage.key(after) == "," }
-  } else {
-    none
-  }
+  is_conversion = ends_clause(passage, table, punctuation, second.unit)
+    and not has_smaller_part(second, passage, table)
+    and are_convertible(first, second)
+  if not is_conversion { return none }
+
+  follows_comma = passage.key(punctuation) == ","
+  start = if follows_comma { punctuation + 1 } else { punctuation }
+  Pair { first, second, end, sequel: Sequel { start, follows_comma } }
 }
 
 // True of the "5 feet" in "5 feet, and 10 inches" and the "5 ft" in "5 ft. 14 in".
@@ -245,8 +251,13 @@ fn adds_comparison(first: Measurement, second: Measurement, passage: Passage) ->
 // True of "12 miles long (30 m deep)" and "12 miles (±100 m)".
 fn measures_two_things(pair: Pair, passage: Passage) -> Bool {
   first = passage.key(measurements.past_hyphen(passage, pair.first.end))
-  second = passage.key(min(pair.second.end, pair.after))
-  if first != second and descriptions.has(first) and descriptions.has(second) { return true }
+  second = passage.key(pair.second.end)
+
+  // The "High" in "31 m wide, or 150 ft. High winds blew." isn't part of the phrase.
+  is_in_phrase = pair.second.end < pair.end
+  if is_in_phrase and first != second and descriptions.has(first) and descriptions.has(second) {
+    return true
+  }
 
   lead = pair.first.start - 1
   is_tolerance = numerals.ends_plus_or_minus(passage, lead) or passage.key(lead) == "within"
@@ -255,7 +266,7 @@ fn measures_two_things(pair: Pair, passage: Passage) -> Bool {
 
 // "Below zero" after a pair is a minus sign, and it isn't clear which of the figures it's on.
 fn is_put_below_zero(pair: Pair, passage: Passage) -> Bool {
-  at = pair.next()
+  at = pair.sequel.start
   object = measurements.past_hyphen(passage, at + 1)
   zero = if passage.key(object) == "the" { object + 1 } else { object }
   is_zero = numerals.read(passage, zero) is some((numeral, _)) and numeral.is_zero()

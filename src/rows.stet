@@ -4,34 +4,46 @@ part of pairs
 // One measurement of a row. `end` is past any "fan" after it.
 data Setting { measurement: Measurement, is_fan: Bool, end: Int }
 
+// What's left of a row from token `start`, and the first measurement in that.
+data RestOfRow { start: Int, next: Setting? }
+
 // Reads the row whose first slash this is, and returns its pairs and its end. Between units that
 // aren't temperatures a slash may mean "per", as in "50 g/1 kg".
 fn in_row(passage: Passage, table: Table, slash: Int) -> (List<Pair>, Int)? {
   if setting_after(passage, table, slash) is none { return none }
   var first = try start_of_row(passage, table, slash)
-  var found = List<Pair>(), group: List<Int> = [first.unit.line], end = slash
-  while setting_after(passage, table, end) is some(next)
-      and next.measurement.unit.kind == first.unit.kind {
-    second = next.measurement
-    if next.is_fan and second.unit.line == first.unit.line {
-      // It's lower on purpose, so it's passed over, even by the words that give a pair its sense.
-      if found.last()?.after == end { found[found.size - 1].after = next.end }
-    } else {
-      pair = Pair { first, second, end: second.end, after: second.end }
-      if group.has(second.unit.line) {
-        group.clear()
-      } else if pair.is_temperature() {
-        found.push(pair)
-      }
+  var found = List<Pair>(), group: List<Int> = [first.unit.line]
+  var rest = past_fan_figures(passage, table, slash, first.unit)
+  while rest.next.take() is some(setting) and setting.measurement.unit.kind == first.unit.kind {
+    second = setting.measurement
+    rest = past_fan_figures(passage, table, setting.end, second.unit)
 
-      group.push(second.unit.line)
-      first = second
+    // The "fan" in "160°C/325°F fan" isn't passed over, since its figure isn't.
+    sequel = Sequel { start: if setting.end > second.end { second.end } else { rest.start } }
+    pair = Pair { first, second, end: second.end, sequel }
+    if group.has(second.unit.line) {
+      group.clear()
+    } else if pair.is_temperature() {
+      found.push(pair)
     }
 
-    end = next.end
+    group.push(second.unit.line)
+    first = second
   }
 
-  (found, end)
+  (found, rest.start)
+}
+
+// Passes over any fan figures from token `start`, which follows a figure in this unit. They're
+// lower on purpose, and convert nothing.
+fn past_fan_figures(passage: Passage, table: Table, start: Int, unit: Unit) -> RestOfRow {
+  var at = start
+  loop {
+    next = setting_after(passage, table, at) else return RestOfRow { start: at, next: none }
+    is_passed_over = next.is_fan and next.measurement.unit.line == unit.line
+    if not is_passed_over { return RestOfRow { start: at, next } }
+    at = next.end
+  }
 }
 
 fn setting_after(passage: Passage, table: Table, slash: Int) -> Setting? {

@@ -11,13 +11,20 @@ import ./vocabulary
 type Cue = nothing | leading_word | reading | change | certain_change | doubt
 
 pub fn evidence_for(pair: Pair, passage: Passage) -> Evidence {
-  evidence = settle(cue_before(pair, passage), cue_after(pair, passage))
+  after: Cue = if holds_comparison(pair, passage) {
+    :certain_change
+  } else if pair.sequel.follows_comma {
+    :nothing
+  } else {
+    cue_after(pair, passage)
+  }
+
+  evidence = settle(cue_before(pair, passage), after)
   is_doubted = match evidence {
     :settles(:reading) => may_be_difference(pair, passage)
 
     // As in "hit 2 °C, or 35.6 °F, above normal". The comma keeps those words from settling it.
-    :suggests_reading => pair.has_closing_comma
-      and cue_after(Pair { ..pair, after: pair.next() }, passage) == :certain_change
+    :suggests_reading => pair.sequel.follows_comma and cue_after(pair, passage) == :certain_change
     else => false
   }
 
@@ -39,11 +46,8 @@ fn cue_before(pair: Pair, passage: Passage) -> Cue {
   word = passage.key(at)
   if numerals.ends_plus_or_minus(passage, at) { return :change }
   if word == "within" {
-    return if passage.key(at - 1) == "to" or passage.key(pair.after) == "of" {
-      :change
-    } else {
-      :doubt
-    }
+    is_before_of = not pair.sequel.follows_comma and passage.key(pair.sequel.start) == "of"
+    return if passage.key(at - 1) == "to" or is_before_of { :change } else { :doubt }
   }
 
   // "It fell 5 °C" is a change, but "it fell under 5 °C" and "they cooled 90 °C tea" may not be.
@@ -54,7 +58,8 @@ fn cue_before(pair: Pair, passage: Passage) -> Cue {
   }
 
   if is_moved {
-    return if ends_phrase(passage, pair.after) { change_unless_peak(word) } else { :doubt }
+    describes_nothing = pair.sequel.follows_comma or ends_phrase(passage, pair.sequel.start)
+    return if describes_nothing { change_unless_peak(word) } else { :doubt }
   }
 
   is_link = word is "of" | "is" | "are" | "was" | "were"
@@ -215,24 +220,28 @@ fn ends_phrase(passage: Passage, at: Int) -> Bool {
   not passage.has(at, :word) or vocabulary.phrase_breaks.has(passage.key(at))
 }
 
-fn cue_after(pair: Pair, passage: Passage) -> Cue {
-  // A comparison may stand inside the phrase, as in "10 °C warmer (18 °F)".
-  inner_words = [pair.first.end, pair.second.end].filter(at => at < pair.end)
-  if inner_words.any(at => vocabulary.comparatives.has(passage.key(at))) { return :certain_change }
+// True of "10 °C warmer (18 °F)".
+fn holds_comparison(pair: Pair, passage: Passage) -> Bool {
+  [pair.first.end, pair.second.end].any(
+    at => at < pair.end and vocabulary.comparatives.has(passage.key(at))
+  )
+}
 
-  word = passage.key(pair.after)
-  next = passage.key(pair.after + 1)
+fn cue_after(pair: Pair, passage: Passage) -> Cue {
+  at = pair.sequel.start
+  word = passage.key(at)
+  next = passage.key(at + 1)
   match word {
-    "above" | "below" | "over" | "under" => certain_if(measures_from_baseline(passage, pair.after))
+    "above" | "below" | "over" | "under" => certain_if(measures_from_baseline(passage, at))
     "per" => certain_if(is_rate(pair, passage))
-    "more" | "less" => certain_if(next == "than" and not is_count(passage, pair.after + 2))
+    "more" | "less" => certain_if(next == "than" and not is_count(passage, at + 2))
     "apart" if next == "from" => :doubt
     "too" => certain_if(next is "high" | "low" | "hot" | "cold" | "warm" | "cool")
     "of" if next is "warming" | "cooling" => :certain_change
     "off" | "up" | "down" | "short" => :doubt
 
     // "At 30 °C warmer air rises" compares nothing with the figure.
-    _ if vocabulary.comparatives.has(word) => certain_if(ends_phrase(passage, pair.after + 1))
+    _ if vocabulary.comparatives.has(word) => certain_if(ends_phrase(passage, at + 1))
     _ if vocabulary.settings.has(word) => :reading
     _ if change_noun_after(pair, passage) is some(noun) => change_unless_peak(passage.key(noun))
     else => :nothing
@@ -255,8 +264,8 @@ fn is_rate(pair: Pair, passage: Passage) -> Bool {
   (lead, _) = lead_before(passage, pair.first.start)
   follows_span =
     passage.key(lead) == "at" and vocabulary.spans.has(passage.key(lead - 1).trim_suffix("s"))
-  not follows_span
-    and (vocabulary.spans.has(passage.key(pair.after + 1)) or passage.has(pair.after + 1, :number))
+  object = pair.sequel.start + 1
+  not follows_span and (vocabulary.spans.has(passage.key(object)) or passage.has(object, :number))
 }
 
 // As in "more than once" and "less than an hour later".
@@ -271,7 +280,8 @@ fn certain_if(is_change: Bool) -> Cue {
 // Finds the noun in "a 2 °C rise". There's none in "temperatures near 30 °C increase thirst" or in
 // "a 10 °C fall day".
 fn change_noun_after(pair: Pair, passage: Passage) -> Int? {
-  noun = if passage.key(pair.after) == "temperature" { pair.after + 1 } else { pair.after }
+  at = pair.sequel.start
+  noun = if passage.key(at) == "temperature" { at + 1 } else { at }
   may_describe_more =
     passage.key(noun) is "fall" | "warming" | "cooling" and not ends_phrase(passage, noun + 1)
   is_described =
@@ -285,7 +295,7 @@ const noun_reach = 4
 
 // Whether a sentence that starts like a reading goes on as if the pair were a difference.
 fn may_be_difference(pair: Pair, passage: Passage) -> Bool {
-  at = pair.next()
+  at = pair.sequel.start
   is_joined = passage.key(at) is "to" | "and" | "or" | "-"
   if is_joined and passage.key(at + 1) is "more" | "less" | "so" {
     return starts_comparison(passage, at + 2)
