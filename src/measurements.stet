@@ -69,7 +69,7 @@ fn range_at(passage: Passage, table: Table, start: Int) -> Measurement? {
     return none
   }
 
-  if with_unit is some(first) and first.unit.line != high.unit.line { return none }
+  if with_unit is some(first) and not first.unit.is_same_as(high.unit) { return none }
 
   // In "2 to 3 million" and "500 to 2 million", nothing says whether the first is in millions.
   // "Two to three hundred thousand" is read, so that it's reported as sharing its "hundred".

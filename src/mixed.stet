@@ -45,6 +45,16 @@ fn Measurement.is_below(self, size: Integer) -> Bool {
   )
 }
 
+// The larger unit of a mixed measurement, and the only unit of any other.
+fn Measurement.first_unit(self) -> read Unit {
+  if @first_part is some(first) { first.unit } else { @unit }
+}
+
+// False of "11 stone 4 lb" and "158 lb".
+pub fn Measurement.has_same_units(self, other: Measurement) -> Bool {
+  @unit.is_same_as(other.unit) and @first_unit().is_same_as(other.first_unit())
+}
+
 // Whether "or" makes a range of these, as in "5 ft 10 in or 6 ft" and "5 ft 10 in or 11 in". It
 // doesn't in "5 ft 10 in or 70 in".
 pub fn may_be_mixed_range(a: Measurement, b: Measurement) -> Bool {
@@ -53,6 +63,6 @@ pub fn may_be_mixed_range(a: Measurement, b: Measurement) -> Bool {
 
 fn Measurement.may_run_to(self, other: Measurement) -> Bool {
   first = @first_part else return false
-  line = other.first_part?.unit.line else other.unit.line
-  line == first.unit.line or (line == @unit.line and other.is_below(first.size))
+  unit = other.first_unit()
+  unit.is_same_as(first.unit) or (unit.is_same_as(@unit) and other.is_below(first.size))
 }

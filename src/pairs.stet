@@ -181,9 +181,7 @@ fn has_smaller_part(larger: Measurement, passage: Passage, table: Table) -> Bool
 
 // A mixed measurement can be converted to one of its own units.
 fn are_convertible(first: Measurement, second: Measurement) -> Bool {
-  first.unit.kind == second.unit.kind
-    and (first.unit.line != second.unit.line
-      or first.first_part?.unit.line != second.first_part?.unit.line)
+  first.unit.kind == second.unit.kind and not first.has_same_units(second)
 }
 
 fn first_before(passage: Passage, table: Table, end: Int) -> Measurement? {

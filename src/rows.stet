@@ -12,7 +12,7 @@ data RestOfRow { start: Int, next: Setting? }
 fn in_row(passage: Passage, table: Table, slash: Int) -> (List<Pair>, Int)? {
   if setting_after(passage, table, slash) is none { return none }
   var first = try start_of_row(passage, table, slash)
-  var found = List<Pair>(), group: List<Int> = [first.unit.line]
+  var found = List<Pair>(), group: List<Unit> = [first.unit]
   var rest = past_fan_figures(passage, table, slash, first.unit)
   while rest.next.take() is some(setting) and setting.measurement.unit.kind == first.unit.kind {
     second = setting.measurement
@@ -21,13 +21,13 @@ fn in_row(passage: Passage, table: Table, slash: Int) -> (List<Pair>, Int)? {
     // The "fan" in "160°C/325°F fan" isn't passed over, since its figure isn't.
     sequel = Sequel { start: if setting.end > second.end { second.end } else { rest.start } }
     pair = Pair { first, second, end: second.end, sequel }
-    if group.has(second.unit.line) {
+    if group.any(unit => unit.is_same_as(second.unit)) {
       group.clear()
     } else if pair.is_temperature() {
       found.push(pair)
     }
 
-    group.push(second.unit.line)
+    group.push(second.unit)
     first = second
   }
 
@@ -40,7 +40,7 @@ fn past_fan_figures(passage: Passage, table: Table, start: Int, unit: Unit) -> R
   var at = start
   loop {
     next = setting_after(passage, table, at) else return RestOfRow { start: at, next: none }
-    is_passed_over = next.is_fan and next.measurement.unit.line == unit.line
+    is_passed_over = next.is_fan and next.measurement.unit.is_same_as(unit)
     if not is_passed_over { return RestOfRow { start: at, next } }
     at = next.end
   }
@@ -64,6 +64,7 @@ fn start_of_row(passage: Passage, table: Table, slash: Int) -> Measurement? {
 
   // In "180°C (160°C fan/350°F)", it's the 180°C that's converted.
   is_aside = passage.key(fan.start - 1) is "(" | "[" | ","
-    and measurements.ending_at(passage, table, fan.start - 1)?.unit.line == fan.unit.line
+    and measurements.ending_at(passage, table, fan.start - 1) is some(plain)
+    and plain.unit.is_same_as(fan.unit)
   if is_aside { none } else { fan }
 }

@@ -42,14 +42,14 @@ pub fn rounding_for(pair: Pair, at: Int, zeros: Zeros) -> Rounding {
 
 // Whether its suggestion may be in fives, where the user asked for that in these units.
 pub fn takes_fives(second: Measurement, units: [Unit]) -> Bool {
-  units.any(unit => unit.line == second.unit.line)
+  units.any(unit => unit.is_same_as(second.unit))
     and second.first_part is none
     and second.numerals.all(numeral => numeral.is_whole_number() and numeral.is_all_digits())
 }
 
 // "10 in (0 ft 10 in)" passes, but "10 in (10 in)" wouldn't be checked.
 fn needs_both_parts(pair: Pair) -> Bool {
-  pair.first.first_part is none and pair.first.unit.line == pair.second.unit.line
+  pair.first.first_part is none and pair.first.unit.is_same_as(pair.second.unit)
 }
 
 // There's a figure for each of the second measurement's numerals.

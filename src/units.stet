@@ -6,8 +6,11 @@ import ./numerals { Numeral }
 import ./ratio { Fraction, Ratio, equal, product }
 import ./tokens { Passage, Token }
 
-// Only units of the same kind convert to each other. `line` is the unit's line in the table.
-pub data Unit { line: Int, kind: Text, scale: Scale }
+// Only units of the same kind convert to each other.
+pub type Unit { line: Int, pub readonly kind: Text, pub readonly scale: Scale }
+
+// Each line of the table is one unit under all of its names, even if another has the same scale.
+pub fn Unit.is_same_as(self, other: Unit) -> Bool { @line == other.line }
 
 // How many of `smaller` make one of this unit, if the two can be mixed as feet and inches can.
 pub fn Unit.size_in(self, smaller: Unit) -> Integer? {
@@ -68,7 +71,7 @@ fn Table.add_name(edit self, name: Str, unit: Unit) {
   }
 
   key = name_key(passage.tokens)
-  if @by_name.get(key) is some(other) and other.line != unit.line {
+  if @by_name.get(key) is some(other) and not other.is_same_as(unit) {
     fail TableError {
       line: unit.line,
       problem: "\"{name}\" is already a name on line {other.line}",
