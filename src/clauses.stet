@@ -71,7 +71,7 @@ fn past_dash_or_bullet(passage: Passage, start: Int) -> Int? {
   if passage.has_hyphen(start) and leads_into_text(passage, start) { return none }
 
   var at = start
-  while numerals.is_dash(passage, at) { at += 1 }
+  while passage.is_dash(at) { at += 1 }
   if at > start { at } else { none }
 }
 

@@ -45,7 +45,7 @@ fn with_its_unit(
   start: Int,
   after: Int,
 ) -> Measurement? {
-  name_start = past_hyphen(passage, after)
+  name_start = passage.past_hyphen(after)
   (unit, end) = try table.read(passage, name_start)
   unit_name = passage.excerpt(name_start, end)
   Measurement { numerals: [numeral], joiner: "", unit, unit_name, start, name_start, end }
@@ -160,18 +160,14 @@ pub fn Measurement.is_whole_range(self) -> Bool {
 
 // Returns the joiner, and the index of the token after it.
 fn joiner_at(passage: Passage, at: Int) -> (Text, Int)? {
-  word_at = past_hyphen(passage, at)
+  word_at = passage.past_hyphen(at)
   word = passage.key(word_at)
   if word is "to" | "or" or (word == "and" and passage.key(at - 1) != "hundred") {
     is_hyphenated = word_at > at and passage.is_attached(word_at + 1)
-    return (" {word} ", if is_hyphenated { past_hyphen(passage, word_at + 1) } else { word_at + 1 })
+    return (" {word} ", if is_hyphenated { passage.past_hyphen(word_at + 1) } else { word_at + 1 })
   }
 
   if word_at > at { (passage.excerpt(at, word_at), word_at) } else { none }
-}
-
-pub fn past_hyphen(passage: Passage, at: Int) -> Int {
-  if passage.key(at) == "-" { at + 1 } else { at }
 }
 
 // Finds the longest measurement whose last token is the one before `end`. A fraction or a mixed

@@ -378,7 +378,7 @@ pub fn doubtful_sign_before(passage: Passage, at: Int) -> Int? {
 // starts. That's so in "was - 20" and "was -- 20", but not in "- +20" or "+/- 2".
 pub fn spaced_dash_before(passage: Passage, at: Int) -> Int? {
   has_sign = past_sign(passage, at) > at
-  if has_sign or passage.is_attached(at) or not is_dash(passage, at - 1) { return none }
+  if has_sign or passage.is_attached(at) or not passage.is_dash(at - 1) { return none }
   dash = before_dashes(passage, at - 1)
   if follows_plus_or(passage, dash) { none } else { dash }
 }
@@ -386,11 +386,9 @@ pub fn spaced_dash_before(passage: Passage, at: Int) -> Int? {
 // Goes back from token `at` over the dashes that are written up against it.
 fn before_dashes(passage: Passage, at: Int) -> Int {
   var start = at
-  while passage.is_attached(start) and is_dash(passage, start - 1) { start -= 1 }
+  while passage.is_attached(start) and passage.is_dash(start - 1) { start -= 1 }
   start
 }
-
-pub fn is_dash(passage: Passage, at: Int) -> Bool { passage.key(at) is "-" | "—" | "―" }
 
 // True of "±", "+/-" and "plus or minus", with or without hyphens.
 pub fn ends_plus_or_minus(passage: Passage, last: Int) -> Bool {
@@ -417,7 +415,7 @@ fn read_unsigned(passage: Passage, start: Int) -> (Numeral, Int)? {
   if passage.has(start, :number) { return (try Numeral.parse(passage.key(start)), start + 1) }
 
   var value = try word_value(passage.key(start)), end = start + 1
-  units_at = if passage.key(end) == "-" { end + 1 } else { end }
+  units_at = passage.past_hyphen(end)
   if value >= 20 and word_value(passage.key(units_at)) is some(units) and 1 <= units <= 9 {
     value += units
     end = units_at + 1

@@ -189,11 +189,7 @@ fn first_before(passage: Passage, table: Table, end: Int) -> Measurement? {
     return measurements.ending_at(passage, table, end)
   }
 
-  measurements.ending_at(
-    passage,
-    table,
-    if passage.key(end - 2) == "-" { end - 2 } else { end - 1 },
-  )
+  measurements.ending_at(passage, table, passage.before_hyphen(end - 1) + 1)
 }
 
 // Returns the measurement and the index of the token after its description.
@@ -243,12 +239,12 @@ fn obstacle(pair: Pair, passage: Passage, table: Table) -> Obstacle? {
 // True of "3,000 m (500 ft higher)", but not of "300 m higher (1,000 ft higher)".
 fn adds_comparison(first: Measurement, second: Measurement, passage: Passage) -> Bool {
   word = passage.key(second.end)
-  comparisons.has(word) and word != passage.key(measurements.past_hyphen(passage, first.end))
+  comparisons.has(word) and word != passage.key(passage.past_hyphen(first.end))
 }
 
 // True of "12 miles long (30 m deep)" and "12 miles (±100 m)".
 fn measures_two_things(pair: Pair, passage: Passage) -> Bool {
-  first = passage.key(measurements.past_hyphen(passage, pair.first.end))
+  first = passage.key(passage.past_hyphen(pair.first.end))
   second = passage.key(pair.second.end)
 
   // The "High" in "31 m wide, or 150 ft. High winds blew." isn't part of the phrase.
@@ -265,7 +261,7 @@ fn measures_two_things(pair: Pair, passage: Passage) -> Bool {
 // "Below zero" after a pair is a minus sign, and it isn't clear which of the figures it's on.
 fn is_put_below_zero(pair: Pair, passage: Passage) -> Bool {
   at = pair.sequel.start
-  object = measurements.past_hyphen(passage, at + 1)
+  object = passage.past_hyphen(at + 1)
   zero = if passage.key(object) == "the" { object + 1 } else { object }
   is_zero = numerals.read(passage, zero) is some((numeral, _)) and numeral.is_zero()
   if is_zero and passage.key(at) is "below" | "under" | "beneath" { return true }
@@ -319,7 +315,7 @@ fn starts_quantity(passage: Passage, start: Int) -> Bool {
 fn closing_bracket(passage: Passage, opening: Int) -> Int? {
   var at = opening
   for _ in 0..near_miss_reach {
-    at = measurements.past_hyphen(passage, at + 1)
+    at = passage.past_hyphen(at + 1)
     if passage.key(at) is ")" | "]" { return at }
     if passage.key(at) is "(" | "[" { break }
   }

@@ -78,7 +78,7 @@ fn start_of_nearby_numbers(passage: Passage, table: Table, end: Int) -> Int {
 
 // True of the "a" in "a mile" and "a ton".
 fn is_one_unit(passage: Passage, table: Table, at: Int) -> Bool {
-  name = past_hyphen(passage, at + 1)
+  name = passage.past_hyphen(at + 1)
   passage.key(at) is "a" | "an"
     and (table.read(passage, name) is not none or not usual_followers(passage.key(name)).is_empty())
 }

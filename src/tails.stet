@@ -2,7 +2,7 @@
 // is. A tail is never judged, and quantity_starts.stet finds where to show its quantity from.
 part quantity_starts, sums
 
-import ./measurements { Measurement, is_quantity, is_year, past_hyphen }
+import ./measurements { Measurement, is_quantity, is_year }
 import ./numerals { Multiplier }
 import ./tokens { Passage, word_list }
 import ./units { Table, Unit }

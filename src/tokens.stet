@@ -109,6 +109,14 @@ pub fn Passage.has_hyphen(self, at: Int) -> Bool {
 // A key doesn't tell a hyphen from an en dash or a minus sign.
 pub fn is_hyphen(written: Str) -> Bool { written is "-" | "‐" | "‑" | "﹣" | "－" }
 
+// Whether this token is a hyphen, a minus sign or a dash of any length.
+pub fn Passage.is_dash(self, at: Int) -> Bool { @key(at) is "-" | "—" | "―" }
+
+// The token at `at`, or the one after that if it's a hyphen.
+pub fn Passage.past_hyphen(self, at: Int) -> Int {
+  if @key(at) == "-" { at + 1 } else { at }
+}
+
 // The token before `at`, or the one before that if it's a hyphen.
 pub fn Passage.before_hyphen(self, at: Int) -> Int {
   if @key(at - 1) == "-" { at - 2 } else { at - 1 }
