@@ -4,6 +4,7 @@ part clauses, rows
 import ./conversion
 import ./measurements { Measurement }
 import ./numerals
+import ./qualifiers { comparisons, conversion_hedges, descriptions }
 import ./tails
 import ./tokens { Passage, word_list }
 import ./units { Table, Unit }
@@ -76,15 +77,6 @@ pub type Obstacle =
   | unreadable
 
 pub type Found = pair(Pair) | unchecked(start: Int, end: Int, Obstacle)
-
-const comparisons = word_list("warmer cooler colder hotter higher lower")
-
-// These may follow either measurement, as in "12 miles long (19 km)".
-const descriptions = word_list("long wide high tall deep thick away across apart") + comparisons
-
-// These may come before the second measurement. "Over" isn't one, since a bound isn't a conversion.
-const hedges =
-  word_list("about almost approx approximately around c ca nearly or roughly some ~ ≈ ± .")
 
 // The phrases are returned in the order that they're written.
 pub fn find(passage: Passage, table: Table) -> List<Found> {
@@ -200,7 +192,7 @@ fn second_at(passage: Passage, table: Table, start: Int) -> (Measurement, Int)? 
 
 fn past_hedges(passage: Passage, start: Int) -> Int {
   var at = start
-  while hedges.has(passage.key(at)) { at += 1 }
+  while conversion_hedges.has(passage.key(at)) { at += 1 }
   at
 }
 

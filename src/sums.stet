@@ -2,7 +2,6 @@
 part of tails
 
 const operators = word_list("plus + minus less")
-const term_hedges = vocabulary.approximations + word_list("approx around c ca circa ≈")
 
 // The most words between a number and its unit, as in "1 very firmly packed cup".
 const most_adjectives = 3
@@ -38,7 +37,7 @@ fn term_before(passage: Passage, table: Table, start: Int, kind: Str) -> Int? {
 fn before_hedges(passage: Passage, end: Int) -> Int {
   var at = end - 1
   while term_hedges.has(passage.key(at))
-      or (passage.key(at) == "." and passage.key(at - 1) is "approx" | "c" | "ca") {
+      or (passage.key(at) == "." and abbreviated_hedges.has(passage.key(at - 1))) {
     at -= 1
   }
 

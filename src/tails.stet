@@ -4,9 +4,9 @@ part quantity_starts, sums
 
 import ./measurements { Measurement, is_quantity, is_year }
 import ./numerals { Multiplier }
+import ./qualifiers { abbreviated_hedges, term_hedges }
 import ./tokens { Passage, word_list }
 import ./units { Table, Unit }
-import ./vocabulary
 
 // What can join two numbers into one quantity. The units are here for tables that lack them.
 const connectors = word_list("""

@@ -1,8 +1,6 @@
 // The words that tell a temperature reading from a change. The wording module says how each counts.
 import ./tokens { word_list }
 
-pub const comparatives = word_list("warmer cooler colder hotter higher lower greater apart")
-
 // After a figure, these may measure it from something else, as in "2 °C shy of the record".
 pub const offsets =
   word_list("above below over under beyond shy short away different off high low too more less")
@@ -66,9 +64,6 @@ pub const limits = word_list("target range tolerance limit limits record norm me
 // What a rate may be measured by, as in "2 °C per hour".
 pub const spans =
   word_list("second minute hour day week month year decade century km kilometer kilometre mile")
-
-pub const approximations =
-  word_list("about almost approximately roughly nearly some just only barely exactly another ~")
 
 // After one of these, the words before it are no longer describing something that's yet to come.
 pub const phrase_breaks = word_list("""

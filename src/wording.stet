@@ -3,6 +3,7 @@
 import unicode
 import ./numerals
 import ./pairs { Pair }
+import ./qualifiers { temperature_comparisons, temperature_hedges }
 import ./tokens { Passage }
 import ./verdict { Evidence }
 import ./vocabulary
@@ -105,7 +106,7 @@ fn lead_before(passage: Passage, start: Int) -> (Int, Bool) {
         at -= 1
         is_bound = true
       }
-      (_, word) if vocabulary.approximations.has(word) => at -= 1
+      (_, word) if temperature_hedges.has(word) => at -= 1
       else => return (at, is_bound)
     }
   }
@@ -223,7 +224,7 @@ fn ends_phrase(passage: Passage, at: Int) -> Bool {
 // True of "10 °C warmer (18 °F)".
 fn holds_comparison(pair: Pair, passage: Passage) -> Bool {
   [pair.first.end, pair.second.end].any(
-    at => at < pair.end and vocabulary.comparatives.has(passage.key(at))
+    at => at < pair.end and temperature_comparisons.has(passage.key(at))
   )
 }
 
@@ -241,7 +242,7 @@ fn cue_after(pair: Pair, passage: Passage) -> Cue {
     "off" | "up" | "down" | "short" => :doubt
 
     // "At 30 °C warmer air rises" compares nothing with the figure.
-    _ if vocabulary.comparatives.has(word) => certain_if(ends_phrase(passage, at + 1))
+    _ if temperature_comparisons.has(word) => certain_if(ends_phrase(passage, at + 1))
     _ if vocabulary.settings.has(word) => :reading
     _ if change_noun_after(pair, passage) is some(noun) => change_unless_peak(passage.key(noun))
     else => :nothing
@@ -315,7 +316,7 @@ fn may_be_difference(pair: Pair, passage: Passage) -> Bool {
 // This is wider than what settles a change, since it only leaves the sense open.
 fn starts_comparison(passage: Passage, at: Int) -> Bool {
   word = passage.key(at)
-  vocabulary.comparatives.has(word)
+  temperature_comparisons.has(word)
     or vocabulary.offsets.has(word)
     or (passage.has(at, :word) and word != "rather" and passage.key(at + 1) == "than")
     or (word == "in" and passage.key(at + 1) == "excess")
