@@ -13,6 +13,33 @@ pub type Excuse =
 // because it may take a dash into the phrase. A shortened range comes last, because it goes by the
 // range's shape, while the other two have found a way to read the pair that isn't wrong.
 pub fn excuse_for(pair: Pair, passage: Passage, strict_zeros: Bool) -> Excuse? {
+  require pair.first.numerals.size == pair.second.numerals.size
+  spec has_right_start = any later in pair.with_later_starts(passage) {
+    not is_due_wrong(later, passage, strict_zeros)
+  }
+
+  claim if pair.with_other_sign(passage) is some(other)
+      and not is_due_wrong(other, passage, strict_zeros) {
+    result == :doubtful_sign(other.first.start)
+  } else if has_right_start {
+    result == :doubtful_start
+  } else if may_be_shortened(pair, passage, strict_zeros) {
+    result == :shortened_range
+  } else {
+    result is none
+  }
+
+  // A doubt only excuses a pair whose figures would then agree.
+  claim if result is some(:doubtful_sign(_)) {
+    overlap_somehow(pair, figures_of(pair.with_first_negated(), strict_zeros))
+  }
+
+  claim if result == :doubtful_start {
+    any later in pair.with_later_starts(passage) {
+      overlap_somehow(pair, figures_of(later, strict_zeros))
+    }
+  }
+
   if pair.with_other_sign(passage) is some(other)
       and not judge(other, passage, strict_zeros).is_wrong() {
     proof start_is_ignored(pair.with_first_negated(), other, strict_zeros)
