@@ -13,6 +13,11 @@ test "an abbreviation's period can end the sentence" {
     == "ms:1:5: ok: 225 g, or 8 oz.\n  it agrees: converts to 7.9 oz.\n"
 }
 
+test "a word that starts the next sentence doesn't describe B" {
+  expect report("It is 31 m wide, or 150 ft. High winds blew.")
+    == entry("1:7", "wrong", "31 m wide, or 150 ft.", ["it doesn't agree: suggest 100 ft."])
+}
+
 test "other punctuation can end the clause" {
   (before, after) = each(
     ("It is ", ", half of it uphill."),

@@ -12,10 +12,22 @@ test "2.50 is held to more than 2.5 is" {
   expect verdicts("2.50 inches (64.5 mm)") == "wrong, it doesn't agree: suggest 63.5 mm"
 }
 
+test "intervals that only touch do overlap" {
+  expect verdicts("2.5 cm (26 mm)") == "ok, it agrees: converts to 25 mm"
+  expect verdicts("2.50 cm (26 mm)") == "wrong, it doesn't agree: suggest 25 mm"
+}
+
+test "each conversion in the brackets has its own finding" {
+  expect verdicts("12 miles (19 km; 14 nmi)")
+    == "ok, it agrees: converts to 19 km; wrong, it doesn't agree: suggest 10 nmi"
+}
+
 test "zeros at the end are placeholders, unless they're asked to count" {
   expect verdicts("1,000 miles (1,600 km)") == "ok, it agrees: converts to 1,600 km"
   expect verdicts("1,000 miles (1,600 km)", strict_zeros: true)
     == "wrong, it doesn't agree: suggest 1,609 km"
+  expect verdicts("100 miles (100 km)", strict_zeros: true)
+    == "wrong, it doesn't agree: suggest 161 km"
 }
 
 test "a temperature's first two digits always count" {

@@ -112,6 +112,11 @@ test "a bad table stops the run" with scenarios {
       == CommandResult { exit_code: 2, stderr: "convcheck: zero:2: the factor must be above 0\n" }
     expect run_command("-u empty bad")
       == CommandResult { exit_code: 2, stderr: "convcheck: empty: the table has no units\n" }
+    write_file("twice", "length | 1609.344 | 0 | miles\nlength | 1852 | 0 | miles\n")
+    expect run_command("-u twice bad") == CommandResult {
+      exit_code: 2,
+      stderr: "convcheck: twice:2: \"miles\" is already a name on line 1\n",
+    }
   })
 }
 

@@ -1,6 +1,6 @@
 // Which temperatures are pairs, in a row that's joined by slashes.
 import ./findings
-import ./samples { report, sample_table }
+import ./samples { brief, entry, report, sample_table }
 import ./styles { Small }
 
 test "a right oven setting passes" {
@@ -68,6 +68,20 @@ test "a fan figure in brackets isn't paired with the plain oven's conversion" {
   setting = each("180°C (160°C fan/350°F/gas 4)", "180°C, 160°C fan/350°F")
   expect findings.check("Heat it to {setting}.", sample_table())
     .all(found => found.status != :wrong)
+  expect brief("Heat the oven to 180°C (160°C fan/350°F).")
+    .starts_with("not checked: 180°C (160°C fan/350°F)")
+}
+
+test "any other fan figure is taken as a conversion" {
+  expect report("Heat the oven to 160°C fan/350°F.")
+    == entry("1:18", "wrong", "160°C fan/350°F", ["as a reading, it doesn't agree: suggest 320 °F"])
+  expect brief("Heat the oven to 180°C/fan 160°C (350°F).")
+    == "wrong: suggest 320 °F; as a change, it doesn't agree: suggest 290 °F"
+}
+
+test "the words after a fan figure give the sense of the pair before it" {
+  expect report("Use a 180°C/350°F/325°F fan oven.")
+    == entry("1:7", "ok", "180°C/350°F", ["as a reading, it agrees: converts to 360 °F"])
 }
 
 table Scale  | names: Str {

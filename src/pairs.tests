@@ -91,7 +91,12 @@ test "a phrase that only looks like a pair is listed whole" {
 }
 
 test "a tolerance or another dimension in brackets isn't taken for a conversion" {
-  phrase = each("37 °C (±1 °F)", "12 miles (± 100 m)", "12 miles long (30 m deep)")
+  phrase = each(
+    "37 °C (±1 °F)",
+    "12 miles (± 100 m)",
+    "12 miles long (30 m deep)",
+    "31 m wide (150 ft high)",
+  )
   expect report("It is {phrase}.")
     == "ms:1:7: not checked: {phrase}\n  the two seem to measure different things\n"
 }

@@ -13,6 +13,7 @@ test "a range that may be shortened isn't called wrong" {
     "350–75 °F (177–191 °C)",
     "twenty-five or six miles (40 or 42 km)",
     "2–3,000 feet (600–900 m)",
+    "600–900 m (2–3,000 ft)",
     "15–20,000 ft (4,600–6,100 m)",
     "5–600 yards (460–550 m)",
     "minus thirty or forty degrees Celsius (-22 or -40 °F)",
@@ -32,6 +33,7 @@ test "so is a range of any other shape" {
     ("It was 10–3,000 m (33–5,800 ft) deep.", "33–9,800 ft"),
     ("It was 0–200 m (0–330 ft) deep.", "0–660 ft"),
     ("It was -10 to 20 °C (14 to 88 °F) outside.", "14 to 68 °F"),
+    ("It was negative thirty or forty °C (-22 or -40 °F) outside.", "-22 or 104 °F"),
   )
   expect brief(text) == "wrong: suggest {suggestion}"
 }
@@ -51,6 +53,8 @@ test "a doubt about the first sign is still the reason that's given" {
   phrase = "minus 2 to 3 oz (57 to 85 g)"
   expect brief(phrase)
     == unchecked(phrase, "it depends on whether the first figure has a minus sign")
+  expect brief("minus 2 to 3 oz (97 to 125 g)")
+    == unchecked("minus 2 to 3 oz (97 to 125 g)", reason)
 }
 
 // Each is a way to write a range short. It returns what's written, and the values that are meant.
