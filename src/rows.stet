@@ -10,13 +10,15 @@ data RestOfRow { start: Int, next: Setting? }
 // Reads the row whose first slash this is, and returns its pairs and its end. Between units that
 // aren't temperatures a slash may mean "per", as in "50 g/1 kg".
 fn in_row(passage: Passage, table: Table, slash: Int) -> (List<Pair>, Int)? {
-  if setting_after(passage, table, slash) is none { return none }
+  var rest = rest_of_row(passage, table, slash)
+  if rest.next is none { return none }
   var first = try start_of_row(passage, table, slash)
   var found = List<Pair>(), group: List<Unit> = [first.unit]
-  var rest = past_fan_figures(passage, table, slash, first.unit)
+  rest.pass_over_fans(passage, table, first.unit)
   while rest.next.take() is some(setting) and setting.measurement.unit.kind == first.unit.kind {
     second = setting.measurement
-    rest = past_fan_figures(passage, table, setting.end, second.unit)
+    rest = rest_of_row(passage, table, setting.end)
+    rest.pass_over_fans(passage, table, second.unit)
 
     // The "fan" in "160°C/325°F fan" isn't passed over, since its figure isn't.
     sequel = Sequel { start: if setting.end > second.end { second.end } else { rest.start } }
@@ -34,15 +36,14 @@ fn in_row(passage: Passage, table: Table, slash: Int) -> (List<Pair>, Int)? {
   (found, rest.start)
 }
 
-// Passes over any fan figures from token `start`, which follows a figure in this unit. They're
-// lower on purpose, and convert nothing.
-fn past_fan_figures(passage: Passage, table: Table, start: Int, unit: Unit) -> RestOfRow {
-  var at = start
-  loop {
-    next = setting_after(passage, table, at) else return RestOfRow { start: at, next: none }
-    is_passed_over = next.is_fan and next.measurement.unit.is_same_as(unit)
-    if not is_passed_over { return RestOfRow { start: at, next } }
-    at = next.end
+fn rest_of_row(passage: Passage, table: Table, start: Int) -> RestOfRow {
+  RestOfRow { start, next: setting_after(passage, table, start) }
+}
+
+// Drops the fan figures that follow a figure in this unit, since they're lower on purpose.
+fn RestOfRow.pass_over_fans(edit self, passage: Passage, table: Table, unit: Unit) {
+  while @next is some(next) and next.is_fan and next.measurement.unit.is_same_as(unit) {
+    self = rest_of_row(passage, table, next.end)
   }
 }
 
