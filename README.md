@@ -88,27 +88,23 @@ is the nearest multiple of 5, and a tie goes away from zero. Each end of a range
 so is each sense of a temperature. It never changes a status, or the figure after "converts to".
 
 A multiple of 5 is only suggested if it would pass. "8.00 oz (225 g)" and "at 325 °F (165 °C)" are wrong,
-so those conversions are still suggested as "227 g" and "163 °C". The limit is that a range's ends
-can come out in reverse if they're very close: "7.99–8 oz (100–200 g)" gets "230–225 g", which passes.
+so those conversions are still suggested as "227 g" and "163 °C".
 
 ## Phrasings
 - **Pairs:** `12 miles (19 km)`, `12 miles [about 19 km]`, `a 12-mile-long (19 km) hike`,
   `12 miles (19 km; 10 nmi)`, `12 miles, or 19 km.` and, for temperatures, `180°C/350°F`.
-  "A, or B." is always taken as a conversion, so a real choice, such as "5 km, or 10 miles.", is
-  called wrong.
+  "A, or B." is always taken as a conversion.
 - **The end of "A, or B":** its clause has to end after B. That's at the end of a paragraph, or at one
   of `. ; : ! ? … ) ]` or a closing quote. It's also at B's own period if a capitalized word follows,
   as in "or 12 oz. Mix well.", and at a dash, a list's bullet or a comma with no number next. After a
-  comma, a number in words and "of" will do too, as in "or 25 km, half of it uphill". The limit is
-  that "225 g, or 12 oz. Parmesan" is taken as a conversion.
+  comma, a number in words and "of" will do too, as in "or 25 km, half of it uphill".
 - **Rows of temperatures:** where slashes join them, one is passed over if it has "fan" just before or
   after it and directly follows one in its own unit. The rest are read from the left, and a new group
   starts wherever a unit would repeat. Neighbors in a group are a pair, which is shown with whatever
   lies between them. So "180°C/160°C fan/350°F" and "180°C/350°F/160°C fan" each have one pair, and
   "25°C/77°F / 18°C/64°F" has two. A fan figure doesn't start a row if it follows one in its own unit
   across an opening bracket or a comma, as in "180°C (160°C fan/350°F)" and "180°C, 160°C fan/350°F".
-  The limit is that any other fan figure is taken as a conversion, so "160°C fan/350°F" and
-  "180°C/fan 160°C (350°F)" are called wrong.
+  Any other fan figure is taken as a conversion, so see [Fan ovens](#fan-ovens).
 - **Numbers:** `1,250.5`, `.5`, `-40`, `minus 40`, `negative-40`, `twenty-five`, `two hundred`,
   `93 million`, and ranges such as `10–12 miles (16 to 19 km)`.
 - **Changes:** "a rise of", "fell by", "a … drop", "… warmer", "… above normal" and the like.
@@ -118,25 +114,20 @@ can come out in reverse if they're very close: "7.99–8 oz (100–200 g)" gets 
   temperature was 2 °C (3.6 °F) milder than usual".
 - **Leading words:** where the only sign of a reading is that the pair is led by "at", "to", "from",
   "above", "below" or a form of "hit" or "reach", it's unclear if it agrees as a change and not as a
-  reading, as "stay below 2 °C (3.6 °F)" does. Otherwise it's judged as a reading. So a change that
-  was converted as a reading isn't caught: "stay below 2 °C (35.6 °F)" passes as a reading. In
+  reading, as "stay below 2 °C (3.6 °F)" does. Otherwise it's judged as a reading. In
   "hit 2 °C, or 35.6 °F, above normal", the words after the closing comma would make a bracketed pair
   a change, so the sense is open and both results are shown.
 - **Dashes:** a pair that would be wrong is "not checked" if that depends on the first figure's sign,
   in one of two ways. It isn't a temperature, and would agree without its minus sign or word, as in
   "-2 oz (57 g) butter". Or a dash and a space stand just before it, and it wouldn't be wrong with
-  that dash as its sign, as in "- 20 °C (-4 °F)". "-20 °C (68 °F)" and "-2 oz (75 g)" are wrong. The
-  limit is that a sign that was really lost, as in "-430 m (1,410 ft)", is listed but doesn't fail a
-  run.
+  that dash as its sign, as in "- 20 °C (-4 °F)". "-20 °C (68 °F)" and "-2 oz (75 g)" are wrong.
 - **Where the first figure starts:** in "cut 2 1/2-inch (13 mm) slices" and "for 2 miles, 300 feet
   (91 m) of it steep", two quantities only look like one. So a pair that would be wrong is "not checked"
   if it would agree with its first figure starting after the space before a fraction, or after the
   comma between parts. All of it is shown, with the reason "it depends on where the first figure
-  starts". The limit is that a real slip of this kind, as in "1 1/2 lb (225 g)", is listed but doesn't
-  fail a run.
+  starts".
 - **Shortened ranges:** a pair that would be wrong is "not checked", with the reason "a range may be
-  shortened", if either range has whole, nonzero ends and one of these shapes. The limit is that a real
-  slip in such a range, as in "1–200 m (3.3–330 ft)", is listed but doesn't fail a run.
+  shortened", if either range has whole, nonzero ends and one of these shapes.
   - Both are positive, a dash or "or" joins them, and the second has fewer digits: "120–25",
     "twenty-five or six".
   - The first is positive, and less than the second's exact count of thousands, or failing that of
@@ -158,25 +149,98 @@ can come out in reverse if they're very close: "7.99–8 oz (100–200 g)" gets 
   unless the brackets are long, are nested or stand several words from the first number.
 
 ## Limits
-The text can't settle these spellings, since real pairs look the same. Each is judged on a piece of
-what was written, so a right conversion may be called wrong, and a wrong one may pass.
+These are the known bugs and gaps. The examples use units.txt, and ⏎ stands for the end of a line.
 
-| Spelling | What's judged | It looks like |
+### Fan ovens
+**If you edit a cookbook, don't take the "320 °F" that's suggested for "160°C fan/350°F".** The 350°F is
+for an oven with no fan, and is right. The program calls it wrong because it only passes over a fan
+figure that follows a figure in the same unit, as in "180°C/160°C fan/350°F".
+
+"180°C/fan 160°C (350°F)" gets the same bad advice, since brackets are taken to convert the figure just
+before them.
+
+### Pairs that aren't listed at all
+A slip in one of these gets no finding, even with `--all`.
+
+| Example | Why it's missed |
+|-|-|
+| `(4,392 m; 12,411 ft)` | Both measurements are inside the brackets. |
+| `10° Celsius (60° Fahrenheit)`, `10 deg C (60 deg F)`, `a 10-degree C (60-degree F) day` | Neither unit is spelled as it is in the table. |
+| `12 miles[1] (25 km)`, `12 miles (25 km[1])` | A footnote's mark is in the way. |
+| `12 miles (25 km (by road))` | The brackets are nested. |
+| `12 miles (25 km by the old road that runs along the river and past the mill and the church)` | The brackets are long. |
+| `12 miles of very rough and steep road (25 km)` | The brackets are several words from the number. |
+| `225 g/12 oz` | Only temperatures are paired across a slash. |
+| `180°C, 160°C fan/450°F` | The fan figure isn't paired, and the 180°C isn't in the row. |
+| `12 miles, or 25 km if you go by road` | The clause goes on after the second measurement. |
+| `154 cm, or 5 feet, three quarters of an inch.` | A quantity that can't be read after ", or" isn't listed. |
+| `Use 1 kg, or 3 lb. Eight ounces go in.` | "3 lb. Eight ounces" is read as one weight, so the clause seems to go on. |
+
+### Quantities that are judged on a piece
+Each of these is judged on a piece of what was written, so a right conversion may be called wrong, and a
+wrong one may pass. Check that a finding shows the whole phrase before you take its suggestion.
+
+| Example | What's judged | Why |
 |-|-|-|
-| `178 cm (5 ft; 10 in)` | 5 ft and 10 in, each by itself | `1 m (3.3 ft; 39 in)` |
-| `point five miles` | five miles | `to a point five miles (8 km) north` |
-| `two thousand, fifty miles` | fifty miles | `a town of two thousand, fifty miles (80 km) away` |
-| `threescore and ten miles` | ten miles | `uphill and ten miles (16 km) long` |
-| `3 m by 4 m (10 ft)` | 4 m | `beat 8 m by 2 cm (0.8 in)` |
-| `1 cup flour plus 2 tablespoons (266 ml)` | 2 tablespoons | `1 cup milk plus 2 tablespoons (30 ml) cream` |
-| `1 cup, plus ¼ cup (296 ml)` | ¼ cup | `1 cup, plus ¼ cup (59 ml) for the pan` |
-| `1 cup plus a scant ¼ cup (290 ml)` | ¼ cup | `5 miles plus a steep 2 miles (3 km)` |
-| `negative thirty or forty °C` | -30 or 40 °C | `negative 10 to 20 °C (14 to 68 °F)` |
-| `3,000 m (500 ft or 170 yd higher)` | 500 ft, as a conversion of 3,000 m | `3,000 m (9,800 ft; 500 ft higher)` |
+| `178 cm (5 ft; 10 in)` | 5 ft and 10 in, each by itself | It looks like `1 m (3.3 ft; 39 in)`. |
+| `point five miles (0.8 km)` | five miles | It looks like `to a point five miles (8 km) north`. |
+| `two thousand, fifty miles (3,300 km)` | fifty miles | It looks like `a town of two thousand, fifty miles (80 km) away`. |
+| `threescore and ten miles (113 km)` | ten miles | It looks like `uphill and ten miles (16 km) long`. |
+| `3 m by 4 m (10 ft)` | 4 m | It looks like `beat 8 m by 2 cm (0.8 in)`. |
+| `1 cup flour plus 2 tablespoons (266 ml)` | 2 tablespoons | It looks like `1 cup milk plus 2 tablespoons (30 ml) cream`. |
+| `1 cup, plus ¼ cup (296 ml)` | ¼ cup | It looks like `1 cup, plus ¼ cup (59 ml) for the pan`. |
+| `1 cup plus a scant ¼ cup (290 ml)` | ¼ cup | It looks like `5 miles plus a steep 2 miles (3 km)`. |
+| `negative thirty or forty °C (-22 or -40 °F)` | -30 or 40 °C | It looks like `negative 10 to 20 °C (14 to 68 °F)`. |
+| `3,000 m (500 ft or 170 yd higher)` | 500 ft, as a conversion of 3,000 m | It looks like `3,000 m (9,800 ft; 500 ft higher)`. |
+| `100 m ± 5 m (330 ft)` | 5 m | A tolerance on the first side alone isn't noticed. |
+| `seventy-five miles (121 km)`, with an invisible soft hyphen in "seventy" | five miles | The soft hyphen breaks the number. |
+| `two hun-⏎dred and fifty miles (400 km)` | fifty miles | The hyphenation breaks the number. |
+| `> He was 6 ft⏎> 2 in (188 cm) tall.` | 2 in | The quoting mark breaks the measurement. |
+| `10 stones 4 lb (65 kg)`, `2 qts. 1 cup (2.1 l)`, `1 m. 80 cm (5 ft 11 in)`, `2 Kg 500 g (5.5 lb)` | the last part | The first unit's spelling isn't in the table. |
 
-A suggestion doesn't pass if it makes a range of two conversions that are joined by "or". In
-"340 g (1 lb 2 oz or 18 oz)", each gets "12 oz". But "340 g (12 oz or 12 oz)" reads as a range and is
-"not checked", so drop one of the two. The same goes for a suggestion that leaves "(1 yd 0 in or 35 in)".
+### Other right phrases that are called wrong
+| Example | What happens |
+|-|-|
+| `The snow reached 3 ft. Six inches (15 cm) fell overnight.` | The two sentences are read as one length, which gets "107 cm". |
+| `2 lb 4-ounce (115 g) fillets` | It's read as one weight, which gets "1021 g". |
+| `Chapter Twenty⏎Five miles (8 km) from town` | With no blank line, the heading's number joins the next, which gets "40 km". `Serves 4⏎½ cup` is read as 4½ cups in the same way. |
+| `5 km, or 10 miles.` | A real choice is taken as a conversion. |
+| `225 g, or 12 oz. Parmesan` | The capital seems to start a sentence, so this is taken as a conversion too. |
+| `The wall runs 73 miles (4 m high).` | Only one side is described, so the height is taken as a conversion. |
+| `a 4 °C (39 °F) cooler`, `Great Falls was -20 °C (-4 °F).` | A reading is taken as a change. The finding does say that it would agree as a reading. |
+| `120 km−2 (310 mi−2)` | A negative power is read as a positive one, so these are converted as areas. |
+| `3.6 Mbar (360 GPa)`, `250 Calories (1,046 kJ)` | If you add these kinds to the table, "Mbar" is taken for "mbar", and "Calories" for "calories". |
+
+### Slips that pass
+| Example | Why it passes |
+|-|-|
+| `100 miles (100 km)`, `3 lb (2,000 g)` | The zeros are placeholders, unless you use `--strict-zeros`. |
+| `a fever of 100 °F (40 °C)`, `Water boils at 100 °C (220 °F)` | Without that option, a temperature of 100 covers 95 to 105. The report even says that 100 °C "converts to 210 °F". |
+| `stay below 2 °C (35.6 °F)` | A change was converted as a reading, and the leading word makes it look like one. |
+| `reach 2 °C (35.6 °F) of global warming`, `reached 2 °C (35.6 °F) or more above normal`, `Raise the heat by close to 10 °C (50 °F)` | The leading word outweighs these words of change. |
+
+### Pairs that are listed, but can't fail a run
+These are "not checked", so a slip in one leaves the exit code at 0.
+
+| Example | What happens |
+|-|-|
+| `-430 m (1,410 ft)` | A sign that was really lost is excused, since the dash may not be a sign. |
+| `1 1/2 lb (225 g)` | It's excused, since the figure may start at "1/2". |
+| `1–200 m (3.3–330 ft)` | It's excused, since the range may be short for 100–200. |
+| `188 cm (6 ft 2)` | "ft 2" is read as square feet, so it gets "length doesn't convert to area". |
+| `1 km–2 km (5–9 miles)` | "km–2" is read as square kilometers, so it gets "one is a range and the other isn't". The same goes for m, ft and mi. |
+| `Serves 4⏎8 oz (325 g) flour` | The 4 and the 8 seem to be parts of one quantity. |
+| `On day 5 we ran 3/5 mile (1 km)` | It's shown from the "5" of "day 5", since the start of a quantity that can't be read is a guess. |
+
+### Suggestions that need editing
+| Example | What's suggested |
+|-|-|
+| `80 ml (⅔ cup)` | It gets "⅜ cup", and not "⅓ cup", since a suggested fraction is rounded to at least three parts. |
+| `155 cm (5 feet 4 inches)` | It gets "5 feet 1 inches", since a suggestion keeps the author's plural. |
+| `340 g (1 lb 2 oz or 18 oz)` | Each conversion gets "12 oz". But "(12 oz or 12 oz)" reads as a range and is "not checked", so drop one of the two. |
+| `3 ft (1 yd 0 in or 46 in)`, with `--fives in` | It gets "35 in", though 3 ft is exactly 36 in, and "(1 yd 0 in or 35 in)" reads as a range too. |
+| `7.99–8 oz (100–200 g)`, with `--fives g` | It gets "230–225 g", which passes. Ends that are very close can come out in reverse. |
+| `at 325 °F (155 °C)`, with `--fives C` | It gets "163 °C", since a cookbook's usual "165 °C" would be called wrong. |
 
 ## What's proved, and what's tested
 The proofs start once a pair has been found and accepted for checking. Finding pairs is only tested, and
@@ -263,7 +327,7 @@ whole, and telling a reading from a change by the words.
   finding but what's suggested.
 - Drawn spellings check that a number is judged whole or not at all: signs, words, counts from zero,
   fractions, decimal commas, symbols between digits, mixed units and dimensions. A spelling that
-  they don't draw could still be judged on a piece. "Limits" and [REVIEWS.md](REVIEWS.md) name some.
+  they don't draw could still be judged on a piece. "Limits" names some.
 - Drawn pairs check that the way a clause ends doesn't change the finding for "A, or B". Drawn rows of
   temperatures are compared with a model of their groups, and with the same row without the fan figures
   that are passed over. Drawn sums and shortened ranges check that neither is called wrong, and that
@@ -271,4 +335,3 @@ whole, and telling a reading from a change by the words.
 - Sentences that are built from parts check that a plain reading or change is never taken for the
   other. The word rules are still a heuristic, so a wrong temperature's finding says which sense it
   was taken in. Check that before you take its suggestion.
-- The start of a phrase that's not checked is a guess, and may take in a number just before it.
