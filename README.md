@@ -1,26 +1,39 @@
 # convcheck
-Finds paired measurements in a plain-text manuscript, such as "12 miles (19 km)", and checks each
-conversion at the precision that the author stated.
+convcheck helps a copy editor catch bad unit conversions. It finds paired measurements in a plain-text
+manuscript, such as "12 miles (19 km)", and checks each one at the precision that the author stated. For
+a pair that doesn't agree, it gives the line and column and suggests a figure. It also tells a
+temperature change from a reading: a rise of 10 °C is a rise of 18 °F, while a reading of 10 °C is 50 °F.
 
-Build it with `stet build -o out/convcheck`, and then:
+## Checking a manuscript
+Build the program once, from this folder:
 
-    $ echo 'We ran 12 miles (25 km). The log said 10 °C (18 °F).' | out/convcheck --units units.txt
-    stdin:1:8: wrong: 12 miles (25 km)
+    stet build -o out/convcheck
+
+Then give it a table of units and your manuscript. [units.txt](units.txt) is a table to start from.
+
+    $ echo 'We ran 12 miles (25 km). The log said 10 °C (18 °F).' > chapter.txt
+    $ out/convcheck --units units.txt chapter.txt
+    chapter.txt:1:8: wrong: 12 miles (25 km)
       it doesn't agree: suggest 19 km
-    stdin:1:39: unclear: 10 °C (18 °F)
+    chapter.txt:1:39: unclear: 10 °C (18 °F)
       the words around it don't settle whether it's a reading or a change
       as a reading, it doesn't agree: suggest 50 °F
       as a change, it agrees: converts to 18 °F
     2 pairs: 0 ok, 1 wrong, 1 unclear, 0 not checked
 
-Name any number of UTF-8 files after the options, or none to read standard input. `--all` also lists
-the pairs that agree, and `--fives g,ml` suggests [multiples of 5](#fives) in those units. The last
-line goes to standard error. It exits with 1 if any pair is wrong, with 2 for a bad option, table or
-file, and otherwise with 0.
+You can name any number of UTF-8 files, or none to read standard input. The program never changes them.
+There are three other options:
+- `--all` also lists the pairs that agree.
+- `--strict-zeros` counts the zeros at the end of a whole number as [significant](#precision).
+- `--fives g,ml` suggests [multiples of 5](#fives) in those units, as cookbooks print them.
+
+The last line of the report goes to standard error. The program exits with 1 if any pair is wrong, with
+2 for a bad option, table or file, and otherwise with 0.
 
 | Finding | Meaning |
 |-|-|
-| wrong | The two intervals don't overlap. If it's not settled whether a temperature is a reading or a change, they don't overlap either way. |
+| ok | Some measurement would round to both figures. |
+| wrong | No measurement would round to both figures. If it's not settled whether a temperature is a reading or a change, that's so either way. |
 | unclear | A temperature could be a reading or a change, and agrees as at least one of them. See also "Leading words" below. |
 | not checked | It looks like a pair, but can't be read as one, or its sign or its start is in doubt, or a range may be shortened. Check it by hand. |
 
@@ -31,8 +44,23 @@ agrees in the other, at both ends for a range, its finding ends with one more li
       as a change, it doesn't agree: suggest 18 °F
       it would agree as a reading: check which is meant
 
+## How far to trust it
+The arithmetic is proved, which means that the compiler has checked it for every input. Once a pair has
+been read, its figures agree exactly when some measurement would round to both, and the program's own
+rounding never changes that. A temperature change converts without the offset, and the figure that's
+worked out as a suggestion agrees with the first one.
+
+Reading English is only tested. That includes finding the pairs, telling where a number starts, and
+telling a reading from a change. So are reading the table and wording the report. The program can miss
+a pair or misread one, so look at the sentence before you take a suggestion, and don't take a clean run
+as proof that a manuscript is right.
+
+[Limits](#limits) lists the known bugs and gaps, starting with a warning for cookbooks.
+[What's proved, and what's tested](#whats-proved-and-whats-tested) has the full account. The sections
+before those give the detailed rules, and [NOTES.md](NOTES.md) has the finer points.
+
 ## The table of units
-[units.txt](units.txt) is one to start from. Each line is `kind | factor | offset | names`:
+Each line of a table such as [units.txt](units.txt) is `kind | factor | offset | names`:
 
     length      | 1609.344 | 0   | mi, mile, miles
     temperature | 5/9      | -32 | °F, degrees Fahrenheit
@@ -43,7 +71,8 @@ gallons, pints, cups, fluid ounces, tablespoons and teaspoons are American.
 
 ## Precision
 A number stands for every value within half a step of its last significant digit: 2.5 covers 2.45 to
-2.55, and 2.50 covers 2.495 to 2.505.
+2.55, and 2.50 covers 2.495 to 2.505. A pair agrees if its two intervals overlap, once the first is
+converted.
 
 Zeros at the end of a whole number are placeholders, so 1,600 covers 1,550 to 1,650, and 100 covers
 50 to 150. But a temperature's first two digits always count, so 10 °C covers 9.5 to 10.5. With
@@ -53,6 +82,10 @@ Zeros at the end of a whole number are placeholders, so 1,600 covers 1,550 to 1,
 A fraction's step is one over its denominator as it's written, so 1¾ covers 1⅝ to 1⅞. Where the entire
 figure is a fraction with numerator 1, the step is halved: ½ covers ⅜ to ⅝. A mixed measurement is as
 precise as its last part, where every zero counts, so 5 ft 10 in covers 69.5 to 70.5 inches.
+
+A suggestion in decimals is rounded where the author rounded the second figure, but has at least two
+significant digits unless it's zero. In any suggestion, a tie rounds away from zero. Fractions, mixed
+units and fives have their own steps, which are given below.
 
 ## Fractions
 `½`, `1½`, `1 ½`, `1/2`, `1 1/2` and `1-1/2` are read on either side of a pair, with "/" or "⁄", and in
@@ -335,3 +368,17 @@ whole, and telling a reading from a change by the words.
 - Sentences that are built from parts check that a plain reading or change is never taken for the
   other. The word rules are still a heuristic, so a wrong temperature's finding says which sense it
   was taken in. Check that before you take its suggestion.
+
+## Working on the code
+A change has to pass `stet prove --thorough`, and then `stet test --thorough --scripts`. A manuscript
+goes through the modules in src/ in this order:
+
+1. `tokens` splits it into paragraphs, and those into numbers, words and symbols.
+2. `pairs` finds the phrases. It uses `measurements` to read each side, and `tails` to tell whether that
+   is only the tail of a longer quantity.
+3. `judging` judges a pair. `wording` gives it the sense, and `verdict` compares the figures.
+4. `excuses` looks for a reason that a wrong pair may have been misread.
+5. `findings` puts the result together, in the words of `explanations`, and `main` prints it.
+
+The tests share the helpers in samples.tests. The spec functions, model.tests and parts_model.tests
+repeat the program's rules on purpose, so don't merge them with the code or with each other.
