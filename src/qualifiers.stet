@@ -4,7 +4,7 @@ import ./tokens { word_list }
 
 const common_hedges = word_list("about almost approximately nearly roughly some ~")
 
-// These remark on an amount. Nobody writes them to say that a conversion is rounded.
+// These stress an amount, and don't say that it's rounded, so they don't hedge a conversion.
 const emphases = word_list("another barely exactly just only")
 
 // A period may follow these.

@@ -1,4 +1,4 @@
-// The lists differ on purpose, so each has a word here that another lacks.
+// Each test has a word that's in one list and not in another, so merging the lists would fail it.
 import ./samples { brief, longer_quantity, unchecked, verdicts }
 
 const unreadable = "it has a number, a unit or a wording that isn't recognized"

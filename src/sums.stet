@@ -12,8 +12,7 @@ pub fn ends_sum(measurement: Measurement, passage: Passage, table: Table) -> Boo
 
 // If the number at token `start` is added to a term of this kind, or taken from one, returns that
 // term's count. A "minus" or a "+" may have been read as the number's sign. The term's unit can be
-// of any size, so it has to end right at the operator. `earlier_count` allows more for a larger
-// one.
+// of any size, so it has to end right at the operator. `earlier_count` is looser with a larger one.
 fn term_before(passage: Passage, table: Table, start: Int, kind: Str) -> Int? {
   for operator in [start, before_hedges(passage, start)] {
     if not operators.has(passage.key(operator)) { continue }
