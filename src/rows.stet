@@ -20,13 +20,13 @@ fn in_row(passage: Passage, table: Table, slash: Int) -> (List<Pair>, Int)? {
     rest = rest_of_row(passage, table, setting.end)
     rest.pass_over_fans(passage, table, second.unit)
 
-    // The "fan" in "160°C/325°F fan" isn't passed over, since its figure isn't.
-    sequel = Sequel { start: if setting.end > second.end { second.end } else { rest.start } }
-    pair = Pair { first, second, end: second.end, sequel }
     if group.any(unit => unit.is_same_as(second.unit)) {
       group.clear()
-    } else if pair.is_temperature() {
-      found.push(pair)
+    } else {
+      // The "fan" in "160°C/325°F fan" isn't passed over, since its figure isn't.
+      sequel = Sequel { start: if setting.end > second.end { second.end } else { rest.start } }
+      pair = Pair { first, second, end: second.end, sequel }
+      if pair.is_temperature() { found.push(pair) }
     }
 
     group.push(second.unit)
