@@ -1,8 +1,7 @@
 # Notes
 
 ## Rules that must always hold
-README.md's "Limits" names the wordings that the program is known to miss or misread. Those are the only
-exceptions to these rules.
+README.md's "Limits" gives the known cases where the program falls short of these.
 
 1. A pair is never called wrong if some real measurement rounds to both of its figures, at the steps
    that README.md's "Precision" gives them. The program's own rounding never changes a verdict.
@@ -15,9 +14,11 @@ exceptions to these rules.
    results. A leading word alone, such as "at", never makes a pair wrong that's right as a change. A
    temperature that's called wrong always says so if it would agree in the other sense.
 5. If I put the suggested figure in the manuscript, the pair passes. It's fit to print: its fraction
-   is in lowest terms, and nothing is left to carry.
+   is in lowest terms, and nothing is left to carry. The exception is two conversions that then read as
+   a range.
 6. A pair is never passed or called wrong on a piece of what the author wrote as its number, such as
-   the "2 inch" in "1/2 inch", the "2 in" in "6 ft 2 in" or the "20 °C" in "minus-20 °C".
+   the "2 inch" in "1/2 inch", the "2 in" in "6 ft 2 in" or the "20 °C" in "minus-20 °C". The
+   exceptions are the spellings that the text can't settle, since real pairs look the same.
 7. Each finding points to the line and column where its pair starts.
 8. With valid names, `--fives` never changes which pairs are listed, their statuses or the exit code.
 9. A fan figure that's passed over never changes a verdict in its row.

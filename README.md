@@ -311,6 +311,8 @@ panic or a hang.
   no later start, and only a range of two whole, nonzero numbers may be shortened. Which of those
   ranges may be is only tested. So is which dashes and words put a sign in doubt, and finding the later
   starts and what's left from each.
+- If several of those excuses apply, the sign is chosen first, and then the start. That the report words
+  the chosen one is only tested.
 - A wrong temperature's finding ends with "it would agree as a reading", or "as a change", exactly
   when it agrees in that sense.
 - These statuses are the same whichever units `--fives` names.
