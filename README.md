@@ -46,9 +46,9 @@ agrees in the other, at both ends for a range, its finding ends with one more li
 
 ## How far to trust it
 The arithmetic is proved, which means that the compiler has checked it for every input. Once a pair has
-been read, its figures agree exactly when some measurement would round to both, and the program's own
-rounding never changes that. A temperature change converts without the offset, and the figure that's
-worked out as a suggestion agrees with the first one.
+been read, its figures agree exactly when the ranges of values that round to them overlap, and the
+program's own rounding never changes that. A temperature change converts without the offset, and the
+figure that's worked out as a suggestion agrees with the first one.
 
 Reading English is only tested. That includes finding the pairs, telling where a number starts, and
 telling a reading from a change. So are reading the table and wording the report. The program can miss
